@@ -1,0 +1,40 @@
+// Places on the map, and the grid on which its heights are kept. Distances are in metres.
+
+pub const map_width = 2000
+pub const map_height = 1600
+
+// The distance between two neighbouring nodes of the grid.
+pub const spacing = 20
+pub const last_column = map_width / spacing
+pub const last_row = map_height / spacing
+
+pub type Easting = Int where 0 <= it <= map_width
+pub type Northing = Int where 0 <= it <= map_height
+pub type Column = Int where 0 <= it <= last_column
+pub type Row = Int where 0 <= it <= last_row
+
+// A place on the map, measured from its south-west corner.
+pub data Place { east: Easting, north: Northing }
+
+pub data Node { column: Column, row: Row }
+
+// Returns none for a point that's off the map.
+pub fn place_at(east: Int, north: Int) -> Place? {
+  Place { east: try Easting.of(east), north: try Northing.of(north) }
+}
+
+pub fn Node.place(self) -> Place { Place { east: @column * spacing, north: @row * spacing } }
+
+pub fn Place.nearest_node(self) -> Node {
+  Node { column: (@east + spacing / 2) / spacing, row: (@north + spacing / 2) / spacing }
+}
+
+pub fn Place.distance_to(self, other: Place) -> Int {
+  rounded(F64(other.east - @east).hypot(F64(other.north - @north)))
+}
+
+pub fn rounded(value: F64) -> Int { value.round().to_int() else panic("a measure isn't finite") }
+
+expect place_at(2000, 0) == Place { east: 2000, north: 0 }
+expect place_at(2001, 0) is none and place_at(0, -1) is none
+expect Place { east: 29, north: 30 }.nearest_node() == Node { column: 1, row: 2 }

@@ -1,0 +1,13 @@
+// Simple ground for tests, whose slopes can be worked out by hand.
+import ./geometry { rounded }
+import ./terrain { Terrain }
+
+// A flat slope that's 900 m high in the south-west corner. The rises are in percent.
+pub fn plane(rise_east: Int, rise_north: Int) -> Terrain {
+  Terrain.new((column, row) => 90_000 + 20 * (column * rise_east + row * rise_north))
+}
+
+// A 900 m cone in the middle of the map, at (1000, 800), whose sides fall by 30%.
+pub fn cone() -> Terrain {
+  Terrain.new((column, row) => 90_000 - rounded(600.0 * F64(column - 50).hypot(F64(row - 40))))
+}

@@ -1,0 +1,50 @@
+// not-the-top-yet [--seed N]
+//
+// Runs the trainer on the terminal until the user quits.
+import cli
+import io
+import screen_io { ScreenIo }
+import terminal
+import extra/term_ui as ui
+import ./mountain { Mountain }
+import ./view
+
+// Practise hill navigation in mist, with a contour map and a compass.
+data Options {
+  seed: u64?,  // which mountain to climb; a random one if left out
+}
+
+Options is cli.Cli { seed as "--seed N" }
+
+// A random seed is kept short, so that it's easy to pass on.
+const random_seeds = 100_000
+
+// How long the program has to finish after a signal such as SIGTERM.
+const time_to_stop = 5s
+
+// Takes over the terminal, runs the view until it ends, and then puts the terminal back.
+fn run_on_screen(edit app: Mountain) -> ui.Ending {
+  (ending, received) = terminal.full_screen(time_to_stop, screen => with ScreenIo = screen.io() {
+    ui.run(edit app, (edit draft, edit provider) => with ui.View = edit provider {
+      view.show(draft)
+    })
+  })
+
+  // If a signal stopped the program, it exits by that signal once main has returned.
+  if received is some(signal) { Signals.exit_with_signal(signal) }
+  ending
+}
+
+fn main() -> u8 {
+  options = cli.read<Options>("not-the-top-yet") catch e { return cli.report(e) }
+  seed = options.seed else u64(Random.below(random_seeds))
+  var app = mountain.invent(seed)
+  ending = run_on_screen(edit app) catch e {
+    return io.report(1, "not-the-top-yet: can't use the terminal: {e}")
+  }
+
+  match ending {
+    :quit => 0
+    :interrupted => 130  // as a shell reports Ctrl-C
+  }
+}
