@@ -1,0 +1,215 @@
+// Draws the contour map in Braille characters, each of which is two dots wide and four dots high.
+import extra/tui { Color, Frame, Style }
+import ./geometry { Place, map_height, map_width, place_at, rounded }
+import ./mountain { Mountain }
+import ./terrain { Height, Terrain }
+
+// The height between contours, in metres.
+pub type Interval = Int where 5 <= it <= 100
+
+// What a cell is drawn in. A cell has only one colour, so a later ink hides an earlier one.
+pub table Ink   | color: Color       | is_bold: Bool {
+  contour       | :rgb(176, 112, 56) | false
+  index_contour | :rgb(104, 52, 12)  | true
+  lettering     | :rgb(0, 0, 0)      | true
+}
+
+type Cell { paper: Color = :usual, ink: Ink = :contour, dots: u8 = 0, letter: Char? = none }
+
+// `west` and `north` give the place of the top left dot.
+pub type Chart {
+  columns: Size,
+  rows: Size,
+  west: F64,
+  north: F64,
+  metres_per_dot: F64,
+  pub readonly interval: Interval,
+  cells: List<Cell>,
+}
+
+// Returns the whole map, or with `zoom_on`, a closer look at the part of it around that place.
+pub fn Chart.new(mountain: Mountain, columns: Size, rows: Size, zoom_on: Place? = none) -> Chart {
+  require columns > 0, rows > 0
+
+  fit = max(F64(map_width) / F64(2 * columns), F64(map_height) / F64(4 * rows))
+  metres_per_dot = if zoom_on is none { fit } else { fit / 2.5 }
+  middle = zoom_on else Place { east: map_width / 2, north: map_height / 2 }
+  width = metres_per_dot * F64(2 * columns)
+  height = metres_per_dot * F64(4 * rows)
+  var chart = Chart {
+    columns,
+    rows,
+    west: window_start(middle.east, width, map_width) + metres_per_dot / 2.0,
+    north: window_start(middle.north, height, map_height) + height - metres_per_dot / 2.0,
+    metres_per_dot,
+    interval: if metres_per_dot > 14.0 { 25 } else if metres_per_dot > 6.0 { 20 } else { 10 },
+    cells: List.filled(columns * rows, Cell {}),
+  }
+
+  terrain = mountain.terrain
+  chart.draw_contours(terrain)
+  for top in mountain.lesser_tops { chart.spot_height(terrain, top.place(), "•") }
+  chart.spot_height(terrain, terrain.summit.place(), "▲")
+  chart.write(mountain.start, "S", :lettering)
+  chart.label_contours(terrain)
+  chart
+}
+
+// Centres a window on `middle` as far as the map's edges allow.
+fn window_start(middle: Int, window: F64, whole: Int) -> F64 {
+  spare = F64(whole) - window
+  if spare <= 0.0 { spare / 2.0 } else { (F64(middle) - window / 2.0).clamp(0.0, spare) }
+}
+
+// Returns how many columns the whole map needs, if it's to fill this many rows.
+pub fn columns_for(rows: Size) -> Int { (2 * rows * map_width).ceil_div(map_height) }
+
+pub fn Chart.metres_per_column(self) -> F64 { 2.0 * @metres_per_dot }
+
+// Returns the height in metres of the highest contour that lies between two heights, if one does.
+fn contour_between(high: Height, low: Height, interval: Interval) -> Int? {
+  claim if result is some(level) { level % interval == 0 and low < 100 * level <= high }
+  claim if result is none {
+    every level: Int {
+      if low < 100 * level <= high { level % interval != 0 }
+    }
+  }
+
+  level = high / 100 / interval * interval
+  if low < 100 * level { level } else { none }
+}
+
+fn Chart.place_of_dot(self, x: Int, y: Int) -> Place? {
+  place_at(rounded(@west + F64(x) * @metres_per_dot), rounded(@north - F64(y) * @metres_per_dot))
+}
+
+fn Chart.dot_of(self, place: Place) -> (Int, Int) {
+  x = (F64(place.east) - @west) / @metres_per_dot
+  y = (@north - F64(place.north)) / @metres_per_dot
+
+  // A place on the very edge of the map is half a dot out, and belongs to the outermost dot.
+  (dot_within(x, 2 * @columns), dot_within(y, 4 * @rows))
+}
+
+fn dot_within(position: F64, count: Int) -> Int {
+  if -0.501 <= position <= F64(count) - 0.499 { return rounded(position).clamp(0, count - 1) }
+  rounded(position)
+}
+
+fn Chart.height_of_dot(self, terrain: Terrain, x: Int, y: Int) -> Height? {
+  terrain.height_at(try @place_of_dot(x, y))
+}
+
+// A contour is drawn on the dots that are at or above it, and have a neighbour below it.
+fn Chart.contour_on_dot(self, terrain: Terrain, x: Int, y: Int) -> Int? {
+  height = try @height_of_dot(terrain, x, y)
+  var lowest = height
+  for (across, down) in [(1, 0), (-1, 0), (0, 1), (0, -1)] {
+    if @height_of_dot(terrain, x + across, y + down) is some(beside) {
+      lowest = min(lowest, beside)
+    }
+  }
+
+  contour_between(height, lowest, @interval)
+}
+
+// An index contour is darker than the rest, and has its height written on it.
+fn Chart.is_index(self, level: Int) -> Bool {
+  every_metres = if @interval <= 10 { 50 } else { 100 }
+  level % every_metres == 0
+}
+
+fn Chart.draw_contours(edit self, terrain: Terrain) {
+  top = terrain.height_at(terrain.summit.place())
+  for y in 0..4 * @rows {
+    for x in 0..2 * @columns {
+      height = @height_of_dot(terrain, x, y) else continue
+      level = @contour_on_dot(terrain, x, y)
+      is_index = level is some(metres) and @is_index(metres)
+      edit cell = @cells[y / 4 * @columns + x / 2]
+      cell.paper = tint(top - height)
+      if level is not none { cell.dots |= dot_bit(x, y) }
+      if is_index { cell.ink = :index_contour }
+    }
+  }
+}
+
+// The paper shades from cream on the summit to green in the valleys.
+fn tint(centimetres_below_summit: Int) -> Color {
+  depth = (centimetres_below_summit / 100).clamp(0, 360)
+  :rgb(u8(255 - depth / 6), u8(246 - depth / 20), u8(226 - depth / 9))
+}
+
+const braille_bits: [[u8; 2]; 4] = [[0x01, 0x08], [0x02, 0x10], [0x04, 0x20], [0x40, 0x80]]
+
+fn dot_bit(x: Int, y: Int) -> u8 { braille_bits[y % 4][x % 2] }
+
+fn Chart.spot_height(edit self, terrain: Terrain, place: Place, symbol: Str) {
+  @write(place, "{symbol}{(terrain.height_at(place) + 50) / 100}", :lettering)
+}
+
+// Writes heights on the index contours where they run across the page, well clear of other text.
+// A label sits best on a contour that runs through the middle two dots of its row.
+fn Chart.label_contours(edit self, terrain: Terrain) {
+  for (first_dot, last_dot) in [(1, 2), (0, 3)] {
+    for row in 0..@rows {
+      top = 4 * row + first_dot
+      bottom = 4 * row + last_dot
+      for column in 2..@columns - 2 {
+        level = @index_level(terrain, 2 * column, top, bottom) else continue
+        runs_across = [-2, 3].all(x => @index_level(terrain, 2 * column + x, top, bottom) == level)
+        if runs_across and @is_clear_around(column, row) {
+          @write_at(column - 1, row, "{level}", :index_contour)
+        }
+      }
+    }
+  }
+}
+
+// Returns the height of an index contour that crosses this short column of dots.
+fn Chart.index_level(self, terrain: Terrain, x: Int, top: Int, bottom: Int) -> Int? {
+  for y in top..=bottom {
+    if @contour_on_dot(terrain, x, y) is some(level) and @is_index(level) { return level }
+  }
+
+  none
+}
+
+fn Chart.is_clear_around(self, column: Int, row: Int) -> Bool {
+  for y in max(row - 2, 0)..min(row + 3, @rows) {
+    for x in max(column - 12, 0)..min(column + 13, @columns) {
+      if @cells[y * @columns + x].letter is not none { return false }
+    }
+  }
+
+  true
+}
+
+// Writes text whose first character is on this place.
+pub fn Chart.write(edit self, place: Place, text: Str, ink: Ink) {
+  (x, y) = @dot_of(place)
+  @write_at(x.floor_div(2), y.floor_div(4), text, ink)
+}
+
+fn Chart.write_at(edit self, column: Int, row: Int, text: Str, ink: Ink) {
+  for at, letter in text.char_list() {
+    index = @cell_index(column + at, row) else continue
+    @cells[index] = Cell { ..@cells[index], letter, ink }
+  }
+}
+
+fn Chart.cell_index(self, column: Int, row: Int) -> Int? {
+  if 0 <= column < @columns and 0 <= row < @rows { row * @columns + column } else { none }
+}
+
+pub fn Chart.paint(self, edit frame: Frame) {
+  for index, cell in @cells {
+    style = Style { color: cell.ink.color, background: cell.paper, bold: cell.ink.is_bold }
+    frame.put(index % @columns, index / @columns, "{cell.letter else braille(cell.dots)}", style)
+  }
+}
+
+fn braille(dots: u8) -> Char {
+  if dots == 0 { return ' ' }
+  Char.of(0x2800 + u32(dots)) else panic("every Braille pattern is a character")
+}

@@ -1,0 +1,78 @@
+import ./hills
+
+fn painted(chart: Chart) -> List<List<Char>> {
+  var frame = Frame.new((chart.columns, chart.rows))
+  chart.paint(edit frame)
+  frame.text().lines().map(line => line.pad_end(chart.columns).char_list())
+}
+
+// Reads a dot back from the painted text, by Unicode's numbering. Lettering has no dots to read.
+fn has_dot(picture: [List<Char>], x: Int, y: Int) -> Bool? {
+  char = picture[y / 4][x / 2]
+  if char == ' ' { return false }
+  if char is not '\u{2800}'..='⣿' { return none }
+  number = if y % 4 == 3 { 6 + x % 2 } else { y % 4 + 3 * (x % 2) }
+  ((Int(char) >> number) & 1) == 1
+}
+
+test "a slope of 10% has straight contours 250 m apart" {
+  picture = painted(Chart(hills.mountain_of(hills.plane(10, 0)), 50, 20))
+
+  // Each dot is 20 m wide, and the first is centred 10 m in from the edge.
+  inked = List.filled_by(100, x => x).filter(x => has_dot(picture, x, 30) == true)
+  expect inked == [12, 25, 37, 50, 62, 75, 87]
+  expect inked.all(x => every y in 8..56 { has_dot(picture, x, y) == true })
+}
+
+test "level ground has no contours" {
+  picture = painted(Chart(hills.mountain_of(hills.plane(0, 0)), 50, 20))
+  expect picture.all(row => row.all(char => char is not '\u{2800}'..='⣿'))
+}
+
+test "each dot of a contour is at that contour's height, and no crossing is left blank" {
+  invented = mountain.invent(u64(each(1, 2)))
+  (columns, rows) = each((50, 21), (110, 46))
+  chart = Chart(invented, columns, rows, each(none, invented.start))
+  picture = painted(chart)
+  band = 100 * chart.interval
+  for y in 0..4 * rows - 1 {
+    for x in 0..2 * columns - 1 {
+      here = chart.height_of_dot(invented.terrain, x, y) else continue
+
+      // No invented slope is steeper than 70%, so this is the most that one dot can climb.
+      if has_dot(picture, x, y) == true { expect F64(here % band) <= 70.0 * chart.metres_per_dot }
+      for (next_x, next_y) in [(x + 1, y), (x, y + 1)] {
+        next = chart.height_of_dot(invented.terrain, next_x, next_y) else continue
+        if here / band != next / band {
+          expect has_dot(picture, x, y) != false or has_dot(picture, next_x, next_y) != false
+        }
+      }
+    }
+  }
+}
+
+test "north is up, and the summit, the start and the index contours are labelled" {
+  lines = painted(Chart(hills.mountain_of(hills.cone()), 50, 20))
+  expect lines[10][25..29] == "▲900".char_list() and lines[15][25] == 'S'
+
+  // The 800 m contour is 333 m from the summit, and a cell is 40 m wide and 80 m high.
+  var labels = 0
+  for row, line in lines {
+    for column in 1..49 {
+      if line[column - 1..column + 2] != "800".char_list() { continue }
+      label = Place { east: 40 * column + 20, north: 1560 - 80 * row }
+      expect (label.distance_to(Place { east: 1000, north: 800 }) - 333).abs() <= 30
+      labels += 1
+    }
+  }
+
+  expect labels > 0
+}
+
+test "every corner of the map is on the chart, zoomed or not" {
+  corner = Place { east: each(0, 2000), north: each(0, 1600) }
+  var chart = Chart(hills.mountain_of(hills.cone()), 50, 20, each(none, corner))
+  chart.write(corner, "X", :lettering)
+  row = if corner.north == 0 { 19 } else { 0 }
+  expect painted(chart)[row][if corner.east == 0 { 0 } else { 49 }] == 'X'
+}

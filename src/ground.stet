@@ -1,0 +1,108 @@
+// What a walker can see of the ground through the mist. Nothing here says where she is.
+import arrays
+import ./compass { Point, bearing_of, nearest_point }
+import ./geometry { Node, last_column, last_row, rounded, spacing }
+import ./terrain { GridColumn, GridRow, Height, Terrain }
+
+// She can see this many nodes, which is 60 m.
+pub const sight = 3
+
+// Ground that's gentler than this looks level.
+const least_degrees = 3
+
+// A height above the walker's feet, in metres.
+pub type Rise = Int where -2000 <= it <= 2000
+pub type Degrees = Int where 0 <= it <= 90
+
+// `falls` is none on level ground.
+pub data Slope { falls: Point?, degrees: Degrees }
+
+// The slope underfoot, and the rise to the edge of the mist at each point of the compass.
+pub data Reading { slope: Slope, rim: [Rise; 8] }
+
+// The ground at a node that's `east` and `north` nodes from the walker.
+pub data Patch { east: Int, north: Int, rise: Rise, slope: Slope, is_past_fence: Bool }
+
+pub data Sighting { reading: Reading, patches: List<Patch> }
+
+pub table Shape | word: Str    | phrase: Str {
+  top           | "top"        | "on a top"
+  saddle        | "saddle"     | "in a saddle"
+  shoulder      | "shoulder"   | "on a shoulder"
+  spur          | "spur"       | "on a spur"
+  re_entrant    | "re-entrant" | "in a re-entrant"
+  flat          | "flat"       | "on flat ground"
+  hillside      | "hillside"   | "on an open hillside"
+}
+
+pub fn look(terrain: Terrain, node: Node) -> Sighting {
+  claim result.reading == read(terrain, node)
+
+  feet = terrain.node_height(node.column, node.row)
+  var patches = List<Patch>()
+  for north in -sight..=sight {
+    for east in -sight..=sight {
+      if east * east + north * north > sight * sight + 1 { continue }
+      column = node.column + east
+      row = node.row + north
+      patches.push(Patch {
+        east,
+        north,
+        rise: rise(feet, terrain.node_height(column, row)),
+        slope: slope_at(terrain, column, row),
+        is_past_fence: not (0 <= column <= last_column and 0 <= row <= last_row),
+      })
+    }
+  }
+
+  Sighting { reading: read(terrain, node), patches }
+}
+
+pub fn read(terrain: Terrain, node: Node) -> Reading {
+  // Each figure at the edge of the mist is the map's difference in height, to the nearest metre.
+  claim every point: Point {
+    (
+      100 * result.rise_to(point)
+        + terrain.node_height(node.column, node.row)
+        - terrain.node_height(node.column + point.across, node.row + point.up)
+    ).abs() <= 50
+  }
+
+  feet = terrain.node_height(node.column, node.row)
+  Reading {
+    slope: slope_at(terrain, node.column, node.row),
+    rim: arrays.map(Point.all, point => {
+      rise(feet, terrain.node_height(node.column + point.across, node.row + point.up))
+    }),
+  }
+}
+
+fn rise(from: Height, to: Height) -> Rise { (to - from + 50).floor_div(100) }
+
+fn slope_at(terrain: Terrain, column: GridColumn, row: GridRow) -> Slope {
+  drop_east = terrain.node_height(column - 1, row) - terrain.node_height(column + 1, row)
+  drop_north = terrain.node_height(column, row - 1) - terrain.node_height(column, row + 1)
+  gradient = F64(drop_east * drop_east + drop_north * drop_north).sqrt() / F64(200 * spacing)
+  degrees = rounded(gradient.atan().to_degrees())
+  if degrees < least_degrees { return Slope { falls: none, degrees } }
+  Slope { falls: nearest_point(bearing_of(drop_east, drop_north)), degrees }
+}
+
+pub fn Reading.rise_to(self, point: Point) -> Rise { @rim[Int(point)] }
+
+// Names the landform, going only by the figures that the walker sees.
+pub fn Reading.shape(self) -> Shape {
+  if @rim.all(rise => rise <= 0) and @rim.count(rise => rise < 0) >= 6 { return :top }
+  rises_both_ways = Point.all.any(way => @rise_to(way) > 0 and @rise_to(way.turned(4)) > 0)
+  falls_both_ways = Point.all.any(way => @rise_to(way) < 0 and @rise_to(way.turned(4)) < 0)
+  is_gentle = @slope.degrees <= 8
+  if is_gentle and rises_both_ways and falls_both_ways { return :saddle }
+  if is_gentle and Point.all.any(way => @bend(way) <= -8) { return :shoulder }
+
+  falls = @slope.falls else return :flat
+  across = @bend(falls.turned(2))
+  if across <= -8 { :spur } else if across >= 5 { :re_entrant } else { :hillside }
+}
+
+// This is below zero if the ground bulges along a line through the walker, and above if it sags.
+fn Reading.bend(self, way: Point) -> Int { @rise_to(way) + @rise_to(way.turned(4)) }

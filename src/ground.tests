@@ -1,0 +1,59 @@
+import ./hills
+import ./mountain
+
+const middle = Node { column: 50, row: 40 }
+
+// The shape in the middle of the map, given heights in centimetres for nodes east and north of it.
+fn shape_of(height: fn(Int, Int) -> Int) -> Shape {
+  read(
+    Terrain.new(
+      (column, row) => 100_000 + height((column - 50).clamp(-5, 5), (row - 40).clamp(-5, 5))
+    ),
+    middle,
+  ).shape()
+}
+
+test "a plane that rises to the east falls to the west, wherever you stand" (node: Node) {
+  expect read(hills.plane(20, 0), node)
+    == Reading { slope: Slope { falls: :west, degrees: 11 }, rim: [0, 8, 12, 8, 0, -8, -12, -8] }
+}
+
+test "a cone falls away from its top on every side" {
+  point = each(Point.all)
+  node = Node { column: 50 + 4 * point.across, row: 40 + 4 * point.up }
+  expect read(hills.cone(), node).slope == Slope { falls: point, degrees: 17 }
+}
+
+test "a very gentle slope looks level" {
+  expect read(hills.plane(0, 4), middle).slope == Slope { falls: none, degrees: 2 }
+  expect read(hills.plane(0, 5), middle).slope == Slope { falls: :south, degrees: 3 }
+}
+
+test "landforms have their usual names" {
+  expect shape_of((x, y) => -100 * (x * x + y * y)) == :top
+  expect shape_of((x, y) => 100 * (x * x - y * y)) == :saddle
+  expect shape_of((x, y) => 100 * y - 100 * x * x) == :shoulder
+  expect shape_of((x, y) => 600 * y - 100 * x * x) == :spur
+  expect shape_of((x, y) => 600 * y + 100 * x * x) == :re_entrant
+  expect shape_of((x, y) => 400 * (x + y)) == :hillside
+  expect shape_of((_, _) => 0) == :flat
+}
+
+test "every patch in the mist is nearby, and is as high as the map says" {
+  terrain = mountain.invent(3).terrain
+  node = Node { column: each(3, 41, 97), row: each(3, 58, 77) }
+  patches = look(terrain, node).patches
+  expect patches.size == 37
+  for patch in patches {
+    there = Node { column: node.column + patch.east, row: node.row + patch.north }
+    on_map = terrain.height_at(there.place()) - terrain.height_at(node.place())
+    expect (100 * patch.rise - on_map).abs() <= 50 and patch.slope == read(terrain, there).slope
+    expect node.place().distance_to(there.place()) <= 63 and not patch.is_past_fence
+  }
+}
+
+test "the fence can be seen from a corner of the map" {
+  for patch in look(hills.cone(), Node { column: 100, row: 0 }).patches {
+    expect patch.is_past_fence == (patch.east > 0 or patch.north < 0)
+  }
+}
