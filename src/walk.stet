@@ -1,0 +1,143 @@
+// The walk as it really goes. The true track is private to this module until the walk is over.
+import random
+import ./compass { Bearing }
+import ./geometry { Place, place_at, rounded }
+import ./ground { Slope, look, read }
+import ./mountain { Mountain }
+import ./notebook { Entry, Mark, Notebook, Reckoning, max_drift, steps_per_leg, stride }
+import ./terrain { Terrain }
+
+pub type Walk {
+  pub readonly seed: u64,
+  pub readonly mountain: Frozen<Mountain>,
+  pub readonly notebook: Notebook,
+  pub readonly is_over: Bool = false,
+  track: List<Place>,
+}
+  claim is_record_of(@mountain.terrain, @notebook.entries, @track)
+
+  // She never goes further than a leg without marking the map.
+  claim @notebook.steps_since_mark() <= steps_per_leg
+
+// Each entry is what the terrain looks like from where she really was, and between any two entries
+// she drifted from her reckoning by no more than `max_drift` a step.
+pub spec fn is_record_of(terrain: Terrain, entries: [Entry], track: [Place]) -> Bool {
+  entries.size == track.size
+    and every at in 0..track.size {
+      entries[at].sighting.reading == read(terrain, track[at].nearest_node())
+    }
+    and every later in 0..track.size {
+      every earlier in 0..later {
+        is_within(
+          east_error(entries[later], track[later]) - east_error(entries[earlier], track[earlier]),
+          later - earlier,
+        )
+          and is_within(
+            north_error(entries[later], track[later])
+              - north_error(entries[earlier], track[earlier]),
+            later - earlier,
+          )
+      }
+    }
+}
+
+spec fn east_error(entry: Entry, place: Place) -> Int { place.east - entry.reckoned.east }
+spec fn north_error(entry: Entry, place: Place) -> Int { place.north - entry.reckoned.north }
+
+spec fn is_within(error: Int, steps: Int) -> Bool {
+  -max_drift * steps <= error <= max_drift * steps
+}
+
+pub type StepResult = taken | mark_due | fence | walk_over
+
+pub fn Walk.new(seed: u64, take mountain: Mountain) -> Walk {
+  start = mountain.start
+  sighting = Frozen.of(look(mountain.terrain, start.nearest_node()))
+  entry = Entry { heading: none, reckoned: Reckoning {}, sighting }
+  Walk {
+    seed,
+    mountain: Frozen.of(mountain),
+    notebook: Notebook { start, entries: [entry] },
+    track: [start],
+  }
+}
+
+pub fn Walk.true_track(self) -> [Place]? {
+  claim (result is not none) == @is_over
+
+  if @is_over { @track[..] } else { none }
+}
+
+pub fn Walk.step(edit self, heading: Bearing) -> StepResult uses nothing {
+  // A step that's taken gets one entry, and one that's refused changes nothing.
+  claim if result is :taken {
+    @notebook.steps() == (old @notebook).steps() + 1
+  } else {
+    identical(self, old self)
+  }
+
+  if @is_over { return :walk_over }
+  if @notebook.is_mark_due() { return :mark_due }
+
+  steps = @notebook.steps()
+  from = @track[steps]
+  last = @notebook.entries[steps]
+  meant_east = rounded(F64(stride) * F64(heading).to_radians().sin())
+  meant_north = rounded(F64(stride) * F64(heading).to_radians().cos())
+  (off_east, off_north) = drift(@seed, steps, heading, last.sighting.reading.slope)
+  to = place_at(from.east + meant_east + off_east, from.north + meant_north + off_north)
+    else return :fence
+
+  entry = Entry {
+    heading,
+    reckoned: Reckoning {
+      east: last.reckoned.east + meant_east,
+      north: last.reckoned.north + meant_north,
+    },
+    sighting: Frozen.of(look(@mountain.terrain, to.nearest_node())),
+  }
+
+  @notebook.entries.push(entry)
+  @track.push(to)
+  :taken
+}
+
+type Drift = Int where -max_drift <= it <= max_drift
+
+// Returns how far east and north of her aim a step ends. She veers to the same side all through a
+// walk, stumbles a little, and slips downhill, which also makes her steps shorter on a climb.
+fn drift(seed: u64, step: Size, heading: Bearing, slope: Slope) -> (Drift, Drift) {
+  // Stream 0 made the mountain.
+  var habits = random.stream(seed, 1), stumbles = random.stream(seed, step + 2)
+  side = if habits.chance(0.5) { 1.0 } else { -1.0 }
+  right = side * (1.5 + 2.0 * habits.float()) + 1.2 * stumbles.normal()
+  ahead = 1.2 * stumbles.normal()
+
+  facing = F64(heading).to_radians()
+  var east = ahead * facing.sin() + right * facing.cos()
+  var north = ahead * facing.cos() - right * facing.sin()
+  if slope.falls is some(downhill) {
+    slip = 0.04 * F64(slope.degrees)
+    east += slip * F64(downhill.across)
+    north += slip * F64(downhill.up)
+  }
+
+  // The review relies on this cap, so that it never blames her for a freak step.
+  (rounded(east).clamp(-max_drift, max_drift), rounded(north).clamp(-max_drift, max_drift))
+}
+
+pub fn Walk.mark(edit self, place: Place) {
+  if not @is_over {
+    @notebook.marks.push(Mark { step: @notebook.steps(), place })
+  }
+}
+
+// Saying that this is the top is a last mark, on the summit.
+pub fn Walk.claim_top(edit self) {
+  if @is_over { return }
+  summit = @mountain.terrain.summit.place()
+  @notebook.marks.push(Mark { step: @notebook.steps(), place: summit, is_top: true })
+  @is_over = true
+}
+
+pub fn Walk.give_up(edit self) { @is_over = true }

@@ -1,0 +1,64 @@
+import ./hills
+
+fn walk_on(terrain: Terrain, seed: u64 = 1) -> Walk { Walk(seed, hills.mountain_of(terrain)) }
+
+// Takes some steps, and marks the start whenever a mark is due.
+fn Walk.march(edit self, heading: Bearing, steps: Int) {
+  for _ in 0..steps {
+    if @notebook.is_mark_due() { @mark(@notebook.start) }
+    expect @step(heading) == :taken
+  }
+}
+
+test "steps go about 30 m on the heading, but not exactly" {
+  var walk = walk_on(hills.plane(0, 0), u64(each(0..20)))
+  walk.march(90, 24)
+  expect walk.notebook.entries[24].reckoned == Reckoning { east: 720, north: 0 }
+  expect 15 <= walk.track[24].distance_to(Place { east: 1720, north: 400 }) <= 130
+}
+
+test "steps are shorter on a climb, and slip down a slope that's crossed" {
+  var level = walk_on(hills.plane(0, 0)), sloping = walk_on(hills.plane(20, 35))
+  level.march(0, 16)
+  sloping.march(0, 16)
+  expect sloping.track[16].north < level.track[16].north
+  expect sloping.track[16].east < level.track[16].east
+}
+
+test "the ninth step has to wait for a mark" {
+  var walk = walk_on(hills.cone())
+  walk.march(0, 8)
+  expect walk.step(0) == :mark_due and walk.notebook.steps() == 8
+  walk.mark(Place { east: 0, north: 0 })
+  expect walk.step(0) == :taken
+}
+
+test "the fence stops a step, and she can turn away from it" {
+  var walk = walk_on(hills.plane(0, 0))
+  walk.march(180, 13)
+  expect walk.step(180) == :fence and walk.notebook.steps() == 13
+  expect walk.notebook.entries[13].sighting.patches.any(patch => patch.is_past_fence)
+  expect walk.step(0) == :taken
+}
+
+test "the track is given out only at the end, and nothing changes after that" {
+  var walk = walk_on(hills.cone())
+  walk.march(0, 2)
+  expect walk.true_track() is none
+  walk.claim_top()
+  expect walk.true_track()?.size == 3
+
+  walk.mark(walk.notebook.start)
+  walk.claim_top()
+  expect walk.step(0) == :walk_over
+  expect walk.notebook.marks
+    == [Mark { step: 2, place: Place { east: 1000, north: 800 }, is_top: true }]
+}
+
+test "where she marks has no effect on where she goes" (guess: Place) {
+  var one = walk_on(hills.cone()), other = walk_on(hills.cone())
+  other.mark(guess)
+  one.march(40, 5)
+  other.march(40, 5)
+  expect one.track == other.track
+}
