@@ -10,7 +10,7 @@ pub type Interval = Int where 5 <= it <= 100
 // What a cell is drawn in. A cell has only one colour, so a later ink hides an earlier one.
 pub table Ink   | color: Color       | is_bold: Bool {
   contour       | :rgb(176, 112, 56) | false
-  index_contour | :rgb(104, 52, 12)  | true
+  index_contour | :rgb(104, 52, 12)  | false
   lettering     | :rgb(0, 0, 0)      | true
 }
 
@@ -42,7 +42,7 @@ pub fn Chart.new(mountain: Mountain, columns: Size, rows: Size, zoom_on: Place? 
     west: window_start(middle.east, width, map_width) + metres_per_dot / 2.0,
     north: window_start(middle.north, height, map_height) + height - metres_per_dot / 2.0,
     metres_per_dot,
-    interval: if metres_per_dot > 14.0 { 25 } else if metres_per_dot > 6.0 { 20 } else { 10 },
+    interval: if metres_per_dot > 14.0 { 25 } else if metres_per_dot > 9.0 { 20 } else { 10 },
     cells: List.filled(columns * rows, Cell {}),
   }
 

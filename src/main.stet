@@ -6,7 +6,7 @@ import io
 import screen_io { ScreenIo }
 import terminal
 import extra/term_ui as ui
-import ./mountain { Mountain }
+import ./app { App }
 import ./view
 
 // Practise hill navigation in mist, with a contour map and a compass.
@@ -23,10 +23,11 @@ const random_seeds = 100_000
 const time_to_stop = 5s
 
 // Takes over the terminal, runs the view until it ends, and then puts the terminal back.
-fn run_on_screen(edit app: Mountain) -> ui.Ending {
+fn run_on_screen(edit state: App) -> ui.Ending {
   (ending, received) = terminal.full_screen(time_to_stop, screen => with ScreenIo = screen.io() {
-    ui.run(edit app, (edit draft, edit provider) => with ui.View = edit provider {
-      view.show(draft)
+    options = ui.Options { uses_mouse: false, uses_alt: false }
+    ui.run(edit state, options, (edit draft, edit provider) => with ui.View = edit provider {
+      view.show(edit draft)
     })
   })
 
@@ -38,8 +39,8 @@ fn run_on_screen(edit app: Mountain) -> ui.Ending {
 fn main() -> u8 {
   options = cli.read<Options>("not-the-top-yet") catch e { return cli.report(e) }
   seed = options.seed else u64(Random.below(random_seeds))
-  var app = mountain.invent(seed)
-  ending = run_on_screen(edit app) catch e {
+  var state = App(seed)
+  ending = run_on_screen(edit state) catch e {
     return io.report(1, "not-the-top-yet: can't use the terminal: {e}")
   }
 

@@ -1,15 +1,131 @@
-// What the screen shows, and what each key does.
+// Lays out the screen, and passes keys on to the App.
 import extra/term_ui as ui
+import extra/tui { Event, Frame, Style }
+import ./app { App, Key, key_for }
 import ./chart { Chart }
+import ./compass { Bearing, bearing_between, nearest_point }
+import ./geometry { Place, rounded }
 import ./mountain { Mountain }
+import ./notebook { Notebook, stride }
+import ./panel
 
-pub fn show(mountain: Mountain) {
-  ui.canvas((edit frame) => {
-    if frame.columns > 0 and frame.rows > 0 {
-      Chart(mountain, frame.columns, frame.rows).paint(edit frame)
+const least_columns = 80
+const least_rows = 24
+
+// The parts of the screen, each of which is drawn by itself.
+type Page {
+  chart: Chart,
+  side: Frame,
+  message: Text,
+  is_urgent: Bool = false,
+  keys: List<(Text, Text)>,
+}
+
+pub fn show(edit state: App) {
+  ui.with_size((columns, rows) => {
+    if ui.is_pressed(:char('q')) { ui.quit() }
+
+    // She mustn't take a step whose view she can't be shown.
+    if columns < least_columns or rows < least_rows {
+      ui.text("Make the terminal at least {least_columns} by {least_rows}, or press q to quit.")
+    } else {
+      ui.intercept_keys(event => {
+        state.press(key_of(event) else return false)
+        true
+      })
+
+      ui.canvas((edit frame) => draw(edit frame, state))
     }
   })
+}
 
-  if ui.is_pressed(:char('q'), help: "quit") { ui.quit() }
-  ui.key_help()
+fn key_of(event: Event) -> Key? {
+  match event {
+    :key(:char(letter), :plain) => key_for(letter)
+    :key(:up, mods) => if mods.has_shift { :far_up } else { :up }
+    :key(:down, mods) => if mods.has_shift { :far_down } else { :down }
+    :key(:left, mods) => if mods.has_shift { :far_left } else { :left }
+    :key(:right, mods) => if mods.has_shift { :far_right } else { :right }
+    else => none
+  }
+}
+
+fn draw(edit frame: Frame, state: App) {
+  // The canvas can be a frame behind when the terminal has just shrunk.
+  if frame.columns < least_columns or frame.rows < least_rows { return }
+
+  rows = frame.rows - 3
+  columns = min(frame.columns - panel.width - 1, chart.columns_for(rows))
+  page = walking_page(state, columns, rows)
+
+  var map = Frame.new((columns, rows))
+  page.chart.paint(edit map)
+  frame.put_frame(0, 1, map)
+  frame.put_frame(columns + 1, 1, page.side)
+  draw_title(edit frame, state.walk.seed, page.chart)
+  style = if page.is_urgent { Style { color: :yellow, bold: true } } else { Style {} }
+  frame.put(0, rows + 1, page.message, style)
+  draw_keys(edit frame, rows + 2, page.keys)
+}
+
+fn draw_title(edit frame: Frame, seed: u64, map: Chart) {
+  frame.put(0, 0, "Not the Top Yet", Style { bold: true })
+
+  // The bar is measured between the middles of its two end cells.
+  bar = "├{"─".repeat(4)}┤ {rounded(5.0 * map.metres_per_column())} m"
+  frame.append("  seed {seed}  N↑  {bar}  contours {map.interval} m", Style { dim: true })
+}
+
+fn draw_keys(edit frame: Frame, row: Int, keys: [(Text, Text)]) {
+  frame.put(0, row, "", Style {})
+  for (key, action) in keys {
+    frame.append(key, Style { bold: true })
+    frame.append(" {action}  ", Style { dim: true })
+  }
+}
+
+fn walking_page(state: App, columns: Size, rows: Size) -> Page {
+  book = state.walk.notebook
+  hill = state.walk.mountain
+  var page = Page {
+    chart: Chart(hill, columns, rows, if state.is_zoomed { book.last_mark().place } else { none }),
+    side: instruments(book, state.heading, rows),
+    message: progress(hill, book),
+    keys: [("↑", "step"), ("←→", "turn"), ("z", "zoom"), ("q", "quit")],
+  }
+
+  if state.is_at_fence {
+    page.message = "The fence at the edge of the map is in the way."
+    page.is_urgent = true
+  }
+
+  page
+}
+
+fn instruments(book: Notebook, heading: Bearing, rows: Size) -> Frame {
+  var side = Frame.new((panel.width, rows))
+  panel.draw_mist(edit side, 0, book.entries[book.steps()].sighting, nearest_point(heading))
+  panel.draw_compass(edit side, panel.mist_rows, heading)
+  panel.draw_notebook(edit side, panel.mist_rows + 3, book)
+  side
+}
+
+fn progress(hill: Mountain, book: Notebook) -> Text {
+  to_summit = course(book.last_mark().place, hill.terrain.summit.place())
+  "From {last_mark_name(book)}, the summit is {to_summit}. {paced(book)}"
+}
+
+fn last_mark_name(book: Notebook) -> Text {
+  if book.marks.is_empty() { "the start" } else { "mark {book.marks.size}" }
+}
+
+fn paced(book: Notebook) -> Text { "You've paced {stride * book.steps_since_mark()} m since." }
+
+// What she would measure on the map with the edge of her compass.
+fn course(from: Place, to: Place) -> Text {
+  if from == to {
+    "0 m away"
+  } else {
+    "{from.distance_to(to)} m on {panel.degrees(bearing_between(from, to))}"
+  }
 }
