@@ -1,6 +1,7 @@
 // What each key does. This module uses no clock, terminal or source of chance, so a walk depends
 // only on its seed and its keys.
 import ./compass { Bearing }
+import ./geometry { Place, map_height, map_width }
 import ./mountain
 import ./walk { Walk }
 
@@ -15,11 +16,20 @@ pub table Key | letter: Char {
   far_left    | 'A'
   far_right   | 'D'
   zoom        | 'z'
+  mark        | 'm'
+  cancel      | 'x'
 }
 
 pub fn key_for(letter: Char) -> Key? { Key.all.first_where(key => key.letter == letter) }
 
+// The pencil moves in metres and not in cells, so that the terminal's size can't change a walk.
+const pencil_step = 20
+const far_pencil_step = 100
+
+pub type Mode = walking | marking(pencil: Place)
+
 pub type App {
+  pub readonly mode: Mode = :walking,
   pub readonly walk: Walk,
   pub readonly heading: Bearing = 0,
   pub readonly is_zoomed: Bool = false,
@@ -32,7 +42,10 @@ pub fn App.new(seed: u64) -> App uses nothing { App { walk: Walk(seed, mountain.
 pub fn App.press(edit self, key: Key) uses nothing {
   @is_at_fence = false
   if key is :zoom { @is_zoomed = not @is_zoomed }
-  @press_walking(key)
+  match @mode {
+    :walking => @press_walking(key)
+    :marking(pencil) => @press_marking(key, pencil)
+  }
 }
 
 fn App.press_walking(edit self, key: Key) {
@@ -43,8 +56,39 @@ fn App.press_walking(edit self, key: Key) {
     :right => @turn(10)
     :far_left => @turn(-90)
     :far_right => @turn(90)
+    // Starting the pencil anywhere else would do her navigating for her.
+    :mark => @mode = :marking(@walk.notebook.last_mark().place)
     else => {}
   }
 }
 
 fn App.turn(edit self, degrees: Int) { @heading = (@heading + degrees).floor_mod(360) }
+
+fn App.press_marking(edit self, key: Key, pencil: Place) {
+  match key {
+    :mark => {
+      @walk.mark(pencil)
+      @mode = :walking
+    }
+    :cancel => @mode = :walking
+    else => {
+      (east, north) = pencil_move(key)
+      @mode = :marking(Place {
+        east: (pencil.east + east).clamp(0, map_width),
+        north: (pencil.north + north).clamp(0, map_height),
+      })
+    }
+  }
+}
+
+table pencil_move(key: Key) -> (Int, Int) {
+  :up        => (0, pencil_step)
+  :down      => (0, -pencil_step)
+  :left      => (-pencil_step, 0)
+  :right     => (pencil_step, 0)
+  :far_up    => (0, far_pencil_step)
+  :far_down  => (0, -far_pencil_step)
+  :far_left  => (-far_pencil_step, 0)
+  :far_right => (far_pencil_step, 0)
+  else       => (0, 0)
+}

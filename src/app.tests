@@ -19,3 +19,23 @@ test "a step goes on the heading" {
 test "a step into the fence is reported until the next key" {
   expect after("Awwwwwww").is_at_fence and not after("Awwwwwwwd").is_at_fence
 }
+
+test "the pencil starts on her last mark, however far she has walked" {
+  start = after("").walk.notebook.start
+  first = Place { east: start.east + 120, north: start.north - 20 }
+  expect after("Dwwwwm").mode == :marking(start)
+  expect after("DwwwwmDdsm").walk.notebook.marks.map(mark => (mark.step, mark.place))
+    == [(4, first)]
+  expect after("DwwwwmDdsmwwwm").mode == :marking(first)
+}
+
+test "the pencil stops at the edge of the map" {
+  expect after("m" + "AW".repeat(30)).mode == :marking(Place { east: 0, north: 1600 })
+  expect after("m" + "DS".repeat(30)).mode == :marking(Place { east: 2000, north: 0 })
+}
+
+test "a held key stops at the end of a leg, and cancelling a mark doesn't get past it" {
+  app = after("D" + "w".repeat(20) + "mxww")
+  expect app.walk.notebook.steps() == 8 and app.mode == :walking
+  expect after("D" + "w".repeat(20) + "mmww").walk.notebook.steps() == 10
+}

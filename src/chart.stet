@@ -12,6 +12,8 @@ pub table Ink   | color: Color       | is_bold: Bool {
   contour       | :rgb(176, 112, 56) | false
   index_contour | :rgb(104, 52, 12)  | false
   lettering     | :rgb(0, 0, 0)      | true
+  guess         | :rgb(0, 70, 225)   | true
+  pencil        | :rgb(215, 0, 175)  | true
 }
 
 type Cell { paper: Color = :usual, ink: Ink = :contour, dots: u8 = 0, letter: Char? = none }
@@ -196,6 +198,23 @@ fn Chart.write_at(edit self, column: Int, row: Int, text: Str, ink: Ink) {
     index = @cell_index(column + at, row) else continue
     @cells[index] = Cell { ..@cells[index], letter, ink }
   }
+}
+
+// Draws a cross, which shows a place to the nearest dot, where a letter would show only its cell.
+pub fn Chart.cross(edit self, place: Place, ink: Ink) {
+  (x, y) = @dot_of(place)
+  for offset in -2..=2 {
+    @plot(x + offset, y, ink)
+    @plot(x, y + offset, ink)
+  }
+}
+
+// The first dot in a new ink wipes out what the cell held, which would otherwise take that colour.
+fn Chart.plot(edit self, x: Int, y: Int, ink: Ink) {
+  index = @cell_index(x.floor_div(2), y.floor_div(4)) else return
+  edit cell = @cells[index]
+  if cell.ink != ink or cell.letter is not none { cell = Cell { paper: cell.paper, ink } }
+  cell.dots |= dot_bit(x, y)
 }
 
 fn Chart.cell_index(self, column: Int, row: Int) -> Int? {

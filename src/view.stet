@@ -41,11 +41,13 @@ pub fn show(edit state: App) {
 
 fn key_of(event: Event) -> Key? {
   match event {
-    :key(:char(letter), :plain) => key_for(letter)
+    :key(:char(' '), :plain) | :key(:enter, _) => :mark
+    :key(:escape, _) => :cancel
     :key(:up, mods) => if mods.has_shift { :far_up } else { :up }
     :key(:down, mods) => if mods.has_shift { :far_down } else { :down }
     :key(:left, mods) => if mods.has_shift { :far_left } else { :left }
     :key(:right, mods) => if mods.has_shift { :far_right } else { :right }
+    :key(:char(letter), :plain) => key_for(letter)
     else => none
   }
 }
@@ -56,7 +58,10 @@ fn draw(edit frame: Frame, state: App) {
 
   rows = frame.rows - 3
   columns = min(frame.columns - panel.width - 1, chart.columns_for(rows))
-  page = walking_page(state, columns, rows)
+  page = match state.mode {
+    :walking => walking_page(state, columns, rows)
+    :marking(pencil) => marking_page(state, pencil, columns, rows)
+  }
 
   var map = Frame.new((columns, rows))
   page.chart.paint(edit map)
@@ -86,20 +91,48 @@ fn draw_keys(edit frame: Frame, row: Int, keys: [(Text, Text)]) {
 
 fn walking_page(state: App, columns: Size, rows: Size) -> Page {
   book = state.walk.notebook
-  hill = state.walk.mountain
   var page = Page {
-    chart: Chart(hill, columns, rows, if state.is_zoomed { book.last_mark().place } else { none }),
+    chart: marked_chart(state, book.last_mark().place, columns, rows),
     side: instruments(book, state.heading, rows),
-    message: progress(hill, book),
-    keys: [("↑", "step"), ("←→", "turn"), ("z", "zoom"), ("q", "quit")],
+    message: progress(state.walk.mountain, book),
+    keys: [("↑", "step"), ("←→", "turn"), ("m", "mark"), ("z", "zoom"), ("q", "quit")],
   }
 
-  if state.is_at_fence {
+  if book.is_mark_due() {
+    page.message = "Time to stop. Press m, and mark where you think you are."
+    page.is_urgent = true
+  } else if state.is_at_fence {
     page.message = "The fence at the edge of the map is in the way."
     page.is_urgent = true
   }
 
   page
+}
+
+fn marking_page(state: App, pencil: Place, columns: Size, rows: Size) -> Page {
+  book = state.walk.notebook
+  var map = marked_chart(state, pencil, columns, rows)
+  map.cross(pencil, :pencil)
+  measured = course(book.last_mark().place, pencil)
+  Page {
+    chart: map,
+    side: instruments(book, state.heading, rows),
+    message: "From {last_mark_name(book)}, the pencil is {measured}. {paced(book)}",
+    keys: [
+      ("arrows", "pencil"),
+      ("Shift", "further"),
+      ("Enter", "I'm here"),
+      ("Esc", "cancel"),
+      ("z", "zoom"),
+    ],
+  }
+}
+
+// Returns the map with her marks numbered on it. If it's zoomed, it shows the part around `focus`.
+fn marked_chart(state: App, focus: Place, columns: Size, rows: Size) -> Chart {
+  var map = Chart(state.walk.mountain, columns, rows, if state.is_zoomed { focus } else { none })
+  for index, mark in state.walk.notebook.marks { map.write(mark.place, "{index + 1}", :guess) }
+  map
 }
 
 fn instruments(book: Notebook, heading: Bearing, rows: Size) -> Frame {

@@ -48,3 +48,17 @@ test "a screen of any size can be drawn" {
   (columns, rows) = (each(0, 1, 80, 81, 250), each(0, 1, 24, 70))
   expect screen_after("w", size: (columns, rows)).contains("▲999") == (columns > 1 and rows > 1)
 }
+
+test "a mark is asked for after a leg, measured with the pencil, and numbered on the map" {
+  leg = "Dwwwwwwww"
+  expect screen_after(leg).contains("Press m")
+  expect screen_after(leg + "mDDdd").contains("the pencil is 240 m on 090°. You've paced 240 m")
+  marked = screen_after(leg + "\rDDdd\r")
+  expect marked.contains("From mark 1") and marked.lines()[14].char_list()[9] == '1'
+  expect screen_after(leg + " DD\x1b") == screen_after(leg)
+}
+
+test "the pencil can be seen to move by one step on the smallest screen" {
+  maps = ["m", "mw", "md"].map(keys => screen_after(keys).lines()[1..22].join("\n"))
+  expect maps[0] != maps[1] and maps[0] != maps[2]
+}
