@@ -1,0 +1,171 @@
+// Finds the things that a walker saw which can't be squared with a mark that she made.
+//
+// This module isn't given her true track. It has only what she had: the map and her notebook.
+import ./compass { Point }
+import ./geometry { Node, Place, last_column, last_row, place_at, spacing }
+import ./ground { Reading, Rise, Slope, read }
+import ./notebook { Entry, Mark, max_drift, steps_per_leg }
+import ./terrain { Terrain }
+
+// A mark counts as right if it's within this many metres.
+pub const tolerance = 40
+
+// Nobody can read a map more finely than this, so smaller differences are never held against her.
+const degrees_margin = 4
+const rise_margin = 4
+
+// One thing that the screen told her.
+pub type Sign = slope(Slope) | rim(Point, Rise)
+
+pub type Objection =
+  // Her mark puts that step at `place`, and the map has no such ground within `reach` metres.
+  | not_on_map(place: Place, reach: Int)
+  // She said that she was on the summit, with higher ground in sight.
+  | above_the_top
+
+pub data Clue { step: Size, sign: Sign, objection: Objection }
+
+// Whether a sign was on the screen as she made her mark. The notebook lists the slope at each step
+// of a leg, but the figures round the mist are only for where she stands.
+pub spec fn was_shown(entries: [Entry], mark: Mark, clue: Clue) -> Bool {
+  clue.step <= mark.step < entries.size and match clue.sign {
+    :slope(slope) =>
+      mark.step - clue.step < steps_per_leg and slope == entries[clue.step].sighting.reading.slope
+    :rim(point, rise) =>
+      clue.step == mark.step and rise == entries[clue.step].sighting.reading.rise_to(point)
+  }
+}
+
+// Whether the clue's objection allows for all the drift since its step, and is true of the map.
+pub spec fn is_fair(terrain: Terrain, entries: [Entry], mark: Mark, clue: Clue) -> Bool {
+  clue.objection is :not_on_map(place, reach)
+    and place.east
+      == mark.place.east - (entries[mark.step].reckoned.east - entries[clue.step].reckoned.east)
+    and place.north
+      == mark.place.north - (entries[mark.step].reckoned.north - entries[clue.step].reckoned.north)
+    and reach == tolerance + max_drift * (mark.step - clue.step)
+    and is_absent(terrain, clue.sign, place, reach)
+}
+
+pub spec fn is_absent(terrain: Terrain, sign: Sign, place: Place, reach: Int) -> Bool {
+  every node: Node {
+    if is_near(node.column, place.east, reach) and is_near(node.row, place.north, reach) {
+      not could_pass_for(read(terrain, node), sign)
+    }
+  }
+}
+
+// Whether this line of nodes is the nearest to some point that's within reach.
+spec fn is_near(line: Int, metres: Int, reach: Int) -> Bool {
+  metres - reach - spacing / 2 < line * spacing <= metres + reach + spacing / 2
+}
+
+pub fn could_pass_for(reading: Reading, sign: Sign) -> Bool {
+  match sign {
+    :rim(point, rise) => (reading.rise_to(point) - rise).abs() <= rise_margin
+    :slope(slope) => {
+      (reading.slope.degrees - slope.degrees).abs() <= degrees_margin
+        and fall_alike(reading.slope, slope)
+    }
+  }
+}
+
+// Slopes fall alike if they're no more than one point apart, or if either is too gentle to tell.
+fn fall_alike(one: Slope, other: Slope) -> Bool {
+  (some(way), some(other_way)) = (one.falls, other.falls) else return true
+  (Int(way) - Int(other_way)).abs() is 0 | 1 | 7
+}
+
+// Returns the clues in the order that she met them.
+pub fn against(terrain: Terrain, entries: [Entry], mark: Mark) -> List<Clue> {
+  require mark.step < entries.size
+  claim every clue in result {
+    was_shown(entries, mark, clue) and is_fair(terrain, entries, mark, clue)
+  }
+
+  var clues = List<Clue>()
+  for step in max(mark.step + 1 - steps_per_leg, 0)..mark.step + 1 {
+    sign: Sign = :slope(entries[step].sighting.reading.slope)
+    if weigh(terrain, entries, mark, step, sign) is some(clue) { clues.push(clue) }
+  }
+
+  // The eight figures round the mist mostly tell one story, so only the most telling is cited.
+  seen = entries[mark.step].sighting.reading
+  expected = read(terrain, mark.place.nearest_node())
+  for point in Point.all.sorted_by(way => -(seen.rise_to(way) - expected.rise_to(way)).abs()) {
+    if weigh(terrain, entries, mark, mark.step, :rim(point, seen.rise_to(point))) is some(clue) {
+      clues.push(clue)
+      break
+    }
+  }
+
+  clues
+}
+
+fn weigh(terrain: Terrain, entries: [Entry], mark: Mark, step: Size, sign: Sign) -> Clue? {
+  require step <= mark.step < entries.size
+  claim if result is some(clue) {
+    clue.step == step and clue.sign == sign and is_fair(terrain, entries, mark, clue)
+  }
+
+  place = try implied_place(entries, mark, step)
+  reach = tolerance + max_drift * (mark.step - step)
+  if is_on_map_near(terrain, sign, place, reach) { return none }
+  Clue { step, sign, objection: :not_on_map(place, reach) }
+}
+
+// Works back from a mark by compass and pace. Returns none if that leads off the map.
+fn implied_place(entries: [Entry], mark: Mark, step: Size) -> Place? {
+  at_mark = entries[mark.step].reckoned
+  at_step = entries[step].reckoned
+  place_at(
+    mark.place.east - (at_mark.east - at_step.east),
+    mark.place.north - (at_mark.north - at_step.north),
+  )
+}
+
+fn is_on_map_near(terrain: Terrain, sign: Sign, place: Place, reach: Size) -> Bool {
+  claim result == not is_absent(terrain, sign, place, reach)
+
+  (west, east) = lines_near(place.east, reach, last_column)
+  (south, north) = lines_near(place.north, reach, last_row)
+  for row in south..north {
+    invariant every node: Node {
+      if south <= node.row < row and west <= node.column < east {
+        not could_pass_for(read(terrain, node), sign)
+      }
+    }
+
+    for column in west..east {
+      invariant every node: Node {
+        if node.row == row and west <= node.column < column {
+          not could_pass_for(read(terrain, node), sign)
+        }
+      }
+
+      if could_pass_for(read(terrain, Node { column, row }), sign) { return true }
+    }
+  }
+
+  false
+}
+
+// Returns the first line of nodes that's within reach, and the one after the last.
+fn lines_near(metres: Int, reach: Int, last_line: Int) -> (Int, Int) {
+  first = (metres - reach + spacing / 2).floor_div(spacing)
+  last = (metres + reach + spacing / 2).floor_div(spacing)
+  (max(first, 0), min(last, last_line) + 1)
+}
+
+// Returns the highest ground in sight, if she called this the top and it was above her.
+pub fn higher_ground(entries: [Entry], mark: Mark) -> Clue? {
+  require mark.step < entries.size
+  claim if result is some(clue) {
+    was_shown(entries, mark, clue) and mark.is_top and clue.sign is :rim(_, rise) and rise > 0
+  }
+
+  seen = entries[mark.step].sighting.reading
+  highest = try Point.all.max_by(point => seen.rise_to(point))
+  if not mark.is_top or seen.rise_to(highest) <= 0 { return none }
+  Clue { step: mark.step, sign: :rim(highest, seen.rise_to(highest)), objection: :above_the_top }
+}

@@ -1,0 +1,68 @@
+import ./ground
+import ./hills
+import ./notebook { Reckoning }
+
+// The notebook of someone who walks north from a place with no drift at all.
+fn northward(terrain: Terrain, east: Int, north: Int, steps: Int) -> List<Entry> {
+  List.filled_by(steps + 1, step => Entry {
+    heading: 0,
+    reckoned: Reckoning { north: 30 * step },
+    sighting: Frozen.of(
+      ground.look(terrain, Place { east, north: north + 30 * step }.nearest_node())
+    ),
+  })
+}
+
+fn mark_at(step: Size, east: Int, north: Int) -> Mark {
+  Mark { step, place: Place { east, north } }
+}
+
+test "a mark on the wrong side of a hill is contradicted by each step of the leg" {
+  cone = hills.cone()
+  clues = against(cone, northward(cone, 600, 500, 12), mark_at(12, 1400, 860))
+  expect clues.map(clue => clue.step) == [5, 6, 7, 8, 9, 10, 11, 12, 12]
+  expect clues[0] == Clue {
+    step: 5,
+    sign: :slope(Slope { falls: :west, degrees: 17 }),
+    objection: :not_on_map(Place { east: 1400, north: 650 }, 82),
+  }
+
+  expect clues[8].sign == :rim(:east, 18)
+}
+
+test "what she saw after a mark isn't held against it" {
+  cone = hills.cone()
+  entries = northward(cone, 1000, 500, 20)
+  expect against(cone, entries, mark_at(3, 1000, 300)).is_empty()
+  expect not against(cone, entries, mark_at(16, 1000, 690)).is_empty()
+}
+
+test "ground that looks the same everywhere contradicts no mark" (place: Place) {
+  plane = hills.plane(10, 20)
+  expect against(plane, northward(plane, 500, 500, 8), Mark { step: 8, place }).is_empty()
+}
+
+test "small differences aren't clues" {
+  reading = Reading { slope: Slope { falls: :north, degrees: 10 }, rim: [-10, 0, 0, 0, 0, 0, 0, 0] }
+  expect could_pass_for(reading, :slope(Slope {
+    falls: each(:north_west, :north_east),
+    degrees: each(6, 14),
+  }))
+
+  expect not could_pass_for(reading, :slope(Slope { falls: :north, degrees: each(5, 15) }))
+  expect not could_pass_for(reading, :slope(Slope {
+    falls: each(:east, :south, :west),
+    degrees: 10,
+  }))
+
+  expect could_pass_for(reading, :rim(:north, -6)) and not could_pass_for(reading, :rim(:north, -5))
+}
+
+test "higher ground in sight is a clue only against calling this the top" {
+  cone = hills.cone()
+  entries = northward(cone, 1000, 680, 4)
+  top = Mark { ..mark_at(0, 1000, 800), is_top: true }
+  expect higher_ground(entries, top)?.sign == :rim(:north, 18)
+  expect higher_ground(entries, Mark { ..top, is_top: false }) is none
+  expect higher_ground(entries, Mark { ..top, step: 4 }) is none
+}
