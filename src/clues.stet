@@ -14,8 +14,9 @@ pub const tolerance = 40
 const degrees_margin = 4
 const rise_margin = 4
 
-// One thing that the screen told her.
-pub type Sign = slope(Slope) | rim(Point, Rise)
+// One thing that the screen told her. `rim` has the figures on two opposite sides of the mist,
+// since it takes both to tell a long shoulder from a pointed summit.
+pub type Sign = slope(Slope) | rim(toward: Point, ahead: Rise, behind: Rise)
 
 pub type Objection =
   // Her mark puts that step at `place`, and the map has no such ground within `reach` metres.
@@ -31,8 +32,9 @@ pub spec fn was_shown(entries: [Entry], mark: Mark, clue: Clue) -> Bool {
   clue.step <= mark.step < entries.size and match clue.sign {
     :slope(slope) =>
       mark.step - clue.step < steps_per_leg and slope == entries[clue.step].sighting.reading.slope
-    :rim(point, rise) =>
-      clue.step == mark.step and rise == entries[clue.step].sighting.reading.rise_to(point)
+    :rim(point, ahead, behind) => clue.step == mark.step
+      and ahead == entries[clue.step].sighting.reading.rise_to(point)
+      and behind == entries[clue.step].sighting.reading.rise_to(point.turned(4))
   }
 }
 
@@ -62,7 +64,10 @@ spec fn is_near(line: Int, metres: Int, reach: Int) -> Bool {
 
 pub fn could_pass_for(reading: Reading, sign: Sign) -> Bool {
   match sign {
-    :rim(point, rise) => (reading.rise_to(point) - rise).abs() <= rise_margin
+    :rim(point, ahead, behind) => {
+      (reading.rise_to(point) - ahead).abs() <= rise_margin
+        and (reading.rise_to(point.turned(4)) - behind).abs() <= rise_margin
+    }
     :slope(slope) => {
       (reading.slope.degrees - slope.degrees).abs() <= degrees_margin
         and fall_alike(reading.slope, slope)
@@ -89,17 +94,21 @@ pub fn against(terrain: Terrain, entries: [Entry], mark: Mark) -> List<Clue> {
     if weigh(terrain, entries, mark, step, sign) is some(clue) { clues.push(clue) }
   }
 
-  // The eight figures round the mist mostly tell one story, so only the most telling is cited.
+  // The eight figures round the mist mostly tell one story, so only one pair is cited.
   seen = entries[mark.step].sighting.reading
   expected = read(terrain, mark.place.nearest_node())
   for point in Point.all.sorted_by(way => -(seen.rise_to(way) - expected.rise_to(way)).abs()) {
-    if weigh(terrain, entries, mark, mark.step, :rim(point, seen.rise_to(point))) is some(clue) {
+    if weigh(terrain, entries, mark, mark.step, rim_sign(seen, point)) is some(clue) {
       clues.push(clue)
       break
     }
   }
 
   clues
+}
+
+fn rim_sign(reading: Reading, toward: Point) -> Sign {
+  :rim(toward, reading.rise_to(toward), reading.rise_to(toward.turned(4)))
 }
 
 fn weigh(terrain: Terrain, entries: [Entry], mark: Mark, step: Size, sign: Sign) -> Clue? {
@@ -161,11 +170,11 @@ fn lines_near(metres: Int, reach: Int, last_line: Int) -> (Int, Int) {
 pub fn higher_ground(entries: [Entry], mark: Mark) -> Clue? {
   require mark.step < entries.size
   claim if result is some(clue) {
-    was_shown(entries, mark, clue) and mark.is_top and clue.sign is :rim(_, rise) and rise > 0
+    was_shown(entries, mark, clue) and mark.is_top and clue.sign is :rim(_, rise, _) and rise > 0
   }
 
   seen = entries[mark.step].sighting.reading
   highest = try Point.all.max_by(point => seen.rise_to(point))
   if not mark.is_top or seen.rise_to(highest) <= 0 { return none }
-  Clue { step: mark.step, sign: :rim(highest, seen.rise_to(highest)), objection: :above_the_top }
+  Clue { step: mark.step, sign: rim_sign(seen, highest), objection: :above_the_top }
 }

@@ -27,7 +27,7 @@ test "a mark on the wrong side of a hill is contradicted by each step of the leg
     objection: :not_on_map(Place { east: 1400, north: 650 }, 82),
   }
 
-  expect clues[8].sign == :rim(:east, 18)
+  expect clues[8].sign == :rim(:east, 18, -18)
 }
 
 test "what she saw after a mark isn't held against it" {
@@ -55,14 +55,16 @@ test "small differences aren't clues" {
     degrees: 10,
   }))
 
-  expect could_pass_for(reading, :rim(:north, -6)) and not could_pass_for(reading, :rim(:north, -5))
+  expect could_pass_for(reading, :rim(:north, -6, 4))
+    and not could_pass_for(reading, :rim(:north, -5, 0))
+  expect not could_pass_for(reading, :rim(:north, -10, 5))
 }
 
 test "higher ground in sight is a clue only against calling this the top" {
   cone = hills.cone()
   entries = northward(cone, 1000, 680, 4)
   top = Mark { ..mark_at(0, 1000, 800), is_top: true }
-  expect higher_ground(entries, top)?.sign == :rim(:north, 18)
+  expect higher_ground(entries, top)?.sign == :rim(:north, 18, -18)
   expect higher_ground(entries, Mark { ..top, is_top: false }) is none
   expect higher_ground(entries, Mark { ..top, step: 4 }) is none
 }

@@ -64,6 +64,7 @@ pub fn Walk.new(seed: u64, take mountain: Mountain) -> Walk {
 
 pub fn Walk.true_track(self) -> [Place]? {
   claim (result is not none) == @is_over
+  claim if result is some(places) { is_record_of(@mountain.terrain, @notebook.entries, places) }
 
   if @is_over { @track[..] } else { none }
 }

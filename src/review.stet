@@ -1,0 +1,125 @@
+// Sets each mark of a finished walk beside the truth, and beside what the walker was shown.
+import ./clues { Clue, is_fair, tolerance, was_shown }
+import ./geometry { Place, rounded }
+import ./ground
+import ./notebook { Entry, Mark, Notebook }
+import ./terrain { Terrain }
+import ./walk { Walk, is_record_of }
+
+// A mark is called contradictory if it has any clues against it.
+pub data Verdict { mark: Mark, was_at: Place, clues: List<Clue> }
+
+pub data Review { track: List<Place>, verdicts: List<Verdict> }
+
+// Returns none until the walk is over.
+pub fn of(walk: Walk) -> Review? uses nothing {
+  claim (result is not none) == walk.is_over
+  claim if result is some(review) {
+    review.verdicts.size == walk.notebook.marks.size and every at, verdict in review.verdicts {
+      verdict.mark == walk.notebook.marks[at]
+        and verdict.was_at == review.track[verdict.mark.step]
+        and is_honest(walk.mountain.terrain, walk.notebook.entries, verdict)
+    }
+  }
+
+  track = try walk.true_track()
+  verdicts = walk.notebook.marks.map(
+    mark => judge(walk.mountain.terrain, walk.notebook.entries, track, mark)
+  )
+  Review { track: copy track, verdicts }
+}
+
+spec fn is_honest(terrain: Terrain, entries: [Entry], verdict: Verdict) -> Bool {
+  // Everything that's cited was shown to her, and really is at odds with her mark.
+  every clue in verdict.clues {
+    was_shown(entries, verdict.mark, clue) and match clue.objection {
+      :not_on_map(_, _) => is_fair(terrain, entries, verdict.mark, clue)
+      :above_the_top => verdict.mark.is_top and clue.sign is :rim(_, rise, _) and rise > 0
+    }
+  }
+    // The harm that must never happen: being told off for a guess that was right.
+    and if is_close(verdict.mark.place, verdict.was_at) { verdict.clues.is_empty() }
+}
+
+fn judge(terrain: Terrain, entries: [Entry], track: [Place], mark: Mark) -> Verdict {
+  proved require is_record_of(terrain, entries, track), mark.step < entries.size
+  claim result.mark == mark
+    and result.was_at == track[mark.step]
+    and is_honest(terrain, entries, result)
+
+  was_at = track[mark.step]
+  var found = clues.against(terrain, entries, mark)
+  prove if is_close(mark.place, was_at) { found.is_empty() } by {
+    if not found.is_empty() {
+      right_mark_has_no_clue(terrain, entries, track, mark, found[0])
+    }
+  }
+
+  // A few paces short of the summit there's still higher ground, but that counts as reaching it.
+  if not is_close(mark.place, was_at) and clues.higher_ground(entries, mark) is some(clue) {
+    found.push(clue)
+  }
+
+  Verdict { mark, was_at, clues: found }
+}
+
+// If a mark is right, then where she really stood at an earlier step is within a clue's reach, and
+// the ground there is exactly what she saw.
+proof fn right_mark_has_no_clue(
+  terrain: Terrain,
+  entries: [Entry],
+  track: [Place],
+  mark: Mark,
+  clue: Clue,
+) {
+  require is_record_of(terrain, entries, track)
+  require was_shown(entries, mark, clue), is_fair(terrain, entries, mark, clue)
+  claim not is_close(mark.place, track[mark.step])
+
+  prove clues.could_pass_for(ground.read(terrain, track[clue.step].nearest_node()), clue.sign)
+}
+
+// Whether the distance between two places, to the nearest metre, is within the tolerance.
+fn is_close(one: Place, other: Place) -> Bool {
+  claim if result {
+    (one.east - other.east).abs() <= tolerance and (one.north - other.north).abs() <= tolerance
+  }
+
+  east = one.east - other.east
+  north = one.north - other.north
+  east * east + north * north <= tolerance * (tolerance + 1)
+}
+
+pub fn Verdict.is_right(self) -> Bool { is_close(@mark.place, @was_at) }
+
+// Returns where she believed she was at each step. Each leg keeps the shape that she steered, and
+// is stretched evenly so that it ends on her mark. The result may stray off the map.
+pub fn believed_track(book: Notebook) -> List<(Int, Int)> {
+  var points: List<(Int, Int)> = [(book.start.east, book.start.north)]
+  var from = Mark { step: 0, place: book.start }
+  for mark in book.marks {
+    (end_east, end_north) = reckon(book, from, mark.step)
+    for step in from.step + 1..mark.step {
+      (east, north) = reckon(book, from, step)
+      part = F64(step - from.step) / F64(mark.step - from.step)
+      points.push(
+        (
+          east + rounded(part * F64(mark.place.east - end_east)),
+          north + rounded(part * F64(mark.place.north - end_north)),
+        )
+      )
+    }
+
+    points.push((mark.place.east, mark.place.north))
+    from = mark
+  }
+
+  for step in from.step + 1..=book.steps() { points.push(reckon(book, from, step)) }
+  points
+}
+
+fn reckon(book: Notebook, from: Mark, step: Int) -> (Int, Int) {
+  before = book.entries[from.step].reckoned
+  after = book.entries[step].reckoned
+  (from.place.east + after.east - before.east, from.place.north + after.north - before.north)
+}
