@@ -3,21 +3,26 @@
 import ./compass { Bearing }
 import ./geometry { Place, map_height, map_width }
 import ./mountain
+import ./review { Review, Verdict }
 import ./walk { Walk }
 
 // Each key has a letter. The arrows, Enter and Esc are other names for some of them.
-pub table Key | letter: Char {
-  up          | 'w'
-  down        | 's'
-  left        | 'a'
-  right       | 'd'
-  far_up      | 'W'
-  far_down    | 'S'
-  far_left    | 'A'
-  far_right   | 'D'
-  zoom        | 'z'
-  mark        | 'm'
-  cancel      | 'x'
+pub table Key   | letter: Char {
+  up            | 'w'
+  down          | 's'
+  left          | 'a'
+  right         | 'd'
+  far_up        | 'W'
+  far_down      | 'S'
+  far_left      | 'A'
+  far_right     | 'D'
+  zoom          | 'z'
+  mark          | 'm'
+  cancel        | 'x'
+  top           | 't'
+  give_up       | 'g'
+  yes           | 'y'
+  next_mountain | 'n'
 }
 
 pub fn key_for(letter: Char) -> Key? { Key.all.first_where(key => key.letter == letter) }
@@ -26,7 +31,14 @@ pub fn key_for(letter: Char) -> Key? { Key.all.first_where(key => key.letter == 
 const pencil_step = 20
 const far_pencil_step = 100
 
-pub type Mode = walking | marking(pencil: Place)
+pub type Mode = walking | marking(pencil: Place) | confirming(Ending) | reviewing(Browser)
+
+pub type Ending = on_top | giving_up
+
+// Page 0 of the review is its summary, and page n is about mark n. `clue` is the one that's shown.
+pub data Browser { review: Frozen<Review>, page: Size = 0, clue: Size = 0 }
+
+pub fn Browser.verdict(self) -> read Verdict? { @review.verdicts.get(@page - 1) }
 
 pub type App {
   pub readonly mode: Mode = :walking,
@@ -45,6 +57,12 @@ pub fn App.press(edit self, key: Key) uses nothing {
   match @mode {
     :walking => @press_walking(key)
     :marking(pencil) => @press_marking(key, pencil)
+    :confirming(ending) => if key is :yes { @finish(ending) } else { @mode = :walking }
+    :reviewing(browser) => if key is :next_mountain {
+      self = App(@walk.seed +% 1)
+    } else {
+      @mode = :reviewing(browser.after(key))
+    }
   }
 }
 
@@ -58,6 +76,8 @@ fn App.press_walking(edit self, key: Key) {
     :far_right => @turn(90)
     // Starting the pencil anywhere else would do her navigating for her.
     :mark => @mode = :marking(@walk.notebook.last_mark().place)
+    :top => @mode = :confirming(:on_top)
+    :give_up => @mode = :confirming(:giving_up)
     else => {}
   }
 }
@@ -91,4 +111,28 @@ table pencil_move(key: Key) -> (Int, Int) {
   :far_left  => (-far_pencil_step, 0)
   :far_right => (far_pencil_step, 0)
   else       => (0, 0)
+}
+
+fn App.finish(edit self, ending: Ending) {
+  match ending {
+    :on_top => @walk.claim_top()
+    :giving_up => @walk.give_up()
+  }
+
+  finished = review.of(@walk) else panic("the walk has just ended")
+  @mode = :reviewing(Browser { review: Frozen.of(finished) })
+  @is_zoomed = false
+}
+
+// The pages go round in a ring, and so do a page's clues.
+fn Browser.after(self, key: Key) -> Browser {
+  pages = @review.verdicts.size + 1
+  clues = max(@verdict()?.clues.size else 0, 1)
+  match key {
+    :left | :far_left => Browser { review: @review, page: (@page - 1).floor_mod(pages) }
+    :right | :far_right => Browser { review: @review, page: (@page + 1) % pages }
+    :up | :far_up => Browser { ..self, clue: (@clue - 1).floor_mod(clues) }
+    :down | :far_down => Browser { ..self, clue: (@clue + 1) % clues }
+    else => self
+  }
 }

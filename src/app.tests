@@ -39,3 +39,18 @@ test "a held key stops at the end of a leg, and cancelling a mark doesn't get pa
   expect app.walk.notebook.steps() == 8 and app.mode == :walking
   expect after("D" + "w".repeat(20) + "mmww").walk.notebook.steps() == 10
 }
+
+test "the walk ends only if she confirms it" {
+  ending = each("t", "g")
+  expect after("w{ending}y").walk.is_over and after("w{ending}y").mode is :reviewing(_)
+  expect after("w{ending}{each("x", "w", "m")}").walk == after("w").walk
+  expect after("wy").walk == after("w").walk
+}
+
+test "the review's pages go round, and only the review has a next mountain" {
+  expect after("mmwtyd").mode is :reviewing(Browser { page: 1, .. })
+  expect after("mmwtya").mode is :reviewing(Browser { page: 2, .. })
+  expect after("mmwtyad").mode is :reviewing(Browser { page: 0, .. })
+  expect after("gyadws").mode is :reviewing(Browser { page: 0, clue: 0, .. })
+  expect after("wn").walk.seed == 1 and after("wgyn") == App(2)
+}

@@ -2,6 +2,7 @@
 import extra/tui { Color, Frame, Style }
 import ./geometry { Place, map_height, map_width, place_at, rounded }
 import ./mountain { Mountain }
+import ./notebook { Mark }
 import ./terrain { Height, Terrain }
 
 // The height between contours, in metres.
@@ -14,6 +15,8 @@ pub table Ink   | color: Color       | is_bold: Bool {
   lettering     | :rgb(0, 0, 0)      | true
   guess         | :rgb(0, 70, 225)   | true
   pencil        | :rgb(215, 0, 175)  | true
+  truth         | :rgb(215, 0, 0)    | true
+  both_tracks   | :rgb(125, 0, 160)  | true
 }
 
 type Cell { paper: Color = :usual, ink: Ink = :contour, dots: u8 = 0, letter: Char? = none }
@@ -85,9 +88,9 @@ fn Chart.place_of_dot(self, x: Int, y: Int) -> Place? {
   place_at(rounded(@west + F64(x) * @metres_per_dot), rounded(@north - F64(y) * @metres_per_dot))
 }
 
-fn Chart.dot_of(self, place: Place) -> (Int, Int) {
-  x = (F64(place.east) - @west) / @metres_per_dot
-  y = (@north - F64(place.north)) / @metres_per_dot
+fn Chart.dot_at(self, east: Int, north: Int) -> (Int, Int) {
+  x = (F64(east) - @west) / @metres_per_dot
+  y = (@north - F64(north)) / @metres_per_dot
 
   // A place on the very edge of the map is half a dot out, and belongs to the outermost dot.
   (dot_within(x, 2 * @columns), dot_within(y, 4 * @rows))
@@ -146,8 +149,15 @@ const braille_bits: [[u8; 2]; 4] = [[0x01, 0x08], [0x02, 0x10], [0x04, 0x20], [0
 
 fn dot_bit(x: Int, y: Int) -> u8 { braille_bits[y % 4][x % 2] }
 
+// The height goes to the right of its symbol, or to the left if the edge would cut it short.
 fn Chart.spot_height(edit self, terrain: Terrain, place: Place, symbol: Str) {
-  @write(place, "{symbol}{(terrain.height_at(place) + 50) / 100}", :lettering)
+  (column, row) = @cell_at(place)
+  if @cell_index(column, row) is none { return }
+
+  metres = "{(terrain.height_at(place) + 50) / 100}"
+  first = if column + metres.size < @columns { column + 1 } else { column - metres.size }
+  @write_at(first, row, metres, :lettering)
+  @write_at(column, row, symbol, :lettering)
 }
 
 // Writes heights on the index contours where they run across the page, well clear of other text.
@@ -187,33 +197,81 @@ fn Chart.is_clear_around(self, column: Int, row: Int) -> Bool {
   true
 }
 
-// Writes text whose first character is on this place.
+// Writes text whose first character is on this place, or as near to it as the edge allows.
 pub fn Chart.write(edit self, place: Place, text: Str, ink: Ink) {
-  (x, y) = @dot_of(place)
-  @write_at(x.floor_div(2), y.floor_div(4), text, ink)
+  (column, row) = @cell_at(place)
+  if @cell_index(column, row) is none { return }
+  @write_at(min(column, @columns - text.char_count()), row, text, ink)
+}
+
+fn Chart.cell_at(self, place: Place) -> (Int, Int) {
+  (x, y) = @dot_at(place.east, place.north)
+  (x.floor_div(2), y.floor_div(4))
 }
 
 fn Chart.write_at(edit self, column: Int, row: Int, text: Str, ink: Ink) {
-  for at, letter in text.char_list() {
+  letters = text.char_list()
+  gap = if letters.any(letter => letter.is_digit()) { 1 } else { 0 }
+  for covered in column - gap..column + letters.size + gap { @erase_number(covered, row) }
+  for at, letter in letters {
     index = @cell_index(column + at, row) else continue
     @cells[index] = Cell { ..@cells[index], letter, ink }
   }
 }
 
+// A number that's partly covered, or runs into another, would be misread, so all of it has to go.
+fn Chart.erase_number(edit self, column: Int, row: Int) {
+  index = @cell_index(column, row) else return
+  if @cells[index].letter?.is_digit() != true { return }
+  @cells[index] = Cell { ..@cells[index], letter: none, ink: :contour }
+  @erase_number(column - 1, row)
+  @erase_number(column + 1, row)
+}
+
+// Numbers her marks, but never at the cost of the summit's symbol.
+pub fn Chart.number_marks(edit self, marks: [Mark], summit: Place) {
+  for index, mark in marks { @write(mark.place, "{index + 1}", :guess) }
+  @write(summit, "▲", :lettering)
+}
+
 // Draws a cross, which shows a place to the nearest dot, where a letter would show only its cell.
 pub fn Chart.cross(edit self, place: Place, ink: Ink) {
-  (x, y) = @dot_of(place)
+  (x, y) = @dot_at(place.east, place.north)
   for offset in -2..=2 {
     @plot(x + offset, y, ink)
     @plot(x, y + offset, ink)
   }
 }
 
+// Joins points that are given in metres, and may be off the map.
+pub fn Chart.draw_track(edit self, points: [(Int, Int)], ink: Ink) {
+  for at in 1..points.size {
+    (from_x, from_y) = @dot_at(points[at - 1].0, points[at - 1].1)
+    (to_x, to_y) = @dot_at(points[at].0, points[at].1)
+    length = max(max((to_x - from_x).abs(), (to_y - from_y).abs()), 1)
+    for done in 0..=length {
+      part = F64(done) / F64(length)
+      @plot(
+        from_x + rounded(part * F64(to_x - from_x)),
+        from_y + rounded(part * F64(to_y - from_y)),
+        ink,
+      )
+    }
+  }
+}
+
 // The first dot in a new ink wipes out what the cell held, which would otherwise take that colour.
+// But a cell that both tracks cross keeps the dots of both.
 fn Chart.plot(edit self, x: Int, y: Int, ink: Ink) {
   index = @cell_index(x.floor_div(2), y.floor_div(4)) else return
+  @erase_number(x / 2, y / 4)
   edit cell = @cells[index]
-  if cell.ink != ink or cell.letter is not none { cell = Cell { paper: cell.paper, ink } }
+  if cell.letter is none and cell.ink is :guess | :both_tracks and ink is :truth {
+    cell.ink = :both_tracks
+  } else if cell.ink != ink or cell.letter is not none {
+    cell = Cell { paper: cell.paper, ink }
+  }
+
   cell.dots |= dot_bit(x, y)
 }
 

@@ -76,3 +76,26 @@ test "every corner of the map is on the chart, zoomed or not" {
   row = if corner.north == 0 { 19 } else { 0 }
   expect painted(chart)[row][if corner.east == 0 { 0 } else { 49 }] == 'X'
 }
+
+test "a height is shown whole or not at all" {
+  cone = hills.mountain_of(hills.cone())
+  for east in 1000..=1160 by 40 {
+    var numbered = Chart(cone, 50, 20), crossed = Chart(cone, 50, 20)
+    numbered.write(Place { east, north: 760 }, "7", :guess)
+    expect painted(numbered)[10][22..32].filter(char => char.is_digit()) == ['7']
+    crossed.cross(Place { east, north: 760 }, :pencil)
+    expect painted(crossed)[10][22..32].count(char => char.is_digit()) is 0 | 3
+  }
+
+  // This summit is in the bottom right corner.
+  corner = painted(Chart(hills.mountain_of(hills.plane(10, -20)), 50, 20))
+  expect corner[19][45..] == "1100▲".char_list()
+}
+
+test "each track has its own colour, and a cell that both cross keeps the dots of both" {
+  var chart = Chart(hills.mountain_of(hills.plane(0, 0)), 50, 20)
+  chart.draw_track([(-200, 1590), (70, 1590)], :guess)
+  chart.draw_track([(50, 1530), (110, 1530)], :truth)
+  expect painted(chart)[0][..4] == "⠉⣉⣀ ".char_list()
+  expect chart.cells[..3].map(cell => cell.ink) == [:guess, :both_tracks, :truth]
+}

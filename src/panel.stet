@@ -26,7 +26,7 @@ pub fn draw_mist(edit frame: Frame, top: Int, sighting: Sighting, highlighted: P
 
   for point in Point.all {
     (column, row) = label_position(point)
-    label = "{point.letters} {signed(sighting.reading.rise_to(point))}"
+    label = rim_label(point, sighting.reading.rise_to(point))
     is_highlighted = highlighted == point
     frame.put(column, top + row, label, Style {
       ..style,
@@ -47,8 +47,8 @@ table label_position(point: Point) -> (Int, Int) {
   :north_west => (4, 1)
 }
 
-fn signed(metres: Int) -> Text {
-  if metres > 0 { "+{metres}" } else { "{metres}" }
+fn rim_label(point: Point, rise: Int) -> Text {
+  "{point.letters} {if rise > 0 { "+" } else { "" }}{rise}"
 }
 
 fn glyph(patch: Patch) -> Str {

@@ -57,7 +57,7 @@ fn judge(terrain: Terrain, entries: [Entry], track: [Place], mark: Mark) -> Verd
 
   // A few paces short of the summit there's still higher ground, but that counts as reaching it.
   if not is_close(mark.place, was_at) and clues.higher_ground(entries, mark) is some(clue) {
-    found.push(clue)
+    found.insert(0, clue)
   }
 
   Verdict { mark, was_at, clues: found }

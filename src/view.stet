@@ -1,25 +1,18 @@
 // Lays out the screen, and passes keys on to the App.
 import extra/term_ui as ui
 import extra/tui { Event, Frame, Style }
-import ./app { App, Key, key_for }
+import ./app { App, Ending, Key, key_for }
 import ./chart { Chart }
 import ./compass { Bearing, bearing_between, nearest_point }
 import ./geometry { Place, rounded }
 import ./mountain { Mountain }
 import ./notebook { Notebook, stride }
+import ./page { Page }
 import ./panel
+import ./review_page
 
 const least_columns = 80
 const least_rows = 24
-
-// The parts of the screen, each of which is drawn by itself.
-type Page {
-  chart: Chart,
-  side: Frame,
-  message: Text,
-  is_urgent: Bool = false,
-  keys: List<(Text, Text)>,
-}
 
 pub fn show(edit state: App) {
   ui.with_size((columns, rows) => {
@@ -58,19 +51,21 @@ fn draw(edit frame: Frame, state: App) {
 
   rows = frame.rows - 3
   columns = min(frame.columns - panel.width - 1, chart.columns_for(rows))
-  page = match state.mode {
+  shown = match state.mode {
     :walking => walking_page(state, columns, rows)
     :marking(pencil) => marking_page(state, pencil, columns, rows)
+    :confirming(ending) => confirming_page(state, ending, columns, rows)
+    :reviewing(browser) => review_page.of(state.walk, browser, state.is_zoomed, columns, rows)
   }
 
   var map = Frame.new((columns, rows))
-  page.chart.paint(edit map)
+  shown.chart.paint(edit map)
   frame.put_frame(0, 1, map)
-  frame.put_frame(columns + 1, 1, page.side)
-  draw_title(edit frame, state.walk.seed, page.chart)
-  style = if page.is_urgent { Style { color: :yellow, bold: true } } else { Style {} }
-  frame.put(0, rows + 1, page.message, style)
-  draw_keys(edit frame, rows + 2, page.keys)
+  frame.put_frame(columns + 1, 1, shown.side)
+  draw_title(edit frame, state.walk.seed, shown.chart)
+  style = if shown.is_urgent { Style { color: :yellow, bold: true } } else { Style {} }
+  frame.put(0, rows + 1, shown.message, style)
+  draw_keys(edit frame, rows + 2, shown.keys)
 }
 
 fn draw_title(edit frame: Frame, seed: u64, map: Chart) {
@@ -91,22 +86,30 @@ fn draw_keys(edit frame: Frame, row: Int, keys: [(Text, Text)]) {
 
 fn walking_page(state: App, columns: Size, rows: Size) -> Page {
   book = state.walk.notebook
-  var page = Page {
+  var shown = Page {
     chart: marked_chart(state, book.last_mark().place, columns, rows),
     side: instruments(book, state.heading, rows),
     message: progress(state.walk.mountain, book),
-    keys: [("↑", "step"), ("←→", "turn"), ("m", "mark"), ("z", "zoom"), ("q", "quit")],
+    keys: [
+      ("↑", "step"),
+      ("←→", "turn"),
+      ("m", "mark"),
+      ("t", "the top!"),
+      ("g", "give up"),
+      ("z", "zoom"),
+      ("q", "quit"),
+    ],
   }
 
   if book.is_mark_due() {
-    page.message = "Time to stop. Press m, and mark where you think you are."
-    page.is_urgent = true
+    shown.message = "Time to stop. Press m, and mark where you think you are."
+    shown.is_urgent = true
   } else if state.is_at_fence {
-    page.message = "The fence at the edge of the map is in the way."
-    page.is_urgent = true
+    shown.message = "The fence at the edge of the map is in the way."
+    shown.is_urgent = true
   }
 
-  page
+  shown
 }
 
 fn marking_page(state: App, pencil: Place, columns: Size, rows: Size) -> Page {
@@ -128,10 +131,22 @@ fn marking_page(state: App, pencil: Place, columns: Size, rows: Size) -> Page {
   }
 }
 
+fn confirming_page(state: App, ending: Ending, columns: Size, rows: Size) -> Page {
+  Page {
+    ..walking_page(state, columns, rows),
+    message: match ending {
+      :on_top => "Is this the summit? Saying so ends the walk."
+      :giving_up => "End the walk here, and see the review?"
+    },
+    is_urgent: true,
+    keys: [("y", "yes"), ("Esc", "no, walk on")],
+  }
+}
+
 // Returns the map with her marks numbered on it. If it's zoomed, it shows the part around `focus`.
 fn marked_chart(state: App, focus: Place, columns: Size, rows: Size) -> Chart {
   var map = Chart(state.walk.mountain, columns, rows, if state.is_zoomed { focus } else { none })
-  for index, mark in state.walk.notebook.marks { map.write(mark.place, "{index + 1}", :guess) }
+  map.number_marks(state.walk.notebook.marks, state.walk.mountain.terrain.summit.place())
   map
 }
 

@@ -1,4 +1,6 @@
 // A Session runs the view with no terminal.
+import random
+
 const up = "\x1b[A"
 const right = "\x1b[C"
 const shift_right = "\x1b[1;2C"
@@ -61,4 +63,119 @@ test "a mark is asked for after a leg, measured with the pencil, and numbered on
 test "the pencil can be seen to move by one step on the smallest screen" {
   maps = ["m", "mw", "md"].map(keys => screen_after(keys).lines()[1..22].join("\n"))
   expect maps[0] != maps[1] and maps[0] != maps[2]
+}
+
+// The words in the side panel, with the lines joined up.
+fn side_text(screen: Str) -> Text {
+  var joined = ""
+  for line in screen.lines()[1..22] {
+    for char in line.pad_end(80).char_list()[51..] { joined.push_char(char) }
+    joined.add(" ")
+  }
+
+  joined.words().list().join(" ")
+}
+
+// Walks up mountain 1 on 070°, and marks each leg by reckoning alone.
+fn after_legs(legs: Int) -> App {
+  var state = App(1)
+  for letter in ("Daa" + "wwwwwwwwmDDwwwwm".repeat(legs)).chars {
+    state.press(key_for(letter) else panic("it's a key"))
+  }
+
+  state
+}
+
+test "a false top is named, with the clues that gave it away" {
+  var state = after_legs(3)
+  summary = side_text(type_into(edit state, "wwwwty"))
+  expect summary.starts_with(
+    "NOT THE TOP YET You stopped on a false top, 459 m west of the summit and 84 m below it."
+  )
+  expect summary.ends_with(
+    "1 27 m right 2 55 m no clear clue 3 86 m contradicted 4 459 m contradicted"
+  )
+
+  screen = type_into(edit state, "a")
+  expect side_text(screen).ends_with(
+    "Mark 4: contradicted You were 459 m W of it. Clue 1 of 3, at step 22 "
+      + "You were on a spur, and saw the ground fall W at 9°. "
+      + "At the ?, where your mark puts that step, it would fall SW at 20°. Nowhere within 76 m fits."
+  )
+
+  map = screen.lines()[1..22].flat_map(line => line.char_list().first_items(50).map(char => char))
+  expect ['X', '@', '!', '?'].all(symbol => map.has(symbol))
+}
+
+test "the real top can be reached" {
+  var state = after_legs(5)
+  expect side_text(type_into(edit state, "dwwwwty"))
+    .starts_with("THE TOP! You found the summit in 44 steps.")
+}
+
+test "giving up shows the tracks and calls nothing contradicted" {
+  screen = screen_after("Dwwwgy")
+  expect screen.contains("WALK ENDED") and screen.contains("You made no marks.")
+  expect screen.contains("Red is where you walked")
+}
+
+test "every clue in the review quotes the screen on which its mark was made, and fits the panel" {
+  var state = App(u64(each(1..6))), rng = random.new(state.walk.seed), screens = List<Text>()
+  for _ in 0..4 {
+    _ = type_into(edit state, "{rng.choice(["D", "A", "dd", "s"]) else ""}wwwwwwwwm")
+    for _ in 0..6 {
+      state.press(rng.choice([Key.far_up, :far_down, :far_left, :far_right]) else :up)
+    }
+
+    screens.push(side_text(type_into(edit state, "")))
+    state.press(:mark)
+  }
+
+  screens.push(side_text(type_into(edit state, "t")))
+  state.press(:yes)
+  var cited = 0
+  for shown in screens {
+    state.press(:right)
+    :reviewing(browser) = copy state.mode else panic("the walk is over")
+    clues = (browser.verdict() else panic("there's a page for each mark")).clues
+    expect side_text(type_into(edit state, "")).contains("contradicted") == (clues.size > 0)
+    for _ in clues {
+      expect_quoted(side_text(type_into(edit state, "s")), shown)
+      cited += 1
+    }
+  }
+
+  expect cited > 0
+}
+
+// Checks the words of a clue against the words on an earlier screen, using none of the code's data.
+fn expect_quoted(page: Str, shown: Str) {
+  expect page.ends_with("m fits.") or page.ends_with("from a summit.")
+  step = between(page, "at step ", " ")
+  seen = between(page, "saw the ground ", ".")
+  row = between(shown.cut_text("falls ground").1 else "", " {step} ", "\n").words().list()
+
+  // The start's row has no heading.
+  (falls, degrees) = if step == "0" { (row[0], row[1]) } else { (row[1], row[2]) }
+  if not seen.contains(" and ") {
+    expect seen == if falls == "-" { "lie nearly level" } else { "fall {falls} at {degrees}" }
+    return
+  }
+
+  expect shown.contains("falls ground {step} ")
+  for half in seen.split_text(" and ") {
+    label = match half.words().list()[..] {
+      ["rise", metres, "m", "to", "the", way] => " {way} +{metres} "
+      ["fall", metres, "m", "to", "the", way] => " {way} -{metres} "
+      ["stay", "level", "to", "the", way] => " {way} 0 "
+      else => panic("can't read {half}")
+    }
+
+    expect shown.contains(label)
+  }
+}
+
+fn between(text: Str, before: Str, after: Str) -> Text {
+  rest = text.cut_text(before).1 else panic("{before} isn't in {text}")
+  rest.cut_text(after).0
 }

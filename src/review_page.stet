@@ -1,0 +1,202 @@
+// The review's screens: both tracks on the map, and beside it a summary or one mark's verdict.
+import extra/tui { Frame, Run, Style }
+import ./app { Browser }
+import ./chart { Chart }
+import ./clues { Clue }
+import ./compass { Point, bearing_between, nearest_point }
+import ./geometry { Place }
+import ./ground { Rise, Slope, read }
+import ./page { Page }
+import ./panel
+import ./review { Review, Verdict, believed_track }
+import ./walk { Walk }
+
+const strong = Style { bold: true }
+const good = Style { bold: true, color: :green }
+const bad = Style { bold: true, color: :red }
+
+pub fn of(walk: Walk, browser: Browser, is_zoomed: Bool, columns: Size, rows: Size) -> Page {
+  track = browser.review.track
+  focus = browser.verdict()?.was_at else track[walk.notebook.steps()]
+  var map = Chart(walk.mountain, columns, rows, if is_zoomed { focus } else { none })
+  map.draw_track(believed_track(walk.notebook), :guess)
+  map.draw_track(track.map(place => (place.east, place.north)), :truth)
+  map.write(walk.notebook.start, "S", :lettering)
+  map.write(walk.mountain.terrain.summit.place(), "▲", :lettering)
+
+  var side = Frame.new((panel.width, rows))
+  var message = "Red is where you walked, blue is where you thought you did, and purple is both."
+  var keys: List<(Text, Text)> = [("←→", "marks")]
+  if browser.verdict() is some(verdict) {
+    clue = verdict.clues.get(browser.clue)
+    message = "X is your mark, and @ is where you were."
+    if clue is some(cited) and cited.step != verdict.mark.step {
+      message.add(" You saw this clue at the !.")
+      if cited.objection is :not_on_map(implied, _) { map.write(implied, "?", :guess) }
+      map.write(track[cited.step], "!", :truth)
+    }
+
+    map.write(verdict.mark.place, "X", :guess)
+    map.write(verdict.was_at, "@", :truth)
+    draw_verdict(edit side, walk, browser, verdict)
+    if verdict.clues.size > 1 { keys.push(("↑↓", "clues")) }
+  } else {
+    map.number_marks(walk.notebook.marks, walk.mountain.terrain.summit.place())
+    map.write(focus, "@", :truth)
+    draw_summary(edit side, walk, browser.review)
+  }
+
+  keys += [("z", "zoom"), ("n", "next mountain"), ("q", "quit")]
+  Page { chart: map, side, message, keys }
+}
+
+// Wraps text to the panel, starting at `row`, and moves `row` on past it.
+fn paragraph(edit side: Frame, edit row: Int, text: Str, style: Style = Style {}) {
+  for line in tui.wrap([Run { text, style }], side.columns) {
+    side.put_row(0, row, line)
+    row += 1
+  }
+}
+
+fn draw_summary(edit side: Frame, walk: Walk, finished: Review) {
+  var row = 0
+  claim_of_top = finished.verdicts.last_where(verdict => verdict.mark.is_top)
+  if claim_of_top is some(verdict) and verdict.is_right() {
+    paragraph(edit side, edit row, "THE TOP!", good)
+    paragraph(
+      edit side,
+      edit row,
+      "You found the summit in {walk.notebook.steps().with_noun("step", "steps")}.",
+    )
+  } else {
+    paragraph(
+      edit side,
+      edit row,
+      if claim_of_top is none { "WALK ENDED" } else { "NOT THE TOP YET" },
+      bad,
+    )
+    paragraph(edit side, edit row, where_she_stopped(walk, finished.track[walk.notebook.steps()]))
+  }
+
+  row += 1
+  if finished.verdicts.is_empty() { return paragraph(edit side, edit row, "You made no marks.") }
+
+  contradicted = finished.verdicts.count(verdict => not verdict.clues.is_empty())
+  tally = "{contradicted} of {finished.verdicts.size.with_noun("mark", "marks")} contradicted"
+  paragraph(edit side, edit row, "{tally}. Press → to go through them.")
+  if claim_of_top?.clues.is_empty() == false {
+    paragraph(edit side, edit row, "Press ← to see what should have warned you at the end.")
+  }
+
+  // If there isn't room for every mark, the last ones are listed.
+  row += 1
+  side.put(0, row, "mark     out", Style { dim: true, underline: true })
+  for index in max(finished.verdicts.size - (side.rows - row - 1), 0)..finished.verdicts.size {
+    verdict = finished.verdicts[index]
+    (finding, style) = finding_of(verdict)
+    row += 1
+    side.put(
+      0,
+      row,
+      "{"{index + 1}".pad_start(4)} {"{metres_out(verdict)}".pad_start(5)} m  ",
+      Style {},
+    )
+    side.append(finding, style)
+  }
+}
+
+fn where_she_stopped(walk: Walk, place: Place) -> Text {
+  terrain = walk.mountain.terrain
+  summit = terrain.summit.place()
+  shape = walk.notebook.entries[walk.notebook.steps()].sighting.reading.shape()
+  if place.distance_to(summit) <= clues.tolerance {
+    return "You were on the summit, and didn't say so."
+  }
+
+  below = (terrain.height_at(summit) - terrain.height_at(place) + 50) / 100
+  landform = if shape is :top { "on a false top" } else { shape.phrase }
+  "You stopped {landform}, {place.distance_to(summit)} m {direction(summit, place)} of the summit and {below} m below it."
+}
+
+fn direction(from: Place, to: Place) -> Str { nearest_point(bearing_between(from, to)).words }
+
+fn metres_out(verdict: Verdict) -> Int { verdict.mark.place.distance_to(verdict.was_at) }
+
+// This is the only place that calls a mark contradicted.
+fn finding_of(verdict: Verdict) -> (Text, Style) {
+  if not verdict.clues.is_empty() { return ("contradicted", bad) }
+  if verdict.is_right() { ("right", good) } else { ("no clear clue", Style { color: :yellow }) }
+}
+
+// Shows the mist again as it was at the cited step, with the verdict under it.
+fn draw_verdict(edit side: Frame, walk: Walk, browser: Browser, verdict: Verdict) {
+  clue = verdict.clues.get(browser.clue)
+  step = clue?.step else verdict.mark.step
+  highlighted: Point? = if clue?.sign is some(:rim(toward, _, _)) { toward } else { none }
+  panel.draw_mist(edit side, 0, walk.notebook.entries[step].sighting, highlighted)
+
+  (finding, style) = finding_of(verdict)
+  side.put(0, panel.mist_rows, "Mark {browser.page}: ", strong)
+  side.append(finding, style)
+
+  var row = panel.mist_rows + 1
+  out = metres_out(verdict)
+  way = if out == 0 {
+    "from"
+  } else {
+    "{nearest_point(bearing_between(verdict.mark.place, verdict.was_at)).letters} of"
+  }
+
+  paragraph(edit side, edit row, "You were {out} m {way} it.")
+  row += 1
+  if clue is some(cited) {
+    paragraph(
+      edit side,
+      edit row,
+      "Clue {browser.clue + 1} of {verdict.clues.size}, at step {step}",
+      strong,
+    )
+    paragraph(edit side, edit row, explain(walk, cited, step == verdict.mark.step))
+  } else if verdict.is_right() {
+    paragraph(edit side, edit row, "That's within {clues.tolerance} m. Well done.")
+  } else {
+    paragraph(edit side, edit row, no_clue)
+  }
+}
+
+const no_clue = "The review found nothing on this leg that clearly rules the mark out. "
+  + "On ground like this, count your paces and allow for drift."
+
+fn explain(walk: Walk, clue: Clue, is_at_mark: Bool) -> Text {
+  shape = walk.notebook.entries[clue.step].sighting.reading.shape()
+  seen = match clue.sign {
+    :slope(slope) => slope_words(slope)
+    :rim(toward, ahead, behind) => rim_words(toward, ahead, behind)
+  }
+
+  witness = "You were {shape.phrase}, and saw the ground {seen}."
+  :not_on_map(place, reach) = clue.objection else return "{witness} Nothing rises from a summit."
+
+  expected = read(walk.mountain.terrain, place.nearest_node())
+  by_the_map = match clue.sign {
+    :slope(_) => slope_words(expected.slope)
+    :rim(toward, _, _) =>
+      "{rise_words(expected.rise_to(toward))} and {rise_words(expected.rise_to(toward.turned(4)))}"
+  }
+
+  there = if is_at_mark { "the X" } else { "the ?, where your mark puts that step," }
+  "{witness} At {there} it would {by_the_map}. Nowhere within {reach} m fits."
+}
+
+fn slope_words(slope: Slope) -> Text {
+  falls = slope.falls else return "lie nearly level"
+  "fall {falls.letters} at {slope.degrees}°"
+}
+
+fn rim_words(toward: Point, ahead: Rise, behind: Rise) -> Text {
+  "{rise_words(ahead)} to the {toward.letters} and {rise_words(behind)} to the {toward.turned(4).letters}"
+}
+
+fn rise_words(rise: Rise) -> Text {
+  if rise > 0 { "rise {rise} m" } else if rise < 0 { "fall {-rise} m" } else { "stay level" }
+}
