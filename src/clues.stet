@@ -2,7 +2,7 @@
 //
 // This module isn't given her true track. It has only what she had: the map and her notebook.
 import ./compass { Point }
-import ./geometry { Node, Place, last_column, last_row, place_at, spacing }
+import ./geometry { Node, Spot, last_column, last_row, spacing }
 import ./ground { Reading, Rise, Slope, read }
 import ./notebook { Entry, Mark, max_drift, steps_per_leg }
 import ./terrain { Terrain }
@@ -20,7 +20,7 @@ pub type Sign = slope(Slope) | rim(toward: Point, ahead: Rise, behind: Rise)
 
 pub type Objection =
   // Her mark puts that step at `place`, and the map has no such ground within `reach` metres.
-  | not_on_map(place: Place, reach: Int)
+  | not_on_map(place: Spot, reach: Int)
   // She said that she was on the summit, with higher ground in sight.
   | above_the_top
 
@@ -49,7 +49,7 @@ pub spec fn is_fair(terrain: Terrain, entries: [Entry], mark: Mark, clue: Clue) 
     and is_absent(terrain, clue.sign, place, reach)
 }
 
-pub spec fn is_absent(terrain: Terrain, sign: Sign, place: Place, reach: Int) -> Bool {
+pub spec fn is_absent(terrain: Terrain, sign: Sign, place: Spot, reach: Int) -> Bool {
   every node: Node {
     if is_near(node.column, place.east, reach) and is_near(node.row, place.north, reach) {
       not could_pass_for(read(terrain, node), sign)
@@ -117,23 +117,23 @@ fn weigh(terrain: Terrain, entries: [Entry], mark: Mark, step: Size, sign: Sign)
     clue.step == step and clue.sign == sign and is_fair(terrain, entries, mark, clue)
   }
 
-  place = try implied_place(entries, mark, step)
+  place = implied_place(entries, mark, step)
   reach = tolerance + max_drift * (mark.step - step)
   if is_on_map_near(terrain, sign, place, reach) { return none }
   Clue { step, sign, objection: :not_on_map(place, reach) }
 }
 
-// Works back from a mark by compass and pace. Returns none if that leads off the map.
-fn implied_place(entries: [Entry], mark: Mark, step: Size) -> Place? {
+// Works back from a mark by compass and pace.
+fn implied_place(entries: [Entry], mark: Mark, step: Size) -> Spot {
   at_mark = entries[mark.step].reckoned
   at_step = entries[step].reckoned
-  place_at(
-    mark.place.east - (at_mark.east - at_step.east),
-    mark.place.north - (at_mark.north - at_step.north),
-  )
+  Spot {
+    east: mark.place.east - (at_mark.east - at_step.east),
+    north: mark.place.north - (at_mark.north - at_step.north),
+  }
 }
 
-fn is_on_map_near(terrain: Terrain, sign: Sign, place: Place, reach: Size) -> Bool {
+fn is_on_map_near(terrain: Terrain, sign: Sign, place: Spot, reach: Size) -> Bool {
   claim result == not is_absent(terrain, sign, place, reach)
 
   (west, east) = lines_near(place.east, reach, last_column)

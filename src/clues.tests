@@ -1,3 +1,4 @@
+import ./geometry { Place }
 import ./ground
 import ./hills
 import ./notebook { Reckoning }
@@ -24,7 +25,7 @@ test "a mark on the wrong side of a hill is contradicted by each step of the leg
   expect clues[0] == Clue {
     step: 5,
     sign: :slope(Slope { falls: :west, degrees: 17 }),
-    objection: :not_on_map(Place { east: 1400, north: 650 }, 82),
+    objection: :not_on_map(Spot { east: 1400, north: 650 }, 82),
   }
 
   expect clues[8].sign == :rim(:east, 18, -18)
@@ -37,9 +38,22 @@ test "what she saw after a mark isn't held against it" {
   expect not against(cone, entries, mark_at(16, 1000, 690)).is_empty()
 }
 
-test "ground that looks the same everywhere contradicts no mark" (place: Place) {
+test "ground that looks the same everywhere contradicts only a mark that puts the leg past the fence" (
+  place: Place,
+) {
+  // The notebook goes back 210 m from a mark, and a clue that old allows 82 m for error.
+  is_leg_within_fence = place.north - 210 + 82 >= -10
   plane = hills.plane(10, 20)
   expect against(plane, northward(plane, 500, 500, 8), Mark { step: 8, place }).is_empty()
+    == is_leg_within_fence
+}
+
+test "a leg can't have started well beyond the fence" {
+  plane = hills.plane(10, 20)
+  entries = northward(plane, 500, 500, 8)
+  expect against(plane, entries, mark_at(8, 500, 118)).is_empty()
+  expect against(plane, entries, mark_at(8, 500, 117)).map(clue => clue.objection)
+    == [:not_on_map(Spot { east: 500, north: -93 }, 82)]
 }
 
 test "small differences aren't clues" {

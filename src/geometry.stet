@@ -16,12 +16,17 @@ pub type Row = Int where 0 <= it <= last_row
 // A place on the map, measured from its south-west corner.
 pub data Place { east: Easting, north: Northing }
 
+// Like a Place, but it may be off the map, as a walker's beliefs can be.
+pub data Spot { east: Int, north: Int }
+
 pub data Node { column: Column, row: Row }
 
 // Returns none for a point that's off the map.
 pub fn place_at(east: Int, north: Int) -> Place? {
   Place { east: try Easting.of(east), north: try Northing.of(north) }
 }
+
+pub fn Spot.on_map(self) -> Place? { place_at(@east, @north) }
 
 pub fn Node.place(self) -> Place { Place { east: @column * spacing, north: @row * spacing } }
 

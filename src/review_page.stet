@@ -32,7 +32,10 @@ pub fn of(walk: Walk, browser: Browser, is_zoomed: Bool, columns: Size, rows: Si
     message = "X is your mark, and @ is where you were."
     if clue is some(cited) and cited.step != verdict.mark.step {
       message.add(" You saw this clue at the !.")
-      if cited.objection is :not_on_map(implied, _) { map.write(implied, "?", :guess) }
+      if cited.objection is :not_on_map(spot, _) and spot.on_map() is some(implied) {
+        map.write(implied, "?", :guess)
+      }
+
       map.write(track[cited.step], "!", :truth)
     }
 
@@ -175,7 +178,10 @@ fn explain(walk: Walk, clue: Clue, is_at_mark: Bool) -> Text {
   }
 
   witness = "You were {shape.phrase}, and saw the ground {seen}."
-  :not_on_map(place, reach) = clue.objection else return "{witness} Nothing rises from a summit."
+  :not_on_map(spot, reach) = clue.objection else return "{witness} Nothing rises from a summit."
+
+  place = spot.on_map()
+    else return "{witness} Your mark puts that step beyond the fence. Nowhere within {reach} m fits."
 
   expected = read(walk.mountain.terrain, place.nearest_node())
   by_the_map = match clue.sign {

@@ -179,3 +179,7 @@ fn between(text: Str, before: Str, after: Str) -> Text {
   rest = text.cut_text(before).1 else panic("{before} isn't in {text}")
   rest.cut_text(after).0
 }
+
+test "a mark that leaves no room for the leg inside the fence is contradicted" {
+  expect side_text(screen_after("DwwwwwwwwmAAmgyd")).contains("puts that step beyond the fence")
+}
