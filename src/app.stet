@@ -40,7 +40,14 @@ pub data Browser { review: Frozen<Review>, page: Size = 0, clue: Size = 0 }
 
 pub fn Browser.verdict(self) -> read Verdict? { @review.verdicts.get(@page - 1) }
 
+// Keys written as their letters, which is how a walk is passed on.
+pub type Letters = Text
+  where it.chars.all(letter => key_for(letter) is not none),
+    "may only have the letters wasdWASDzmxtgyn"
+
 pub type App {
+  // Every key that has been pressed on this mountain.
+  pub readonly letters: Text = "",
   pub readonly mode: Mode = :walking,
   pub readonly walk: Walk,
   pub readonly heading: Bearing = 0,
@@ -51,7 +58,17 @@ pub type App {
 
 pub fn App.new(seed: u64) -> App uses nothing { App { walk: Walk(seed, mountain.invent(seed)) } }
 
+pub fn replay(seed: u64, letters: Letters) -> App uses nothing {
+  var app = App(seed)
+  for letter in letters.chars {
+    app.press(key_for(letter) else panic("Letters holds only keys"))
+  }
+
+  app
+}
+
 pub fn App.press(edit self, key: Key) uses nothing {
+  @letters.push_char(key.letter)
   @is_at_fence = false
   if key is :zoom { @is_zoomed = not @is_zoomed }
   match @mode {

@@ -1,11 +1,4 @@
-fn after(letters: Str, seed: u64 = 1) -> App {
-  var app = App(seed)
-  for letter in letters.chars {
-    app.press(key_for(letter) else panic("{letter} isn't a key"))
-  }
-
-  app
-}
+fn after(letters: Letters) -> App { replay(1, letters) }
 
 test "turns go round the compass, and don't move her" {
   expect after("a").heading == 350 and after("ddD").heading == 110 and after("As").heading == 90
@@ -53,4 +46,17 @@ test "the review's pages go round, and only the review has a next mountain" {
   expect after("mmwtyad").mode is :reviewing(Browser { page: 0, .. })
   expect after("gyadws").mode is :reviewing(Browser { page: 0, clue: 0, .. })
   expect after("wn").walk.seed == 1 and after("wgyn") == App(2)
+}
+
+test "a walk's seed and letters give the same walk again" (seed: u64, keys: List<Key>) {
+  var app = App(seed)
+  for key in keys { app.press(key) }
+  expect replay(app.walk.seed, app.letters) == app
+}
+
+// A change to the mountains or the drift breaks this, and with it every walk that anyone has kept.
+test "a recorded walk still goes exactly where it went" {
+  track = replay(2027, "aawwwwwwwwmWmDwwwwgy").walk.true_track() else panic("she gave up")
+  expect [track[0], track[8], track[12]].map(place => (place.east, place.north))
+    == [(860, 120), (779, 344), (889, 375)]
 }

@@ -1,4 +1,4 @@
-// not-the-top-yet [--seed N]
+// not-the-top-yet [--seed N [--keys LETTERS]]
 //
 // Runs the trainer on the terminal until the user quits.
 import cli
@@ -6,15 +6,16 @@ import io
 import screen_io { ScreenIo }
 import terminal
 import extra/term_ui as ui
-import ./app { App }
+import ./app { App, Letters }
 import ./view
 
 // Practise hill navigation in mist, with a contour map and a compass.
 data Options {
-  seed: u64?,  // which mountain to climb; a random one if left out
-}
+  seed: u64?,      // which mountain to climb; a random one if left out
+  keys: Letters?,  // keys to press first, as printed at the end of a walk
+} where keys is none or seed is not none, "--keys needs --seed"
 
-Options is cli.Cli { seed as "--seed N" }
+Options is cli.Cli { seed as "--seed N", keys as "--keys LETTERS" }
 
 // A random seed is kept short, so that it's easy to pass on.
 const random_seeds = 100_000
@@ -39,11 +40,13 @@ fn run_on_screen(edit state: App) -> ui.Ending {
 fn main() -> u8 {
   options = cli.read<Options>("not-the-top-yet") catch e { return cli.report(e) }
   seed = options.seed else u64(Random.below(random_seeds))
-  var state = App(seed)
+  var state = app.replay(seed, options.keys else "")
   ending = run_on_screen(edit state) catch e {
     return io.report(1, "not-the-top-yet: can't use the terminal: {e}")
   }
 
+  keys = if state.letters.is_empty() { "" } else { " --keys {state.letters}" }
+  Console.print("To repeat this walk, or go on with it: --seed {state.walk.seed}{keys}")
   match ending {
     :quit => 0
     :interrupted => 130  // as a shell reports Ctrl-C

@@ -35,3 +35,22 @@ test "it says so if there's no terminal" {
   Terminal.attached = false
   expect main() == 1 and Log.lines.any(line => line.contains("can't use the terminal"))
 }
+
+test "the seed and keys are printed at the end, after those that were replayed" {
+  run_as_written()
+  Env.arguments = ["--seed", "7", "--keys", "Dw"]
+  Stdin.after(1s, "\x1b[A\r")
+  Stdin.after(2s, each("q", "\x03"))
+  _ = main()
+  expect Stdout.out.ends_with("--seed 7 --keys Dwwm\n")
+}
+
+test "bad options are refused before the screen opens" {
+  Env.arguments = each(
+    ["--seed", "-1"],
+    ["--keys", "w"],
+    ["--seed", "1", "--keys", "wq"],
+    ["--seed", "18446744073709551616"],
+  )
+  expect main() == 2 and Stdout.out.is_empty()
+}

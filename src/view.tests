@@ -77,14 +77,7 @@ fn side_text(screen: Str) -> Text {
 }
 
 // Walks up mountain 1 on 070°, and marks each leg by reckoning alone.
-fn after_legs(legs: Int) -> App {
-  var state = App(1)
-  for letter in ("Daa" + "wwwwwwwwmDDwwwwm".repeat(legs)).chars {
-    state.press(key_for(letter) else panic("it's a key"))
-  }
-
-  state
-}
+fn after_legs(legs: Int) -> App { app.replay(1, "Daa" + "wwwwwwwwmDDwwwwm".repeat(legs)) }
 
 test "a false top is named, with the clues that gave it away" {
   var state = after_legs(3)
@@ -182,4 +175,11 @@ fn between(text: Str, before: Str, after: Str) -> Text {
 
 test "a mark that leaves no room for the leg inside the fence is contradicted" {
   expect side_text(screen_after("DwwwwwwwwmAAmgyd")).contains("puts that step beyond the fence")
+}
+
+test "the terminal's size has no effect on a walk" {
+  var state = App(1)
+  keys = "Dwwzmwwdmwty"
+  _ = type_into(edit state, keys, each((80, 24), (131, 43)))
+  expect state == app.replay(1, keys)
 }
