@@ -23,12 +23,14 @@ const random_seeds = 100_000
 // How long the program has to finish after a signal such as SIGTERM.
 const time_to_stop = 5s
 
+type State { app: App, is_help_open: Bool }
+
 // Takes over the terminal, runs the view until it ends, and then puts the terminal back.
-fn run_on_screen(edit state: App) -> ui.Ending {
+fn run_on_screen(edit state: State) -> ui.Ending {
   (ending, received) = terminal.full_screen(time_to_stop, screen => with ScreenIo = screen.io() {
     options = ui.Options { uses_mouse: false, uses_alt: false }
     ui.run(edit state, options, (edit draft, edit provider) => with ui.View = edit provider {
-      view.show(edit draft)
+      view.show(edit draft.app, edit draft.is_help_open)
     })
   })
 
@@ -40,13 +42,17 @@ fn run_on_screen(edit state: App) -> ui.Ending {
 fn main() -> u8 {
   options = cli.read<Options>("not-the-top-yet") catch e { return cli.report(e) }
   seed = options.seed else u64(Random.below(random_seeds))
-  var state = app.replay(seed, options.keys else "")
+  var state = State {
+    app: app.replay(seed, options.keys else ""),
+    is_help_open: options.keys is none,
+  }
+
   ending = run_on_screen(edit state) catch e {
     return io.report(1, "not-the-top-yet: can't use the terminal: {e}")
   }
 
-  keys = if state.letters.is_empty() { "" } else { " --keys {state.letters}" }
-  Console.print("To repeat this walk, or go on with it: --seed {state.walk.seed}{keys}")
+  keys = if state.app.letters.is_empty() { "" } else { " --keys {state.app.letters}" }
+  Console.print("To repeat this walk, or go on with it: --seed {state.app.walk.seed}{keys}")
   match ending {
     :quit => 0
     :interrupted => 130  // as a shell reports Ctrl-C

@@ -13,9 +13,10 @@ with Env = FakeEnv.new(),
 test "q quits, and the terminal is put back" {
   // If the q were lost, the program would rightly keep running.
   run_as_written()
+  Stdin.after(1s, " ")
   Stdin.after(2s, "q")
   expect main() == 0 and Terminal.mode is :normal
-  expect Stdout.out.contains("▲")
+  expect Stdout.out.contains("Press any key") and Stdout.out.contains("From the start")
 }
 
 test "Ctrl-C isn't a success" {
@@ -53,4 +54,10 @@ test "bad options are refused before the screen opens" {
     ["--seed", "18446744073709551616"],
   )
   expect main() == 2 and Stdout.out.is_empty()
+}
+
+test "q quits from the help" {
+  run_as_written()
+  Stdin.after(1s, "q")
+  expect main() == 0 and not Stdout.out.contains("From the start")
 }

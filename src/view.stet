@@ -2,6 +2,7 @@
 import extra/term_ui as ui
 import extra/tui { Event, Frame, Style }
 import ./app { App, Ending, Key, key_for }
+import ./briefing
 import ./chart { Chart }
 import ./compass { Bearing, bearing_between, nearest_point }
 import ./geometry { Place, rounded }
@@ -14,14 +15,25 @@ import ./review_page
 const least_columns = 80
 const least_rows = 24
 
-pub fn show(edit state: App) {
+// Help isn't part of the App, since reading it is no part of a walk.
+pub fn show(edit state: App, edit is_help_open: Bool) {
   ui.with_size((columns, rows) => {
     if ui.is_pressed(:char('q')) { ui.quit() }
 
     // She mustn't take a step whose view she can't be shown.
     if columns < least_columns or rows < least_rows {
       ui.text("Make the terminal at least {least_columns} by {least_rows}, or press q to quit.")
+    } else if is_help_open {
+      ui.intercept_keys(event => {
+        // The ways to quit, suspend and redraw still work.
+        if event is not :key(_, :plain | :shift) or event is :key(:char('q'), _) { return false }
+        is_help_open = false
+        true
+      })
+
+      ui.canvas((edit frame) => briefing.draw(edit frame))
     } else {
+      if ui.is_pressed(:char('h')) or ui.is_pressed(:char('?')) { is_help_open = true }
       ui.intercept_keys(event => {
         state.press(key_of(event) else return false)
         true
@@ -97,6 +109,7 @@ fn walking_page(state: App, columns: Size, rows: Size) -> Page {
       ("t", "the top!"),
       ("g", "give up"),
       ("z", "zoom"),
+      ("h", "help"),
       ("q", "quit"),
     ],
   }

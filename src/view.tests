@@ -5,15 +5,17 @@ const up = "\x1b[A"
 const right = "\x1b[C"
 const shift_right = "\x1b[1;2C"
 
-fn render(edit session: ui.Session, edit state: App) -> Text {
-  session.render((edit provider) => with ui.View = edit provider { show(edit state) }).text()
+fn render(edit session: ui.Session, edit state: App, edit is_help_open: Bool) -> Text {
+  session
+    .render((edit provider) => with ui.View = edit provider { show(edit state, edit is_help_open) })
+    .text()
 }
 
 fn type_into(edit state: App, keys: Str, size: (Int, Int) = (80, 24)) -> Text {
-  var session = ui.Session.new(size)
-  _ = render(edit session, edit state)
+  var session = ui.Session.new(size), is_help_open = false
+  _ = render(edit session, edit state, edit is_help_open)
   session.send_keys(keys, uses_alt: false)
-  render(edit session, edit state)
+  render(edit session, edit state, edit is_help_open)
 }
 
 fn screen_after(keys: Str, seed: u64 = 1, size: (Int, Int) = (80, 24)) -> Text {
@@ -182,4 +184,10 @@ test "the terminal's size has no effect on a walk" {
   keys = "Dwwzmwwdmwty"
   _ = type_into(edit state, keys, each((80, 24), (131, 43)))
   expect state == app.replay(1, keys)
+}
+
+test "the key that closes the help does nothing else" {
+  expect screen_after(each("h", "?")).contains("Press any key to go on")
+  expect screen_after("Dhww") == screen_after("Dw")
+  expect screen_after("").contains("h help  q quit")
 }

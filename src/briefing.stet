@@ -1,0 +1,37 @@
+// The page of help that a new walker sees first. It has to fit in 80 columns and 24 rows.
+import extra/tui { Frame, Style }
+
+// A line that starts with # is a heading.
+const text = """
+  #Not the Top Yet
+  You start at S, in thick mist. Find the summit ▲. The map never shows where you
+  are, your steps drift, and a shoulder can feel just like the top.
+
+  #The map
+  Each brown contour joins points of equal height. The closer together they are,
+  the steeper the ground. Contours that bulge downhill show a spur, and those that
+  bend uphill a re-entrant. A shoulder is a level step in a ridge. • is a top.
+
+  #The mist
+  You are the @, and north is up. Arrows point downhill, and # is the fence. The
+  figures are metres above or below your feet, 60 m away. Under the compass is a
+  notebook of the slope at each step. Compare it with the contours as you go.
+
+  #Keys
+    ↑ or w       step 30 m             m or Enter   mark where you think you are,
+    ←→ or a d    turn 10°                           at least every eight steps
+    with Shift   turn 90°              t            say that this is the top
+    ↓ or s       turn round            g            give up, and see the review
+    z            zoom the map          h or ?       show this page
+  The pencil also measures bearings: press m, move it, and then press Esc.
+
+  #Press any key to go on, or q to quit.
+  """
+
+pub fn draw(edit frame: Frame) {
+  for row, line in text.lines() {
+    frame.put(0, row, line.trim_prefix("#"), Style { bold: line.starts_with("#") })
+  }
+}
+
+expect text.lines().size <= 24 and text.lines().all(line => line.char_count() <= 80)
