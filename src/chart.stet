@@ -30,6 +30,8 @@ pub type Chart {
   metres_per_dot: F64,
   pub readonly interval: Interval,
   cells: List<Cell>,
+  // The height under each dot, row by row. It's none off the map.
+  heights: List<Height?> = [],
 }
 
 // Returns the whole map, or with `zoom_on`, a closer look at the part of it around that place.
@@ -52,11 +54,12 @@ pub fn Chart.new(mountain: Mountain, columns: Size, rows: Size, zoom_on: Place? 
   }
 
   terrain = mountain.terrain
-  chart.draw_contours(terrain)
+  chart.survey(terrain)
+  chart.draw_contours(terrain.height_at(terrain.summit.place()))
   for top in mountain.lesser_tops { chart.spot_height(terrain, top.place(), "•") }
   chart.spot_height(terrain, terrain.summit.place(), "▲")
   chart.write(mountain.start, "S", :lettering)
-  chart.label_contours(terrain)
+  chart.label_contours()
   chart
 }
 
@@ -101,18 +104,24 @@ fn dot_within(position: F64, count: Int) -> Int {
   rounded(position)
 }
 
-fn Chart.height_of_dot(self, terrain: Terrain, x: Int, y: Int) -> Height? {
-  terrain.height_at(try @place_of_dot(x, y))
+fn Chart.survey(edit self, terrain: Terrain) {
+  for y in 0..4 * @rows {
+    for x in 0..2 * @columns {
+      @heights.push(@place_of_dot(x, y).map(place => terrain.height_at(place)))
+    }
+  }
+}
+
+fn Chart.height_of_dot(self, x: Int, y: Int) -> Height? {
+  if 0 <= x < 2 * @columns and 0 <= y < 4 * @rows { @heights[y * 2 * @columns + x] } else { none }
 }
 
 // A contour is drawn on the dots that are at or above it, and have a neighbour below it.
-fn Chart.contour_on_dot(self, terrain: Terrain, x: Int, y: Int) -> Int? {
-  height = try @height_of_dot(terrain, x, y)
+fn Chart.contour_on_dot(self, x: Int, y: Int) -> Int? {
+  height = try @height_of_dot(x, y)
   var lowest = height
   for (across, down) in [(1, 0), (-1, 0), (0, 1), (0, -1)] {
-    if @height_of_dot(terrain, x + across, y + down) is some(beside) {
-      lowest = min(lowest, beside)
-    }
+    if @height_of_dot(x + across, y + down) is some(beside) { lowest = min(lowest, beside) }
   }
 
   contour_between(height, lowest, @interval)
@@ -124,12 +133,11 @@ fn Chart.is_index(self, level: Int) -> Bool {
   level % every_metres == 0
 }
 
-fn Chart.draw_contours(edit self, terrain: Terrain) {
-  top = terrain.height_at(terrain.summit.place())
+fn Chart.draw_contours(edit self, top: Height) {
   for y in 0..4 * @rows {
     for x in 0..2 * @columns {
-      height = @height_of_dot(terrain, x, y) else continue
-      level = @contour_on_dot(terrain, x, y)
+      height = @height_of_dot(x, y) else continue
+      level = @contour_on_dot(x, y)
       is_index = level is some(metres) and @is_index(metres)
       edit cell = @cells[y / 4 * @columns + x / 2]
       cell.paper = tint(top - height)
@@ -162,14 +170,14 @@ fn Chart.spot_height(edit self, terrain: Terrain, place: Place, symbol: Str) {
 
 // Writes heights on the index contours where they run across the page, well clear of other text.
 // A label sits best on a contour that runs through the middle two dots of its row.
-fn Chart.label_contours(edit self, terrain: Terrain) {
+fn Chart.label_contours(edit self) {
   for (first_dot, last_dot) in [(1, 2), (0, 3)] {
     for row in 0..@rows {
       top = 4 * row + first_dot
       bottom = 4 * row + last_dot
       for column in 2..@columns - 2 {
-        level = @index_level(terrain, 2 * column, top, bottom) else continue
-        runs_across = [-2, 3].all(x => @index_level(terrain, 2 * column + x, top, bottom) == level)
+        level = @index_level(2 * column, top, bottom) else continue
+        runs_across = [-2, 3].all(x => @index_level(2 * column + x, top, bottom) == level)
         if runs_across and @is_clear_around(column, row) {
           @write_at(column - 1, row, "{level}", :index_contour)
         }
@@ -179,9 +187,9 @@ fn Chart.label_contours(edit self, terrain: Terrain) {
 }
 
 // Returns the height of an index contour that crosses this short column of dots.
-fn Chart.index_level(self, terrain: Terrain, x: Int, top: Int, bottom: Int) -> Int? {
+fn Chart.index_level(self, x: Int, top: Int, bottom: Int) -> Int? {
   for y in top..=bottom {
-    if @contour_on_dot(terrain, x, y) is some(level) and @is_index(level) { return level }
+    if @contour_on_dot(x, y) is some(level) and @is_index(level) { return level }
   }
 
   none
@@ -230,7 +238,10 @@ fn Chart.erase_number(edit self, column: Int, row: Int) {
 
 // Numbers her marks, but never at the cost of the summit's symbol.
 pub fn Chart.number_marks(edit self, marks: [Mark], summit: Place) {
-  for index, mark in marks { @write(mark.place, "{index + 1}", :guess) }
+  for index, mark in marks {
+    if not mark.is_top { @write(mark.place, "{index + 1}", :guess) }
+  }
+
   @write(summit, "▲", :lettering)
 }
 

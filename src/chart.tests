@@ -37,12 +37,12 @@ test "each dot of a contour is at that contour's height, and no crossing is left
   band = 100 * chart.interval
   for y in 0..4 * rows - 1 {
     for x in 0..2 * columns - 1 {
-      here = chart.height_of_dot(invented.terrain, x, y) else continue
+      here = invented.terrain.height_at(chart.place_of_dot(x, y) else continue)
 
       // No invented slope is steeper than 70%, so this is the most that one dot can climb.
       if has_dot(picture, x, y) == true { expect F64(here % band) <= 70.0 * chart.metres_per_dot }
       for (next_x, next_y) in [(x + 1, y), (x, y + 1)] {
-        next = chart.height_of_dot(invented.terrain, next_x, next_y) else continue
+        next = invented.terrain.height_at(chart.place_of_dot(next_x, next_y) else continue)
         if here / band != next / band {
           expect has_dot(picture, x, y) != false or has_dot(picture, next_x, next_y) != false
         }
