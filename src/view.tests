@@ -191,3 +191,11 @@ test "the key that closes the help does nothing else" {
   expect screen_after("Dhww") == screen_after("Dw")
   expect screen_after("").contains("h help  q quit")
 }
+
+test "the screen can be drawn after any keys, and so can the review of them" (keys: [Key; 40]) {
+  var state = App(1)
+  for key in keys { state.press(key) }
+  expect type_into(edit state, "").contains("Not the Top Yet")
+  for key in [Key.cancel, :top, :yes, :left, :zoom] { state.press(key) }
+  expect type_into(edit state, "").contains("next mountain")
+}

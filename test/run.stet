@@ -1,9 +1,7 @@
-// Types into the built program, PROGRAM, on a terminal of its own, and checks what it draws.
-//
-// Keep this to starting, a key or two and quitting. Test whole screens with a ui.Session.
-import exec
+// Runs the built program, PROGRAM, on a terminal of its own, and checks what it draws.
+import exec { any_argument }
 import net
-import settings
+import system
 import tasks
 import extra/tui
 
@@ -15,8 +13,10 @@ fn wait_for(terminal: net.Conn, edit screen: tui.Pane, text: Str) {
   }
 }
 
-fn main() {
-  program = settings.program("PROGRAM") else panic("PROGRAM isn't set")
+// Presses each group of keys and waits for its text, and then quits. Returns the last screen before
+// quitting, and what was left on the terminal afterwards.
+fn play(letters: Str, turns: [(Str, Str)]) -> (Text, Text) {
+  program = Env.get("PROGRAM") else panic("PROGRAM isn't set")
   options = exec.Start {
     input: :terminal,
     output: :terminal,
@@ -25,14 +25,43 @@ fn main() {
     input_permit: exec.any_input(),
   }
 
-  // To pass arguments, write "{program} ARG" in place of `program`.
-  :started(child) = exec.start(program, options) else panic("it didn't start")
+  // An empty list leaves the option out.
+  replayed: List<Text> = if letters.is_empty() { [] } else { [letters] }
+  command: Command = "env -- {any_argument(program)} --seed=1 --keys={any_argument(replayed)}"
+  :started(child) = exec.start(command, options) else panic("it didn't start")
   terminal = Exec.stream(child, :input) else panic("it has no terminal")
   var screen = tui.Pane.new(80, 24, 0)
-  wait_for(terminal, edit screen, "Press any key")
+  for (keys, text) in turns {
+    terminal.add(keys.bytes)
+    wait_for(terminal, edit screen, text)
+  }
+
+  last = screen.frame(0).text()
   terminal.add("q".bytes)
 
   // Read to the end, since it can't end while the terminal's buffer is full.
-  while tasks.limit_waits(10s, () => terminal.next()) is not none {}
+  while tasks.limit_waits(10s, () => terminal.next()) is some(output) { _ = screen.push(output) }
   if not exec.wait_for_end(child) is :exited(0) { panic("it didn't end cleanly") }
+  (last, screen.frame(0).text())
+}
+
+fn main() {
+  // The line of keys is the last thing that's drawn, so the whole review is there once it is.
+  (typed, farewell) = play("", [
+    ("", "Press any key"),
+    (" ", "From the start"),
+    ("D\x1b[Awwwwwww", "Time to stop"),
+    ("\rDD\r", "From mark 1"),
+    ("wwty", "next mountain"),
+  ])
+
+  letters = "DwwwwwwwwmDDmwwty"
+  if not typed.contains("NOT THE TOP YET") { panic("there's no verdict in {typed}") }
+  if not farewell.contains("--seed 1 --keys {letters}") { panic("it ended with {farewell}") }
+
+  (replayed, _) = play(letters, [("", "next mountain")])
+  if replayed != typed { panic("the replay ended on {replayed}") }
+
+  // This is about as long as one argument can be.
+  _ = play("D" + "wwwwwwwwmms".repeat(11_900), [("", "From mark"), ("ty", "NOT THE TOP YET")])
 }
