@@ -15,6 +15,10 @@ pub data Review { track: List<Place>, verdicts: List<Verdict> }
 pub fn of(walk: Walk) -> Review? uses nothing {
   claim (result is not none) == walk.is_over
   claim if result is some(review) {
+    is_record_of(walk.mountain.terrain, walk.notebook.entries, review.track)
+  }
+
+  claim if result is some(review) {
     review.verdicts.size == walk.notebook.marks.size and every at, verdict in review.verdicts {
       verdict.mark == walk.notebook.marks[at]
         and verdict.was_at == review.track[verdict.mark.step]
@@ -81,6 +85,7 @@ proof fn right_mark_has_no_clue(
 
 // Whether the distance between two places, to the nearest metre, is within the tolerance.
 fn is_close(one: Place, other: Place) -> Bool {
+  claim if (one.east - other.east).pow(2) + (one.north - other.north).pow(2) <= 40 * 40 { result }
   claim if result {
     (one.east - other.east).abs() <= tolerance and (one.north - other.north).abs() <= tolerance
   }
