@@ -3,6 +3,7 @@
 ## Open questions
 - The spec doesn't say how near a guess has to be to count as right. Here it's 40 m, for a mark and for the summit alike.
 - The spec doesn't list an altimeter, so there's none: the mist shows heights only relative to the walker's feet.
+- What counts as "actually shown"? Here it's what the screen holds while she makes the mark. Keys that are replayed, or that arrive in one burst, pass that screen without painting it, and still count. Otherwise the same keys could give different reviews.
 
 ## Rules that must always hold
 1. The map never lies: its contours and the slopes I see in the mist come from the same heights, and nothing on it is higher than the summit.
@@ -11,3 +12,16 @@
 4. The review calls my guess contradictory only by citing something that I was shown before I made it.
 5. A guess that was right is never called contradictory.
 6. The same seed and keys give me exactly the same walk.
+
+## Other rules
+- The map is 2,000 m by 1,600 m, with a fence round it. A step into the fence is refused.
+- She veers to one side all through a walk, stumbles a little, and slips downhill. The seed decides the side.
+- Ground under 3° looks level.
+- A clue needs a plain difference: more than 4°, more than one point of the eight-point compass, or more than 4 m at the edge of the mist. It has to hold everywhere within 40 m of where the mark puts that step, plus 6 m for each step since.
+- A wrong mark with no such clue is reported as "no clear clue". About one false top in a hundred looks so like its summit that it gets none.
+- The pencil starts on her last mark, and the zoomed map follows the pencil or that mark.
+- She may mark early, or twice at one step, and each mark is judged. Saying that this is the top counts as a mark on the summit.
+- The believed track keeps the shape that she steered, stretched to meet each mark.
+- Contours are 25, 20 or 10 m apart, depending on the scale. A height that a mark or a track would partly cover is left out.
+- While the terminal is under 80 by 24, keys other than those that quit are ignored. They aren't recorded, and nor are those that open and close the help.
+- The next mountain has the next seed, and only the last mountain's keys are printed. Nothing is saved.
