@@ -80,6 +80,7 @@ proof fn right_mark_has_no_clue(
   require was_shown(entries, mark, clue), is_fair(terrain, entries, mark, clue)
   claim not is_close(mark.place, track[mark.step])
 
+  // The node where she stood passes for the sign, so it must be out of reach of the mark.
   prove clues.could_pass_for(ground.read(terrain, track[clue.step].nearest_node()), clue.sign)
 }
 

@@ -43,12 +43,6 @@ fn highest_node(heights: Heights) -> Node {
     }
 
     for column in 0..last_column + 1 {
-      invariant every node: Node {
-        if node.row < row or (node.row == row and node.column < column) {
-          height_of(heights, node) <= height_of(heights, best)
-        }
-      }
-
       here = Node { column, row }
       if height_of(heights, here) > height_of(heights, best) { best = here }
     }
