@@ -1,5 +1,4 @@
 // What a walker can see of the ground through the mist. Nothing here says where she is.
-import arrays
 import ./compass { Point, bearing_of, nearest_point }
 import ./geometry { Node, last_column, last_row, rounded, spacing }
 import ./terrain { GridColumn, GridRow, Height, Terrain }
@@ -69,12 +68,13 @@ pub fn read(terrain: Terrain, node: Node) -> Reading {
   }
 
   feet = terrain.node_height(node.column, node.row)
-  Reading {
-    slope: slope_at(terrain, node.column, node.row),
-    rim: arrays.map(Point.all, point => {
+  var rim: [Rise; 8] = [0; 8]
+  for point in Point.all {
+    rim[Int(point)] =
       rise(feet, terrain.node_height(node.column + point.across, node.row + point.up))
-    }),
   }
+
+  Reading { slope: slope_at(terrain, node.column, node.row), rim }
 }
 
 fn rise(from: Height, to: Height) -> Rise { (to - from + 50).floor_div(100) }
