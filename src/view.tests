@@ -199,3 +199,44 @@ test "the screen can be drawn after any keys, and so can the review of them" (ke
   for key in [Key.cancel, :top, :yes, :left, :zoom] { state.press(key) }
   expect type_into(edit state, "").contains("next mountain")
 }
+
+// This climb of mountain 910 ends a step or two from the summit.
+const near_910 = "AAwwwwwwwwmSSssmwwwwwwwwmSSssmwwwwwwwwmSSssmdwawdwawdwawwdwmaSSssmAddddw"
+
+// This one goes up the north side of mountain 446's summit.
+const near_446 =
+  "DDaawwwwwwwwmddddSSsmwwwwwwwwmddddSSssmwwwwwwawwmDSSsmdwawdwawdwawdwawmDSSmdwawwDaww"
+
+// This one ends on mountain 1's false top, with ground 3 m higher in the mist.
+const false_top_1 = "Daa" + "wwwwwwwwmDDwwwwm".repeat(3) + "wwwwDw"
+
+fn side_after(seed: u64, keys: Str) -> Text { side_text(screen_after(keys, seed)) }
+
+// The summary's headline and its first sentence.
+fn ending(seed: u64, keys: Str) -> Text { side_after(seed, keys).cut('.').0 }
+
+test "a walk that ends 41 to 60 m from the summit stopped just short" {
+  expect ending(910, near_910 + "wty")
+    == "NOT THE TOP YET You stopped just short, 51 m west of the summit and 7 m below it"
+  expect side_after(910, near_910 + "wty").ends_with(" 5 51 m no clear clue")
+  expect ending(910, near_910 + "wgy")
+    == "WALK ENDED You stopped just short, 51 m west of the summit and 7 m below it"
+  expect ending(910, near_910 + "Adddwty")
+    == "NOT THE TOP YET You stopped just short, 41 m north-west of the summit and 7 m below it"
+  expect ending(910, near_910 + "wdwaaawty")
+    == "NOT THE TOP YET You stopped just short, 60 m south of the summit and 9 m below it"
+  expect ending(446, near_446 + "ty")
+    == "NOT THE TOP YET You stopped just short, 41 m north of the summit and 5 m below it"
+}
+
+test "a walk that ends 40 m from the summit reached it" {
+  expect ending(910, near_910 + "aaawty") == "THE TOP! You found the summit in 34 steps"
+  expect ending(910, near_910 + "aaawgy") == "WALK ENDED You were on the summit, and didn't say so"
+}
+
+test "a walk that ends more than 60 m from the summit has its landform named" {
+  expect ending(910, near_910 + "ddwty")
+    == "NOT THE TOP YET You stopped on a spur, 61 m west of the summit and 10 m below it"
+  expect ending(1, false_top_1 + "ty")
+    == "NOT THE TOP YET You stopped on a false top, 458 m west of the summit and 86 m below it"
+}
