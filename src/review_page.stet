@@ -5,10 +5,11 @@ import ./chart { Chart }
 import ./clues { Clue }
 import ./compass { Point, bearing_between, nearest_point }
 import ./geometry { Place }
-import ./ground { Rise, Slope, read }
+import ./ground { Rise, Shape, Slope, read }
 import ./page { Page }
 import ./panel
 import ./review { Review, Verdict, believed_track }
+import ./terrain { Terrain }
 import ./walk { Walk }
 
 const strong = Style { bold: true }
@@ -78,7 +79,13 @@ fn draw_summary(edit side: Frame, walk: Walk, finished: Review) {
       if claim_of_top is none { "WALK ENDED" } else { "NOT THE TOP YET" },
       bad,
     )
-    paragraph(edit side, edit row, where_she_stopped(walk, finished.track[walk.notebook.steps()]))
+    last = walk.notebook.steps()
+    shape = walk.notebook.entries[last].sighting.reading.shape()
+    paragraph(
+      edit side,
+      edit row,
+      where_she_stopped(walk.mountain.terrain, finished.track[last], shape),
+    )
   }
 
   row += 1
@@ -108,17 +115,20 @@ fn draw_summary(edit side: Frame, walk: Walk, finished: Review) {
   }
 }
 
-fn where_she_stopped(walk: Walk, place: Place) -> Text {
-  terrain = walk.mountain.terrain
+fn where_she_stopped(terrain: Terrain, place: Place, shape: Shape) -> Text {
   summit = terrain.summit.place()
-  shape = walk.notebook.entries[walk.notebook.steps()].sighting.reading.shape()
-  if place.distance_to(summit) <= clues.tolerance {
-    return "You were on the summit, and didn't say so."
-  }
+  metres = place.distance_to(summit)
+  if metres <= clues.tolerance { return "You were on the summit, and didn't say so." }
 
   below = (terrain.height_at(summit) - terrain.height_at(place) + 50) / 100
-  landform = if shape is :top { "on a false top" } else { shape.phrase }
-  "You stopped {landform}, {place.distance_to(summit)} m {direction(summit, place)} of the summit and {below} m below it."
+  "You stopped {stop_words(metres, shape)}, {metres} m {direction(summit, place)} of the summit and {below} m below it."
+}
+
+fn stop_words(metres_from_summit: Int, shape: Shape) -> Str {
+  // The harm that must never happen: hearing that the summit's own side is a false top.
+  claim if result == "on a false top" { metres_from_summit > 60 and shape is :top }
+
+  if shape is :top { "on a false top" } else { shape.phrase }
 }
 
 fn direction(from: Place, to: Place) -> Str { nearest_point(bearing_between(from, to)).words }
