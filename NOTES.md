@@ -12,6 +12,7 @@
 4. The review calls my guess contradictory only by citing something that I was shown before I made it.
 5. A guess that was right is never called contradictory.
 6. The same seed and keys give me exactly the same walk.
+7. I'm never told that I stopped on a false top when I was within 60 m of the summit.
 
 ## Other rules
 - The map is 2,000 m by 1,600 m, with a fence round it. A step into the fence is refused.
@@ -21,6 +22,7 @@
 - A wrong mark with no such clue is reported as "no clear clue". About one false top in a hundred looks so like its summit that it gets none.
 - The pencil starts on her last mark, and the zoomed map follows the pencil or that mark.
 - She may mark early, or twice at one step, and each mark is judged. Saying that this is the top counts as a mark on the summit.
+- If the walk ends more than 40 m from the summit and no more than 60 m, by the distance that's printed, the summary says that she stopped "just short" and names no landform. That goes for giving up too.
 - The believed track keeps the shape that she steered, stretched to meet each mark.
 - Contours are 25, 20 or 10 m apart, depending on the scale. A height that a mark or a track would partly cover is left out.
 - While the terminal is under 80 by 24, keys other than those that quit are ignored. They aren't recorded, and nor are those that open and close the help.

@@ -33,6 +33,7 @@ z zooms the map, h or ? shows the help, and q quits.
 - The walk gives out its true track, and has a review, just when it's over.
 - Each clue against a mark is a slope from the eight latest notebook entries, or two figures from the mist where you made the mark. Either no grid point within reach of where the mark puts that step could pass for it, or it's higher ground that you saw from what you called the top.
 - A mark within 40 m of the truth has no clue against it.
+- The summary's words for where you stopped are never "on a false top" for a distance of 60 m or less from the summit. Measuring that distance is only tested.
 
 The compiler also checks that the code which turns a seed and keys into a walk uses no clock, terminal or outside source of chance.
 

@@ -12,6 +12,9 @@ import ./review { Review, Verdict, believed_track }
 import ./terrain { Terrain }
 import ./walk { Walk }
 
+// Within this many metres of the summit she's on its own side, whatever the ground looks like.
+const just_short = 60
+
 const strong = Style { bold: true }
 const good = Style { bold: true, color: :green }
 const bad = Style { bold: true, color: :red }
@@ -128,6 +131,7 @@ fn stop_words(metres_from_summit: Int, shape: Shape) -> Str {
   // The harm that must never happen: hearing that the summit's own side is a false top.
   claim if result == "on a false top" { metres_from_summit > 60 and shape is :top }
 
+  if metres_from_summit <= just_short { return "just short" }
   if shape is :top { "on a false top" } else { shape.phrase }
 }
 
