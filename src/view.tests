@@ -240,3 +240,20 @@ test "a walk that ends more than 60 m from the summit has its landform named" {
   expect ending(1, false_top_1 + "ty")
     == "NOT THE TOP YET You stopped on a false top, 458 m west of the summit and 86 m below it"
 }
+
+fn has_newest_row(seed: u64, keys: Str, row: Str) -> Bool {
+  side_after(seed, keys).contains("falls ground {row} ")
+}
+
+test "the notebook says top with ground 3 m higher in the mist, but not 4 m" {
+  expect has_newest_row(1, false_top_1, "29 160° SE 10° top")
+  expect has_newest_row(910, near_910 + "w", "34 140° W 14° spur")
+  expect has_newest_row(446, near_446, "37 230° N 14° spur")
+  expect has_newest_row(910, near_910 + "aaaw", "34 110° W 14° spur")
+}
+
+test "a clue names the ground as the notebook did" {
+  // She marks the map far from where she is, and turns to that mark's last clue.
+  expect side_after(910, near_910 + "wmAAAmgyaw").contains("at step 34 You were on a spur,")
+  expect side_after(1, false_top_1 + "mAAAmgyaw").contains("at step 29 You were on a top,")
+}
