@@ -37,6 +37,17 @@ pub table Shape | word: Str    | phrase: Str {
 pub fn look(terrain: Terrain, node: Node) -> Sighting {
   claim result.reading == read(terrain, node)
 
+  // The nearer ground is measured as the figures at the edge are.
+  claim every patch in result.patches {
+    patch.east.abs() <= sight
+      and patch.north.abs() <= sight
+      and (
+        100 * patch.rise
+          + terrain.node_height(node.column, node.row)
+          - terrain.node_height(node.column + patch.east, node.row + patch.north)
+      ).abs() <= 50
+  }
+
   feet = terrain.node_height(node.column, node.row)
   var patches = List<Patch>()
   for north in -sight..=sight {
@@ -90,9 +101,30 @@ fn slope_at(terrain: Terrain, column: GridColumn, row: GridRow) -> Slope {
 
 pub fn Reading.rise_to(self, point: Point) -> Rise { @rim[Int(point)] }
 
-// Names the landform, going only by the figures that the walker sees.
-pub fn Reading.shape(self) -> Shape {
-  if @rim.all(rise => rise <= 0) and @rim.count(rise => rise < 0) >= 6 { return :top }
+// Names the landform, going only by what the walker sees.
+pub fn Sighting.shape(self) -> Shape {
+  // The harm that must never happen: reading "top" with plainly higher ground in sight.
+  claim if result is :top {
+    every patch in @patches { patch.rise <= 3 } and every rise in @reading.rim { rise <= 3 }
+  }
+
+  if @reading.is_falling_away() { :top } else { @reading.other_shape() }
+}
+
+// The opposite harm: the summit losing its name. Ground past the fence could be higher than it.
+pub proof fn summit_is_a_top(terrain: Terrain) {
+  require sight <= terrain.summit.column <= last_column - sight
+  require sight <= terrain.summit.row <= last_row - sight
+  claim (look(terrain, terrain.summit).shape() is :top)
+    == (read(terrain, terrain.summit).rim.count(rise => rise < 0) >= 6)
+}
+
+fn Reading.is_falling_away(self) -> Bool {
+  @rim.all(rise => rise <= 0) and @rim.count(rise => rise < 0) >= 6
+}
+
+// Names ground that isn't a top.
+fn Reading.other_shape(self) -> Shape {
   rises_both_ways = Point.all.any(way => @rise_to(way) > 0 and @rise_to(way.turned(4)) > 0)
   falls_both_ways = Point.all.any(way => @rise_to(way) < 0 and @rise_to(way.turned(4)) < 0)
   is_gentle = @slope.degrees <= 8

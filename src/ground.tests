@@ -5,7 +5,7 @@ const middle = Node { column: 50, row: 40 }
 
 // The shape in the middle of the map, given heights in centimetres for nodes east and north of it.
 fn shape_of(height: fn(Int, Int) -> Int) -> Shape {
-  read(
+  look(
     Terrain.new(
       (column, row) => 100_000 + height((column - 50).clamp(-5, 5), (row - 40).clamp(-5, 5))
     ),
@@ -56,4 +56,41 @@ test "the fence can be seen from a corner of the map" {
   for patch in look(hills.cone(), Node { column: 100, row: 0 }).patches {
     expect patch.is_past_fence == (patch.east > 0 or patch.north < 0)
   }
+}
+
+// A dome whose edges fall on every side, with one knoll that's this many centimetres above its
+// middle.
+fn shape_with_knoll(east: Int, north: Int, centimetres: Int) -> Shape {
+  shape_of((x, y) => if (x, y) == (east, north) { centimetres } else { -100 * (x * x + y * y) })
+}
+
+test "a knoll anywhere in the mist rules out a top, once it's 4 m up to the nearest metre" {
+  set_time_limit(120s)
+  for east in -4..=4 {
+    for north in -4..=4 {
+      if (east, north) == (0, 0) { continue }
+      is_in_mist = F64(20 * east).hypot(F64(20 * north)) < 64.0
+      has_figure = Point.all.any(point => (point.across, point.up) == (east, north))
+      expect (shape_with_knoll(east, north, 350) is :top) == not is_in_mist
+      expect (shape_with_knoll(east, north, 349) is :top) == not has_figure
+    }
+  }
+}
+
+test "higher ground in the mist rules out a top even if it's past the fence" {
+  beyond = each(-1000, 400)
+  terrain = Terrain.new((column, row) => match (column, row) {
+    (50, 40) => 120_000
+    (100, 40) => 100_000
+    (101, 40) => 100_000 + beyond
+    else => 99_000
+  })
+
+  expect (look(terrain, Node { column: 100, row: 40 }).shape() is :top) == (beyond < 0)
+}
+
+test "a mountain's summit is a top, and is out of sight of the fence" {
+  terrain = mountain.invent(u64(each(0..20))).terrain
+  sighting = look(terrain, terrain.summit)
+  expect sighting.shape() == :top and not sighting.patches.any(patch => patch.is_past_fence)
 }

@@ -91,9 +91,9 @@ pub fn draw_notebook(edit frame: Frame, top: Int, notebook: Notebook) {
   for age in 0..min(steps_per_leg, notebook.entries.size) {
     step = notebook.steps() - age
     entry = notebook.entries[step]
-    reading = entry.sighting.reading
+    slope = entry.sighting.reading.slope
     heading = if entry.heading is some(bearing) { degrees(bearing) } else { "" }
-    line = "{"{step}".pad_start(4)} {heading.pad_end(4)}  {slope_text(reading.slope)}  {reading.shape().word}"
+    line = "{"{step}".pad_start(4)} {heading.pad_end(4)}  {slope_text(slope)}  {entry.sighting.shape().word}"
     style = if age == 0 {
       strong
     } else if step <= notebook.last_mark().step {

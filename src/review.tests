@@ -14,10 +14,11 @@ fn truth(walk: Walk) -> Place { finished(walk).track[walk.notebook.steps()] }
 fn climb_blindly(seed: u64) -> Review {
   var walk = Walk(seed, mountain.invent(seed))
   for _ in 0..120 {
-    reading = walk.notebook.entries[walk.notebook.steps()].sighting.reading
-    if reading.shape() is :top { break }
+    sighting = walk.notebook.entries[walk.notebook.steps()].sighting
+    if sighting.shape() is :top { break }
     if walk.notebook.is_mark_due() { walk.mark(walk.notebook.start) }
-    way = Point.all.max_by(point => reading.rise_to(point)) else panic("there are eight points")
+    way = Point.all.max_by(point => sighting.reading.rise_to(point))
+      else panic("there are eight points")
     _ = walk.step(45 * Int(way))
   }
 

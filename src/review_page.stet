@@ -83,7 +83,7 @@ fn draw_summary(edit side: Frame, walk: Walk, finished: Review) {
       bad,
     )
     last = walk.notebook.steps()
-    shape = walk.notebook.entries[last].sighting.reading.shape()
+    shape = walk.notebook.entries[last].sighting.shape()
     paragraph(
       edit side,
       edit row,
@@ -185,7 +185,7 @@ const no_clue = "The review found nothing on this leg that clearly rules the mar
   + "On ground like this, count your paces and allow for drift."
 
 fn explain(walk: Walk, clue: Clue, is_at_mark: Bool) -> Text {
-  shape = walk.notebook.entries[clue.step].sighting.reading.shape()
+  shape = walk.notebook.entries[clue.step].sighting.shape()
   seen = match clue.sign {
     :slope(slope) => slope_words(slope)
     :rim(toward, ahead, behind) => rim_words(toward, ahead, behind)
