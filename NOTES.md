@@ -13,11 +13,14 @@
 5. A guess that was right is never called contradictory.
 6. The same seed and keys give me exactly the same walk.
 7. I'm never told that I stopped on a false top when I was within 60 m of the summit.
+8. The notebook never says "top" where the mist shows ground more than 3 m above me.
+9. Standing on the summit itself, the notebook says "top" if at least six of the figures round the mist are below me.
 
 ## Other rules
 - The map is 2,000 m by 1,600 m, with a fence round it. A step into the fence is refused.
 - She veers to one side all through a walk, stumbles a little, and slips downhill. The seed decides the side.
 - Ground under 3° looks level.
+- A place is a "top" if no figure at the edge of the mist is above her, at least six of the eight are below, and no ground in the mist is more than 3 m up, to the nearest metre. Ground past the fence counts, since the mist shows it. The review uses the notebook's names.
 - A clue needs a plain difference: more than 4°, more than one point of the eight-point compass, or more than 4 m at the edge of the mist. It has to hold everywhere within 40 m of where the mark puts that step, plus 6 m for each step since.
 - A wrong mark with no such clue is reported as "no clear clue". About one false top in a hundred looks so like its summit that it gets none.
 - The pencil starts on her last mark, and the zoomed map follows the pencil or that mark.

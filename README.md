@@ -29,6 +29,8 @@ z zooms the map, h or ? shows the help, and q quits.
 ## What's proved
 - The figures at the edge of the mist are the map's differences in height, to the nearest metre. The height that the map samples at a grid point is the one that the mist uses, and nowhere on the map is above the summit.
 - Every slope and figure in the notebook is a reading of the terrain at the grid point nearest to where you really were.
+- A place is never named "top" if any ground in its view of the mist is more than 3 m up, and those heights are the map's too, to the nearest metre. That the view leaves out no nearby ground, and that the screen prints this name, are only tested.
+- A summit that's at least 60 m inside the fence is named "top" just when six or more of the figures round it are below zero.
 - You drift from the notebook's reckoning by at most 6 m a step east or west, and 6 m north or south. You never go more than eight steps without a mark.
 - The walk gives out its true track, and has a review, just when it's over.
 - Each clue against a mark is a slope from the eight latest notebook entries, or two figures from the mist where you made the mark. Either no grid point within reach of where the mark puts that step could pass for it, or it's higher ground that you saw from what you called the top.
@@ -39,6 +41,6 @@ The compiler also checks that the code which turns a seed and keys into a walk u
 
 ## What's only tested
 - Everything that's drawn: that contours lie at their heights, that the map doesn't move as you walk, and that each clue's words match the screen on which its mark was made.
-- Working out a slope's angle, its direction and the landform's name, the arrows in the mist, what counts as "could pass for", and that the reckoning follows your heading.
+- Working out a slope's angle, its direction and the rest of the rules that name a landform, the arrows in the mist, what counts as "could pass for", and that the reckoning follows your heading.
 - That the review finds the clues that there are, and that mountains have false tops.
 - That a replay gives the same walk, at any terminal size.

@@ -1,6 +1,6 @@
 // What a walker can see of the ground through the mist. Nothing here says where she is.
 import ./compass { Point, bearing_of, nearest_point }
-import ./geometry { Node, last_column, last_row, rounded, spacing }
+import ./geometry { Column, Node, Row, last_column, last_row, rounded, spacing }
 import ./terrain { GridColumn, GridRow, Height, Terrain }
 
 // She can see this many nodes, which is 60 m.
@@ -8,6 +8,9 @@ pub const sight = 3
 
 // Ground that's gentler than this looks level.
 const least_degrees = 3
+
+// No ground in sight of a top is more than this many metres above it.
+const max_rise_from_top = 3
 
 // A height above the walker's feet, in metres.
 pub type Rise = Int where -2000 <= it <= 2000
@@ -108,15 +111,37 @@ pub fn Sighting.shape(self) -> Shape {
     every patch in @patches { patch.rise <= 3 } and every rise in @reading.rim { rise <= 3 }
   }
 
-  if @reading.is_falling_away() { :top } else { @reading.other_shape() }
+  // A pointed summit can stand inside the figures at the edge, or between two of them.
+  is_overlooked = @patches.any(patch => patch.rise > max_rise_from_top)
+  if @reading.is_falling_away() and not is_overlooked { :top } else { @reading.other_shape() }
 }
 
 // The opposite harm: the summit losing its name. Ground past the fence could be higher than it.
-pub proof fn summit_is_a_top(terrain: Terrain) {
-  require sight <= terrain.summit.column <= last_column - sight
-  require sight <= terrain.summit.row <= last_row - sight
-  claim (look(terrain, terrain.summit).shape() is :top)
-    == (read(terrain, terrain.summit).rim.count(rise => rise < 0) >= 6)
+pub proof fn summit_is_a_top(terrain: Terrain, summit: Node) {
+  require summit == terrain.summit
+  require sight <= summit.column <= last_column - sight, sight <= summit.row <= last_row - sight
+  claim if read(terrain, summit) returns _ and look(terrain, summit) returns sighting {
+    (sighting.shape() is :top) == (sighting.reading.rim.count(rise => rise < 0) >= 6)
+  }
+
+  if read(terrain, summit) returns reading and look(terrain, summit) returns sighting {
+    prove every patch in sighting.patches { patch.rise <= 0 } by {
+      no_higher_than_summit(terrain, summit.column + patch.east, summit.row + patch.north)
+    }
+
+    prove every point: Point { reading.rise_to(point) <= 0 } by {
+      no_higher_than_summit(terrain, summit.column + point.across, summit.row + point.up)
+    }
+  }
+}
+
+proof fn no_higher_than_summit(terrain: Terrain, column: Column, row: Row) {
+  claim terrain.node_height(column, row)
+    <= terrain.node_height(terrain.summit.column, terrain.summit.row)
+
+  spec node = Node { column, row }
+  prove terrain.node_height(node.column, node.row)
+    <= terrain.node_height(terrain.summit.column, terrain.summit.row)
 }
 
 fn Reading.is_falling_away(self) -> Bool {
