@@ -37,24 +37,50 @@ pub table Shape | word: Str    | phrase: Str {
   hillside      | "hillside"   | "on an open hillside"
 }
 
-pub fn look(terrain: Terrain, node: Node) -> Sighting {
-  claim result.reading == read(terrain, node)
+// Whether a sighting is the whole view from this node, and holds nothing else.
+pub spec fn is_view_from(terrain: Terrain, node: Node, sighting: Sighting) -> Bool {
+  sighting.reading == read(terrain, node)
+    and every patch in sighting.patches { is_true_patch(terrain, node, patch) }
+    and every east in -3..=3 {
+      every north in -3..=3 {
+        if is_in_mist(east, north) { has_patch(sighting.patches, east, north) }
+      }
+    }
+}
 
-  // The nearer ground is measured as the figures at the edge are.
-  claim every patch in result.patches {
-    patch.east.abs() <= sight
-      and patch.north.abs() <= sight
-      and (
-        100 * patch.rise
-          + terrain.node_height(node.column, node.row)
-          - terrain.node_height(node.column + patch.east, node.row + patch.north)
-      ).abs() <= 50
-  }
+// The mist shows the nodes that are less than 64 m away.
+pub spec fn is_in_mist(east: Int, north: Int) -> Bool {
+  east.abs() <= 3 and north.abs() <= 3 and 20 * 20 * (east * east + north * north) < 64 * 64
+}
+
+spec fn has_patch(patches: [Patch], east: Int, north: Int) -> Bool {
+  any patch in patches { patch.east == east and patch.north == north }
+}
+
+// The nearer ground is measured as the figures at the edge and the slope underfoot are.
+spec fn is_true_patch(terrain: Terrain, node: Node, patch: Patch) -> Bool {
+  column = node.column + patch.east
+  row = node.row + patch.north
+  feet = terrain.node_height(node.column, node.row)
+  is_in_mist(patch.east, patch.north)
+    and (100 * patch.rise + feet - terrain.node_height(column, row)).abs() <= 50
+    and patch.slope == slope_at(terrain, column, row)
+    and patch.is_past_fence == not (0 <= 20 * column <= 2000 and 0 <= 20 * row <= 1600)
+}
+
+pub fn look(terrain: Terrain, node: Node) -> Sighting {
+  claim is_view_from(terrain, node, result)
 
   feet = terrain.node_height(node.column, node.row)
   var patches = List<Patch>()
-  for north in -sight..=sight {
-    for east in -sight..=sight {
+  for north in -sight..sight + 1 {
+    invariant every patch in patches { is_true_patch(terrain, node, patch) }
+    invariant has_patches_before(patches, -sight, north)
+
+    for east in -sight..sight + 1 {
+      invariant every patch in patches { is_true_patch(terrain, node, patch) }
+      invariant has_patches_before(patches, east, north)
+
       if east * east + north * north > sight * sight + 1 { continue }
       column = node.column + east
       row = node.row + north
@@ -69,6 +95,16 @@ pub fn look(terrain: Terrain, node: Node) -> Sighting {
   }
 
   Sighting { reading: read(terrain, node), patches }
+}
+
+// Whether nothing is missing so far, going from west to east along each row from the south.
+spec fn has_patches_before(patches: [Patch], next_east: Int, next_north: Int) -> Bool {
+  every east in -3..=3 {
+    every north in -3..=3 {
+      is_done = north < next_north or (north == next_north and east < next_east)
+      if is_done and is_in_mist(east, north) { has_patch(patches, east, north) }
+    }
+  }
 }
 
 pub fn read(terrain: Terrain, node: Node) -> Reading {
