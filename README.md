@@ -28,8 +28,8 @@ z zooms the map, h or ? shows the help, and q quits.
 
 ## What's proved
 - The figures at the edge of the mist are the map's differences in height, to the nearest metre. The height that the map samples at a grid point is the one that the mist uses, and nowhere on the map is above the summit.
-- Every slope and figure in the notebook is a reading of the terrain at the grid point nearest to where you really were.
-- A place is never named "top" if any ground in its view of the mist is more than 3 m up, and those heights are the map's too, to the nearest metre. That the view leaves out no nearby ground, that the notebook keeps all of it, and that the screen prints this name are only tested.
+- Each notebook entry keeps the whole view from the grid point nearest to where you really were: the slope, the figures, and every grid point less than 64 m from it, at the map's height to the nearest metre. It holds no other ground.
+- So no step of a walk is named "top" if one of those points is more than 3 m up, to the nearest metre. That the screen prints this name is only tested.
 - A summit that's at least 60 m inside the fence is named "top" just when six or more of the figures round it are below zero.
 - You drift from the notebook's reckoning by at most 6 m a step east or west, and 6 m north or south. You never go more than eight steps without a mark.
 - The walk gives out its true track, and has a review, just when it's over.

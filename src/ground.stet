@@ -39,6 +39,7 @@ pub table Shape | word: Str    | phrase: Str {
 
 // Whether a sighting is the whole view from this node, and holds nothing else.
 pub spec fn is_view_from(terrain: Terrain, node: Node, sighting: Sighting) -> Bool {
+  opaque
   sighting.reading == read(terrain, node)
     and every patch in sighting.patches { is_true_patch(terrain, node, patch) }
     and every east in -3..=3 {
@@ -50,6 +51,8 @@ pub spec fn is_view_from(terrain: Terrain, node: Node, sighting: Sighting) -> Bo
 
 // The mist shows the nodes that are less than 64 m away.
 pub spec fn is_in_mist(east: Int, north: Int) -> Bool {
+  claim result == (20 * 20 * (east * east + north * north) < 64 * 64)
+
   east.abs() <= 3 and north.abs() <= 3 and 20 * 20 * (east * east + north * north) < 64 * 64
 }
 
@@ -63,7 +66,7 @@ spec fn is_true_patch(terrain: Terrain, node: Node, patch: Patch) -> Bool {
   row = node.row + patch.north
   feet = terrain.node_height(node.column, node.row)
   is_in_mist(patch.east, patch.north)
-    and (100 * patch.rise + feet - terrain.node_height(column, row)).abs() <= 50
+    and -50 < 100 * patch.rise + feet - terrain.node_height(column, row) <= 50
     and patch.slope == slope_at(terrain, column, row)
     and patch.is_past_fence == not (0 <= 20 * column <= 2000 and 0 <= 20 * row <= 1600)
 }
@@ -150,6 +153,23 @@ pub fn Sighting.shape(self) -> Shape {
   // A pointed summit can stand inside the figures at the edge, or between two of them.
   is_overlooked = @patches.any(patch => patch.rise > max_rise_from_top)
   if @reading.is_falling_away() and not is_overlooked { :top } else { @reading.other_shape() }
+}
+
+// A view leaves nothing out, so that holds of the ground itself, even past the fence.
+pub proof fn top_is_not_overlooked(
+  terrain: Terrain,
+  node: Node,
+  sighting: Sighting,
+  east: Int,
+  north: Int,
+) {
+  require is_view_from(terrain, node, sighting), is_in_mist(east, north)
+  claim if sighting.shape() is :top {
+    terrain.node_height(node.column + east, node.row + north)
+      < terrain.node_height(node.column, node.row) + 350
+  }
+
+  prove has_patch(sighting.patches, east, north)
 }
 
 // The opposite harm: the summit losing its name. Ground past the fence could be higher than it.

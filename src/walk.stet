@@ -1,11 +1,11 @@
 // The walk as it really goes. The true track is private to this module until the walk is over.
 import random
 import ./compass { Bearing }
-import ./geometry { Place, place_at, rounded }
-import ./ground { Slope, look, read }
+import ./geometry { Node, Place, place_at, rounded }
+import ./ground { Slope, is_in_mist, is_view_from, look, top_is_not_overlooked }
 import ./mountain { Mountain }
 import ./notebook { Entry, Mark, Notebook, Reckoning, max_drift, steps_per_leg, stride }
-import ./terrain { Terrain }
+import ./terrain { Terrain, map_passes_through_nodes }
 
 pub type Walk {
   pub readonly seed: u64,
@@ -19,12 +19,12 @@ pub type Walk {
   // She never goes further than a leg without marking the map.
   claim @notebook.steps_since_mark() <= steps_per_leg
 
-// Each entry is what the terrain looks like from where she really was, and between any two entries
-// she drifted from her reckoning by no more than `max_drift` a step.
+// Each entry has the whole view from where she really was, and between any two entries she drifted
+// from her reckoning by no more than `max_drift` a step.
 pub spec fn is_record_of(terrain: Terrain, entries: [Entry], track: [Place]) -> Bool {
   entries.size == track.size
     and every at in 0..track.size {
-      entries[at].sighting.reading == read(terrain, track[at].nearest_node())
+      is_view_from(terrain, track[at].nearest_node(), entries[at].sighting)
     }
     and every later in 0..track.size {
       every earlier in 0..later {
@@ -46,6 +46,26 @@ spec fn north_error(entry: Entry, place: Place) -> Int { place.north - entry.rec
 
 spec fn is_within(error: Int, steps: Int) -> Bool {
   -max_drift * steps <= error <= max_drift * steps
+}
+
+// The harm that must never happen, in terms of the mountain itself: a notebook that says "top" of
+// a step at which the map has ground nearby that's more than 3 m up, to the nearest metre.
+pub proof fn no_top_below_higher_ground(walk: Walk, step: Size, nearby: Node) {
+  require step < walk.notebook.entries.size
+
+  spec terrain = walk.mountain.terrain
+  spec feet = walk.track[step].nearest_node()
+  spec sighting = walk.notebook.entries[step].sighting
+
+  require is_in_mist(nearby.column - feet.column, nearby.row - feet.row)
+
+  claim if sighting.shape() is :top {
+    terrain.height_at(nearby.place()) - terrain.height_at(feet.place()) < 350
+  }
+
+  top_is_not_overlooked(terrain, feet, sighting, nearby.column - feet.column, nearby.row - feet.row)
+  map_passes_through_nodes(terrain, feet)
+  map_passes_through_nodes(terrain, nearby)
 }
 
 pub type StepResult = taken | mark_due | fence | walk_over
