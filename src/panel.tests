@@ -1,0 +1,61 @@
+import ./geometry { Node }
+import ./ground
+import ./hills
+import ./mists { expect_view_from }
+import ./mountain
+import ./screens { Screen }
+import ./terrain { Terrain }
+
+fn mist_at(terrain: Terrain, node: Node) -> Screen {
+  var frame = Frame.new((width, mist_rows))
+  draw_mist(edit frame, 0, ground.look(terrain, node), none)
+  Screen(frame)
+}
+
+fn lines_of(screen: Screen) -> List<Text> {
+  List.filled_by(screen.rows.size, row => copy screen.line(row).trim_end())
+}
+
+test "just north-east of a cone's top, the arrows run away from a level spot to the south-west" {
+  expect lines_of(mist_at(hills.cone(), Node { column: 51, row: 41 })) == [
+    "mist: 60 m  N -16",
+    "    NW -10  ↑ ↑ ↗   NE -17",
+    "          ↑ ↑ ↑ ↗ ↗",
+    "        ↖ ↖ ↑ ↗ ↗ ↗ ↗",
+    " W -5   ↖ ↖ ↑ @ ↗ → →  E -16",
+    "        ← ← · → → → →",
+    "          ↙ ↓ ↘ ↘ →",
+    "    SW 0    ↓ ↘ ↘   SE -10",
+    "            S -5",
+  ]
+}
+
+test "all over a mountain, the mist's arrows, shades and figures agree with the map" {
+  terrain = mountain.invent(u64(each(1, 2))).terrain
+  for column in 4..=96 by 7 {
+    for row in 4..=76 by 6 {
+      node = Node { column, row }
+      expect_view_from(mist_at(terrain, node), terrain, node.place())
+    }
+  }
+}
+
+test "the mist agrees with the map on level ground, and on ground too steep for its shades" {
+  plane = hills.plane(each(-40, 0, 4, 5), each(0, 3, 40))
+  node = Node { column: 50, row: 40 }
+  expect_view_from(mist_at(plane, node), plane, node.place())
+}
+
+test "the fence is drawn on the side where it is" {
+  node = Node { column: each(0, 2, 50, 99, 100), row: each(0, 1, 40, 78, 80) }
+  mist = mist_at(hills.cone(), node)
+  (her_column, her_row) = mist.find("@")
+  for east in -3..=3 {
+    for north in -3..=3 {
+      is_in_mist = F64(20 * east).hypot(F64(20 * north)) < 64.0
+      is_on_map = 0 <= node.column + east <= 100 and 0 <= node.row + north <= 80
+      is_fenced = mist.at(her_column + 2 * east, her_row - north).char == '#'
+      expect is_fenced == (is_in_mist and not is_on_map)
+    }
+  }
+}

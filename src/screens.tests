@@ -1,0 +1,48 @@
+// Reads back what was drawn, cell by cell and with its colours, as the walker would see it.
+import extra/tui { Color, Frame, Style }
+
+pub data Cell { char: Char = ' ', style: Style = Style {} }
+
+pub data Screen { rows: List<List<Cell>> }
+
+pub fn Screen.new(frame: Frame) -> Screen {
+  var rows = List.filled(frame.rows, List<Cell>())
+  for row, runs in frame.runs() {
+    for run in runs {
+      for char in run.text.chars { rows[row].push(Cell { char, style: run.style }) }
+    }
+  }
+
+  for edit cells in rows { cells.grow_to(frame.columns, Cell {}) }
+  Screen { rows }
+}
+
+pub fn Screen.at(self, column: Int, row: Int) -> Cell { @rows[row][column] }
+
+pub fn Screen.line(self, row: Int) -> Text { @rows[row].map(cell => "{cell.char}").join("") }
+
+// Returns the column and row of each place where this text starts.
+pub fn Screen.find_all(self, text: Str) -> List<(Int, Int)> {
+  wanted = text.char_list()
+  var found = List<(Int, Int)>()
+  for row, cells in @rows {
+    chars = cells.map(cell => cell.char)
+    for column in 0..chars.size {
+      if chars[column..].first_items(wanted.size) == wanted { found.push((column, row)) }
+    }
+  }
+
+  found
+}
+
+// Like `find_all`, for text that has to be there just once.
+pub fn Screen.find(self, text: Str) -> (Int, Int) {
+  found = @find_all(text)
+  [only] = found[..] else panic("{text} is on the screen {found.size} times")
+  only
+}
+
+pub fn rgb(color: Color) -> (Int, Int, Int) {
+  :rgb(red, green, blue) = color else panic("this colour depends on the terminal")
+  (red, green, blue)
+}
