@@ -59,3 +59,28 @@ test "the fence is drawn on the side where it is" {
     }
   }
 }
+
+fn compass_on(heading: Bearing) -> Screen {
+  var frame = Frame.new((width, 2))
+  draw_compass(edit frame, 0, heading)
+  Screen(frame)
+}
+
+test "facing north, the compass has north-west on the left and north-east on the right" {
+  expect lines_of(compass_on(0)) == ["  ·  NW ·  ·  N  ·  ·  NE ·", "      heading ▲ 000°"]
+}
+
+test "each point is as far to the right on the compass as she'd have to turn right to face it" {
+  heading = 10 * each(0..36)
+  strip = compass_on(heading)
+  (pointer, _) = strip.find("▲ {heading.zero_pad(3)}°")
+  for eighths, name in ["N", "NE", "E", "SE", "S", "SW", "W", "NW"] {
+    turn = (45 * eighths - heading + 180).floor_mod(360) - 180
+    expect strip.line(0).words().list().count(word => word == name)
+      == if turn.abs() <= 70 { 1 } else { 0 }
+    if turn.abs() <= 70 {
+      expect strip.find_all(name).has((pointer + turn / 5, 0))
+      expect (strip.at(pointer + turn / 5, 0).style.color is :red) == (name == "N")
+    }
+  }
+}

@@ -62,3 +62,31 @@ test "where she marks has no effect on where she goes" (guess: Place) {
   other.march(40, 5)
   expect one.track == other.track
 }
+
+test "on every heading, a step is reckoned as 30 m that way, and ends within 9 m of that" {
+  start = walk_on(hills.plane(20, 35))
+  for heading in 0..360 {
+    var walk = copy start
+    walk.march(heading, 1)
+    Reckoning { east, north } = walk.notebook.entries[1].reckoned
+    turn = rounded(F64(east).atan2(F64(north)).to_degrees()) - heading
+    expect turn.floor_mod(360) is 359 | 0 | 1 and (F64(east).hypot(F64(north)) - 30.0).abs() < 0.71
+    expect walk.track[1].distance_to(Place { east: 1000 + east, north: 400 + north }) <= 9
+  }
+}
+
+test "she veers to one side all through a walk, and the seed decides which" {
+  level = hills.plane(0, 0)
+  var sides = Set<Int>()
+  for seed in 0..20 {
+    var walk = walk_on(level, u64(seed))
+    walk.march(0, 12)
+    walk.march(90, 12)
+    right_going_north = walk.track[12].east - walk.track[0].east
+    right_going_east = walk.track[12].north - walk.track[24].north
+    expect right_going_north.sign() == right_going_east.sign()
+    sides.add(right_going_north.sign())
+  }
+
+  expect sides == Set.of([-1, 1])
+}
