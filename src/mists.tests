@@ -14,6 +14,14 @@ pub fn expect_view_from(mist: Screen, terrain: Terrain, feet: Place) {
   expect_patches(mist, terrain, feet)
 }
 
+// Returns the text that's drawn in reverse, which picks out one figure.
+pub fn highlighted(mist: Screen) -> Text {
+  mist.rows
+    .flat_map(cells => cells.filter(cell => cell.style.reverse))
+    .map(cell => "{cell.char}")
+    .join("")
+}
+
 // The height in centimetres, this many grid points east and north of her feet.
 fn height(terrain: Terrain, feet: Place, east: Int, north: Int) -> Int {
   place = place_at(feet.east + 20 * east, feet.north + 20 * north) else panic("it's off the map")

@@ -1,5 +1,8 @@
 // Reads back what was drawn, cell by cell and with its colours, as the walker would see it.
+import extra/term_ui as ui
 import extra/tui { Color, Frame, Style }
+import ./app { App }
+import ./view
 
 pub data Cell { char: Char = ' ', style: Style = Style {} }
 
@@ -15,6 +18,23 @@ pub fn Screen.new(frame: Frame) -> Screen {
 
   for edit cells in rows { cells.grow_to(frame.columns, Cell {}) }
   Screen { rows }
+}
+
+// The whole screen, on a terminal of 80 by 24.
+pub fn of(take state: App) -> Screen {
+  var session = ui.Session.new((80, 24)), is_help_open = false
+  Screen(session.render((edit provider) => with ui.View = edit provider {
+    view.show(edit state, edit is_help_open)
+  }))
+}
+
+// These are the parts of such a screen.
+pub fn Screen.map(self) -> Screen { @part(0, 1, 50, 21) }
+pub fn Screen.mist(self) -> Screen { @part(51, 1, 29, 9) }
+pub fn Screen.below_mist(self) -> Screen { @part(51, 10, 29, 12) }
+
+fn Screen.part(self, left: Int, top: Int, columns: Int, rows: Int) -> Screen {
+  Screen { rows: @rows[top..top + rows].map(cells => copy cells[left..left + columns]) }
 }
 
 pub fn Screen.at(self, column: Int, row: Int) -> Cell { @rows[row][column] }

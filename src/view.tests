@@ -1,5 +1,8 @@
 // A Session runs the view with no terminal.
 import random
+import ./ground
+import ./mists
+import ./screens
 
 const up = "\x1b[A"
 const right = "\x1b[C"
@@ -115,21 +118,21 @@ test "giving up shows the tracks and calls nothing contradicted" {
 }
 
 test "every clue in the review quotes the screen on which its mark was made, and fits the panel" {
-  var state = App(u64(each(1..6))), rng = random.new(state.walk.seed), screens = List<Text>()
+  var state = App(u64(each(1..6))), rng = random.new(state.walk.seed), panels = List<Text>()
   for _ in 0..4 {
     _ = type_into(edit state, "{rng.choice(["D", "A", "dd", "s"]) else ""}wwwwwwwwm")
     for _ in 0..6 {
       state.press(rng.choice([Key.far_up, :far_down, :far_left, :far_right]) else :up)
     }
 
-    screens.push(side_text(type_into(edit state, "")))
+    panels.push(side_text(type_into(edit state, "")))
     state.press(:mark)
   }
 
-  screens.push(side_text(type_into(edit state, "t")))
+  panels.push(side_text(type_into(edit state, "t")))
   state.press(:yes)
   var cited = 0
-  for shown in screens {
+  for shown in panels {
     state.press(:right)
     :reviewing(browser) = copy state.mode else panic("the walk is over")
     clues = (browser.verdict() else panic("there's a page for each mark")).clues
@@ -256,4 +259,52 @@ test "a clue names the ground as the notebook did" {
   // She marks the map far from where she is, and turns to that mark's last clue.
   expect side_after(910, near_910 + "wmAAAmgyaw").contains("at step 34 You were on a spur,")
   expect side_after(1, false_top_1 + "mAAAmgyaw").contains("at step 29 You were on a top,")
+}
+
+// Where she really was at each step, which a test can learn by ending a copy of the walk.
+fn track_of(state: App) -> List<Place> {
+  var ended = copy state.walk
+  ended.give_up()
+  copy (ended.true_track() else panic("the walk is over"))
+}
+
+test "after each key of a climb, the mist and the notebook show the ground where she really was" {
+  (seed, keys) = each((1, false_top_1 + "zt"), (910, near_910 + "wg"))
+  var state = App(u64(seed))
+  for letter in keys.chars {
+    state.press(key_for(letter) else panic("{letter} isn't a key"))
+    screen = screens.of(state)
+    terrain = state.walk.mountain.terrain
+    track = track_of(state)
+    mists.expect_view_from(screen.mist(), terrain, track[track.size - 1].nearest_node().place())
+    for age in 0..min(8, track.size) {
+      step = track.size - 1 - age
+      sighting = ground.look(terrain, track[step].nearest_node())
+      slope = sighting.reading.slope
+      line = screen.below_mist().line(4 + age)
+      words = line.words().list()
+      expect words[0] == "{step}"
+      expect words.last_items(3).join(" ")
+        == "{slope.falls?.letters else "-"} {slope.degrees}° {sighting.shape().word}"
+    }
+  }
+}
+
+test "as she turns, the compass follows, and the mist picks out the figure that she faces" {
+  (keys, heading, faced) = each(
+    ("", "000°", "N"),
+    ("ddd", "030°", "NE"),
+    ("Dm", "090°", "E"),
+    ("st", "180°", "S"),
+    ("Aaaa", "240°", "SW"),
+  )
+  screen = screens.of(app.replay(1, keys))
+  expect screen.below_mist().line(1).trim() == "heading ▲ {heading}"
+  expect mists.highlighted(screen.mist()).cut(' ').0 == faced
+}
+
+test "the course to the summit is measured from her last mark" {
+  // The start is at (140, 600), and the summit is at (1360, 880).
+  expect screen_after("Dwww").contains("the summit is 1252 m on 077°. You've paced 90 m since.")
+  expect screen_after("DwwwmDDmw").contains("the summit is 1058 m on 075°. You've paced 30 m")
 }
