@@ -1,4 +1,5 @@
 import ./hills
+import ./screens { Screen, rgb }
 
 test "near the summit, the summary goes by the distance that it prints, whatever the landform" {
   cone = hills.cone()
@@ -15,4 +16,95 @@ test "near the summit, the summary goes by the distance that it prints, whatever
       }
     }
   }
+}
+
+type Hue = red | blue | purple | other
+
+fn hue_at(map: Screen, cell: (Int, Int)) -> Hue {
+  (red, green, blue) = rgb(map.at(cell.0, cell.1).style.color)
+  match (red > green + 100, blue > green + 100) {
+    (true, true) => :purple
+    (true, false) => :red
+    (false, true) => :blue
+    (false, false) => :other
+  }
+}
+
+// At 80 by 24, a cell is 40 m wide and 80 m high, and there's 40 m to spare above the map.
+fn cell_of(place: Place) -> (Int, Int) { (min(place.east / 40, 49), (1640 - place.north) / 80) }
+
+fn is_beside(cells: [(Int, Int)], column: Int, row: Int) -> Bool {
+  cells.any(cell => (cell.0 - column).abs() <= 1 and (cell.1 - row).abs() <= 1)
+}
+
+fn track_of(walk: Walk) -> [Place] { walk.true_track() else panic("the walk is over") }
+
+// From (140, 600) on mountain 1, she walks 240 m east, marks (380, 1400), and walks 180 m further.
+const astray = "DwwwwwwwwmDDddWWWWWWWWmwwwwwwgy"
+const astray_mark = Place { east: 380, north: 1400 }
+
+test "where she walked is red, and where she thought she did is blue, on every page" {
+  state = app.replay(1, astray + each("", "d"))
+  map = screens.of(state).map()
+  walked = track_of(state.walk).map(place => cell_of(place))
+  believed = List.filled_by(15, step => {
+    cell_of(Place { east: 140 + 30 * step, north: 600 + 100 * min(step, 8) })
+  })
+
+  // They set out together from under the S.
+  for step in 2..15 {
+    expect hue_at(map, walked[step]) == :red and hue_at(map, believed[step]) == :blue
+  }
+
+  for row in 0..21 {
+    for column in 0..50 {
+      hue = hue_at(map, (column, row))
+      if hue is :red | :purple { expect is_beside(walked, column, row) }
+      if hue is :blue | :purple and map.at(column, row).char != '?' {
+        expect is_beside(believed, column, row)
+      }
+    }
+  }
+}
+
+test "where the tracks agree they're purple, and the legend says which colour is which" {
+  screen = screens.of(app.replay(1, "Dwwwwgy"))
+  expect hue_at(screen.map(), cell_of(Place { east: 170, north: 600 })) == :purple
+  expect screen.line(22).trim()
+    == "Red is where you walked, blue is where you thought you did, and purple is both."
+}
+
+fn expect_symbol(map: Screen, symbol: Char, place: Place, hue: Hue) {
+  (column, row) = cell_of(place)
+  expect map.at(column, row).char == symbol and hue_at(map, (column, row)) == hue
+}
+
+test "the summary shows the start, the summit, her marks and where she ended" {
+  state = app.replay(1, astray)
+  map = screens.of(state).map()
+  expect_symbol(map, 'S', Place { east: 140, north: 600 }, :other)
+  expect_symbol(map, '▲', Place { east: 1360, north: 880 }, :other)
+  expect_symbol(map, '1', astray_mark, :blue)
+  expect_symbol(map, '@', track_of(state.walk)[14], :red)
+}
+
+test "a mark's page has the X on her mark and the @ where she was, and likewise the ? and the !" {
+  state = app.replay(1, astray + "d")
+  screen = screens.of(state)
+  expect screen.line(22).trim()
+    == "X is your mark, and @ is where you were. You saw this clue at the !."
+  expect_symbol(screen.map(), 'X', astray_mark, :blue)
+  expect_symbol(screen.map(), '@', track_of(state.walk)[8], :red)
+
+  // Step 3 was 150 m west of the mark, going by compass and pace.
+  expect screen.below_mist().line(3).trim().ends_with("at step 3")
+  expect_symbol(screen.map(), '?', Place { east: 230, north: 1400 }, :blue)
+  expect_symbol(screen.map(), '!', track_of(state.walk)[3], :red)
+}
+
+test "a zoomed review is centred on where she was" {
+  // She marks the far corner of the map, after the second of three legs.
+  keys = "Daawwwwwwwwmmwwwwwwwwm{"DW".repeat(20)}mwwwwwwwwgyz{each("", "dd")}"
+  (column, row) = screens.of(app.replay(1, keys)).map().find("@")
+  expect column is 24 | 25 and row == 10
 }
