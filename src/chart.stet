@@ -19,7 +19,9 @@ pub table Ink   | color: Color       | is_bold: Bool {
   both_tracks   | :rgb(125, 0, 160)  | true
 }
 
-type Cell { paper: Color = :usual, ink: Ink = :contour, dots: u8 = 0, letter: Char? = none }
+// A letter hides a cell's dots. They keep their own ink, since they show again if it's erased.
+type Cell { paper: Color = :usual, ink: Ink = :contour, dots: u8 = 0, letter: Letter? = none }
+type Letter { char: Char, ink: Ink }
 
 // `west` and `north` give the place of the top left dot.
 pub type Chart {
@@ -223,15 +225,15 @@ fn Chart.write_at(edit self, column: Int, row: Int, text: Str, ink: Ink) {
   for covered in column - gap..column + letters.size + gap { @erase_number(covered, row) }
   for at, letter in letters {
     index = @cell_index(column + at, row) else continue
-    @cells[index] = Cell { ..@cells[index], letter, ink }
+    @cells[index].letter = Letter { char: letter, ink }
   }
 }
 
 // A number that's partly covered, or runs into another, would be misread, so all of it has to go.
 fn Chart.erase_number(edit self, column: Int, row: Int) {
   index = @cell_index(column, row) else return
-  if @cells[index].letter?.is_digit() != true { return }
-  @cells[index] = Cell { ..@cells[index], letter: none, ink: :contour }
+  if @cells[index].letter?.char.is_digit() != true { return }
+  @cells[index].letter = none
   @erase_number(column - 1, row)
   @erase_number(column + 1, row)
 }
@@ -292,8 +294,9 @@ fn Chart.cell_index(self, column: Int, row: Int) -> Int? {
 
 pub fn Chart.paint(self, edit frame: Frame) {
   for index, cell in @cells {
-    style = Style { color: cell.ink.color, background: cell.paper, bold: cell.ink.is_bold }
-    frame.put(index % @columns, index / @columns, "{cell.letter else braille(cell.dots)}", style)
+    shown = cell.letter else Letter { char: braille(cell.dots), ink: cell.ink }
+    style = Style { color: shown.ink.color, background: cell.paper, bold: shown.ink.is_bold }
+    frame.put(index % @columns, index / @columns, "{shown.char}", style)
   }
 }
 

@@ -1,4 +1,5 @@
 import ./hills
+import ./screens { Screen }
 
 fn painted(chart: Chart) -> List<List<Char>> {
   var frame = Frame.new((chart.columns, chart.rows))
@@ -98,4 +99,46 @@ test "each track has its own colour, and a cell that both cross keeps the dots o
   chart.draw_track([(50, 1530), (110, 1530)], :truth)
   expect painted(chart)[0][..4] == "⠉⣉⣀ ".char_list()
   expect chart.cells[..3].map(cell => cell.ink) == [:guess, :both_tracks, :truth]
+}
+
+fn screen_of(chart: Chart) -> Screen {
+  var frame = Frame.new((chart.columns, chart.rows))
+  chart.paint(edit frame)
+  Screen(frame)
+}
+
+// These are all near the summit and its height, so that they often run into each other.
+type Across = Int where 0 <= it <= 7
+type Down = Int where 0 <= it <= 1
+data Near { across: Across, down: Down }
+type Overlay = number(Near) | letter(Near) | cross(Near) | believed(Near, Near) | walked(Near, Near)
+
+fn Near.point(self) -> (Int, Int) { (960 + 40 * @across, 780 - 80 * @down) }
+fn Near.place(self) -> Place { Place { east: @point().0, north: @point().1 } }
+
+const cone_chart = Chart(hills.mountain_of(hills.cone()), 50, 20)
+
+test "whatever is drawn over the map, all that's left in brown is just as the map had it" (
+  overlays: List<Overlay>,
+) {
+  var chart = copy cone_chart
+  for overlay in overlays {
+    match overlay {
+      :number(at) => chart.write(at.place(), "12", :guess)
+      :letter(at) => chart.write(at.place(), "@", :truth)
+      :cross(at) => chart.cross(at.place(), :pencil)
+      :believed(from, to) => chart.draw_track([from.point(), to.point()], :guess)
+      :walked(from, to) => chart.draw_track([from.point(), to.point()], :truth)
+    }
+  }
+
+  var contours = Chart { ..cone_chart, cells: List.filled(50 * 20, Cell {}) }
+  contours.draw_contours(90_000)
+  bare = screen_of(contours)
+  for row, cells in screen_of(chart).rows {
+    for column, cell in cells {
+      is_brown = [Ink.contour, :index_contour].any(ink => ink.color == cell.style.color)
+      if is_brown and not cell.char.is_digit() { expect cell == bare.at(column, row) }
+    }
+  }
 }

@@ -108,3 +108,10 @@ test "a zoomed review is centred on where she was" {
   (column, row) = screens.of(app.replay(1, keys)).map().find("@")
   expect column is 24 | 25 and row == 10
 }
+
+test "a mark whose number gives way to the next one leaves its track, and no false contour" {
+  // Marks 1 and 2 are in neighbouring cells, where their numbers would read as 12.
+  map = screens.of(app.replay(1, "DwwwwmDDWWWmwwmddmgy")).map()
+  expect_symbol(map, '2', Place { east: 380, north: 900 }, :blue)
+  expect hue_at(map, cell_of(Place { east: 340, north: 900 })) == :blue
+}
