@@ -22,6 +22,18 @@ pub fn highlighted(mist: Screen) -> Text {
     .join("")
 }
 
+pub fn without_highlight(take mist: Screen) -> Screen {
+  for edit cells in mist.rows {
+    for edit cell in cells {
+      if not cell.style.reverse { continue }
+      cell.style.reverse = false
+      cell.style.bold = false
+    }
+  }
+
+  mist
+}
+
 // The height in centimetres, this many grid points east and north of her feet.
 fn height(terrain: Terrain, feet: Place, east: Int, north: Int) -> Int {
   place = place_at(feet.east + 20 * east, feet.north + 20 * north) else panic("it's off the map")

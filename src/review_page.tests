@@ -1,4 +1,7 @@
+import random
+import ./app { App, Key }
 import ./hills
+import ./mists
 import ./screens { Screen, rgb }
 
 test "near the summit, the summary goes by the distance that it prints, whatever the landform" {
@@ -114,4 +117,117 @@ test "a mark whose number gives way to the next one leaves its track, and no fal
   map = screens.of(app.replay(1, "DwwwwmDDWWWmwwmddmgy")).map()
   expect_symbol(map, '2', Place { east: 380, north: 900 }, :blue)
   expect hue_at(map, cell_of(Place { east: 340, north: 900 })) == :blue
+}
+
+// What a test notes down at each step: the mist on the screen, and the way there by compass and
+// pace.
+data Seen { mist: Screen, east: Int, north: Int }
+
+// Walks four legs, marks each at random, and calls it the top. Returns what she saw on the way.
+fn wander(edit state: App) -> List<Seen> {
+  var rng = random.new(state.walk.seed), east = 0, north = 0
+  var seen: List<Seen> = [Seen { mist: screens.of(state).mist(), east, north }]
+  for _ in 0..4 {
+    state.press(rng.choice([Key.far_left, :far_right, :down]) else :down)
+    for _ in 0..8 {
+      state.press(rng.choice([Key.left, :right]) else :left)
+      state.press(:up)
+      if state.is_at_fence { continue }
+      east += geometry.rounded(30.0 * F64(state.heading).to_radians().sin())
+      north += geometry.rounded(30.0 * F64(state.heading).to_radians().cos())
+      seen.push(Seen { mist: screens.of(state).mist(), east, north })
+    }
+
+    state.press(:mark)
+    for _ in 0..6 {
+      state.press(rng.choice([Key.far_up, :far_down, :far_left, :far_right]) else :up)
+    }
+
+    state.press(:mark)
+  }
+
+  for key in [Key.top, :yes] { state.press(key) }
+  seen
+}
+
+test "each clue shows the mist that she saw at its step, and quotes the map where her mark puts it" {
+  set_time_limit(120s)
+  var kinds = Set<Text>()
+  for seed in 1..=6 {
+    var state = App(u64(seed))
+    seen = wander(edit state)
+    for mark in copy state.walk.notebook.marks {
+      state.press(:right)
+      first = screens.of(state)
+      var screen = copy first
+      loop {
+        kinds.add(
+          expect_true_page(screen, state.walk.mountain.terrain, seen, mark.step, mark.place)
+        )
+        state.press(:down)
+        screen = screens.of(state)
+        if screen == first { break }
+      }
+    }
+  }
+
+  expect kinds.keys().sorted() == ["fence", "figures", "higher ground", "no clue", "slope"]
+}
+
+// Goes by the page's own words, and returns the kind of clue that it found.
+fn expect_true_page(
+  screen: Screen,
+  terrain: Terrain,
+  seen: [Seen],
+  marked_at: Int,
+  mark: Place,
+) -> Text {
+  page = screen.below_mist().words()
+  step = between(page, "at step ", " ").to_int() else marked_at
+  expect mists.without_highlight(screen.mist()) == mists.without_highlight(seen[step].mist)
+
+  // If it cites two figures, the first is picked out in the mist.
+  way = between(page, " to the ", " ")
+  expect mists.highlighted(screen.mist()).cut(' ').0 == way
+  if not page.contains("Clue") { return "no clue" }
+  if page.ends_with("Nothing rises from a summit.") {
+    expect mark == terrain.summit.place() and page.contains("saw the ground rise")
+    return "higher ground"
+  }
+
+  expect page.ends_with("Nowhere within {40 + 6 * (marked_at - step)} m fits.")
+  implied = geometry.place_at(
+    mark.east - seen[marked_at].east + seen[step].east,
+    mark.north - seen[marked_at].north + seen[step].north,
+  )
+  expect page.contains("beyond the fence") == (implied is none)
+  node = implied?.nearest_node() else return "fence"
+
+  expect page.contains("At the X") == (step == marked_at)
+  by_the_map = between(page, " it would ", ".")
+  if Point.all.first_where(point => point.letters == way) is some(point) {
+    ahead = climb(terrain, node, point.across, point.up)
+    expect by_the_map == "{ahead} and {climb(terrain, node, -point.across, -point.up)}"
+    return "figures"
+  }
+
+  slope = read(terrain, node).slope
+  expect by_the_map == match slope.falls {
+    some(falls) => "fall {falls.letters} at {slope.degrees}°"
+    none => "lie nearly level"
+  }
+
+  "slope"
+}
+
+fn climb(terrain: Terrain, node: geometry.Node, east: Int, north: Int) -> Text {
+  there = terrain.node_height(node.column + east, node.row + north)
+  metres = (there - terrain.height_at(node.place()) + 50).floor_div(100)
+  if metres == 0 { return "stay level" }
+  "{if metres > 0 { "rise" } else { "fall" }} {metres.abs()} m"
+}
+
+// This is empty if `before` isn't there.
+fn between(text: Str, before: Str, after: Str) -> Text {
+  (text.cut_text(before).1 else "").cut_text(after).0
 }

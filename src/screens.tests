@@ -41,6 +41,11 @@ pub fn Screen.at(self, column: Int, row: Int) -> Cell { @rows[row][column] }
 
 pub fn Screen.line(self, row: Int) -> Text { @rows[row].map(cell => "{cell.char}").join("") }
 
+// All the words, with the lines joined up.
+pub fn Screen.words(self) -> Text {
+  List.filled_by(@rows.size, row => @line(row)).join(" ").words().list().join(" ")
+}
+
 // Returns the column and row of each place where this text starts.
 pub fn Screen.find_all(self, text: Str) -> List<(Int, Int)> {
   wanted = text.char_list()
