@@ -1,3 +1,6 @@
+import ./hills
+import ./screens
+
 fn after(letters: Letters) -> App { replay(1, letters) }
 
 test "turns go round the compass, and don't move her" {
@@ -60,3 +63,38 @@ test "a recorded walk still goes exactly where it went" {
   expect [track[0], track[8], track[12]].map(place => (place.east, place.north))
     == [(860, 120), (779, 344), (889, 375)]
 }
+
+const even_slope = hills.mountain_of(hills.plane(10, 20))
+
+// An even slope looks the same everywhere. So if two walkers on it drift apart, out of sight of the
+// fence, any difference between their screens but the seed tells them where they are.
+fn expect_nothing_given_away(keys: [Key]) {
+  var one = App { walk: Walk(1, even_slope) }, other = App { walk: Walk(2, even_slope) }
+  for letter in "wwwwwwwwmWWm".repeat(2).chars {
+    key = key_for(letter) else panic("{letter} isn't a key")
+    one.press(key)
+    other.press(key)
+  }
+
+  expect whereabouts(one.walk).distance_to(whereabouts(other.walk)) > 60
+  for key in keys {
+    one.press(key)
+    other.press(key)
+    if one.walk.is_over { return }
+    (hers, theirs) = (screens.of(one), screens.of(other))
+    expect hers.line(0).replace("seed 1", "seed 2") == theirs.line(0)
+    expect hers.rows[1..] == theirs.rows[1..]
+  }
+}
+
+fn whereabouts(take ended: Walk) -> Place {
+  ended.give_up()
+  (ended.true_track() else panic("the walk is over"))[ended.notebook.steps()]
+}
+
+test "no page gives away where she is, zoomed or not" {
+  letters = each("", "z") + "DwwwtxgxmdwxwwwwwwmDDmw"
+  expect_nothing_given_away(letters.char_list().filter_map(letter => key_for(letter)))
+}
+
+test "no keys give away where she is" (keys: [Key; 16]) { expect_nothing_given_away(keys) }
