@@ -3,7 +3,7 @@
 import ./compass { Bearing }
 import ./geometry { Place, map_height, map_width }
 import ./mountain
-import ./review { Review, Verdict }
+import ./review { Review, Verdict, is_review_of }
 import ./walk { Walk }
 
 // Each key has a letter. The arrows, Enter and Esc are other names for some of them.
@@ -55,6 +55,9 @@ pub type App {
   // Whether the last key was a step into the fence.
   pub readonly is_at_fence: Bool = false,
 }
+  // Whatever keys she presses, the review is open just when the walk is over, and is of that walk.
+  claim (@mode is :reviewing(_)) == @walk.is_over
+  claim if @mode is :reviewing(browser) { is_review_of(@walk, browser.review) }
 
 pub fn App.new(seed: u64) -> App uses nothing { App { walk: Walk(seed, mountain.invent(seed)) } }
 
@@ -84,6 +87,8 @@ pub fn App.press(edit self, key: Key) uses nothing {
 }
 
 fn App.press_walking(edit self, key: Key) {
+  proved require @mode is :walking
+
   match key {
     :up | :far_up => @is_at_fence = @walk.step(@heading) is :fence
     :down | :far_down => @turn(180)
@@ -102,6 +107,8 @@ fn App.press_walking(edit self, key: Key) {
 fn App.turn(edit self, degrees: Int) { @heading = (@heading + degrees).floor_mod(360) }
 
 fn App.press_marking(edit self, key: Key, pencil: Place) {
+  proved require @mode is :marking(_)
+
   match key {
     :mark => {
       @walk.mark(pencil)

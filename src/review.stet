@@ -14,23 +14,24 @@ pub data Review { track: List<Place>, verdicts: List<Verdict> }
 // Returns none until the walk is over.
 pub fn of(walk: Walk) -> Review? uses nothing {
   claim (result is not none) == walk.is_over
-  claim if result is some(review) {
-    is_record_of(walk.mountain.terrain, walk.notebook.entries, review.track)
-  }
-
-  claim if result is some(review) {
-    review.verdicts.size == walk.notebook.marks.size and every at, verdict in review.verdicts {
-      verdict.mark == walk.notebook.marks[at]
-        and verdict.was_at == review.track[verdict.mark.step]
-        and is_honest(walk.mountain.terrain, walk.notebook.entries, verdict)
-    }
-  }
+  claim if result is some(review) { is_review_of(walk, review) }
 
   track = try walk.true_track()
   verdicts = walk.notebook.marks.map(
     mark => judge(walk.mountain.terrain, walk.notebook.entries, track, mark)
   )
   Review { track: copy track, verdicts }
+}
+
+// It has the track that she walked, and an honest verdict on each of her marks.
+pub spec fn is_review_of(walk: Walk, review: Review) -> Bool {
+  is_record_of(walk.mountain.terrain, walk.notebook.entries, review.track)
+    and review.verdicts.size == walk.notebook.marks.size
+    and every at, verdict in review.verdicts {
+      verdict.mark == walk.notebook.marks[at]
+        and verdict.was_at == review.track[verdict.mark.step]
+        and is_honest(walk.mountain.terrain, walk.notebook.entries, verdict)
+    }
 }
 
 spec fn is_honest(terrain: Terrain, entries: [Entry], verdict: Verdict) -> Bool {

@@ -4,7 +4,7 @@ import ./compass { Bearing }
 import ./geometry { Node, Place, place_at, rounded }
 import ./ground { Slope, is_in_mist, is_view_from, look, top_is_not_overlooked }
 import ./mountain { Mountain }
-import ./notebook { Entry, Mark, Notebook, Reckoning, max_drift, steps_per_leg, stride }
+import ./notebook { Entry, Mark, Notebook, Reckoning, max_drift, stride }
 import ./terrain { Terrain, map_passes_through_nodes }
 
 pub type Walk {
@@ -17,10 +17,29 @@ pub type Walk {
   claim is_record_of(@mountain.terrain, @notebook.entries, @track)
 
   // She never goes further than a leg without marking the map.
-  claim @notebook.steps_since_mark() <= steps_per_leg
+  claim @notebook.steps_since_mark() <= 8
+
+  // The review cites the notebook, so what she was shown and what she marked are never rewritten.
+  claim every method { goes_on_from((old self).notebook, @notebook) }
+
+  // Once she can learn where she is, she can't walk or mark any more.
+  claim every method {
+    if (old self).is_over { identical(self, old self) }
+  }
+
+// Entries and marks are only added, and a new mark is for the step that she has reached.
+spec fn goes_on_from(before: Notebook, after: Notebook) -> Bool {
+  after.start == before.start
+    and before.entries.size <= after.entries.size
+    and every at, entry in before.entries { after.entries[at] == entry }
+    and before.marks.size <= after.marks.size
+    and every at, mark in after.marks {
+      if at < before.marks.size { mark == before.marks[at] } else { mark.step == before.steps() }
+    }
+}
 
 // Each entry has the whole view from where she really was, and between any two entries she drifted
-// from her reckoning by no more than `max_drift` a step.
+// from her reckoning by no more than 6 m a step.
 pub spec fn is_record_of(terrain: Terrain, entries: [Entry], track: [Place]) -> Bool {
   entries.size == track.size
     and every at in 0..track.size {
@@ -44,9 +63,7 @@ pub spec fn is_record_of(terrain: Terrain, entries: [Entry], track: [Place]) -> 
 spec fn east_error(entry: Entry, place: Place) -> Int { place.east - entry.reckoned.east }
 spec fn north_error(entry: Entry, place: Place) -> Int { place.north - entry.reckoned.north }
 
-spec fn is_within(error: Int, steps: Int) -> Bool {
-  -max_drift * steps <= error <= max_drift * steps
-}
+spec fn is_within(error: Int, steps: Int) -> Bool { -6 * steps <= error <= 6 * steps }
 
 // The harm that must never happen, in terms of the mountain itself: a notebook that says "top" of
 // a step at which the map has ground nearby that's more than 3 m up, to the nearest metre.
