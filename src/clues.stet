@@ -31,7 +31,7 @@ pub data Clue { step: Size, sign: Sign, objection: Objection }
 pub spec fn was_shown(entries: [Entry], mark: Mark, clue: Clue) -> Bool {
   clue.step <= mark.step < entries.size and match clue.sign {
     :slope(slope) =>
-      mark.step - clue.step < steps_per_leg and slope == entries[clue.step].sighting.reading.slope
+      mark.step - clue.step < 8 and slope == entries[clue.step].sighting.reading.slope
     :rim(point, ahead, behind) => clue.step == mark.step
       and ahead == entries[clue.step].sighting.reading.rise_to(point)
       and behind == entries[clue.step].sighting.reading.rise_to(point.turned(4))
@@ -45,7 +45,7 @@ pub spec fn is_fair(terrain: Terrain, entries: [Entry], mark: Mark, clue: Clue) 
       == mark.place.east - (entries[mark.step].reckoned.east - entries[clue.step].reckoned.east)
     and place.north
       == mark.place.north - (entries[mark.step].reckoned.north - entries[clue.step].reckoned.north)
-    and reach == tolerance + max_drift * (mark.step - clue.step)
+    and reach == 40 + 6 * (mark.step - clue.step)
     and is_absent(terrain, clue.sign, place, reach)
 }
 
@@ -63,6 +63,20 @@ spec fn is_near(line: Int, metres: Int, reach: Int) -> Bool {
 }
 
 pub fn could_pass_for(reading: Reading, sign: Sign) -> Bool {
+  // A clue needs a plain difference: more than 4 m, more than 4°, or more than one compass point.
+  claim result == match sign {
+    :rim(point, ahead, behind) => every other: Point {
+      (if other == point { -4 <= reading.rise_to(other) - ahead <= 4 })
+        and if other.across == -point.across and other.up == -point.up {
+          -4 <= reading.rise_to(other) - behind <= 4
+        }
+    }
+    :slope(slope) => -4 <= reading.slope.degrees - slope.degrees <= 4
+      and if slope.falls is some(seen) and reading.slope.falls is some(mapped) {
+        seen == mapped or seen == mapped.turned(1) or seen == mapped.turned(-1)
+      }
+  }
+
   match sign {
     :rim(point, ahead, behind) => {
       (reading.rise_to(point) - ahead).abs() <= rise_margin
@@ -88,8 +102,13 @@ pub fn against(terrain: Terrain, entries: [Entry], mark: Mark) -> List<Clue> {
     was_shown(entries, mark, clue) and is_fair(terrain, entries, mark, clue)
   }
 
+  // The opposite harm: keeping quiet about a slope that should have warned her.
+  claim cites_slopes_before(terrain, entries, mark, result, mark.step + 1)
+
   var clues = List<Clue>()
   for step in max(mark.step + 1 - steps_per_leg, 0)..mark.step + 1 {
+    invariant cites_slopes_before(terrain, entries, mark, clues, step)
+
     sign: Sign = :slope(entries[step].sighting.reading.slope)
     if weigh(terrain, entries, mark, step, sign) is some(clue) { clues.push(clue) }
   }
@@ -107,12 +126,36 @@ pub fn against(terrain: Terrain, entries: [Entry], mark: Mark) -> List<Clue> {
   clues
 }
 
+// Whether each of the eight latest slopes that comes before `end`, and rules the mark out, is
+// cited.
+pub spec fn cites_slopes_before(
+  terrain: Terrain,
+  entries: [Entry],
+  mark: Mark,
+  clues: [Clue],
+  end: Int,
+) -> Bool {
+  opaque
+  every step in max(mark.step - 7, 0)..end {
+    sign: Sign = :slope(entries[step].sighting.reading.slope)
+    if rules_out(terrain, entries, mark, step, sign) {
+      any clue in clues { clue.step == step and clue.sign == sign }
+    }
+  }
+}
+
+spec fn rules_out(terrain: Terrain, entries: [Entry], mark: Mark, step: Size, sign: Sign) -> Bool {
+  opaque
+  is_absent(terrain, sign, implied_place(entries, mark, step), 40 + 6 * (mark.step - step))
+}
+
 fn rim_sign(reading: Reading, toward: Point) -> Sign {
   :rim(toward, reading.rise_to(toward), reading.rise_to(toward.turned(4)))
 }
 
 fn weigh(terrain: Terrain, entries: [Entry], mark: Mark, step: Size, sign: Sign) -> Clue? {
   require step <= mark.step < entries.size
+  claim (result is not none) == rules_out(terrain, entries, mark, step, sign)
   claim if result is some(clue) {
     clue.step == step and clue.sign == sign and is_fair(terrain, entries, mark, clue)
   }

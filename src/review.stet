@@ -1,5 +1,5 @@
 // Sets each mark of a finished walk beside the truth, and beside what the walker was shown.
-import ./clues { Clue, is_fair, tolerance, was_shown }
+import ./clues { Clue, cites_slopes_before, is_fair, tolerance, was_shown }
 import ./geometry { Place, rounded }
 import ./ground
 import ./notebook { Entry, Mark, Notebook }
@@ -44,6 +44,8 @@ spec fn is_honest(terrain: Terrain, entries: [Entry], verdict: Verdict) -> Bool 
   }
     // The harm that must never happen: being told off for a guess that was right.
     and if is_close(verdict.mark.place, verdict.was_at) { verdict.clues.is_empty() }
+    // Nor can it be honest by saying nothing.
+    and cites_slopes_before(terrain, entries, verdict.mark, verdict.clues, verdict.mark.step + 1)
 }
 
 fn judge(terrain: Terrain, entries: [Entry], track: [Place], mark: Mark) -> Verdict {

@@ -141,6 +141,8 @@ fn metres_out(verdict: Verdict) -> Int { verdict.mark.place.distance_to(verdict.
 
 // This is the only place that calls a mark contradicted.
 fn finding_of(verdict: Verdict) -> (Text, Style) {
+  claim (result.0 == "contradicted") == (verdict.clues.size > 0)
+
   if not verdict.clues.is_empty() { return ("contradicted", bad) }
   if verdict.is_right() { ("right", good) } else { ("no clear clue", Style { color: :yellow }) }
 }
