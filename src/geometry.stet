@@ -35,7 +35,18 @@ pub fn Place.nearest_node(self) -> Node {
 }
 
 pub fn Place.distance_to(self, other: Place) -> Int {
-  rounded(F64(other.east - @east).hypot(F64(other.north - @north)))
+  // It's the straight distance, to the nearest metre.
+  claim result >= 0 and 4 * @squared_distance_to(other) < (2 * result + 1) * (2 * result + 1)
+  claim result == 0 or 4 * @squared_distance_to(other) >= (2 * result - 1) * (2 * result - 1)
+
+  east = other.east - @east
+  north = other.north - @north
+  half_metres = (4 * (east * east + north * north)).isqrt()
+  (half_metres + 1) / 2
+}
+
+pub spec fn Place.squared_distance_to(self, other: Place) -> Int {
+  (other.east - @east) * (other.east - @east) + (other.north - @north) * (other.north - @north)
 }
 
 pub fn rounded(value: F64) -> Int { value.round().to_int() else panic("a measure isn't finite") }

@@ -124,14 +124,16 @@ fn where_she_stopped(terrain: Terrain, place: Place, shape: Shape) -> Text {
   if metres <= clues.tolerance { return "You were on the summit, and didn't say so." }
 
   below = (terrain.height_at(summit) - terrain.height_at(place) + 50) / 100
-  "You stopped {stop_words(metres, shape)}, {metres} m {direction(summit, place)} of the summit and {below} m below it."
+  "You stopped {stop_words(terrain, place, shape)}, {metres} m {direction(summit, place)} of the summit and {below} m below it."
 }
 
-fn stop_words(metres_from_summit: Int, shape: Shape) -> Str {
-  // The harm that must never happen: hearing that the summit's own side is a false top.
-  claim if result == "on a false top" { metres_from_summit > 60 and shape is :top }
+fn stop_words(terrain: Terrain, place: Place, shape: Shape) -> Str {
+  // The harm that must never happen: hearing that the summit's own side is a false top. Any other
+  // top is called one. A distance rounds to 60 m or less if its square is at most 60 × 61.
+  claim (result == "on a false top")
+    == (shape is :top and place.squared_distance_to(terrain.summit.place()) > 60 * 61)
 
-  if metres_from_summit <= just_short { return "just short" }
+  if place.distance_to(terrain.summit.place()) <= just_short { return "just short" }
   if shape is :top { "on a false top" } else { shape.phrase }
 }
 
