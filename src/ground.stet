@@ -173,22 +173,29 @@ pub proof fn top_is_not_overlooked(
 }
 
 // The opposite harm: the summit losing its name. Ground past the fence could be higher than it.
-pub proof fn summit_is_a_top(terrain: Terrain, summit: Node) {
-  require summit == terrain.summit
-  require sight <= summit.column <= last_column - sight, sight <= summit.row <= last_row - sight
-  claim if read(terrain, summit) returns _ and look(terrain, summit) returns sighting {
+pub proof fn summit_is_a_top(terrain: Terrain, sighting: Sighting) {
+  spec summit = terrain.summit
+
+  require is_clear_of_fence(summit), is_view_from(terrain, summit, sighting)
+
+  claim if read(terrain, summit) returns _ {
     (sighting.shape() is :top) == (sighting.reading.rim.count(rise => rise < 0) >= 6)
   }
 
-  if read(terrain, summit) returns reading and look(terrain, summit) returns sighting {
-    prove every patch in sighting.patches { patch.rise <= 0 } by {
-      no_higher_than_summit(terrain, summit.column + patch.east, summit.row + patch.north)
-    }
+  prove every patch in sighting.patches { patch.rise <= 0 } by {
+    no_higher_than_summit(terrain, summit.column + patch.east, summit.row + patch.north)
+  }
 
+  if read(terrain, summit) returns reading {
     prove every point: Point { reading.rise_to(point) <= 0 } by {
       no_higher_than_summit(terrain, summit.column + point.across, summit.row + point.up)
     }
   }
+}
+
+// Whether all the ground in sight of this node is on the map.
+pub fn is_clear_of_fence(node: Node) -> Bool {
+  sight <= node.column <= last_column - sight and sight <= node.row <= last_row - sight
 }
 
 proof fn no_higher_than_summit(terrain: Terrain, column: Column, row: Row) {

@@ -5,6 +5,7 @@
 import math { tau }
 import random { Rng }
 import ./geometry { Node, Place, map_height, map_width, rounded, spacing }
+import ./ground { is_clear_of_fence }
 import ./terrain { Terrain }
 
 pub data Mountain { terrain: Terrain, start: Place, lesser_tops: List<Node> }
@@ -23,11 +24,15 @@ const crest_rounding = 45.0
 const valley_depth = 400.0
 
 pub fn invent(seed: u64) -> Mountain uses nothing {
+  // Higher ground past the fence could cost the summit its name.
+  claim is_clear_of_fence(result.terrain.summit)
+
   var rng = random.new(seed)
 
   // Now and then a neighbouring ridge swallows the shoulder, and that mountain is passed over.
   loop {
     mountain = propose(edit rng)
+    if not is_clear_of_fence(mountain.terrain.summit) { continue }
     if mountain.lesser_tops.any(top => mountain.is_false_top(top.place())) { return mountain }
   }
 }

@@ -85,6 +85,23 @@ pub proof fn no_top_below_higher_ground(walk: Walk, step: Size, nearby: Node) {
   map_passes_through_nodes(terrain, nearby)
 }
 
+// The opposite harm: standing on the summit, with a notebook that doesn't say so.
+pub proof fn summit_keeps_its_name(walk: Walk, step: Size) {
+  require step < walk.notebook.entries.size
+
+  spec terrain = walk.mountain.terrain
+  spec sighting = walk.notebook.entries[step].sighting
+
+  require walk.track[step].nearest_node() == terrain.summit
+  require ground.is_clear_of_fence(terrain.summit)  // `mountain.invent` claims this.
+
+  claim if ground.read(terrain, terrain.summit) returns _ {
+    (sighting.shape() is :top) == (sighting.reading.rim.count(rise => rise < 0) >= 6)
+  }
+
+  ground.summit_is_a_top(terrain, sighting)
+}
+
 pub type StepResult = taken | mark_due | fence | walk_over
 
 pub fn Walk.new(seed: u64, take mountain: Mountain) -> Walk {
