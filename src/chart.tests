@@ -142,3 +142,73 @@ test "whatever is drawn over the map, all that's left in brown is just as the ma
     }
   }
 }
+
+test "every number on a mountain's map is the height of the top beside it, or of a contour under it" {
+  invented = mountain.invent(u64(each(1..5)))
+  terrain = invented.terrain
+  (columns, rows) = each((50, 21), (110, 46))
+  chart = Chart(invented, columns, rows, each(none, terrain.summit.place()))
+  var picture = painted(chart)
+  for top in invented.lesser_tops + [terrain.summit] {
+    (column, row) = chart.cell_at(top.place())
+    if chart.cell_index(column, row) is none { continue }
+    expect picture[row][column] == if top == terrain.summit { '▲' } else { '•' }
+    digits = "{rounded(F64(terrain.height_at(top.place())) / 100.0)}".char_list()
+    first = if column + digits.size < columns { column + 1 } else { column - digits.size }
+    expect picture[row][first..first + digits.size] == digits
+    for at in 0..digits.size { picture[row][first + at] = ' ' }
+  }
+
+  // The numbers that are left are on contours.
+  var labels = 0
+  for row, line in picture {
+    var digits = "", under = List<Height>()
+    for column, char in line + [' '] {
+      if char.is_digit() {
+        digits.push_char(char)
+        under.append(heights_in_cell(chart, terrain, column, row))
+      } else if digits.to_int() is some(metres) {
+        expect metres % 50 == 0
+        expect under.any(height => height < 100 * metres)
+          and under.any(height => height >= 100 * metres)
+        labels += 1
+        digits.clear()
+        under.clear()
+      }
+    }
+  }
+
+  expect labels > 0
+}
+
+// Returns the heights under a cell's dots, and under those that touch them.
+fn heights_in_cell(chart: Chart, terrain: Terrain, column: Int, row: Int) -> List<Height> {
+  var heights = List<Height>()
+  for x in 2 * column - 1..=2 * column + 2 {
+    for y in 4 * row - 1..=4 * row + 4 {
+      if chart.place_of_dot(x, y) is some(place) { heights.push(terrain.height_at(place)) }
+    }
+  }
+
+  heights
+}
+
+test "at any size and zoom, a mark goes on the dot whose ground it's on, and the scale is true" {
+  (columns, rows) = each((50, 21), (50, 60), (110, 46))
+  chart = Chart(hills.mountain_of(hills.cone()), columns, rows, each(none, Place {
+    east: 1500,
+    north: 300,
+  }))
+
+  (middle_x, middle_y) = (columns, 2 * rows)
+  middle = chart.place_of_dot(middle_x, middle_y) else panic("the middle is on the map")
+  per_dot = chart.metres_per_column() / 2.0
+  for x in 0..2 * columns {
+    for y in 0..4 * rows {
+      place = chart.place_of_dot(x, y) else continue
+      expect chart.dot_at(place.east, place.north) == (x, y)
+      expect (F64(place.east - middle.east) - F64(x - middle_x) * per_dot).abs() <= 1.0
+      expect (F64(place.north - middle.north) - F64(middle_y - y) * per_dot).abs() <= 1.0
+    }
+  }
+}

@@ -308,3 +308,7 @@ test "the course to the summit is measured from her last mark" {
   expect screen_after("Dwww").contains("the summit is 1252 m on 077°. You've paced 90 m since.")
   expect screen_after("DwwwmDDmw").contains("the summit is 1058 m on 075°. You've paced 30 m")
 }
+
+test "zooming changes the scale and the contour interval in the title" {
+  expect screen_after("z").contains("├────┤ 80 m  contours 10 m")
+}
