@@ -94,3 +94,12 @@ test "a mountain's summit is a top, and is out of sight of the fence" {
   sighting = look(terrain, terrain.summit)
   expect sighting.shape() == :top and not sighting.patches.any(patch => patch.is_past_fence)
 }
+
+test "a shoulder becomes a spur above 8°, and a slight bulge or hollow is open hillside" {
+  expect shape_of((x, y) => 280 * y - 100 * x * x) == :shoulder
+  expect shape_of((x, y) => 320 * y - 100 * x * x) == :spur
+  expect shape_of((x, y) => 600 * y - 40 * x * x) == :spur
+  expect shape_of((x, y) => 600 * y - 30 * x * x) == :hillside
+  expect shape_of((x, y) => 600 * y + 20 * x * x) == :hillside
+  expect shape_of((x, y) => 600 * y + 30 * x * x) == :re_entrant
+}

@@ -312,3 +312,19 @@ test "the course to the summit is measured from her last mark" {
 test "zooming changes the scale and the contour interval in the title" {
   expect screen_after("z").contains("├────┤ 80 m  contours 10 m")
 }
+
+test "only a mark with a clue is counted as contradicted, and only a right one is praised" {
+  summary = side_after(1, false_top_1 + "ty")
+  expect summary.contains("2 of 4 marks contradicted.") and summary.count("m contradicted") == 2
+  expect side_after(1, false_top_1 + "tyd").ends_with("That's within 40 m. Well done.")
+  expect side_after(1, false_top_1 + "tydd").contains("The review found nothing on this leg")
+}
+
+test "the summary says that something should have warned her only if it has a clue to show" {
+  expect side_after(1, false_top_1 + "ty").contains("should have warned you")
+  expect not side_after(910, near_910 + "wty").contains("should have warned you")
+}
+
+test "a summary with no room for every mark ends with the last" {
+  expect side_after(1, "mm".repeat(30) + "ty").ends_with("30 0 m right 31 1252 m contradicted")
+}
