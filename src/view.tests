@@ -328,3 +328,17 @@ test "the summary says that something should have warned her only if it has a cl
 test "a summary with no room for every mark ends with the last" {
   expect side_after(1, "mm".repeat(30) + "ty").ends_with("30 0 m right 31 1252 m contradicted")
 }
+
+test "each arrow, with Shift or without, is recorded as its own letter" {
+  var state = App(1)
+  _ = type_into(edit state, "\x1b[A\x1b[B\x1b[D\x1b[C\x1b[1;2A\x1b[1;2B\x1b[1;2D\x1b[1;2C")
+  expect state == app.replay(1, "wsadWSAD")
+}
+
+test "the pencil's cross is where the mark will go, and a zoomed map follows them both" {
+  // The pencil goes to (1040, 800). The middle of the map's window is in column 25 of row 10.
+  (keys, column) = each(("mDDDDDDDDDWW", 26), ("zmDDDDDDDDDWW", 25))
+  cross = screens.of(app.replay(1, keys)).map().rows[10][column - 1..column + 2]
+  expect cross.map(cell => cell.char) == "⠤⡧⠄".char_list()
+  expect screens.of(app.replay(1, keys + "m")).map().at(column, 10).char == '1'
+}
