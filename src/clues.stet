@@ -107,8 +107,6 @@ pub fn against(terrain: Terrain, entries: [Entry], mark: Mark) -> List<Clue> {
 
   var clues = List<Clue>()
   for step in max(mark.step + 1 - steps_per_leg, 0)..mark.step + 1 {
-    invariant cites_slopes_before(terrain, entries, mark, clues, step)
-
     sign: Sign = :slope(entries[step].sighting.reading.slope)
     if weigh(terrain, entries, mark, step, sign) is some(clue) { clues.push(clue) }
   }

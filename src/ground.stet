@@ -78,10 +78,8 @@ pub fn look(terrain: Terrain, node: Node) -> Sighting {
   var patches = List<Patch>()
   for north in -sight..sight + 1 {
     invariant every patch in patches { is_true_patch(terrain, node, patch) }
-    invariant has_patches_before(patches, -sight, north)
 
     for east in -sight..sight + 1 {
-      invariant every patch in patches { is_true_patch(terrain, node, patch) }
       invariant has_patches_before(patches, east, north)
 
       if east * east + north * north > sight * sight + 1 { continue }
@@ -169,6 +167,7 @@ pub proof fn top_is_not_overlooked(
       < terrain.node_height(node.column, node.row) + 350
   }
 
+  // That ground has a patch in the view, and `shape` looks at every patch.
   prove has_patch(sighting.patches, east, north)
 }
 

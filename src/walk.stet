@@ -5,7 +5,7 @@ import ./geometry { Node, Place, place_at, rounded }
 import ./ground { Slope, is_in_mist, is_view_from, look, top_is_not_overlooked }
 import ./mountain { Mountain }
 import ./notebook { Entry, Mark, Notebook, Reckoning, max_drift, stride }
-import ./terrain { Terrain, map_passes_through_nodes }
+import ./terrain { Terrain }
 
 pub type Walk {
   pub readonly seed: u64,
@@ -81,8 +81,6 @@ pub proof fn no_top_below_higher_ground(walk: Walk, step: Size, nearby: Node) {
   }
 
   top_is_not_overlooked(terrain, feet, sighting, nearby.column - feet.column, nearby.row - feet.row)
-  map_passes_through_nodes(terrain, feet)
-  map_passes_through_nodes(terrain, nearby)
 }
 
 // The opposite harm: standing on the summit, with a notebook that doesn't say so.
