@@ -17,7 +17,7 @@
 9. Standing on the summit itself, the notebook says "top" if at least six of the figures round the mist are below me.
 
 ## Other rules
-- The map is 2,000 m by 1,600 m, with a fence round it. A step into the fence is refused.
+- The map is 2,000 m by 1,600 m, with a fence round it. A step into the fence is refused. The summit is at least 60 m inside it.
 - She veers to one side all through a walk, stumbles a little, and slips downhill. The seed decides the side.
 - Ground under 3° looks level.
 - A place is a "top" if no figure at the edge of the mist is above her, at least six of the eight are below, and no ground in the mist is more than 3 m up, to the nearest metre. Ground past the fence counts, since the mist shows it. The review uses the notebook's names.
@@ -27,6 +27,6 @@
 - She may mark early, or twice at one step, and each mark is judged. Saying that this is the top counts as a mark on the summit.
 - If the walk ends more than 40 m from the summit and no more than 60 m, by the distance that's printed, the summary says that she stopped "just short" and names no landform. That goes for giving up too.
 - The believed track keeps the shape that she steered, stretched to meet each mark.
-- Contours are 25, 20 or 10 m apart, depending on the scale. A height that a mark or a track would partly cover is left out.
+- Contours are 25, 20 or 10 m apart, depending on the scale. A height that a mark or a track would partly cover is left out. So is a mark's number that would run into a later one, and what was under it shows in its own colour.
 - While the terminal is under 80 by 24, keys other than those that quit are ignored. They aren't recorded, and nor are those that open and close the help.
 - The next mountain has the next seed, and only the last mountain's keys are printed. Nothing is saved.

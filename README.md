@@ -27,20 +27,39 @@ It opens with a page of help. When you quit, it prints the seed and the keys tha
 z zooms the map, h or ? shows the help, and q quits.
 
 ## What's proved
-- The figures at the edge of the mist are the map's differences in height, to the nearest metre. The height that the map samples at a grid point is the one that the mist uses, and nowhere on the map is above the summit.
-- Each notebook entry keeps the whole view from the grid point nearest to where you really were: the slope, the figures, and every grid point less than 64 m from it, at the map's height to the nearest metre. It holds no other ground.
-- So no step of a walk is named "top" if one of those points is more than 3 m up, to the nearest metre. That the screen prints this name is only tested.
-- A summit that's at least 60 m inside the fence is named "top" just when six or more of the figures round it are below zero.
-- You drift from the notebook's reckoning by at most 6 m a step east or west, and 6 m north or south. You never go more than eight steps without a mark.
-- The walk gives out its true track, and has a review, just when it's over.
+The proofs are about heights, the notebook and the review's verdicts. They stop where those are turned into what's on the screen, and they don't rule out a crash.
+
+**The ground**
+- The height that the map samples at a grid point is the one that the mist uses, and nowhere on the map is above the summit.
+- Each notebook entry keeps the whole view from the grid point nearest to where you really were: the slope, the eight figures, and every grid point less than 64 m from it. It holds no other ground, and its heights are the map's, to the nearest metre. Working out a slope's angle and direction is only tested.
+- So no step of a walk is named "top" if one of those grid points is more than 3 m up, to the nearest metre.
+- A step whose nearest grid point is the summit is named "top" just when six or more of its figures are below zero. That needs the summit to be at least 60 m inside the fence, which is checked as each mountain is made.
+
+**The walk**
+- You drift from the notebook's reckoning by at most 6 m a step east or west, and 6 m north or south. That the reckoning follows your heading is only tested.
+- You never go more than eight steps without a mark. A mark is for the step that you've reached, and no entry or mark is changed afterwards.
+- The walk gives out its true track, and the review is open, just when the walk is over. The review is of that walk, which can't change any more.
+
+**The review**
 - Each clue against a mark is a slope from the eight latest notebook entries, or two figures from the mist where you made the mark. Either no grid point within reach of where the mark puts that step could pass for it, or it's higher ground that you saw from what you called the top.
-- A mark within 40 m of the truth has no clue against it.
-- The summary's words for where you stopped are never "on a false top" for a distance of 60 m or less from the summit. Measuring that distance is only tested.
+- The reach is 40 m, and 6 m for each step since. Ground passes for a slope that's within 4° and, unless either looks level, one point of the compass. It passes for two figures that are each within 4 m.
+- Each of those eight slopes that rules the mark out is cited. Finding the clues in the figures is only tested.
+- A mark within 40 m of the truth has no clue against it, and a mark's verdict is "contradicted" just when it has a clue.
+- The summary's words for where you stopped are "on a false top" just for a top that's more than 60 m from the summit, to the nearest metre. That the summary asks about your last step is only tested.
 
 The compiler also checks that the code which turns a seed and keys into a walk uses no clock, terminal or outside source of chance.
 
+## What's checked as it runs
+A mountain is passed over unless it has a false top, and its summit is at least 60 m inside the fence. That a seed always finds one is only tested.
+
 ## What's only tested
-- Everything that's drawn: that contours lie at their heights, that the map doesn't move as you walk, and that each clue's words match the screen on which its mark was made.
-- Working out a slope's angle, its direction and the rest of the rules that name a landform, the arrows in the mist, what counts as "could pass for", and that the reckoning follows your heading.
-- That the review finds the clues that there are, and that mountains have false tops.
-- That a replay gives the same walk, at any terminal size.
+Besides the jobs named above:
+- Everything that's drawn. The tests read the screen back, with its colours:
+  - The map: that contours, their labels and the tops' heights are true, and so is the scale.
+  - The mist: that its arrows, shades, figures and fence agree with the map where you really are, and that the notebook prints each step's slope and name.
+  - The compass, on every heading.
+  - The review: where each track and symbol is, and its colour.
+  - Each clue: that its words match the screen on which its mark was made, that its mist is the one you saw at its step, and that it quotes the map rightly.
+- That the screen doesn't give away where you are. Two walkers who drift apart on an even slope have to see the same screens.
+- The table of compass points, and the rest of the rules that name a landform.
+- What each key does, and that a replay gives the same walk, at any terminal size.
