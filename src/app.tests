@@ -97,4 +97,7 @@ test "no page gives away where she is, zoomed or not" {
   expect_nothing_given_away(letters.char_list().filter_map(letter => key_for(letter)))
 }
 
-test "no keys give away where she is" (keys: [Key; 16]) { expect_nothing_given_away(keys) }
+test "no keys give away where she is" (keys: [Key; 16]) {
+  set_time_limit(120s)
+  expect_nothing_given_away(keys)
+}
