@@ -105,6 +105,25 @@ test "a mark's page has the X on her mark and the @ where she was, and likewise 
   expect_symbol(screen.map(), '!', track_of(state.walk)[3], :red)
 }
 
+test "the words don't send her to a symbol that's under another, or outside the zoomed map" {
+  (keys, legend, words) = each(
+    ("mmgyd", "@ is where you were, and hides your mark.", "You were 0 m from it."),
+    (
+      "DwwmDDDDWWWWWWWWmgyd",
+      "X is your mark, and @ is where you were. You saw this clue near the @.",
+      "At the ?, where your mark puts that step, it would",
+    ),
+    (
+      "wmDDDDWWWWWWWWmgyd",
+      "X is your mark, and @ is where you were. You saw this clue at the !.",
+      "Where your mark puts that step, it would",
+    ),
+    (astray + "dwz", "@ is where you were. Your mark is out of view.", "At your mark it would"),
+  )
+  screen = screens.of(app.replay(1, keys))
+  expect screen.line(22).trim() == legend and screen.below_mist().words().contains(words)
+}
+
 test "a zoomed review is centred on where she was" {
   // She marks the far corner of the map, after the second of three legs.
   keys = "Daawwwwwwwwmmwwwwwwwwm{"DW".repeat(20)}mwwwwwwwwgyz{each("", "dd")}"
