@@ -124,6 +124,39 @@ test "the words don't send her to a symbol that's under another, or outside the 
   expect screen.line(22).trim() == legend and screen.below_mist().words().contains(words)
 }
 
+// A few steps, and then a mark that's moved this way from the last one.
+type Paces = Int where 0 <= it <= 8
+type Nudge = Int where -8 <= it <= 8
+data Leg { paces: Paces, east: Nudge, north: Nudge }
+
+fn Leg.letters(self) -> Text {
+  across = (if @east < 0 { "a" } else { "d" }).repeat(3 * @east.abs())
+  along = (if @north < 0 { "s" } else { "w" }).repeat(2 * @north.abs())
+  "{"w".repeat(@paces)}m{across}{along}m"
+}
+
+test "on every page of a review, the words name just the symbols that are on the map" (
+  legs: [Leg; 2],
+  is_zoomed: Bool,
+) {
+  set_time_limit(120s)
+  var state = app.replay(1, "Daa{legs.map(leg => leg.letters()).join("")}ty")
+  if is_zoomed { state.press(:zoom) }
+  for _ in 0..3 {
+    state.press(:right)
+    :reviewing(browser) = copy state.mode else panic("the walk is over")
+    for _ in 0..max(browser.verdict()?.clues.size else 0, 1) {
+      screen = screens.of(state)
+      words = screen.line(22) + screen.below_mist().words()
+      for symbol in ["X", "@", "!", "?"] {
+        expect screen.map().find_all(symbol).size == if words.contains(symbol) { 1 } else { 0 }
+      }
+
+      state.press(:down)
+    }
+  }
+}
+
 test "a zoomed review is centred on where she was" {
   // She marks the far corner of the map, after the second of three legs.
   keys = "Daawwwwwwwwmmwwwwwwwwm{"DW".repeat(20)}mwwwwwwwwgyz{each("", "dd")}"
