@@ -214,6 +214,12 @@ pub fn Chart.write(edit self, place: Place, text: Str, ink: Ink) {
   @write_at(min(column, @columns - text.char_count()), row, text, ink)
 }
 
+// Returns the letter that shows on this place, if it's in view and has one.
+pub fn Chart.letter_at(self, place: Place) -> Char? {
+  (column, row) = @cell_at(place)
+  @cells[try @cell_index(column, row)].letter?.char
+}
+
 fn Chart.cell_at(self, place: Place) -> (Int, Int) {
   (x, y) = @dot_at(place.east, place.north)
   (x.floor_div(2), y.floor_div(4))

@@ -33,9 +33,7 @@ pub fn of(walk: Walk, browser: Browser, is_zoomed: Bool, columns: Size, rows: Si
   var keys: List<(Text, Text)> = [("←→", "marks")]
   if browser.verdict() is some(verdict) {
     clue = verdict.clues.get(browser.clue)
-    message = "X is your mark, and @ is where you were."
     if clue is some(cited) and cited.step != verdict.mark.step {
-      message.add(" You saw this clue at the !.")
       if cited.objection is :not_on_map(spot, _) and spot.on_map() is some(implied) {
         map.write(implied, "?", :guess)
       }
@@ -45,7 +43,8 @@ pub fn of(walk: Walk, browser: Browser, is_zoomed: Bool, columns: Size, rows: Si
 
     map.write(verdict.mark.place, "X", :guess)
     map.write(verdict.was_at, "@", :truth)
-    draw_verdict(edit side, walk, browser, verdict)
+    message = legend(map, track, verdict, clue?.step else verdict.mark.step)
+    draw_verdict(edit side, map, walk, browser, verdict)
     if verdict.clues.size > 1 { keys.push(("↑↓", "clues")) }
   } else {
     map.number_marks(walk.notebook.marks, walk.mountain.terrain.summit.place())
@@ -55,6 +54,22 @@ pub fn of(walk: Walk, browser: Browser, is_zoomed: Bool, columns: Size, rows: Si
 
   keys += [("z", "zoom"), ("n", "next mountain"), ("q", "quit")]
   Page { chart: map, side, message, keys }
+}
+
+// One symbol can hide another, and a zoomed map can leave one out, so this names those that show.
+fn legend(map: Chart, track: [Place], verdict: Verdict, cited_step: Size) -> Text {
+  of_mark = match map.letter_at(verdict.mark.place) {
+    some('X') => "X is your mark, and @ is where you were."
+    some(_) => "@ is where you were, and hides your mark."
+    none => "@ is where you were. Your mark is out of view."
+  }
+
+  if cited_step == verdict.mark.step { return of_mark }
+  match map.letter_at(track[cited_step]) {
+    some('!') => "{of_mark} You saw this clue at the !."
+    some(other) => "{of_mark} You saw this clue near the {other}."
+    none => of_mark
+  }
 }
 
 // Wraps text to the panel, starting at `row`, and moves `row` on past it.
@@ -150,7 +165,7 @@ fn finding_of(verdict: Verdict) -> (Text, Style) {
 }
 
 // Shows the mist again as it was at the cited step, with the verdict under it.
-fn draw_verdict(edit side: Frame, walk: Walk, browser: Browser, verdict: Verdict) {
+fn draw_verdict(edit side: Frame, map: Chart, walk: Walk, browser: Browser, verdict: Verdict) {
   clue = verdict.clues.get(browser.clue)
   step = clue?.step else verdict.mark.step
   highlighted: Point? = if clue?.sign is some(:rim(toward, _, _)) { toward } else { none }
@@ -177,7 +192,7 @@ fn draw_verdict(edit side: Frame, walk: Walk, browser: Browser, verdict: Verdict
       "Clue {browser.clue + 1} of {verdict.clues.size}, at step {step}",
       strong,
     )
-    paragraph(edit side, edit row, explain(walk, cited, step == verdict.mark.step))
+    paragraph(edit side, edit row, explain(map, walk, cited, step == verdict.mark.step))
   } else if verdict.is_right() {
     paragraph(edit side, edit row, "That's within {clues.tolerance} m. Well done.")
   } else {
@@ -188,7 +203,7 @@ fn draw_verdict(edit side: Frame, walk: Walk, browser: Browser, verdict: Verdict
 const no_clue = "The review found nothing on this leg that clearly rules the mark out. "
   + "On ground like this, count your paces and allow for drift."
 
-fn explain(walk: Walk, clue: Clue, is_at_mark: Bool) -> Text {
+fn explain(map: Chart, walk: Walk, clue: Clue, is_at_mark: Bool) -> Text {
   shape = walk.notebook.entries[clue.step].sighting.shape()
   seen = match clue.sign {
     :slope(slope) => slope_words(slope)
@@ -208,8 +223,14 @@ fn explain(walk: Walk, clue: Clue, is_at_mark: Bool) -> Text {
       "{rise_words(expected.rise_to(toward))} and {rise_words(expected.rise_to(toward.turned(4)))}"
   }
 
-  there = if is_at_mark { "the X" } else { "the ?, where your mark puts that step," }
-  "{witness} At {there} it would {by_the_map}. Nowhere within {reach} m fits."
+  there = match (is_at_mark, map.letter_at(place)) {
+    (true, some('X')) => "At the X"
+    (true, _) => "At your mark"
+    (false, some('?')) => "At the ?, where your mark puts that step,"
+    (false, _) => "Where your mark puts that step,"
+  }
+
+  "{witness} {there} it would {by_the_map}. Nowhere within {reach} m fits."
 }
 
 fn slope_words(slope: Slope) -> Text {
