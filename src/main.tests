@@ -2,6 +2,8 @@
 import sockets { FakeSignals }
 import system { FakeEnv, FakeLog, FakeStdin, FakeStdout }
 import unix { FakeTerminal }
+import extra/tui
+import ./screens { Screen }
 
 with Env = FakeEnv.new(),
   Log = FakeLog.new(),
@@ -60,4 +62,23 @@ test "q quits from the help" {
   run_as_written()
   Stdin.after(1s, "q")
   expect main() == 0 and not Stdout.out.contains("From the start")
+}
+
+// What a terminal shows after these keys on mountain 1, if it has this one setting.
+fn shown_on(variable: Str, value: Str, keys: Str) -> Screen {
+  run_as_written()
+  Env.vars[variable] = value
+  Env.arguments = ["--seed", "1", "--keys", keys]
+  Stdin.after(1s, "q")
+  expect main() == 0
+
+  // It's read just before the program leaves the alternate screen.
+  var pane = tui.Pane.new(80, 24, 0)
+  _ = pane.push(Stdout.out.cut_bytes("\x1b[?1049l").0)
+  Screen(pane.frame(0))
+}
+
+test "with only 16 colours, the contours aren't red like the true track" {
+  cells = shown_on("TERM", "screen", "D").map().rows.flat_map(row => copy row)
+  expect cells.any(cell => cell.char == '▲') and not cells.any(cell => cell.style.color is :red)
 }
