@@ -64,10 +64,10 @@ test "q quits from the help" {
   expect main() == 0 and not Stdout.out.contains("From the start")
 }
 
-// What a terminal shows after these keys on mountain 1, if it has this one setting.
-fn shown_on(variable: Str, value: Str, keys: Str) -> Screen {
+// What a terminal shows after these keys on mountain 1, if it has these settings.
+fn shown_on(term: Str, colorterm: Str, keys: Str) -> Screen {
   run_as_written()
-  Env.vars[variable] = value
+  Env.vars = Map.of_pairs([("TERM", copy term), ("COLORTERM", copy colorterm)])
   Env.arguments = ["--seed", "1", "--keys", keys]
   Stdin.after(1s, "q")
   expect main() == 0
@@ -79,6 +79,60 @@ fn shown_on(variable: Str, value: Str, keys: Str) -> Screen {
 }
 
 test "with only 16 colours, the contours aren't red like the true track" {
-  cells = shown_on("TERM", "screen", "D").map().rows.flat_map(row => copy row)
+  cells = shown_on("screen", "", "D").map().rows.flat_map(row => copy row)
   expect cells.any(cell => cell.char == '▲') and not cells.any(cell => cell.style.color is :red)
+}
+
+// xterm's first 16 colours.
+const basic: List<Int> = [
+  0x000000, 0xcd0000, 0x00cd00, 0xcdcd00, 0x0000ee, 0xcd00cd, 0x00cdcd, 0xe5e5e5,
+  0x7f7f7f, 0xff0000, 0x00ff00, 0xffff00, 0x5c5cff, 0xff00ff, 0x00ffff, 0xffffff,
+]
+
+fn on_xterm(color: tui.Color) -> (Int, Int, Int) {
+  named = [tui.Color.black, :red, :green, :yellow, :blue, :magenta, :cyan, :white]
+  number = if color is :numbered(index) {
+    Int(index)
+  } else {
+    named.find(color) else return screens.rgb(color)
+  }
+
+  levels = [0, 95, 135, 175, 215, 255]
+  match number {
+    0..=15 => (basic[number] >> 16, (basic[number] >> 8) & 255, basic[number] & 255)
+    16..=231 =>
+      (levels[(number - 16) / 36], levels[(number - 16) / 6 % 6], levels[(number - 16) % 6])
+    else => (10 * number - 2312, 10 * number - 2312, 10 * number - 2312)
+  }
+}
+
+// Brown has more green in it than blue, and red hasn't.
+fn name_of(color: tui.Color) -> Str {
+  (red, green, blue) = on_xterm(color)
+  if blue > green + 60 {
+    return if red > green + 60 { "purple" } else { "blue" }
+  }
+
+  if red > green + 60 and green < blue + 20 { "red" } else { "other" }
+}
+
+fn brightness(color: tui.Color) -> Int {
+  (red, green, blue) = on_xterm(color)
+  (30 * red + 59 * green + 11 * blue) / 100
+}
+
+test "however many colours a terminal has, red, blue and purple mean the same, and the map is legible" {
+  (term, colorterm) = each(("xterm", "truecolor"), ("xterm-256color", ""), ("xterm", ""))
+  keys = "DwwwwwwwwmDDddWWWWmwwwwww" + each("mDD", "gy", "gydz")
+  meant = screens.of(app.replay(1, keys)).map()
+  for row, cells in shown_on(term, colorterm, keys).map().rows {
+    for column, cell in cells {
+      expect cell.char == meant.at(column, row).char
+      if cell.char == ' ' { continue }
+      expect name_of(cell.style.color) == name_of(meant.at(column, row).style.color)
+      if name_of(cell.style.color) == "other" {
+        expect brightness(cell.style.background) - brightness(cell.style.color) >= 70
+      }
+    }
+  }
 }
