@@ -28,6 +28,7 @@
 - If the walk ends more than 40 m from the summit and no more than 60 m, by the distance that's printed, the summary says that she stopped "just short" and names no landform. That goes for giving up too.
 - The believed track keeps the shape that she steered, stretched to meet each mark.
 - Contours are 25, 20 or 10 m apart, depending on the scale. A height that a mark or a track would partly cover is left out. So is a mark's number that would run into a later one, and what was under it shows in its own colour.
+- Contours are brown, or black on a terminal with only 16 colours.
 - On a mark's page, a cell shows the first of @, X, ! and ? that's in it. The words name only the symbols that show.
 - While the terminal is under 80 by 24, keys other than those that quit are ignored. They aren't recorded, and nor are those that open and close the help.
 - The next mountain has the next seed, and only the last mountain's keys are printed. Nothing is saved.

@@ -8,7 +8,7 @@ const text = """
   are, your steps drift, and a shoulder can feel just like the top.
 
   #The map
-  Each brown contour joins points of equal height. The closer together they are,
+  Each contour line joins points of equal height. The closer together they are,
   the steeper the ground. Contours that bulge downhill show a spur, and those that
   bend uphill a re-entrant. A shoulder is a level step in a ridge. • is a top.
 

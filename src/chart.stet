@@ -1,4 +1,5 @@
 // Draws the contour map in Braille characters, each of which is two dots wide and four dots high.
+import colors { ColorSupport }
 import extra/tui { Color, Frame, Style }
 import ./geometry { Place, map_height, map_width, place_at, rounded }
 import ./mountain { Mountain }
@@ -10,13 +11,19 @@ pub type Interval = Int where 5 <= it <= 100
 
 // What a cell is drawn in. A cell has only one colour, so a later ink hides an earlier one.
 pub table Ink   | color: Color       | is_bold: Bool {
-  contour       | :rgb(176, 112, 56) | false
+  contour       | :rgb(176, 112, 40) | false
   index_contour | :rgb(104, 52, 12)  | false
   lettering     | :rgb(0, 0, 0)      | true
   guess         | :rgb(0, 70, 225)   | true
   pencil        | :rgb(215, 0, 175)  | true
   truth         | :rgb(215, 0, 0)    | true
   both_tracks   | :rgb(125, 0, 160)  | true
+}
+
+// Of 16 colours, the nearest to a brown is the true track's red, or a yellow that's lost on the
+// paper.
+fn color_on(palette: ColorSupport, ink: Ink) -> Color {
+  if palette is :ansi16 and ink is :contour | :index_contour { :black } else { ink.color }
 }
 
 // A letter hides a cell's dots. They keep their own ink, since they show again if it's erased.
@@ -298,10 +305,15 @@ fn Chart.cell_index(self, column: Int, row: Int) -> Int? {
   if 0 <= column < @columns and 0 <= row < @rows { row * @columns + column } else { none }
 }
 
-pub fn Chart.paint(self, edit frame: Frame) {
+pub fn Chart.paint(self, edit frame: Frame, palette: ColorSupport = :true_color) {
   for index, cell in @cells {
     shown = cell.letter else Letter { char: braille(cell.dots), ink: cell.ink }
-    style = Style { color: shown.ink.color, background: cell.paper, bold: shown.ink.is_bold }
+    style = Style {
+      color: color_on(palette, shown.ink),
+      background: cell.paper,
+      bold: shown.ink.is_bold,
+    }
+
     frame.put(index % @columns, index / @columns, "{shown.char}", style)
   }
 }

@@ -29,8 +29,9 @@ type State { app: App, is_help_open: Bool }
 fn run_on_screen(edit state: State) -> ui.Ending {
   (ending, received) = terminal.full_screen(time_to_stop, screen => with ScreenIo = screen.io() {
     options = ui.Options { uses_mouse: false, uses_alt: false }
+    palette = ScreenIo.palette()
     ui.run(edit state, options, (edit draft, edit provider) => with ui.View = edit provider {
-      view.show(edit draft.app, edit draft.is_help_open)
+      view.show(edit draft.app, edit draft.is_help_open, palette)
     })
   })
 

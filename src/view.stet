@@ -1,4 +1,5 @@
 // Lays out the screen, and passes keys on to the App.
+import colors { ColorSupport }
 import extra/term_ui as ui
 import extra/tui { Event, Frame, Style }
 import ./app { App, Ending, Key, key_for }
@@ -16,7 +17,7 @@ const least_columns = 80
 const least_rows = 24
 
 // Help isn't part of the App, since reading it is no part of a walk.
-pub fn show(edit state: App, edit is_help_open: Bool) {
+pub fn show(edit state: App, edit is_help_open: Bool, palette: ColorSupport = :true_color) {
   ui.with_size((columns, rows) => {
     if ui.is_pressed(:char('q')) { ui.quit() }
 
@@ -39,7 +40,7 @@ pub fn show(edit state: App, edit is_help_open: Bool) {
         true
       })
 
-      ui.canvas((edit frame) => draw(edit frame, state))
+      ui.canvas((edit frame) => draw(edit frame, state, palette))
     }
   })
 }
@@ -57,7 +58,7 @@ fn key_of(event: Event) -> Key? {
   }
 }
 
-fn draw(edit frame: Frame, state: App) {
+fn draw(edit frame: Frame, state: App, palette: ColorSupport) {
   // The canvas can be a frame behind when the terminal has just shrunk.
   if frame.columns < least_columns or frame.rows < least_rows { return }
 
@@ -71,7 +72,7 @@ fn draw(edit frame: Frame, state: App) {
   }
 
   var map = Frame.new((columns, rows))
-  shown.chart.paint(edit map)
+  shown.chart.paint(edit map, palette)
   frame.put_frame(0, 1, map)
   frame.put_frame(columns + 1, 1, shown.side)
   draw_title(edit frame, state.walk.seed, shown.chart)
