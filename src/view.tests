@@ -182,6 +182,15 @@ test "a mark that leaves no room for the leg inside the fence is contradicted" {
   expect side_text(screen_after("DwwwwwwwwmAAmgyd")).contains("puts that step beyond the fence")
 }
 
+test "a mark that's far from the fence is contradicted if she could see the fence" {
+  // On mountain 3 she starts 140 m from the west fence, walks up to it, and marks the start.
+  expect screens.of(app.replay(3, "Awwwwm")).mist().words().contains("#")
+  expect screens.of(app.replay(3, "Awwwwmmgyd")).below_mist().words()
+    == "Mark 1: contradicted You were 119 m W of it. Clue 1 of 1, at step 4 "
+      + "You were on a spur, and saw the fence to the west. "
+      + "At the X it would be 140 m away. Nowhere within 40 m fits."
+}
+
 test "the terminal's size has no effect on a walk" {
   var state = App(1)
   keys = "Dwwzmwwdmwty"
