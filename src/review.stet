@@ -46,6 +46,16 @@ spec fn is_honest(terrain: Terrain, entries: [Entry], verdict: Verdict) -> Bool 
     and if is_close(verdict.mark.place, verdict.was_at) { verdict.clues.is_empty() }
     // Nor can it be honest by saying nothing.
     and cites_slopes_before(terrain, entries, verdict.mark, verdict.clues, verdict.mark.step + 1)
+    and if ignores_fence(verdict.mark.place, verdict.was_at) { not verdict.clues.is_empty() }
+}
+
+// She was less than 50 m from a side of the fence, so the mist showed it, and her mark is at least
+// 100 m from that side.
+spec fn ignores_fence(marked: Place, was_at: Place) -> Bool {
+  (was_at.east < 50 and marked.east >= 100)
+    or (was_at.east > 1950 and marked.east <= 1900)
+    or (was_at.north < 50 and marked.north >= 100)
+    or (was_at.north > 1550 and marked.north <= 1500)
 }
 
 fn judge(terrain: Terrain, entries: [Entry], track: [Place], mark: Mark) -> Verdict {
