@@ -22,6 +22,7 @@
 - Ground under 3° looks level.
 - A place is a "top" if no figure at the edge of the mist is above her, at least six of the eight are below, and no ground in the mist is more than 3 m up, to the nearest metre. Ground past the fence counts, since the mist shows it. The review uses the notebook's names.
 - A clue needs a plain difference: more than 4°, more than one point of the eight-point compass, or more than 4 m at the edge of the mist. It has to hold everywhere within 40 m of where the mark puts that step, plus 6 m for each step since.
+- A fence that's in the mist where she makes a mark is a clue, if the mark is 100 m or more from that side. Seeing no fence isn't one.
 - A wrong mark with no such clue is reported as "no clear clue". About one false top in a hundred looks so like its summit that it gets none.
 - The pencil starts on her last mark, and the zoomed map follows the pencil or that mark.
 - She may mark early, or twice at one step, and each mark is judged. Saying that this is the top counts as a mark on the summit.

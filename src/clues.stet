@@ -2,7 +2,7 @@
 //
 // This module isn't given her true track. It has only what she had: the map and her notebook.
 import ./compass { Point }
-import ./geometry { Node, Spot, last_column, last_row, spacing }
+import ./geometry { Node, Side, Spot, last_column, last_row, spacing }
 import ./ground { Reading, Rise, Slope, read }
 import ./notebook { Entry, Mark, max_drift, steps_per_leg }
 import ./terrain { Terrain }
@@ -16,7 +16,7 @@ const rise_margin = 4
 
 // One thing that the screen told her. `rim` has the figures on two opposite sides of the mist,
 // since it takes both to tell a long shoulder from a pointed summit.
-pub type Sign = slope(Slope) | rim(toward: Point, ahead: Rise, behind: Rise)
+pub type Sign = slope(Slope) | rim(toward: Point, ahead: Rise, behind: Rise) | fence(Side)
 
 pub type Objection =
   // Her mark puts that step at `place`, and the map has no such ground within `reach` metres.
@@ -27,7 +27,7 @@ pub type Objection =
 pub data Clue { step: Size, sign: Sign, objection: Objection }
 
 // Whether a sign was on the screen as she made her mark. The notebook lists the slope at each step
-// of a leg, but the figures round the mist are only for where she stands.
+// of a leg, but the figures and the fence are only for where she stands.
 pub spec fn was_shown(entries: [Entry], mark: Mark, clue: Clue) -> Bool {
   clue.step <= mark.step < entries.size and match clue.sign {
     :slope(slope) =>
@@ -35,6 +35,7 @@ pub spec fn was_shown(entries: [Entry], mark: Mark, clue: Clue) -> Bool {
     :rim(point, ahead, behind) => clue.step == mark.step
       and ahead == entries[clue.step].sighting.reading.rise_to(point)
       and behind == entries[clue.step].sighting.reading.rise_to(point.turned(4))
+    :fence(side) => clue.step == mark.step and entries[clue.step].sighting.reading.has_fence(side)
   }
 }
 
@@ -75,6 +76,7 @@ pub fn could_pass_for(reading: Reading, sign: Sign) -> Bool {
       and if slope.falls is some(seen) and reading.slope.falls is some(mapped) {
         seen == mapped or seen == mapped.turned(1) or seen == mapped.turned(-1)
       }
+    :fence(side) => reading.has_fence(side)
   }
 
   match sign {
@@ -86,6 +88,7 @@ pub fn could_pass_for(reading: Reading, sign: Sign) -> Bool {
       (reading.slope.degrees - slope.degrees).abs() <= degrees_margin
         and fall_alike(reading.slope, slope)
     }
+    :fence(side) => reading.has_fence(side)
   }
 }
 
@@ -105,14 +108,22 @@ pub fn against(terrain: Terrain, entries: [Entry], mark: Mark) -> List<Clue> {
   // The opposite harm: keeping quiet about a slope that should have warned her.
   claim cites_slopes_before(terrain, entries, mark, result, mark.step + 1)
 
+  // Or about a fence.
+  claim cites_fences(entries, mark, result)
+
   var clues = List<Clue>()
   for step in max(mark.step + 1 - steps_per_leg, 0)..mark.step + 1 {
     sign: Sign = :slope(entries[step].sighting.reading.slope)
     if weigh(terrain, entries, mark, step, sign) is some(clue) { clues.push(clue) }
   }
 
-  // The eight figures round the mist mostly tell one story, so only one pair is cited.
   seen = entries[mark.step].sighting.reading
+  for side in Side.all {
+    if not seen.has_fence(side) { continue }
+    if weigh(terrain, entries, mark, mark.step, :fence(side)) is some(clue) { clues.push(clue) }
+  }
+
+  // The eight figures round the mist mostly tell one story, so only one pair is cited.
   expected = read(terrain, mark.place.nearest_node())
   for point in Point.all.sorted_by(way => -(seen.rise_to(way) - expected.rise_to(way)).abs()) {
     if weigh(terrain, entries, mark, mark.step, rim_sign(seen, point)) is some(clue) {
@@ -142,6 +153,16 @@ pub spec fn cites_slopes_before(
   }
 }
 
+// Whether each side of the fence that she saw is cited, if her mark is 100 m or more from it.
+pub spec fn cites_fences(entries: [Entry], mark: Mark, clues: [Clue]) -> Bool {
+  every side: Side {
+    is_seen = entries[mark.step].sighting.reading.has_fence(side)
+    if is_seen and mark.place.metres_to(side) >= 100 {
+      any clue in clues { clue.sign == :fence(side) }
+    }
+  }
+}
+
 spec fn rules_out(terrain: Terrain, entries: [Entry], mark: Mark, step: Size, sign: Sign) -> Bool {
   opaque
   is_absent(terrain, sign, implied_place(entries, mark, step), 40 + 6 * (mark.step - step))
@@ -156,6 +177,10 @@ fn weigh(terrain: Terrain, entries: [Entry], mark: Mark, step: Size, sign: Sign)
   claim (result is not none) == rules_out(terrain, entries, mark, step, sign)
   claim if result is some(clue) {
     clue.step == step and clue.sign == sign and is_fair(terrain, entries, mark, clue)
+  }
+
+  claim if sign is :fence(side) and step == mark.step and mark.place.metres_to(side) >= 100 {
+    result is not none
   }
 
   place = implied_place(entries, mark, step)

@@ -56,6 +56,19 @@ test "a leg can't have started well beyond the fence" {
     == [:not_on_map(Spot { east: 500, north: -93 }, 82)]
 }
 
+test "a fence in sight is a clue against a mark that's 100 m from that side, but not 80 m" {
+  plane = hills.plane(10, 20)
+  (side, stood, near, far) = each(
+    (Side.north, (500, 1550), (500, 1520), (500, 1500)),
+    (Side.east, (1950, 500), (1920, 500), (1900, 500)),
+    (Side.south, (500, 49), (500, 80), (500, 100)),
+    (Side.west, (49, 500), (80, 500), (100, 500)),
+  )
+  entries = northward(plane, stood.0, stood.1, 0)
+  expect against(plane, entries, mark_at(0, near.0, near.1)).is_empty()
+  expect against(plane, entries, mark_at(0, far.0, far.1)).map(clue => clue.sign) == [:fence(side)]
+}
+
 test "small differences aren't clues" {
   reading = Reading { slope: Slope { falls: :north, degrees: 10 }, rim: [-10, 0, 0, 0, 0, 0, 0, 0] }
   expect could_pass_for(reading, :slope(Slope {

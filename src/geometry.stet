@@ -21,6 +21,9 @@ pub data Spot { east: Int, north: Int }
 
 pub data Node { column: Column, row: Row }
 
+// The four sides of the fence round the map.
+pub type Side = north | east | south | west
+
 // Returns none for a point that's off the map.
 pub fn place_at(east: Int, north: Int) -> Place? {
   Place { east: try Easting.of(east), north: try Northing.of(north) }
@@ -47,6 +50,15 @@ pub fn Place.distance_to(self, other: Place) -> Int {
 
 pub spec fn Place.squared_distance_to(self, other: Place) -> Int {
   (other.east - @east) * (other.east - @east) + (other.north - @north) * (other.north - @north)
+}
+
+pub fn Place.metres_to(self, side: Side) -> Int {
+  match side {
+    :north => map_height - @north
+    :east => map_width - @east
+    :south => @north
+    :west => @east
+  }
 }
 
 pub fn rounded(value: F64) -> Int { value.round().to_int() else panic("a measure isn't finite") }

@@ -1,6 +1,6 @@
 // What a walker can see of the ground through the mist. Nothing here says where she is.
 import ./compass { Point, bearing_of, nearest_point }
-import ./geometry { Column, Node, Row, last_column, last_row, rounded, spacing }
+import ./geometry { Column, Node, Row, Side, last_column, last_row, rounded, spacing }
 import ./terrain { GridColumn, GridRow, Height, Terrain }
 
 // She can see this many nodes, which is 60 m.
@@ -19,8 +19,9 @@ pub type Degrees = Int where 0 <= it <= 90
 // `falls` is none on level ground.
 pub data Slope { falls: Point?, degrees: Degrees }
 
-// The slope underfoot, and the rise to the edge of the mist at each point of the compass.
-pub data Reading { slope: Slope, rim: [Rise; 8] }
+// The slope underfoot, the rise to the edge of the mist at each point of the compass, and whether
+// each side of the fence is in sight.
+pub data Reading { slope: Slope, rim: [Rise; 8], fences: [Bool; 4] = [false; 4] }
 
 // The ground at a node that's `east` and `north` nodes from the walker.
 pub data Patch { east: Int, north: Int, rise: Rise, slope: Slope, is_past_fence: Bool }
@@ -41,12 +42,21 @@ pub table Shape | word: Str    | phrase: Str {
 pub spec fn is_view_from(terrain: Terrain, node: Node, sighting: Sighting) -> Bool {
   opaque
   sighting.reading == read(terrain, node)
+    and has_fences_in_sight(sighting.reading, node)
     and every patch in sighting.patches { is_true_patch(terrain, node, patch) }
     and every east in -3..=3 {
       every north in -3..=3 {
         if is_in_mist(east, north) { has_patch(sighting.patches, east, north) }
       }
     }
+}
+
+// A side of the fence is in sight just when the edge of the mist is past it.
+spec fn has_fences_in_sight(reading: Reading, node: Node) -> Bool {
+  reading.has_fence(:north) == (20 * (node.row + 3) > 1600)
+    and reading.has_fence(:east) == (20 * (node.column + 3) > 2000)
+    and reading.has_fence(:south) == (node.row - 3 < 0)
+    and reading.has_fence(:west) == (node.column - 3 < 0)
 }
 
 // The mist shows the nodes that are less than 64 m away.
@@ -118,6 +128,8 @@ pub fn read(terrain: Terrain, node: Node) -> Reading {
     ).abs() <= 50
   }
 
+  claim has_fences_in_sight(result, node)
+
   feet = terrain.node_height(node.column, node.row)
   var rim: [Rise; 8] = [0; 8]
   for point in Point.all {
@@ -125,7 +137,12 @@ pub fn read(terrain: Terrain, node: Node) -> Reading {
       rise(feet, terrain.node_height(node.column + point.across, node.row + point.up))
   }
 
-  Reading { slope: slope_at(terrain, node.column, node.row), rim }
+  var fences = [false; 4]
+  for side in Side.all {
+    fences[Int(side)] = node.place().metres_to(side) < sight * spacing
+  }
+
+  Reading { slope: slope_at(terrain, node.column, node.row), rim, fences }
 }
 
 fn rise(from: Height, to: Height) -> Rise { (to - from + 50).floor_div(100) }
@@ -140,6 +157,8 @@ fn slope_at(terrain: Terrain, column: GridColumn, row: GridRow) -> Slope {
 }
 
 pub fn Reading.rise_to(self, point: Point) -> Rise { @rim[Int(point)] }
+
+pub fn Reading.has_fence(self, side: Side) -> Bool { @fences[Int(side)] }
 
 // Names the landform, going only by what the walker sees.
 pub fn Sighting.shape(self) -> Shape {

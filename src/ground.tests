@@ -14,8 +14,9 @@ fn shape_of(height: fn(Int, Int) -> Int) -> Shape {
 }
 
 test "a plane that rises to the east falls to the west, wherever you stand" (node: Node) {
-  expect read(hills.plane(20, 0), node)
-    == Reading { slope: Slope { falls: :west, degrees: 11 }, rim: [0, 8, 12, 8, 0, -8, -12, -8] }
+  reading = read(hills.plane(20, 0), node)
+  expect reading.slope == Slope { falls: :west, degrees: 11 }
+  expect reading.rim == [0, 8, 12, 8, 0, -8, -12, -8]
 }
 
 test "a cone falls away from its top on every side" {

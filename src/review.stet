@@ -1,6 +1,6 @@
 // Sets each mark of a finished walk beside the truth, and beside what the walker was shown.
 import ./clues { Clue, cites_slopes_before, is_fair, tolerance, was_shown }
-import ./geometry { Place, rounded }
+import ./geometry { Place, Side, rounded }
 import ./ground
 import ./notebook { Entry, Mark, Notebook }
 import ./terrain { Terrain }
@@ -72,6 +72,10 @@ fn judge(terrain: Terrain, entries: [Entry], track: [Place], mark: Mark) -> Verd
     }
   }
 
+  prove if ignores_fence(mark.place, was_at) { not found.is_empty() } by {
+    ignored_fence_is_cited(terrain, entries, mark, was_at, found)
+  }
+
   // A few paces short of the summit there's still higher ground, but that counts as reaching it.
   if not is_close(mark.place, was_at) and clues.higher_ground(entries, mark) is some(clue) {
     found.insert(0, clue)
@@ -95,6 +99,24 @@ proof fn right_mark_has_no_clue(
 
   // The node where she stood passes for the sign, so it must be out of reach of the mark.
   prove clues.could_pass_for(ground.read(terrain, track[clue.step].nearest_node()), clue.sign)
+}
+
+proof fn ignored_fence_is_cited(
+  terrain: Terrain,
+  entries: [Entry],
+  mark: Mark,
+  was_at: Place,
+  found: [Clue],
+) {
+  require mark.step < entries.size, ignores_fence(mark.place, was_at)
+  require ground.is_view_from(terrain, was_at.nearest_node(), entries[mark.step].sighting)
+  require clues.cites_fences(entries, mark, found)
+  claim not found.is_empty()
+
+  spec seen = entries[mark.step].sighting.reading
+  prove [Side.north, :east, :south, :west].any(
+    side => seen.has_fence(side) and mark.place.metres_to(side) >= 100
+  )
 }
 
 // Whether the distance between two places, to the nearest metre, is within the tolerance.

@@ -206,11 +206,12 @@ const no_clue = "The review found nothing on this leg that clearly rules the mar
 fn explain(map: Chart, walk: Walk, clue: Clue, is_at_mark: Bool) -> Text {
   shape = walk.notebook.entries[clue.step].sighting.shape()
   seen = match clue.sign {
-    :slope(slope) => slope_words(slope)
-    :rim(toward, ahead, behind) => rim_words(toward, ahead, behind)
+    :slope(slope) => "the ground {slope_words(slope)}"
+    :rim(toward, ahead, behind) => "the ground {rim_words(toward, ahead, behind)}"
+    :fence(side) => "the fence to the {side.name}"
   }
 
-  witness = "You were {shape.phrase}, and saw the ground {seen}."
+  witness = "You were {shape.phrase}, and saw {seen}."
   :not_on_map(spot, reach) = clue.objection else return "{witness} Nothing rises from a summit."
 
   place = spot.on_map()
@@ -221,6 +222,7 @@ fn explain(map: Chart, walk: Walk, clue: Clue, is_at_mark: Bool) -> Text {
     :slope(_) => slope_words(expected.slope)
     :rim(toward, _, _) =>
       "{rise_words(expected.rise_to(toward))} and {rise_words(expected.rise_to(toward.turned(4)))}"
+    :fence(side) => "be {place.metres_to(side)} m away"
   }
 
   there = match (is_at_mark, map.letter_at(place)) {

@@ -223,7 +223,8 @@ test "each clue shows the mist that she saw at its step, and quotes the map wher
     }
   }
 
-  expect kinds.keys().sorted() == ["fence", "figures", "higher ground", "no clue", "slope"]
+  expect kinds.keys().sorted()
+    == ["fence", "fence in sight", "figures", "higher ground", "no clue", "slope"]
 }
 
 // Goes by the page's own words, and returns the kind of clue that it found.
@@ -239,7 +240,7 @@ fn expect_true_page(
   expect mists.without_highlight(screen.mist()) == mists.without_highlight(seen[step].mist)
 
   // If it cites two figures, the first is picked out in the mist.
-  way = between(page, " to the ", " ")
+  way = between(between(page, "saw the ground ", "."), " to the ", " ")
   expect mists.highlighted(screen.mist()).cut(' ').0 == way
   if not page.contains("Clue") { return "no clue" }
   if page.ends_with("Nothing rises from a summit.") {
@@ -257,6 +258,21 @@ fn expect_true_page(
 
   expect page.contains("At the X") == (step == marked_at)
   by_the_map = between(page, " it would ", ".")
+  if page.contains("saw the fence") {
+    (across, down, metres) = match between(page, "saw the fence to the ", ".") {
+      "north" => (0, -3, 1600 - mark.north)
+      "east" => (6, 0, 2000 - mark.east)
+      "south" => (0, 3, mark.north)
+      "west" => (-6, 0, mark.east)
+      else => panic("there's no such side in {page}")
+    }
+
+    (column, row) = seen[marked_at].mist.find("@")
+    expect seen[marked_at].mist.at(column + across, row + down).char == '#'
+    expect by_the_map == "be {metres} m away" and metres >= 100
+    return "fence in sight"
+  }
+
   if Point.all.first_where(point => point.letters == way) is some(point) {
     ahead = climb(terrain, node, point.across, point.up)
     expect by_the_map == "{ahead} and {climb(terrain, node, -point.across, -point.up)}"

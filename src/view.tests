@@ -150,6 +150,11 @@ test "every clue in the review quotes the screen on which its mark was made, and
 fn expect_quoted(page: Str, shown: Str) {
   expect page.ends_with("m fits.") or page.ends_with("from a summit.")
   step = between(page, "at step ", " ")
+  if page.contains("saw the fence") {
+    expect shown.contains("falls ground {step} ") and shown.contains("#")
+    return
+  }
+
   seen = between(page, "saw the ground ", ".")
   row = between(shown.cut_text("falls ground").1 else "", " {step} ", "\n").words().list()
 
