@@ -60,9 +60,25 @@ pub fn Terrain.height_at(self, place: Place) -> Height {
   // Nowhere on the map is higher than the summit.
   claim result <= @node_height(@summit.column, @summit.row)
 
+  // The map's dots mostly fall between nodes. There it's no higher or lower than those around it.
+  claim @heights_around(place).any(height => height <= result)
+    and @heights_around(place).any(height => height >= result)
+
   south = @height_on_row(place.east, place.north / spacing)
   north = @height_on_row(place.east, place.north.ceil_div(spacing))
   blend(south, north, place.north % spacing)
+}
+
+// The heights at the corners of its square. On a line of the grid, two corners are the same node.
+spec fn Terrain.heights_around(self, place: Place) -> [Height; 4] {
+  (west, east) = (place.east / 20, (place.east + 19) / 20)
+  (south, north) = (place.north / 20, (place.north + 19) / 20)
+  [
+    @node_height(west, south),
+    @node_height(east, south),
+    @node_height(west, north),
+    @node_height(east, north),
+  ]
 }
 
 fn Terrain.height_on_row(self, east: Easting, row: Row) -> Height {
