@@ -25,7 +25,9 @@ pub fn of(walk: Walk) -> Review? uses nothing {
 
 // It has the track that she walked, and an honest verdict on each of her marks.
 pub spec fn is_review_of(walk: Walk, review: Review) -> Bool {
-  is_record_of(walk.mountain.terrain, walk.notebook.entries, review.track)
+  walk.true_track() is some(walked)
+    and review.track == walked
+    and is_record_of(walk.mountain.terrain, walk.notebook.entries, review.track)
     and review.verdicts.size == walk.notebook.marks.size
     and every at, verdict in review.verdicts {
       verdict.mark == walk.notebook.marks[at]

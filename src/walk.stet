@@ -16,6 +16,14 @@ pub type Walk {
 }
   claim is_record_of(@mountain.terrain, @notebook.entries, @track)
 
+  // She sets out from the S on the map.
+  claim @track[0] == @mountain.start and @notebook.start == @mountain.start
+
+  // The review says "nothing rises from a summit" of such a mark, so it has to be on the summit.
+  claim every mark in @notebook.marks {
+    if mark.is_top { mark.place == @mountain.terrain.summit.place() }
+  }
+
   // She never goes further than a leg without marking the map.
   claim @notebook.steps_since_mark() <= 8
 
@@ -116,6 +124,7 @@ pub fn Walk.new(seed: u64, take mountain: Mountain) -> Walk {
 
 pub fn Walk.true_track(self) -> [Place]? {
   claim (result is not none) == @is_over
+  claim if result is some(places) { places == @track }
   claim if result is some(places) { is_record_of(@mountain.terrain, @notebook.entries, places) }
 
   if @is_over { @track[..] } else { none }
@@ -180,6 +189,12 @@ fn drift(seed: u64, step: Size, heading: Bearing, slope: Slope) -> (Drift, Drift
 }
 
 pub fn Walk.mark(edit self, place: Place) {
+  // The mark that's judged is the one that she made.
+  claim if not old @is_over {
+    @notebook.marks
+      == old @notebook.marks + [Mark { step: @notebook.steps(), place, is_top: false }]
+  }
+
   if not @is_over {
     @notebook.marks.push(Mark { step: @notebook.steps(), place })
   }
