@@ -108,8 +108,9 @@ pub fn against(terrain: Terrain, entries: [Entry], mark: Mark) -> List<Clue> {
   // The opposite harm: keeping quiet about a slope that should have warned her.
   claim cites_slopes_before(terrain, entries, mark, result, mark.step + 1)
 
-  // Or about a fence.
+  // Or about a fence, or the figures round the mist.
   claim cites_fences(entries, mark, result)
+  claim cites_figures(terrain, entries, mark, result)
 
   var clues = List<Clue>()
   for step in max(mark.step + 1 - steps_per_leg, 0)..mark.step + 1 {
@@ -159,6 +160,18 @@ pub spec fn cites_fences(entries: [Entry], mark: Mark, clues: [Clue]) -> Bool {
     is_seen = entries[mark.step].sighting.reading.has_fence(side)
     if is_seen and mark.place.metres_to(side) >= 100 {
       any clue in clues { clue.sign == :fence(side) }
+    }
+  }
+}
+
+// Whether two figures are cited, if any two that face each other rule the mark out.
+pub spec fn cites_figures(terrain: Terrain, entries: [Entry], mark: Mark, clues: [Clue]) -> Bool {
+  opaque
+  every point: Point {
+    seen = entries[mark.step].sighting.reading
+    sign: Sign = :rim(point, seen.rise_to(point), seen.rise_to(point.turned(4)))
+    if rules_out(terrain, entries, mark, mark.step, sign) {
+      any clue in clues { clue.sign is :rim(_, _, _) }
     }
   }
 }
@@ -238,6 +251,9 @@ pub fn higher_ground(entries: [Entry], mark: Mark) -> Clue? {
   claim if result is some(clue) {
     was_shown(entries, mark, clue) and mark.is_top and clue.sign is :rim(_, rise, _) and rise > 0
   }
+
+  claim (result is not none)
+    == (mark.is_top and any point: Point { entries[mark.step].sighting.reading.rise_to(point) > 0 })
 
   seen = entries[mark.step].sighting.reading
   highest = try Point.all.max_by(point => seen.rise_to(point))

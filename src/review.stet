@@ -1,5 +1,6 @@
 // Sets each mark of a finished walk beside the truth, and beside what the walker was shown.
-import ./clues { Clue, cites_slopes_before, is_fair, tolerance, was_shown }
+import ./clues { Clue, cites_figures, cites_slopes_before, is_fair, tolerance, was_shown }
+import ./compass { Point }
 import ./geometry { Place, Side, rounded }
 import ./ground
 import ./notebook { Entry, Mark, Notebook }
@@ -48,7 +49,17 @@ spec fn is_honest(terrain: Terrain, entries: [Entry], verdict: Verdict) -> Bool 
     and if is_close(verdict.mark.place, verdict.was_at) { verdict.clues.is_empty() }
     // Nor can it be honest by saying nothing.
     and cites_slopes_before(terrain, entries, verdict.mark, verdict.clues, verdict.mark.step + 1)
-    and if ignores_fence(verdict.mark.place, verdict.was_at) { not verdict.clues.is_empty() }
+    and cites_figures(terrain, entries, verdict.mark, verdict.clues)
+    and if ignores_fence(verdict.mark.place, verdict.was_at) or ignores_rise(entries, verdict) {
+      not verdict.clues.is_empty()
+    }
+}
+
+// She wrongly called it the top, with a figure above zero in the mist.
+spec fn ignores_rise(entries: [Entry], verdict: Verdict) -> Bool {
+  verdict.mark.is_top and not is_close(verdict.mark.place, verdict.was_at) and any point: Point {
+    entries[verdict.mark.step].sighting.reading.rise_to(point) > 0
+  }
 }
 
 // She was less than 50 m from a side of the fence, so the mist showed it, and her mark is at least
