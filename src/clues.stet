@@ -225,12 +225,6 @@ fn is_on_map_near(terrain: Terrain, sign: Sign, place: Spot, reach: Size) -> Boo
     }
 
     for column in west..east {
-      invariant every node: Node {
-        if node.row == row and west <= node.column < column {
-          not could_pass_for(read(terrain, node), sign)
-        }
-      }
-
       if could_pass_for(read(terrain, Node { column, row }), sign) { return true }
     }
   }

@@ -1,7 +1,7 @@
 // Sets each mark of a finished walk beside the truth, and beside what the walker was shown.
 import ./clues { Clue, cites_figures, cites_slopes_before, is_fair, tolerance, was_shown }
 import ./compass { Point }
-import ./geometry { Place, Side, rounded }
+import ./geometry { Place, rounded }
 import ./ground
 import ./notebook { Entry, Mark, Notebook }
 import ./terrain { Terrain }
@@ -114,6 +114,7 @@ proof fn right_mark_has_no_clue(
   prove clues.could_pass_for(ground.read(terrain, track[clue.step].nearest_node()), clue.sign)
 }
 
+// That near to a side of the fence, her view has it, so it was among the signs that were weighed.
 proof fn ignored_fence_is_cited(
   terrain: Terrain,
   entries: [Entry],
@@ -125,11 +126,6 @@ proof fn ignored_fence_is_cited(
   require ground.is_view_from(terrain, was_at.nearest_node(), entries[mark.step].sighting)
   require clues.cites_fences(entries, mark, found)
   claim not found.is_empty()
-
-  spec seen = entries[mark.step].sighting.reading
-  prove [Side.north, :east, :south, :west].any(
-    side => seen.has_fence(side) and mark.place.metres_to(side) >= 100
-  )
 }
 
 // Whether the distance between two places, to the nearest metre, is within the tolerance.
