@@ -3,7 +3,11 @@
 ## Open questions
 - The spec doesn't say how near a guess has to be to count as right. Here it's 40 m, for a mark and for the summit alike.
 - The spec doesn't list an altimeter, so there's none: the mist shows heights only relative to the walker's feet.
-- What counts as "actually shown"? Here it's what the screen holds while she makes the mark. Keys that are replayed, or that arrive in one burst, pass that screen without painting it, and still count. Otherwise the same keys could give different reviews.
+- What counts as "actually shown"? Here it's what the screen holds while she makes the mark. Keys that are replayed, or that arrive in one burst, pass that screen without painting it, and still count. Otherwise the same keys could give different reviews. A clue's page also redraws the mist of its step, which a burst may never have painted.
+- Should the review look further back than the notebook's eight steps? If she calls a false top the top as she reaches it, about 1 in 100 gets "no clear clue". If she first walks a small square on it, the approach drops out of the notebook, and about 30 in 100 do. Looking back 24 steps would make that about 6 in 100, but would cite slopes that had left the screen.
+- Should higher ground inside the mist count against "this is the top"? Here only the eight figures do, even one of +1 m. Nearer heights are shown only as shades, which a terminal with fewer colours may merge. So she can get "no clear clue" with ground 4 m up beside her.
+- Must the two tracks be told apart without colour? Here they can't be, as under NO_COLOR.
+- Must the false top be on the way up? Here it only has to be nearer to the start than the summit is, so on about 1 mountain in 1,500, such as 2265, it's off to one side. Passing those over would change the walks on their seeds.
 
 ## Rules that must always hold
 1. The map never lies: its contours and the slopes I see in the mist come from the same heights, and nothing on it is higher than the summit.
@@ -22,13 +26,14 @@
 - Ground under 3° looks level.
 - A place is a "top" if no figure at the edge of the mist is above her, at least six of the eight are below, and no ground in the mist is more than 3 m up, to the nearest metre. Ground past the fence counts, since the mist shows it. The review uses the notebook's names.
 - A clue needs a plain difference: more than 4°, more than one point of the eight-point compass, or more than 4 m at the edge of the mist. It has to hold everywhere within 40 m of where the mark puts that step, plus 6 m for each step since.
+- Against wrongly calling a place the top, any figure above zero is a clue, however small.
 - A fence that's in the mist where she makes a mark is a clue, if the mark is 100 m or more from that side. Seeing no fence isn't one.
-- A wrong mark with no such clue is reported as "no clear clue". About one false top in a hundred looks so like its summit that it gets none.
+- A wrong mark with no such clue is reported as "no clear clue".
 - The pencil starts on her last mark, and the zoomed map follows the pencil or that mark.
 - She may mark early, or twice at one step, and each mark is judged. Saying that this is the top counts as a mark on the summit.
 - If the walk ends more than 40 m from the summit and no more than 60 m, by the distance that's printed, the summary says that she stopped "just short" and names no landform. That goes for giving up too.
 - The believed track keeps the shape that she steered, stretched to meet each mark.
-- Contours are 25, 20 or 10 m apart, depending on the scale. A height that a mark or a track would partly cover is left out. So is a mark's number that would run into a later one, and what was under it shows in its own colour.
+- Contours are 25, 20 or 10 m apart, depending on the scale. A height that a mark or a track would partly cover is left out. So is a mark's number that would run into a later one or cover the ▲, and what was under it shows in its own colour.
 - Contours are brown, or black on a terminal with only 16 colours.
 - On a mark's page, a cell shows the first of @, X, ! and ? that's in it. The words name only the symbols that show.
 - While the terminal is under 80 by 24, keys other than those that quit are ignored. They aren't recorded, and nor are those that open and close the help.

@@ -30,20 +30,21 @@ z zooms the map, h or ? shows the help, and q quits.
 The proofs are about heights, the notebook and the review's verdicts. They stop where those are turned into what's on the screen, and they don't rule out a crash.
 
 **The ground**
-- The height that the map samples at a grid point is the one that the mist uses, and nowhere on the map is above the summit.
+- The height that the map samples at a grid point is the one that the mist uses. Between grid points it's no higher or lower than the four around it, and that it slopes evenly there is only tested. Nowhere on the map is above the summit.
 - Each notebook entry keeps the whole view from the grid point nearest to where you really were: the slope, the eight figures, and every grid point less than 64 m from it. It holds no other ground, and its heights are the map's, to the nearest metre. Working out a slope's angle and direction is only tested.
 - So no step of a walk is named "top" if one of those grid points is more than 3 m up, to the nearest metre.
 - A step whose nearest grid point is the summit is named "top" just when six or more of its figures are below zero. That needs the summit to be at least 60 m inside the fence, which is checked as each mountain is made.
 
 **The walk**
-- You drift from the notebook's reckoning by at most 6 m a step east or west, and 6 m north or south. That the reckoning follows your heading is only tested.
-- You never go more than eight steps without a mark. A mark is for the step that you've reached, and no entry or mark is changed afterwards.
-- The walk gives out its true track, and the review is open, just when the walk is over. The review is of that walk, which can't change any more.
+- You set out from the mountain's start, and drift from the notebook's reckoning by at most 6 m a step east or west, and 6 m north or south. That the reckoning follows your heading is only tested.
+- You never go more than eight steps without a mark. A mark is for the step that you've reached, and is kept where you put it, or on the summit if you called it the top. No entry or mark is changed afterwards.
+- The walk gives out its true track, and the review is open, just when the walk is over. The review has that very track, and is of that walk, which can't change any more.
 
 **The review**
-- Each clue against a mark is a slope from the eight latest notebook entries, or two figures from the mist where you made the mark. Either no grid point within reach of where the mark puts that step could pass for it, or it's higher ground that you saw from what you called the top.
+- Each clue against a mark is a slope from the eight latest notebook entries, or two figures or the fence from the mist where you made the mark. Either no grid point within reach of where the mark puts that step could pass for it, or it's higher ground that you saw from what you called the top.
 - The reach is 40 m, and 6 m for each step since. Ground passes for a slope that's within 4° and, unless either looks level, one point of the compass. It passes for two figures that are each within 4 m.
-- Each of those eight slopes that rules the mark out is cited. Finding the clues in the figures is only tested.
+- Each of those eight slopes that rules the mark out is cited, and so is a pair of figures if any opposite pair does.
+- A mark has a clue if you were less than 50 m from a side of the fence and put it 100 m or more from that side, or if you wrongly called it the top with a figure above zero. Nothing says that every wrong mark has one.
 - A mark within 40 m of the truth has no clue against it, and a mark's verdict is "contradicted" just when it has a clue.
 - The summary's words for where you stopped are "on a false top" just for a top that's more than 60 m from the summit, to the nearest metre. That the summary asks about your last step is only tested.
 
@@ -58,8 +59,10 @@ Besides the jobs named above:
   - The map: that contours, their labels and the tops' heights are true, and so is the scale.
   - The mist: that its arrows, shades, figures and fence agree with the map where you really are, and that the notebook prints each step's slope and name.
   - The compass, on every heading.
-  - The review: where each track and symbol is, and its colour.
+  - The review: where each track and symbol is, and its colour, and that its words name just the symbols that show.
+  - That the tracks' colours mean the same with 24-bit colour, 256 colours or 16.
   - Each clue: that its words match the screen on which its mark was made, that its mist is the one you saw at its step, and that it quotes the map rightly.
 - That the screen doesn't give away where you are. Two walkers who drift apart on an even slope have to see the same screens.
+- That the review says "right", or "THE TOP!", just within 40 m.
 - The table of compass points, and the rest of the rules that name a landform.
 - What each key does, and that a replay gives the same walk, at any terminal size.

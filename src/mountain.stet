@@ -1,7 +1,7 @@
 // Invents a mountain from a seed.
 //
 // Ridges run out from the summit, and the ground falls away on both sides of each. The ridge that
-// leads to the start always has a shoulder, which is the trap that the trainer is about.
+// leads to the start is given a shoulder, which is the trap that the trainer is about.
 import math { tau }
 import random { Rng }
 import ./geometry { Node, Place, map_height, map_width, rounded, spacing }
@@ -29,7 +29,8 @@ pub fn invent(seed: u64) -> Mountain uses nothing {
 
   var rng = random.new(seed)
 
-  // Now and then a neighbouring ridge swallows the shoulder, and that mountain is passed over.
+  // Now and then a neighbouring ridge swallows the shoulder. That mountain is passed over, unless a
+  // top on another ridge will do.
   loop {
     mountain = propose(edit rng)
     if not is_clear_of_fence(mountain.terrain.summit) { continue }
@@ -37,7 +38,7 @@ pub fn invent(seed: u64) -> Mountain uses nothing {
   }
 }
 
-// Whether a top is on the way from the start, and is well below and well short of the summit.
+// Whether a top is nearer to the start than the summit is, and well below it and well away from it.
 fn Mountain.is_false_top(self, top: Place) -> Bool {
   summit = @terrain.summit.place()
   @start.distance_to(top) < @start.distance_to(summit)
