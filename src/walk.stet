@@ -202,6 +202,8 @@ pub fn Walk.mark(edit self, place: Place) {
 
 // Saying that this is the top is a last mark, on the summit.
 pub fn Walk.claim_top(edit self) {
+  claim if not old @is_over { @is_over and @notebook.last_mark().is_top }
+
   if @is_over { return }
   summit = @mountain.terrain.summit.place()
   @notebook.marks.push(Mark { step: @notebook.steps(), place: summit, is_top: true })
