@@ -258,6 +258,68 @@ test "a walk that ends more than 60 m from the summit has its landform named" {
     == "NOT THE TOP YET You stopped on a false top, 458 m west of the summit and 86 m below it"
 }
 
+// These go straight to the false tops of mountains 3 and 200. The second then paces to and fro.
+const false_top_3 = "DawwwwwwwmmawwwwwwwmmdwwwwwwwmmwwwwwwmmDaaw"
+
+const false_top_200 =
+  "Addddwwwwwwwmmwwwwwwwmmawwwwwwwmmdwwwwwwwmmawwmmwswswswswswswswsmmwswswswswswsws"
+
+// The words on the page that these keys end on.
+fn verdict_after(seed: u64, keys: Str) -> Text {
+  screens.of(app.replay(seed, keys)).below_mist().words()
+}
+
+test "calling a false top the top is contradicted by the figures from a few steps before" {
+  expect verdict_after(3, false_top_3 + "tya")
+    == "Mark 5: contradicted You were 492 m W of it. Clue 1 of 1, at step 23 "
+      + "You were on an open hillside, and saw the ground fall 3 m to the SW and rise 6 m to the NE. "
+      + "At the ?, where your mark puts that step, it would fall 15 m and rise 10 m. "
+      + "Nowhere within 70 m fits."
+}
+
+test "so it is if she marks the map and walks a square on it first" {
+  expect verdict_after(3, false_top_3 + "mmwwDwwDwwDwwtya")
+    == "Mark 6: contradicted You were 498 m W of it. Clue 1 of 1, at step 34 "
+      + "You were on a spur, and saw the ground fall 6 m to the SW and rise 6 m to the NE. "
+      + "At the ?, where your mark puts that step, it would fall 21 m and rise 8 m. "
+      + "Nowhere within 52 m fits."
+}
+
+test "earlier figures aren't held against an ordinary mark, even on the summit" {
+  expect verdict_after(3, false_top_3 + "mDDDDDDDDDDDDdWWWwwwwmgya")
+    .starts_with("Mark 5: no clear clue You were 492 m W of it.")
+}
+
+test "the figures may be from 23 steps before she calls it the top, but not 24" {
+  expect verdict_after(200, false_top_200 + "tya")
+    == "Mark 7: contradicted You were 455 m SE of it. Clue 1 of 1, at step 22 "
+      + "You were on an open hillside, and saw the ground rise 6 m to the NE and fall 7 m to the SW. "
+      + "At the ?, where your mark puts that step, it would fall 7 m and rise 5 m. "
+      + "Nowhere within 178 m fits."
+  expect verdict_after(200, false_top_200 + "wtya")
+    .starts_with("Mark 7: no clear clue You were 479 m ")
+}
+
+test "earlier figures are the last clue, after the slopes" {
+  keys = "Daa" + "wwwwwwwwmDDwwwwm".repeat(3) + "wwwwtya"
+  for clue, step in [22, 23, 24] {
+    page = verdict_after(1, keys + "s".repeat(clue))
+    expect page.contains("Clue {clue + 1} of 4, at step {step} ") and page.contains("°")
+  }
+
+  expect verdict_after(1, keys + "sss").ends_with(
+    "Clue 4 of 4, at step 25 "
+      + "You were on a shoulder, and saw the ground fall 6 m to the SW and rise 1 m to the NE. "
+      + "At the ?, where your mark puts that step, it would fall 20 m and rise 14 m. "
+      + "Nowhere within 58 m fits."
+  )
+}
+
+test "a call of the top that's nearly right has no clue, and one that's 40 m out is right" {
+  expect verdict_after(910, near_910 + "wtya").starts_with("Mark 5: no clear clue You were 51 m ")
+  expect verdict_after(910, near_910 + "aaawtya").starts_with("Mark 5: right You were 40 m ")
+}
+
 fn has_newest_row(seed: u64, keys: Str, row: Str) -> Bool {
   side_after(seed, keys).contains("falls ground {row} ")
 }
