@@ -164,16 +164,32 @@ pub spec fn cites_fences(entries: [Entry], mark: Mark, clues: [Clue]) -> Bool {
   }
 }
 
-// Whether two figures are cited, if any two that face each other rule the mark out.
+// The earliest step whose figures count against a mark. A call of the top answers for her last 24.
+spec fn figures_start(mark: Mark) -> Int {
+  if mark.is_top { max(mark.step - 23, 0) } else { mark.step }
+}
+
+// Whether, if any two figures that face each other rule the mark out, the last clue is such a pair,
+// from that step or a later one.
 pub spec fn cites_figures(terrain: Terrain, entries: [Entry], mark: Mark, clues: [Clue]) -> Bool {
   opaque
-  every point: Point {
-    seen = entries[mark.step].sighting.reading
-    sign: Sign = :rim(point, seen.rise_to(point), seen.rise_to(point.turned(4)))
-    if rules_out(terrain, entries, mark, mark.step, sign) {
-      any clue in clues { clue.sign is :rim(_, _, _) }
+  every step in figures_start(mark)..mark.step + 1 {
+    if has_telling_figures(terrain, entries, mark, step) {
+      clues.last() is some(clue) and is_pair_off_map(clue) and clue.step >= step
     }
   }
+}
+
+spec fn has_telling_figures(terrain: Terrain, entries: [Entry], mark: Mark, step: Size) -> Bool {
+  any point: Point {
+    seen = entries[step].sighting.reading
+    sign: Sign = :rim(point, seen.rise_to(point), seen.rise_to(point.turned(4)))
+    rules_out(terrain, entries, mark, step, sign)
+  }
+}
+
+spec fn is_pair_off_map(clue: Clue) -> Bool {
+  clue.sign is :rim(_, _, _) and clue.objection is :not_on_map(_, _)
 }
 
 spec fn rules_out(terrain: Terrain, entries: [Entry], mark: Mark, step: Size, sign: Sign) -> Bool {

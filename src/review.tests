@@ -1,4 +1,5 @@
-import ./compass { Bearing, Point }
+import ./compass { Bearing, Point, bearing_between }
+import ./geometry { Node, Spot }
 import ./hills
 import ./mountain
 
@@ -8,7 +9,10 @@ fn finished(take walk: Walk) -> Review {
 }
 
 // Where she really is, which a test can learn by ending a copy of the walk.
-fn truth(walk: Walk) -> Place { finished(walk).track[walk.notebook.steps()] }
+fn truth(take walk: Walk) -> Place {
+  walk.give_up()
+  (walk.true_track() else panic("the walk is over"))[walk.notebook.steps()]
+}
 
 // A beginner who goes uphill until there's no more uphill in sight, and calls that the top.
 fn climb_blindly(seed: u64) -> Review {
@@ -41,6 +45,96 @@ test "blind climbs end on a false top, and the review can nearly always say what
 
   // That false top falls 6 to 12 m on every side, much as its summit does, so it's no fair clue.
   expect unwarned == [3]
+}
+
+// She steers straight for the top that's nearest to the start, walks round and round a small square
+// on it for this many more steps, and calls it the top.
+fn call_false_top(seed: u64, more_steps: Int) -> Walk {
+  var walk = Walk(seed, mountain.invent(seed))
+  start = walk.notebook.start
+  top = walk.mountain.lesser_tops.map(node => node.place()).min_by(at => start.distance_to(at))
+    else panic("every mountain has a false top")
+
+  while truth(walk).distance_to(top) > 20 { pace(edit walk, bearing_between(truth(walk), top)) }
+  for step in 0..more_steps { pace(edit walk, 90 * (step / 2 % 4)) }
+  walk.claim_top()
+  walk
+}
+
+fn pace(edit walk: Walk, heading: Bearing) {
+  if walk.notebook.is_mark_due() { walk.mark(truth(walk)) }
+  expect walk.step(heading) == :taken
+}
+
+// A slow model of which pairs may be cited against her call, from the heights and the true track.
+// There's more than one only if they tie, or if the call puts their step beyond the fence.
+fn fair_pairs(walk: Walk, track: [Place]) -> List<Clue> {
+  terrain = walk.mountain.terrain
+  entries = walk.notebook.entries
+  last = track.size - 1
+  for since in 0..min(24, track.size) {
+    step = last - since
+    summit = terrain.summit.place()
+    spot = Spot {
+      east: summit.east + entries[step].reckoned.east - entries[last].reckoned.east,
+      north: summit.north + entries[step].reckoned.north - entries[last].reckoned.north,
+    }
+
+    reach = 40 + 6 * since
+    var pairs = List<(Int, Clue)>()
+    for point in Point.all {
+      (ahead, behind) = figures(terrain, track[step].nearest_node(), point)
+      fits = nodes_within(spot, reach).any(node => {
+        (there_ahead, there_behind) = figures(terrain, node, point)
+        (there_ahead - ahead).abs() <= 4 and (there_behind - behind).abs() <= 4
+      })
+
+      if fits { continue }
+      by_the_map = spot.on_map().map(place => figures(terrain, place.nearest_node(), point).0)
+      clue = Clue { step, sign: :rim(point, ahead, behind), objection: :not_on_map(spot, reach) }
+      pairs.push((by_the_map.map(rise => (rise - ahead).abs()) else 0, clue))
+    }
+
+    if pairs.map(pair => pair.0).max() is some(widest) {
+      return pairs.filter(pair => pair.0 == widest).map(pair => pair.1)
+    }
+  }
+
+  []
+}
+
+fn figures(terrain: Terrain, node: Node, point: Point) -> (Int, Int) {
+  feet = terrain.node_height(node.column, node.row)
+  ahead = terrain.node_height(node.column + point.across, node.row + point.up)
+  behind = terrain.node_height(node.column - point.across, node.row - point.up)
+  ((ahead - feet + 50).floor_div(100), (behind - feet + 50).floor_div(100))
+}
+
+fn nodes_within(spot: Spot, reach: Int) -> List<Node> {
+  var nodes = List<Node>()
+  for column in (spot.east - reach + 10).floor_div(20)..=(spot.east + reach + 10).floor_div(20) {
+    for row in (spot.north - reach + 10).floor_div(20)..=(spot.north + reach + 10).floor_div(20) {
+      if 0 <= column <= 100 and 0 <= row <= 80 { nodes.push(Node { column, row }) }
+    }
+  }
+
+  nodes
+}
+
+type Lingering = Int where 0 <= it <= 30
+
+test "on any false top, a call of the top gets the one pair of figures that the model gives" (
+  seed: u16,
+  more_steps: Lingering,
+) {
+  set_time_limit(120s)
+  walk = call_false_top(seed, more_steps)
+  review = finished(walk)
+  clues = (review.verdicts.last() else panic("she claimed the top")).clues
+  cited = clues.filter(clue => clue.sign is :rim(_, _, _) and clue.objection is :not_on_map(_, _))
+  fair = fair_pairs(walk, review.track)
+  expect cited.size == min(fair.size, 1)
+  expect cited.all(clue => fair.has(clue) and clues.last() == clue)
 }
 
 const hill = mountain.invent(5)
