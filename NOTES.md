@@ -4,7 +4,6 @@
 - The spec doesn't say how near a guess has to be to count as right. Here it's 40 m, for a mark and for the summit alike.
 - The spec doesn't list an altimeter, so there's none: the mist shows heights only relative to the walker's feet.
 - What counts as "actually shown"? Here it's what the screen holds while she makes the mark. Keys that are replayed, or that arrive in one burst, pass that screen without painting it, and still count. Otherwise the same keys could give different reviews. A clue's page also redraws the mist of its step, which a burst may never have painted.
-- Should the review look further back than the notebook's eight steps? If she calls a false top the top as she reaches it, about 1 in 100 gets "no clear clue". If she first walks a small square on it, the approach drops out of the notebook, and about 30 in 100 do. Looking back 24 steps would make that about 6 in 100, but would cite slopes that had left the screen.
 - Should higher ground inside the mist count against "this is the top"? Here only the eight figures do, even one of +1 m. Nearer heights are shown only as shades, which a terminal with fewer colours may merge. So she can get "no clear clue" with ground 4 m up beside her.
 - Must the two tracks be told apart without colour? Here they can't be, as under NO_COLOR.
 - Must the false top be on the way up? Here it only has to be nearer to the start than the summit is, so on about 1 mountain in 1,500, such as 2265, it's off to one side. Passing those over would change the walks on their seeds.
@@ -13,12 +12,13 @@
 1. The map never lies: its contours and the slopes I see in the mist come from the same heights, and nothing on it is higher than the summit.
 2. Nothing tells me where I really am until the walk is over.
 3. My steps drift, but only a little.
-4. The review calls my guess contradictory only by citing something that I was shown before I made it.
+4. The review calls my guess contradictory only by citing something that I was shown, at the step that it names.
 5. A guess that was right is never called contradictory.
 6. The same seed and keys give me exactly the same walk.
 7. I'm never told that I stopped on a false top when I was within 60 m of the summit.
 8. The notebook never says "top" where the mist shows ground more than 3 m above me.
 9. Standing on the summit itself, the notebook says "top" if at least six of the figures round the mist are below me.
+10. If I wrongly call a place the top, and a pair of figures from my last 24 steps rules that out, the review cites such a pair.
 
 ## Other rules
 - The map is 2,000 m by 1,600 m, with a fence round it. A step into the fence is refused. The summit is at least 60 m inside it.
@@ -26,6 +26,8 @@
 - Ground under 3° looks level.
 - A place is a "top" if no figure at the edge of the mist is above her, at least six of the eight are below, and no ground in the mist is more than 3 m up, to the nearest metre. Ground past the fence counts, since the mist shows it. The review uses the notebook's names.
 - A clue needs a plain difference: more than 4°, more than one point of the eight-point compass, or more than 4 m at the edge of the mist. It has to hold everywhere within 40 m of where the mark puts that step, plus 6 m for each step since.
+- Slopes go no further back than the notebook's eight steps. A pair of figures comes from the mark's own step, or for a call of the top, from that step or the 23 before it, whatever marks lie between.
+- Only one pair is cited against the map, as the last clue. It's from the latest step that has one, and leads with the figure that differs most from the map where the mark puts that step. If that's beyond the fence, any pair that rules the mark out will do.
 - Against wrongly calling a place the top, any figure above zero is a clue, however small.
 - A fence that's in the mist where she makes a mark is a clue, if the mark is 100 m or more from that side. Seeing no fence isn't one.
 - A wrong mark with no such clue is reported as "no clear clue".

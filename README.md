@@ -41,9 +41,9 @@ The proofs are about heights, the notebook and the review's verdicts. They stop 
 - The walk gives out its true track, and the review is open, just when the walk is over. The review has that very track, and is of that walk, which can't change any more.
 
 **The review**
-- Each clue against a mark is a slope from the eight latest notebook entries, or two figures or the fence from the mist where you made the mark. Either no grid point within reach of where the mark puts that step could pass for it, or it's higher ground that you saw from what you called the top.
+- Each clue against a mark is a slope from the eight latest notebook entries, or two figures or the fence from the mist where you made the mark. If you called it the top, the figures may be from any of your last 24 steps. Either no grid point within reach of where the mark puts that step could pass for it, or it's higher ground that you saw from what you called the top.
 - The reach is 40 m, and 6 m for each step since. Ground passes for a slope that's within 4° and, unless either looks level, one point of the compass. It passes for two figures that are each within 4 m.
-- Each of those eight slopes that rules the mark out is cited, and so is a pair of figures if any opposite pair does.
+- Each of those eight slopes that rules the mark out is cited. If any opposite pair of those figures does, the last clue is such a pair, from the latest step that has one. Which of that step's pairs it is, and that there's only one, are only tested.
 - A mark has a clue if you were less than 50 m from a side of the fence and put it 100 m or more from that side, or if you wrongly called it the top with a figure above zero. Nothing says that every wrong mark has one.
 - A mark within 40 m of the truth has no clue against it, and a mark's verdict is "contradicted" just when it has a clue.
 - The summary's words for where you stopped are "on a false top" just for a top that's more than 60 m from the summit, to the nearest metre. That the summary asks about your last step is only tested.

@@ -14,6 +14,10 @@ pub const tolerance = 40
 const degrees_margin = 4
 const rise_margin = 4
 
+// A call of the top answers for the figures of this many steps, counting its own. By the time that
+// she's on a false top, the ground that gave it away is often behind her.
+const steps_of_approach = 24
+
 // One thing that the screen told her. `rim` has the figures on two opposite sides of the mist,
 // since it takes both to tell a long shoulder from a pointed summit.
 pub type Sign = slope(Slope) | rim(toward: Point, ahead: Rise, behind: Rise) | fence(Side)
@@ -26,13 +30,13 @@ pub type Objection =
 
 pub data Clue { step: Size, sign: Sign, objection: Objection }
 
-// Whether a sign was on the screen as she made her mark. The notebook lists the slope at each step
-// of a leg, but the figures and the fence are only for where she stands.
+// Whether a sign was on the screen for its step, which is no later than her mark, and recent enough
+// to count against it.
 pub spec fn was_shown(entries: [Entry], mark: Mark, clue: Clue) -> Bool {
   clue.step <= mark.step < entries.size and match clue.sign {
     :slope(slope) =>
       mark.step - clue.step < 8 and slope == entries[clue.step].sighting.reading.slope
-    :rim(point, ahead, behind) => clue.step == mark.step
+    :rim(point, ahead, behind) => clue.step >= figures_start(mark)
       and ahead == entries[clue.step].sighting.reading.rise_to(point)
       and behind == entries[clue.step].sighting.reading.rise_to(point.turned(4))
     :fence(side) => clue.step == mark.step and entries[clue.step].sighting.reading.has_fence(side)
@@ -47,13 +51,15 @@ pub spec fn is_fair(terrain: Terrain, entries: [Entry], mark: Mark, clue: Clue) 
     and place.north
       == mark.place.north - (entries[mark.step].reckoned.north - entries[clue.step].reckoned.north)
     and reach == 40 + 6 * (mark.step - clue.step)
-    and is_absent(terrain, clue.sign, place, reach)
+    and is_absent(terrain, clue.sign, place.east, place.north, reach)
 }
 
-pub spec fn is_absent(terrain: Terrain, sign: Sign, place: Spot, reach: Int) -> Bool {
+// The `returns` gives this a value on any terrain, without which `review.of` takes minutes to
+// prove.
+pub spec fn is_absent(terrain: Terrain, sign: Sign, east: Int, north: Int, reach: Int) -> Bool {
   every node: Node {
-    if is_near(node.column, place.east, reach) and is_near(node.row, place.north, reach) {
-      not could_pass_for(read(terrain, node), sign)
+    if is_near(node.column, east, reach) and is_near(node.row, north, reach) {
+      if read(terrain, node) returns reading { not could_pass_for(reading, sign) }
     }
   }
 }
@@ -98,7 +104,7 @@ fn fall_alike(one: Slope, other: Slope) -> Bool {
   (Int(way) - Int(other_way)).abs() is 0 | 1 | 7
 }
 
-// Returns the clues in the order that she met them.
+// Returns the slopes in the order that she met them, then the fence, and last a pair of figures.
 pub fn against(terrain: Terrain, entries: [Entry], mark: Mark) -> List<Clue> {
   require mark.step < entries.size
   claim every clue in result {
@@ -124,16 +130,53 @@ pub fn against(terrain: Terrain, entries: [Entry], mark: Mark) -> List<Clue> {
     if weigh(terrain, entries, mark, mark.step, :fence(side)) is some(clue) { clues.push(clue) }
   }
 
-  // The eight figures round the mist mostly tell one story, so only one pair is cited.
-  expected = read(terrain, mark.place.nearest_node())
-  for point in Point.all.sorted_by(way => -(seen.rise_to(way) - expected.rise_to(way)).abs()) {
-    if weigh(terrain, entries, mark, mark.step, rim_sign(seen, point)) is some(clue) {
-      clues.push(clue)
-      break
+  if latest_pair(terrain, entries, mark) is some(clue) { clues.push(clue) }
+  clues
+}
+
+// The figures round the mist mostly tell one story, so only one pair is cited.
+fn latest_pair(terrain: Terrain, entries: [Entry], mark: Mark) -> Clue? {
+  require mark.step < entries.size
+  claim if result is some(clue) {
+    clue.sign is :rim(_, _, _)
+      and was_shown(entries, mark, clue)
+      and is_fair(terrain, entries, mark, clue)
+  }
+
+  claim every step in figures_start(mark)..mark.step + 1 {
+    if has_telling_figures(terrain, entries, mark, step) {
+      result is some(clue) and clue.step >= step
     }
   }
 
-  clues
+  steps = if mark.is_top { steps_of_approach } else { 1 }
+  for step in reverse max(mark.step + 1 - steps, 0)..mark.step + 1 {
+    if plainest_pair(terrain, entries, mark, step) is some(clue) { return clue }
+  }
+
+  none
+}
+
+// Of one step's pairs that rule the mark out, returns the one whose first figure differs most from
+// the map's. Beyond the fence there's no map to compare with, so any will do.
+fn plainest_pair(terrain: Terrain, entries: [Entry], mark: Mark, step: Size) -> Clue? {
+  require step <= mark.step < entries.size
+  claim if has_telling_figures(terrain, entries, mark, step) { result is not none }
+  claim if result is some(clue) {
+    clue.step == step
+      and is_fair(terrain, entries, mark, clue)
+      and clue.sign is :rim(point, _, _)
+      and clue.sign == rim_sign(entries[step].sighting.reading, point)
+  }
+
+  seen = entries[step].sighting.reading
+  place = implied_place(entries, mark, step).on_map()
+  expected = if place is some(there) { read(terrain, there.nearest_node()) } else { seen }
+  for point in Point.all.sorted_by(way => -(seen.rise_to(way) - expected.rise_to(way)).abs()) {
+    if weigh(terrain, entries, mark, step, rim_sign(seen, point)) is some(clue) { return clue }
+  }
+
+  none
 }
 
 // Whether each of the eight latest slopes that comes before `end`, and rules the mark out, is
@@ -194,7 +237,9 @@ spec fn is_pair_off_map(clue: Clue) -> Bool {
 
 spec fn rules_out(terrain: Terrain, entries: [Entry], mark: Mark, step: Size, sign: Sign) -> Bool {
   opaque
-  is_absent(terrain, sign, implied_place(entries, mark, step), 40 + 6 * (mark.step - step))
+  east = mark.place.east - (entries[mark.step].reckoned.east - entries[step].reckoned.east)
+  north = mark.place.north - (entries[mark.step].reckoned.north - entries[step].reckoned.north)
+  is_absent(terrain, sign, east, north, 40 + 6 * (mark.step - step))
 }
 
 fn rim_sign(reading: Reading, toward: Point) -> Sign {
@@ -229,7 +274,7 @@ fn implied_place(entries: [Entry], mark: Mark, step: Size) -> Spot {
 }
 
 fn is_on_map_near(terrain: Terrain, sign: Sign, place: Spot, reach: Size) -> Bool {
-  claim result == not is_absent(terrain, sign, place, reach)
+  claim result == not is_absent(terrain, sign, place.east, place.north, reach)
 
   (west, east) = lines_near(place.east, reach, last_column)
   (south, north) = lines_near(place.north, reach, last_row)

@@ -56,6 +56,16 @@ test "a leg can't have started well beyond the fence" {
     == [:not_on_map(Spot { east: 500, north: -93 }, 82)]
 }
 
+test "a call of the top can't have had its approach well beyond the fence" {
+  // It puts step 11 at 170 m past the fence, with a reach of 154 m, and step 12 within reach of it.
+  plane = hills.plane(10, 20)
+  entries = northward(plane, 500, 500, 30)
+  expect against(plane, entries, mark_at(30, 500, 400)).is_empty()
+  clues = against(plane, entries, Mark { ..mark_at(30, 500, 400), is_top: true })
+  expect clues.size == 1 and clues[0].step == 11 and clues[0].sign is :rim(_, _, _)
+  expect clues[0].objection == :not_on_map(Spot { east: 500, north: -170 }, 154)
+}
+
 test "a fence in sight is a clue against a mark that's 100 m from that side, but not 80 m" {
   plane = hills.plane(10, 20)
   (side, stood, near, far) = each(

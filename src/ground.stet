@@ -41,7 +41,8 @@ pub table Shape | word: Str    | phrase: Str {
 // Whether a sighting is the whole view from this node, and holds nothing else.
 pub spec fn is_view_from(terrain: Terrain, node: Node, sighting: Sighting) -> Bool {
   opaque
-  sighting.reading == read(terrain, node)
+  read(terrain, node) returns _
+    and sighting.reading == read(terrain, node)
     and has_fences_in_sight(sighting.reading, node)
     and every patch in sighting.patches { is_true_patch(terrain, node, patch) }
     and every east in -3..=3 {

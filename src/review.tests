@@ -34,17 +34,12 @@ test "there's no review while she's still walking" {
   expect of(Walk(1, hills.mountain_of(hills.cone()))) is none
 }
 
-test "blind climbs end on a false top, and the review can nearly always say what gave it away" {
+test "blind climbs end on a false top, and the review can say what gave it away" {
   set_time_limit(120s)
-  var unwarned = List<Int>()
   for seed in 0..40 {
     verdict = climb_blindly(u64(seed)).verdicts.last() else panic("she claimed the top")
-    expect not verdict.is_right()
-    if verdict.clues.is_empty() { unwarned.push(seed) }
+    expect not verdict.is_right() and not verdict.clues.is_empty()
   }
-
-  // That false top falls 6 to 12 m on every side, much as its summit does, so it's no fair clue.
-  expect unwarned == [3]
 }
 
 // She steers straight for the top that's nearest to the start, walks round and round a small square

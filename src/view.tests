@@ -96,7 +96,7 @@ test "a false top is named, with the clues that gave it away" {
 
   screen = type_into(edit state, "a")
   expect side_text(screen).ends_with(
-    "Mark 4: contradicted You were 459 m W of it. Clue 1 of 3, at step 22 "
+    "Mark 4: contradicted You were 459 m W of it. Clue 1 of 4, at step 22 "
       + "You were on a spur, and saw the ground fall W at 9°. "
       + "At the ?, where your mark puts that step, it would fall SW at 20°. Nowhere within 76 m fits."
   )
