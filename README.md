@@ -61,7 +61,7 @@ Besides the jobs named above:
   - The compass, on every heading.
   - The review: where each track and symbol is, and its colour, and that its words name just the symbols that show.
   - That the tracks' colours mean the same with 24-bit colour, 256 colours or 16.
-  - Each clue: that its words match the screen on which its mark was made, that its mist is the one you saw at its step, and that it quotes the map rightly.
+  - Each clue: that its words match what you were shown and fit at 80 by 24, that its mist is the one you saw at its step, and that it quotes the map rightly.
 - That the screen doesn't give away where you are. Two walkers who drift apart on an even slope have to see the same screens.
 - That the review says "right", or "THE TOP!", just within 40 m.
 - The table of compass points, and the rest of the rules that name a landform.

@@ -22,6 +22,16 @@ pub fn highlighted(mist: Screen) -> Text {
     .join("")
 }
 
+// Returns the figure that a clue's words quote, as the mist has it.
+pub fn label_for(words: Str) -> Text {
+  match words.words().list()[..] {
+    ["rise", metres, "m", "to", "the", way] => "{way} +{metres}"
+    ["fall", metres, "m", "to", "the", way] => "{way} -{metres}"
+    ["stay", "level", "to", "the", way] => "{way} 0"
+    else => panic("can't read {words}")
+  }
+}
+
 pub fn without_highlight(take mist: Screen) -> Screen {
   for edit cells in mist.rows {
     for edit cell in cells {

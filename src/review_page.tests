@@ -1,5 +1,6 @@
 import random
 import ./app { App, Key }
+import ./geometry { Spot }
 import ./hills
 import ./mists
 import ./screens { Screen, rgb }
@@ -175,19 +176,29 @@ test "a mark whose number gives way to the next one leaves its track, and no fal
 // pace.
 data Seen { mist: Screen, east: Int, north: Int }
 
+fn first_seen(state: App) -> Seen { Seen { mist: screens.of(state).mist(), east: 0, north: 0 } }
+
+// Presses a key, and takes a note if that makes a step.
+fn press_noting(edit state: App, edit seen: List<Seen>, key: Key) {
+  state.press(key)
+  if state.walk.notebook.steps() < seen.size { return }
+
+  before = seen[seen.size - 1]
+  seen.push(Seen {
+    mist: screens.of(state).mist(),
+    east: before.east + geometry.rounded(30.0 * F64(state.heading).to_radians().sin()),
+    north: before.north + geometry.rounded(30.0 * F64(state.heading).to_radians().cos()),
+  })
+}
+
 // Walks four legs, marks each at random, and calls it the top. Returns what she saw on the way.
 fn wander(edit state: App) -> List<Seen> {
-  var rng = random.new(state.walk.seed), east = 0, north = 0
-  var seen: List<Seen> = [Seen { mist: screens.of(state).mist(), east, north }]
+  var rng = random.new(state.walk.seed), seen: List<Seen> = [first_seen(state)]
   for _ in 0..4 {
     state.press(rng.choice([Key.far_left, :far_right, :down]) else :down)
     for _ in 0..8 {
       state.press(rng.choice([Key.left, :right]) else :left)
-      state.press(:up)
-      if state.is_at_fence { continue }
-      east += geometry.rounded(30.0 * F64(state.heading).to_radians().sin())
-      north += geometry.rounded(30.0 * F64(state.heading).to_radians().cos())
-      seen.push(Seen { mist: screens.of(state).mist(), east, north })
+      press_noting(edit state, edit seen, :up)
     }
 
     state.press(:mark)
@@ -225,6 +236,72 @@ test "each clue shows the mist that she saw at its step, and quotes the map wher
 
   expect kinds.keys().sorted()
     == ["fence", "fence in sight", "figures", "higher ground", "no clue", "slope"]
+}
+
+test "earlier figures are shown in their own step's mist, with the ! and the ? for that step" {
+  set_time_limit(120s)
+  (seed, keys, step, lit) = each(
+    (3, "DawwwwwwwmmawwwwwwwmmdwwwwwwwmmwwwwwwmmDaaw", 23, "SW -3"),
+    (
+      200,
+      "Addddwwwwwwwmmwwwwwwwmmawwwwwwwmmdwwwwwwwmmawwmmwswswswswswswswsmmwswswswswswsws",
+      22,
+      "NE +6",
+    ),
+  )
+  var state = App(u64(seed)), seen: List<Seen> = [first_seen(state)]
+  for letter in "{keys}tya".chars {
+    press_noting(edit state, edit seen, app.key_for(letter) else panic("{letter} isn't a key"))
+  }
+
+  screen = screens.of(state)
+  terrain = state.walk.mountain.terrain
+  summit = terrain.summit.place()
+  last = seen.size - 1
+  expect expect_true_page(screen, terrain, seen, last, summit) == "figures"
+  expect mists.highlighted(screen.mist()) == lit
+  expect_symbol(
+    screen.map(),
+    '?',
+    Place {
+      east: summit.east - seen[last].east + seen[step].east,
+      north: summit.north - seen[last].north + seen[step].north,
+    },
+    :blue,
+  )
+  expect_symbol(screen.map(), '!', track_of(state.walk)[step], :red)
+}
+
+test "the words of a clue from earlier figures fit at 80 by 24, however long they come out" {
+  var walk = Walk(1, hills.mountain_of(hills.cone()))
+  _ = walk.step(0)
+  walk.claim_top()
+  expect walk.notebook.entries[0].sighting.shape() == :hillside  // It has the longest name.
+
+  // Between them, these places have figures of no metres, of one digit and of two.
+  implied = each(Place { east: 200, north: 0 }, Place { east: 1000, north: 400 })
+  var map = Chart(walk.mountain, 50, 21)
+  map.write(implied, "?", :guess)
+  for toward in Point.all {
+    for (ahead, behind) in [(0, 0), (0, -25), (-25, 0), (25, -25), (5, -5)] {
+      clue = Clue {
+        step: 0,
+        sign: :rim(toward, ahead, behind),
+        objection: :not_on_map(Spot { east: implied.east, north: implied.north }, 178),
+      }
+
+      verdict = Verdict { mark: walk.notebook.last_mark(), was_at: implied, clues: [clue] }
+      expect verdict_words(map, walk, verdict).ends_with("Nowhere within 178 m fits.")
+    }
+  }
+}
+
+// The words beside the map at 80 by 24, if this were the walk's only verdict.
+fn verdict_words(map: Chart, walk: Walk, verdict: Verdict) -> Text {
+  review = Review { track: copy track_of(walk), verdicts: [verdict] }
+  var side = Frame.new((panel.width, 21))
+  draw_verdict(edit side, map, walk, Browser { review: Frozen.of(review), page: 1 }, verdict)
+  Screen(side).words()
 }
 
 // Goes by the page's own words, and returns the kind of clue that it found.
@@ -274,6 +351,10 @@ fn expect_true_page(
   }
 
   if Point.all.first_where(point => point.letters == way) is some(point) {
+    for words in between(page, "saw the ground ", ".").split_text(" and ") {
+      expect seen[step].mist.find_all(" {mists.label_for(words)} ").size == 1
+    }
+
     ahead = climb(terrain, node, point.across, point.up)
     expect by_the_map == "{ahead} and {climb(terrain, node, -point.across, -point.up)}"
     return "figures"

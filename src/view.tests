@@ -166,16 +166,7 @@ fn expect_quoted(page: Str, shown: Str) {
   }
 
   expect shown.contains("falls ground {step} ")
-  for half in seen.split_text(" and ") {
-    label = match half.words().list()[..] {
-      ["rise", metres, "m", "to", "the", way] => " {way} +{metres} "
-      ["fall", metres, "m", "to", "the", way] => " {way} -{metres} "
-      ["stay", "level", "to", "the", way] => " {way} 0 "
-      else => panic("can't read {half}")
-    }
-
-    expect shown.contains(label)
-  }
+  for half in seen.split_text(" and ") { expect shown.contains(" {mists.label_for(half)} ") }
 }
 
 fn between(text: Str, before: Str, after: Str) -> Text {
