@@ -172,6 +172,19 @@ test "a mark whose number gives way to the next one leaves its track, and no fal
   expect hue_at(map, cell_of(Place { east: 340, north: 900 })) == :blue
 }
 
+test "a track that crosses a top leaves its • and its height" {
+  keys = "wwwwwwwmmwwwwwwwmmawwwwmmdddwmmwww"
+  expect screens.of(app.replay(56, keys + "gy")).map().find("•715")
+    == screens.of(app.replay(56, keys)).map().find("•715")
+}
+
+test "a track that goes on through a top's height leaves just the •" {
+  map = screens.of(app.replay(1, "Daa" + "wwwwwwwwmDDwwwwm".repeat(3) + "wwwwwwwwgy")).map()
+  (column, row) = map.find("@")
+  expect map.at(column - 3, row).char == '•'
+  expect map.rows[row][column - 2..column + 2].all(cell => not cell.char.is_digit())
+}
+
 // What a test notes down at each step: the mist on the screen, and the way there by compass and
 // pace.
 data Seen { mist: Screen, east: Int, north: Int }
