@@ -185,6 +185,67 @@ test "a track that goes on through a top's height leaves just the •" {
   expect map.rows[row][column - 2..column + 2].all(cell => not cell.char.is_digit())
 }
 
+// This climbs mountain 1 to beside its false top, and puts mark 4 on that top's •.
+const marked_false_top = "Daa" + "wwwwwwwwmDDwwwwm".repeat(3) + "wwwwmDdddssm"
+
+// A turn to the right, a few steps, and then a mark that's 40 m or less from the last one.
+type Quarters = Int where 0 <= it <= 3
+type Shift = Int where -2 <= it <= 2
+data Loop { turn: Quarters, paces: Paces, east: Shift }
+
+fn Loop.letters(self) -> Text {
+  across = (if @east < 0 { "a" } else { "d" }).repeat(@east.abs())
+  "{"D".repeat(@turn)}{"w".repeat(@paces)}m{across}m"
+}
+
+fn painted(map: Chart, columns: Size, rows: Size) -> Screen {
+  var frame = Frame.new((columns, rows))
+  map.paint(edit frame)
+  Screen(frame)
+}
+
+// Checks the page that's open against a bare map of the same place, and returns how many tops it
+// has.
+fn expect_tops_show(state: App, columns: Size, rows: Size) -> Int {
+  :reviewing(browser) = state.mode else panic("the walk is over")
+  focus = browser.verdict()?.was_at else browser.review.track[state.walk.notebook.steps()]
+  bare = Chart(state.walk.mountain, columns, rows, if state.is_zoomed { focus } else { none })
+  map = painted(of(state.walk, browser, state.is_zoomed, columns, rows).chart, columns, rows)
+  tops = painted(bare, columns, rows).find_all("•")
+  for (column, row) in tops {
+    shown = map.at(column, row).char
+    is_mark_number = shown.is_digit() and hue_at(map, (column, row)) == :blue
+    expect is_mark_number or "•S▲@X!?".char_list().has(shown)
+  }
+
+  tops.size
+}
+
+test "on every page of a review, each top has its •, unless a symbol or a mark's number is on it" (
+  loops: [Loop; 2],
+  is_zoomed: Bool,
+  is_large: Bool,
+) {
+  set_time_limit(120s)
+  (columns, rows) = if is_large { (70, 29) } else { (50, 21) }
+  var state = app.replay(1, "{marked_false_top}{loops.map(part => part.letters()).join("")}ty")
+  if is_zoomed { state.press(:zoom) }
+  var tops = 0
+  for _ in 0..=state.walk.notebook.marks.size {
+    tops += expect_tops_show(state, columns, rows)
+    state.press(:right)
+  }
+
+  expect tops > 0
+}
+
+test "a top shows again when the number of a mark on it gives way to the next" {
+  // Marks 4 and 5 are in neighbouring cells, where their numbers would read as 45.
+  map = screens.of(app.replay(1, "{marked_false_top}maamDDwwwwwgy")).map()
+  expect_symbol(map, '5', Place { east: 860, north: 800 }, :blue)
+  expect_symbol(map, '•', Place { east: 900, north: 800 }, :other)
+}
+
 // What a test notes down at each step: the mist on the screen, and the way there by compass and
 // pace.
 data Seen { mist: Screen, east: Int, north: Int }
