@@ -19,6 +19,7 @@
 8. The notebook never says "top" where the mist shows ground more than 3 m above me.
 9. Standing on the summit itself, the notebook says "top" if at least six of the figures round the mist are below me.
 10. If I wrongly call a place the top, and a pair of figures from my last 24 steps rules that out, the review cites such a pair.
+11. No track hides a top's •.
 
 ## Other rules
 - The map is 2,000 m by 1,600 m, with a fence round it. A step into the fence is refused. The summit is at least 60 m inside it.
@@ -36,6 +37,7 @@
 - If the walk ends more than 40 m from the summit and no more than 60 m, by the distance that's printed, the summary says that she stopped "just short" and names no landform. That goes for giving up too.
 - The believed track keeps the shape that she steered, stretched to meet each mark.
 - Contours are 25, 20 or 10 m apart, depending on the scale. A height that a mark or a track would partly cover is left out. So is a mark's number that would run into a later one or cover the ▲, and what was under it shows in its own colour.
+- S, ▲, @, X, !, ?, a mark's number and the pencil's cross may hide a •.
 - Contours are brown, or black on a terminal with only 16 colours.
 - On a mark's page, a cell shows the first of @, X, ! and ? that's in it. The words name only the symbols that show.
 - While the terminal is under 80 by 24, keys other than those that quit are ignored. They aren't recorded, and nor are those that open and close the help.

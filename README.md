@@ -59,7 +59,7 @@ Besides the jobs named above:
   - The map: that contours, their labels and the tops' heights are true, and so is the scale.
   - The mist: that its arrows, shades, figures and fence agree with the map where you really are, and that the notebook prints each step's slope and name.
   - The compass, on every heading.
-  - The review: where each track and symbol is, and its colour, and that its words name just the symbols that show.
+  - The review: where each track and symbol is, and its colour, that no track hides a top's •, and that its words name just the symbols that show.
   - That the tracks' colours mean the same with 24-bit colour, 256 colours or 16.
   - Each clue: that its words match what you were shown and fit at 80 by 24, that its mist is the one you saw at its step, and that it quotes the map rightly.
 - That the screen doesn't give away where you are. Two walkers who drift apart on an even slope have to see the same screens.

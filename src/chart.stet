@@ -26,9 +26,18 @@ fn color_on(palette: ColorSupport, ink: Ink) -> Color {
   if palette is :ansi16 and ink is :contour | :index_contour { :black } else { ink.color }
 }
 
-// A letter hides a cell's dots. They keep their own ink, since they show again if it's erased.
-type Cell { paper: Color = :usual, ink: Ink = :contour, dots: u8 = 0, letter: Letter? = none }
+// A letter hides a cell's dots, or its top's •. Those show again if it's erased, in their own ink.
+type Cell {
+  paper: Color = :usual,
+  ink: Ink = :contour,
+  dots: u8 = 0,
+  has_top: Bool = false,
+  letter: Letter? = none,
+}
+
 type Letter { char: Char, ink: Ink }
+
+const top_symbol = Letter { char: '•', ink: :lettering }
 
 // `west` and `north` give the place of the top left dot.
 pub type Chart {
@@ -65,7 +74,7 @@ pub fn Chart.new(mountain: Mountain, columns: Size, rows: Size, zoom_on: Place? 
   terrain = mountain.terrain
   chart.survey(terrain)
   chart.draw_contours(terrain.height_at(terrain.summit.place()))
-  for top in mountain.lesser_tops { chart.spot_height(terrain, top.place(), "•") }
+  for top in mountain.lesser_tops { chart.draw_top(terrain, top.place()) }
   chart.spot_height(terrain, terrain.summit.place(), "▲")
   chart.write(mountain.start, "S", :lettering)
   chart.label_contours()
@@ -166,6 +175,13 @@ const braille_bits: [[u8; 2]; 4] = [[0x01, 0x08], [0x02, 0x10], [0x04, 0x20], [0
 
 fn dot_bit(x: Int, y: Int) -> u8 { braille_bits[y % 4][x % 2] }
 
+fn Chart.draw_top(edit self, terrain: Terrain, place: Place) {
+  (column, row) = @cell_at(place)
+  index = @cell_index(column, row) else return
+  @cells[index].has_top = true
+  @spot_height(terrain, place, "{top_symbol.char}")
+}
+
 // The height goes to the right of its symbol, or to the left if the edge would cut it short.
 fn Chart.spot_height(edit self, terrain: Terrain, place: Place, symbol: Str) {
   (column, row) = @cell_at(place)
@@ -246,7 +262,7 @@ fn Chart.write_at(edit self, column: Int, row: Int, text: Str, ink: Ink) {
 fn Chart.erase_number(edit self, column: Int, row: Int) {
   index = @cell_index(column, row) else return
   if @cells[index].letter?.char.is_digit() != true { return }
-  @cells[index].letter = none
+  @cells[index].letter = if @cells[index].has_top { top_symbol } else { none }
   @erase_number(column - 1, row)
   @erase_number(column + 1, row)
 }
@@ -269,7 +285,7 @@ pub fn Chart.cross(edit self, place: Place, ink: Ink) {
   }
 }
 
-// Joins points that are given in metres, and may be off the map.
+// Joins points that are given in metres, and may be off the map. The line passes under a top's •.
 pub fn Chart.draw_track(edit self, points: [(Int, Int)], ink: Ink) {
   for at in 1..points.size {
     (from_x, from_y) = @dot_at(points[at - 1].0, points[at - 1].1)
@@ -277,11 +293,10 @@ pub fn Chart.draw_track(edit self, points: [(Int, Int)], ink: Ink) {
     length = max(max((to_x - from_x).abs(), (to_y - from_y).abs()), 1)
     for done in 0..=length {
       part = F64(done) / F64(length)
-      @plot(
-        from_x + rounded(part * F64(to_x - from_x)),
-        from_y + rounded(part * F64(to_y - from_y)),
-        ink,
-      )
+      x = from_x + rounded(part * F64(to_x - from_x))
+      y = from_y + rounded(part * F64(to_y - from_y))
+      index = @cell_index(x.floor_div(2), y.floor_div(4)) else continue
+      if not @cells[index].has_top { @plot(x, y, ink) }
     }
   }
 }
