@@ -45,7 +45,7 @@ The proofs are about heights, the notebook and the review's verdicts. They stop 
 - The reach is 40 m, and 6 m for each step since. Ground passes for a slope that's within 4° and, unless either looks level, one point of the compass. It passes for two figures that are each within 4 m.
 - Each of those eight slopes that rules the mark out is cited. If any opposite pair of those figures does, the last clue is such a pair, from the latest step that has one. Which of that step's pairs it is, and that there's only one, are only tested.
 - A mark has a clue if you were less than 50 m from a side of the fence and put it 100 m or more from that side, or if you wrongly called it the top with a figure above zero. Nothing says that every wrong mark has one.
-- A mark within 40 m of the truth has no clue against it, and a mark's verdict is "contradicted" just when it has a clue.
+- A mark within 40 m of the truth has no clue against it, and a mark's verdict is "contradicted" just when it has a clue. With no clue, it's "right" just when it's 40 m out or less, to the nearest metre.
 - The summary's words for where you stopped are "on a false top" just for a top that's more than 60 m from the summit, to the nearest metre. That the summary asks about your last step is only tested.
 
 The compiler also checks that the code which turns a seed and keys into a walk uses no clock, terminal or outside source of chance.
@@ -63,6 +63,6 @@ Besides the jobs named above:
   - That the tracks' colours mean the same with 24-bit colour, 256 colours or 16.
   - Each clue: that its words match what you were shown and fit at 80 by 24, that its mist is the one you saw at its step, and that it quotes the map rightly.
 - That the screen doesn't give away where you are. Two walkers who drift apart on an even slope have to see the same screens.
-- That the review says "right", or "THE TOP!", just within 40 m.
+- That the review says "Well done", or "THE TOP!", just when the distance that it prints is 40 m or less.
 - The table of compass points, and the rest of the rules that name a landform.
 - What each key does, and that a replay gives the same walk, at any terminal size.

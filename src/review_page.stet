@@ -156,9 +156,14 @@ fn direction(from: Place, to: Place) -> Str { nearest_point(bearing_between(from
 
 fn metres_out(verdict: Verdict) -> Int { verdict.mark.place.distance_to(verdict.was_at) }
 
-// This is the only place that calls a mark contradicted.
+// This is the only place that calls a mark contradicted, or right.
 fn finding_of(verdict: Verdict) -> (Text, Style) {
   claim (result.0 == "contradicted") == (verdict.clues.size > 0)
+
+  // A distance rounds to 40 m or less if its square is at most 40 × 41.
+  claim (result.0 == "right")
+    == (verdict.clues.size == 0
+      and verdict.mark.place.squared_distance_to(verdict.was_at) <= 40 * 41)
 
   if not verdict.clues.is_empty() { return ("contradicted", bad) }
   if verdict.is_right() { ("right", good) } else { ("no clear clue", Style { color: :yellow }) }

@@ -3,6 +3,7 @@ import ./app { App, Key }
 import ./geometry { Spot }
 import ./hills
 import ./mists
+import ./notebook { Mark }
 import ./screens { Screen, rgb }
 
 test "near the summit, the summary goes by the distance that it prints, whatever the landform" {
@@ -20,6 +21,31 @@ test "near the summit, the summary goes by the distance that it prints, whatever
       }
     }
   }
+}
+
+test "a mark is called right, and praised, just when its printed distance is 40 m or less" {
+  var walk = Walk(1, hills.mountain_of(hills.cone()))
+  walk.give_up()
+  map = Chart(walk.mountain, 50, 21)
+  mark = Mark { step: 0, place: Place { east: 1000, north: 400 } }
+
+  // Due east she's a whole number of metres out. At 6 and 7 m north, 40 m east rounds each way.
+  north = each(0, 6, 7, -29)
+  for east in 0..=62 {
+    verdict = Verdict { mark, was_at: Place { east: 1000 + east, north: 400 + north }, clues: [] }
+    metres = geometry.rounded(F64(east).hypot(F64(north)))
+    words = verdict_words(map, walk, verdict)
+    finding = if metres <= 40 { "right" } else { "no clear clue" }
+    expect words.contains("Mark 1: {finding} You were {metres} m ")
+    expect words.ends_with(if metres <= 40 { "That's within 40 m. Well done." } else { no_clue })
+  }
+}
+
+test "a mark that's 45 m out isn't right, and one that's 40 m out is" {
+  expect screens.of(app.replay(1, "mddwmgyd")).below_mist().words()
+    == "Mark 1: no clear clue You were 45 m SW of it. {no_clue}"
+  expect screens.of(app.replay(1, "mddmgyd")).below_mist().words()
+    == "Mark 1: right You were 40 m W of it. That's within 40 m. Well done."
 }
 
 type Hue = red | blue | purple | other
