@@ -1,18 +1,13 @@
 # Notes
 
 ## Open questions
-- The spec doesn't say how near a guess has to be to count as right. Here it's 40 m, for a mark and for the summit alike.
-- The spec doesn't list an altimeter, so there's none: the mist shows heights only relative to the walker's feet.
-- What counts as "actually shown"? Here it's what the screen holds while she makes the mark. Keys that are replayed, or that arrive in one burst, pass that screen without painting it, and still count. Otherwise the same keys could give different reviews. A clue's page also redraws the mist of its step, which a burst may never have painted.
-- Should higher ground inside the mist count against "this is the top"? Here only the eight figures do, even one of +1 m. Nearer heights are shown only as shades, which a terminal with fewer colours may merge. So she can get "no clear clue" with ground 4 m up beside her.
-- Must the two tracks be told apart without colour? Here they can't be, as under NO_COLOR.
-- Must the false top be on the way up? Here it only has to be nearer to the start than the summit is, so on about 1 mountain in 1,500, such as 2265, it's off to one side. Passing those over would change the walks on their seeds.
+None.
 
 ## Rules that must always hold
 1. The map never lies: its contours and the slopes I see in the mist come from the same heights, and nothing on it is higher than the summit.
 2. Nothing tells me where I really am until the walk is over.
 3. My steps drift, but only a little.
-4. The review calls my guess contradictory only by citing something that I was shown, at the step that it names.
+4. The review calls my guess contradictory only by citing something that I was shown, at the step that it names. "Shown" means on the screen for that step, at or before the mark.
 5. A guess that was right is never called contradictory.
 6. The same seed and keys give me exactly the same walk.
 7. I'm never told that I stopped on a false top when I was within 60 m of the summit.
@@ -23,13 +18,16 @@
 
 ## Other rules
 - The map is 2,000 m by 1,600 m, with a fence round it. A step into the fence is refused. The summit is at least 60 m inside it.
+- The false top is nearer to the start than the summit is. It may be off to one side, and not on the way up.
+- There's no altimeter: the mist shows heights only relative to her feet.
 - She veers to one side all through a walk, stumbles a little, and slips downhill. The seed decides the side.
 - Ground under 3° looks level.
 - A place is a "top" if no figure at the edge of the mist is above her, at least six of the eight are below, and no ground in the mist is more than 3 m up, to the nearest metre. Ground past the fence counts, since the mist shows it. The review uses the notebook's names.
+- A mark, or a call of the top, is right just when its printed distance is 40 m or less.
 - A clue needs a plain difference: more than 4°, more than one point of the eight-point compass, or more than 4 m at the edge of the mist. It has to hold everywhere within 40 m of where the mark puts that step, plus 6 m for each step since.
 - Slopes go no further back than the notebook's eight steps. A pair of figures comes from the mark's own step, or for a call of the top, from that step or the 23 before it, whatever marks lie between.
 - Only one pair is cited against the map, as the last clue. It's from the latest step that has one, and leads with the figure that differs most from the map where the mark puts that step. If that's beyond the fence, any pair that rules the mark out will do.
-- Against wrongly calling a place the top, any figure above zero is a clue, however small.
+- Against wrongly calling a place the top, any of the eight figures where she calls it is a clue if it's above zero, however small. Higher ground inside the mist isn't one.
 - A fence that's in the mist where she makes a mark is a clue, if the mark is 100 m or more from that side. Seeing no fence isn't one.
 - A wrong mark with no such clue is reported as "no clear clue".
 - The pencil starts on her last mark, and the zoomed map follows the pencil or that mark.

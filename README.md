@@ -26,6 +26,8 @@ It opens with a page of help. When you quit, it prints the seed and the keys tha
 
 z zooms the map, h or ? shows the help, and q quits.
 
+The review cites only what you were shown, which means what's on the screen for a step, at or before your mark. Keys that are replayed or typed ahead count, though their screens may never be painted. So after those it can cite a mist that you didn't get to see.
+
 ## What's proved
 The proofs are about heights, the notebook and the review's verdicts. They stop where those are turned into what's on the screen, and they don't rule out a crash.
 
