@@ -117,7 +117,7 @@ test "giving up shows the tracks and calls nothing contradicted" {
   expect screen.contains("Red is where you walked")
 }
 
-test "every clue in the review quotes the screen on which its mark was made, and fits the panel" {
+test "on walks that go astray, each clue quotes the screen of its mark, and fits the panel" {
   var state = App(u64(each(1..6))), rng = random.new(state.walk.seed), panels = List<Text>()
   for _ in 0..4 {
     _ = type_into(edit state, "{rng.choice(["D", "A", "dd", "s"]) else ""}wwwwwwwwm")
