@@ -54,8 +54,7 @@ pub spec fn is_fair(terrain: Terrain, entries: [Entry], mark: Mark, clue: Clue) 
     and is_absent(terrain, clue.sign, place.east, place.north, reach)
 }
 
-// The `returns` gives this a value on any terrain, without which `review.of` takes minutes to
-// prove.
+// The `returns` gives this a value on any terrain, which the proof of `review.of` needs.
 pub spec fn is_absent(terrain: Terrain, sign: Sign, east: Int, north: Int, reach: Int) -> Bool {
   every node: Node {
     if is_near(node.column, east, reach) and is_near(node.row, north, reach) {
@@ -304,7 +303,11 @@ fn lines_near(metres: Int, reach: Int, last_line: Int) -> (Int, Int) {
 pub fn higher_ground(entries: [Entry], mark: Mark) -> Clue? {
   require mark.step < entries.size
   claim if result is some(clue) {
-    was_shown(entries, mark, clue) and mark.is_top and clue.sign is :rim(_, rise, _) and rise > 0
+    was_shown(entries, mark, clue)
+      and mark.is_top
+      and clue.step == mark.step
+      and clue.sign is :rim(_, rise, _)
+      and rise > 0
   }
 
   claim (result is not none)

@@ -42,7 +42,10 @@ spec fn is_honest(terrain: Terrain, entries: [Entry], verdict: Verdict) -> Bool 
   every clue in verdict.clues {
     was_shown(entries, verdict.mark, clue) and match clue.objection {
       :not_on_map(_, _) => is_fair(terrain, entries, verdict.mark, clue)
-      :above_the_top => verdict.mark.is_top and clue.sign is :rim(_, rise, _) and rise > 0
+      :above_the_top => verdict.mark.is_top
+        and clue.step == verdict.mark.step
+        and clue.sign is :rim(_, rise, _)
+        and rise > 0
     }
   }
     // The harm that must never happen: being told off for a guess that was right.
