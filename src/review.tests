@@ -1,5 +1,5 @@
 import ./compass { Bearing, Point, bearing_between }
-import ./geometry { Node, Spot }
+import ./geometry { Node, Side, Spot }
 import ./hills
 import ./mountain
 
@@ -50,7 +50,11 @@ fn call_false_top(seed: u64, more_steps: Int) -> Walk {
   top = walk.mountain.lesser_tops.map(node => node.place()).min_by(at => start.distance_to(at))
     else panic("every mountain has a false top")
 
-  while truth(walk).distance_to(top) > 20 { pace(edit walk, bearing_between(truth(walk), top)) }
+  for _ in 0..100 {
+    if truth(walk).distance_to(top) <= 20 { break }
+    pace(edit walk, bearing_between(truth(walk), top))
+  }
+
   for step in 0..more_steps { pace(edit walk, 90 * (step / 2 % 4)) }
   walk.claim_top()
   walk
@@ -58,7 +62,14 @@ fn call_false_top(seed: u64, more_steps: Int) -> Walk {
 
 fn pace(edit walk: Walk, heading: Bearing) {
   if walk.notebook.is_mark_due() { walk.mark(truth(walk)) }
-  expect walk.step(heading) == :taken
+  result = walk.step(heading)
+
+  // A top can stand by the fence, which refuses a step that would have ended past it.
+  if result is :fence {
+    expect Side.all.any(side => truth(walk).metres_to(side) < 36)
+  } else {
+    expect result == :taken
+  }
 }
 
 // A slow model of which pairs may be cited against her call, from the heights and the true track.
@@ -123,7 +134,14 @@ test "on any false top, a call of the top gets the one pair of figures that the 
   more_steps: Lingering,
 ) {
   set_time_limit(120s)
-  walk = call_false_top(seed, more_steps)
+  expect_fair_pair(call_false_top(seed, more_steps))
+}
+
+test "so it does on a top that's beside the fence" {
+  expect_fair_pair(call_false_top(each(22, 275), 8))
+}
+
+fn expect_fair_pair(walk: Walk) {
   review = finished(walk)
   clues = (review.verdicts.last() else panic("she claimed the top")).clues
   cited = clues.filter(clue => clue.sign is :rim(_, _, _) and clue.objection is :not_on_map(_, _))
