@@ -4,6 +4,8 @@
 None.
 
 ## Rules that must always hold
+Each holds on the way down too, wherever it applies.
+
 1. The map never lies: its contours and the slopes I see in the mist come from the same heights, and nothing on it is higher than the summit.
 2. Nothing tells me where I really am until the walk is over.
 3. My steps drift, but only a little.
@@ -15,10 +17,11 @@ None.
 9. Standing on the summit itself, the notebook says "top" if at least six of the figures round the mist are below me.
 10. If I wrongly call a place the top, and a pair of figures from my last 24 steps rules that out, the review cites such a pair.
 11. No track hides a top's •.
+12. I'm never cragfast on ground that the map didn't show as grey, or that wasn't a ^ in my mist one step before.
 
 ## Other rules
 - The map is 2,000 m by 1,600 m, with a fence round it. A step into the fence is refused. The summit is at least 60 m inside it.
-- The false top is nearer to the start than the summit is. It may be off to one side, and not on the way up.
+- The false top is nearer to the S than the summit is. It may be off to one side, and not on the way up.
 - There's no altimeter: the mist shows heights only relative to her feet.
 - She veers to one side all through a walk, stumbles a little, and slips downhill. The seed decides the side.
 - Ground under 3° looks level.
@@ -32,11 +35,21 @@ None.
 - A wrong mark with no such clue is reported as "no clear clue".
 - The pencil starts on her last mark, and the zoomed map follows the pencil or that mark.
 - She may mark early, or twice at one step, and each mark is judged. Saying that this is the top counts as a mark on the summit.
-- If the walk ends more than 40 m from the summit and no more than 60 m, by the distance that's printed, the summary says that she stopped "just short" and names no landform. That goes for giving up too.
+- If an ascent ends more than 40 m from the summit and no more than 60 m, by the distance that's printed, the summary says that she stopped "just short" and names no landform. That goes for giving up too.
 - The believed track keeps the shape that she steered, stretched to meet each mark.
-- Contours are 25, 20 or 10 m apart, depending on the scale. A height that a mark or a track would partly cover is left out. So is a mark's number that would run into a later one or cover the ▲, and what was under it shows in its own colour.
-- S, ▲, @, X, !, ?, a mark's number and the pencil's cross may hide a •.
+- Contours are 25, 20 or 10 m apart, depending on the scale. A height that a mark or a track would partly cover is left out. So is a mark's number that would run into a later one or cover the ▲ or the H, and what was under it shows in its own colour.
+- S, H, ▲, @, X, !, ?, a mark's number and the pencil's cross may hide a •. No track or mark's number hides the ▲ or the H, but @, X, !, ? and the cross may.
 - Contours are brown, or black on a terminal with only 16 colours.
 - On a mark's page, a cell shows the first of @, X, ! and ? that's in it. The words name only the symbols that show.
 - While the terminal is under 80 by 24, keys other than those that quit are ignored. They aren't recorded, and nor are those that open and close the help.
 - The next mountain has the next seed, and only the last mountain's keys are printed. Nothing is saved.
+
+## Other rules of a descent
+- It's the same mountain. She starts on the summit, at step 0 and heading 000°, and the hut is where the S would be. n starts the next mountain's descent.
+- t does nothing, on any page: it doesn't even answer "no" to giving up. It's still recorded among the keys.
+- A place on the map is a crag if the notebook would give its slope as 23° or more, so it goes by the nearest grid point. Only a descent has crags, and they aren't a new kind of clue against a mark.
+- A cell of the map is grey just when some place in it is a crag, on every page, zoomed or not. What's drawn in it still shows, and the grey stands out from the paper even with 16 colours.
+- The mist has ^ in place of a crag's arrow, in the review too. The @ and the fence's # stay. It never shows the hut, and nothing says that she's near it.
+- Only where a step ends counts. A step that ends on a crag is taken, and she's cragfast. Any other step that ends 60 m or less from the hut, to the nearest metre, gets her down safely. Both open the review at once, and add no mark.
+- The summary measures from the hut. If she gave up, it has the notebook's name for the ground. It never says "false top" or "just short".
+- If she's cragfast, the review has one more page, after the marks'. It shows the mist from one step before, with the ^ that she stepped on lit, the nearest compass point from the @ to that ^, and her last step's heading. Its map has both tracks and an @ where she stopped, and z zooms on that.
