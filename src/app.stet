@@ -4,6 +4,7 @@ import ./compass { Bearing }
 import ./geometry { Place, map_height, map_width }
 import ./mountain
 import ./review { Review, Verdict, is_review_of }
+import ./route { Route }
 import ./walk { Walk }
 
 // Each key has a letter. The arrows, Enter and Esc are other names for some of them.
@@ -59,10 +60,12 @@ pub type App {
   claim (@mode is :reviewing(_)) == @walk.is_over
   claim if @mode is :reviewing(browser) { is_review_of(@walk, browser.review) }
 
-pub fn App.new(seed: u64) -> App uses nothing { App { walk: Walk(seed, mountain.invent(seed)) } }
+pub fn App.new(seed: u64, route: Route = :ascent) -> App uses nothing {
+  App { walk: Walk(seed, mountain.invent(seed), route) }
+}
 
-pub fn replay(seed: u64, letters: Letters) -> App uses nothing {
-  var app = App(seed)
+pub fn replay(seed: u64, letters: Letters, route: Route = :ascent) -> App uses nothing {
+  var app = App(seed, route)
   for letter in letters.chars {
     app.press(key_for(letter) else panic("Letters holds only keys"))
   }
@@ -72,6 +75,8 @@ pub fn replay(seed: u64, letters: Letters) -> App uses nothing {
 
 pub fn App.press(edit self, key: Key) uses nothing {
   @letters.push_char(key.letter)
+  if key is :top and @walk.route is :descent { return }
+
   @is_at_fence = false
   if key is :zoom { @is_zoomed = not @is_zoomed }
   match @mode {
@@ -79,7 +84,7 @@ pub fn App.press(edit self, key: Key) uses nothing {
     :marking(pencil) => @press_marking(key, pencil)
     :confirming(ending) => if key is :yes { @finish(ending) } else { @mode = :walking }
     :reviewing(browser) => if key is :next_mountain {
-      self = App(@walk.seed +% 1)
+      self = App(@walk.seed +% 1, @walk.route)
     } else {
       @mode = :reviewing(browser.after(key))
     }

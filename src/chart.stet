@@ -4,6 +4,7 @@ import extra/tui { Color, Frame, Style }
 import ./geometry { Place, map_height, map_width, place_at, rounded }
 import ./mountain { Mountain }
 import ./notebook { Mark }
+import ./route { Route }
 import ./terrain { Height, Terrain }
 
 // The height between contours, in metres.
@@ -53,7 +54,13 @@ pub type Chart {
 }
 
 // Returns the whole map, or with `zoom_on`, a closer look at the part of it around that place.
-pub fn Chart.new(mountain: Mountain, columns: Size, rows: Size, zoom_on: Place? = none) -> Chart {
+pub fn Chart.new(
+  mountain: Mountain,
+  columns: Size,
+  rows: Size,
+  zoom_on: Place? = none,
+  route: Route = :ascent,
+) -> Chart {
   require columns > 0, rows > 0
 
   fit = max(F64(map_width) / F64(2 * columns), F64(map_height) / F64(4 * rows))
@@ -76,7 +83,7 @@ pub fn Chart.new(mountain: Mountain, columns: Size, rows: Size, zoom_on: Place? 
   chart.draw_contours(terrain.height_at(terrain.summit.place()))
   for top in mountain.lesser_tops { chart.draw_top(terrain, top.place()) }
   chart.spot_height(terrain, terrain.summit.place(), "▲")
-  chart.write(mountain.start, "S", :lettering)
+  chart.write(mountain.start, route.foot_symbol, :lettering)
   chart.label_contours()
   chart
 }
@@ -267,13 +274,14 @@ fn Chart.erase_number(edit self, column: Int, row: Int) {
   @erase_number(column + 1, row)
 }
 
-// Numbers her marks, but never at the cost of the summit's symbol.
-pub fn Chart.number_marks(edit self, marks: [Mark], summit: Place) {
+// Numbers her marks, but never at the cost of the summit's symbol or the hut's.
+pub fn Chart.number_marks(edit self, marks: [Mark], mountain: Mountain, route: Route) {
   for index, mark in marks {
     if not mark.is_top { @write(mark.place, "{index + 1}", :guess) }
   }
 
-  @write(summit, "▲", :lettering)
+  if route is :descent { @write(mountain.start, route.foot_symbol, :lettering) }
+  @write(mountain.terrain.summit.place(), "▲", :lettering)
 }
 
 // Draws a cross, which shows a place to the nearest dot, where a letter would show only its cell.

@@ -1,4 +1,4 @@
-// not-the-top-yet [--seed N [--keys LETTERS]]
+// not-the-top-yet [--descent] [--seed N [--keys LETTERS]]
 //
 // Runs the trainer on the terminal until the user quits.
 import cli
@@ -11,6 +11,7 @@ import ./view
 
 // Practise hill navigation in mist, with a contour map and a compass.
 data Options {
+  descent: Bool,   // start on the summit, and find the hut
   seed: u64?,      // which mountain to climb; a random one if left out
   keys: Letters?,  // keys to press first, as printed at the end of a walk
 } where keys is none or seed is not none, "--keys needs --seed"
@@ -44,7 +45,7 @@ fn main() -> u8 {
   options = cli.read<Options>("not-the-top-yet") catch e { return cli.report(e) }
   seed = options.seed else u64(Random.below(random_seeds))
   var state = State {
-    app: app.replay(seed, options.keys else ""),
+    app: app.replay(seed, options.keys else "", if options.descent { :descent } else { :ascent }),
     is_help_open: options.keys is none,
   }
 
@@ -52,8 +53,11 @@ fn main() -> u8 {
     return io.report(1, "not-the-top-yet: can't use the terminal: {e}")
   }
 
+  descent = if options.descent { "--descent " } else { "" }
   keys = if state.app.letters.is_empty() { "" } else { " --keys {state.app.letters}" }
-  Console.print("To repeat this walk, or go on with it: --seed {state.app.walk.seed}{keys}")
+  Console.print(
+    "To repeat this walk, or go on with it: {descent}--seed {state.app.walk.seed}{keys}"
+  )
   match ending {
     :quit => 0
     :interrupted => 130  // as a shell reports Ctrl-C

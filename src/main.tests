@@ -48,10 +48,31 @@ test "the seed and keys are printed at the end, after those that were replayed" 
   expect Stdout.out.ends_with("--seed 7 --keys Dwwm\n")
 }
 
+test "a descent is printed with --descent, and n goes on to the next mountain's" {
+  run_as_written()
+  Env.arguments = ["--descent", "--seed", "3", "--keys", "tygynD"]
+  Stdin.after(1s, "q")
+  expect main() == 0
+  expect Stdout.out.contains("From the start, the hut is 1223 m on 094°.")
+  expect Stdout.out.ends_with(
+    "To repeat this walk, or go on with it: --descent --seed 4 --keys D\n"
+  )
+}
+
+test "a descent needs no seed" {
+  run_as_written()
+  Env.arguments = ["--descent"]
+  Stdin.after(1s, " ")
+  Stdin.after(2s, "q")
+  expect main() == 0 and Stdout.out.contains("From the start, the hut is ")
+  expect Stdout.out.contains("go on with it: --descent --seed ")
+}
+
 test "bad options are refused before the screen opens" {
   Env.arguments = each(
     ["--seed", "-1"],
     ["--keys", "w"],
+    ["--descent", "--keys", "w"],
     ["--seed", "1", "--keys", "wq"],
     ["--seed", "18446744073709551616"],
   )

@@ -22,10 +22,10 @@ const bad = Style { bold: true, color: :red }
 pub fn of(walk: Walk, browser: Browser, is_zoomed: Bool, columns: Size, rows: Size) -> Page {
   track = browser.review.track
   focus = browser.verdict()?.was_at else track[walk.notebook.steps()]
-  var map = Chart(walk.mountain, columns, rows, if is_zoomed { focus } else { none })
+  var map = Chart(walk.mountain, columns, rows, if is_zoomed { focus } else { none }, walk.route)
   map.draw_track(believed_track(walk.notebook), :guess)
   map.draw_track(track.map(place => (place.east, place.north)), :truth)
-  map.write(walk.notebook.start, "S", :lettering)
+  map.write(walk.mountain.start, walk.route.foot_symbol, :lettering)
   map.write(walk.mountain.terrain.summit.place(), "▲", :lettering)
 
   var side = Frame.new((panel.width, rows))
@@ -47,7 +47,7 @@ pub fn of(walk: Walk, browser: Browser, is_zoomed: Bool, columns: Size, rows: Si
     draw_verdict(edit side, map, walk, browser, verdict)
     if verdict.clues.size > 1 { keys.push(("↑↓", "clues")) }
   } else {
-    map.number_marks(walk.notebook.marks, walk.mountain.terrain.summit.place())
+    map.number_marks(walk.notebook.marks, walk.mountain, walk.route)
     map.write(focus, "@", :truth)
     draw_summary(edit side, walk, browser.review)
   }
@@ -83,7 +83,11 @@ fn paragraph(edit side: Frame, edit row: Int, text: Str, style: Style = Style {}
 fn draw_summary(edit side: Frame, walk: Walk, finished: Review) {
   var row = 0
   claim_of_top = finished.verdicts.last_where(verdict => verdict.mark.is_top)
-  if claim_of_top is some(verdict) and verdict.is_right() {
+  if walk.route is :descent {
+    (headline, style, sentence) = end_of_descent(walk, finished)
+    paragraph(edit side, edit row, headline, style)
+    paragraph(edit side, edit row, sentence)
+  } else if claim_of_top is some(verdict) and verdict.is_right() {
     paragraph(edit side, edit row, "THE TOP!", good)
     paragraph(
       edit side,
@@ -131,6 +135,16 @@ fn draw_summary(edit side: Frame, walk: Walk, finished: Review) {
     )
     side.append(finding, style)
   }
+}
+
+// Returns the summary's headline, the style of that, and the sentence under it.
+fn end_of_descent(walk: Walk, finished: Review) -> (Text, Style, Text) {
+  last = walk.notebook.steps()
+  hut = walk.route.goal(walk.mountain)
+  place = finished.track[last]
+  from_hut = "{place.distance_to(hut)} m {direction(hut, place)} of the hut"
+  shape = walk.notebook.entries[last].sighting.shape()
+  ("WALK ENDED", bad, "You stopped {shape.phrase}, {from_hut}.")
 }
 
 fn where_she_stopped(terrain: Terrain, place: Place, shape: Shape) -> Text {

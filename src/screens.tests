@@ -30,6 +30,7 @@ pub fn of(take state: App) -> Screen {
 
 // These are the parts of such a screen.
 pub fn Screen.map(self) -> Screen { @part(0, 1, 50, 21) }
+pub fn Screen.side(self) -> Screen { @part(51, 1, 29, 21) }
 pub fn Screen.mist(self) -> Screen { @part(51, 1, 29, 9) }
 pub fn Screen.below_mist(self) -> Screen { @part(51, 10, 29, 12) }
 

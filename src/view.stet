@@ -7,11 +7,11 @@ import ./briefing
 import ./chart { Chart }
 import ./compass { Bearing, bearing_between, nearest_point }
 import ./geometry { Place, rounded }
-import ./mountain { Mountain }
 import ./notebook { Notebook, stride }
 import ./page { Page }
 import ./panel
 import ./review_page
+import ./walk { Walk }
 
 const least_columns = 80
 const least_rows = 24
@@ -102,7 +102,7 @@ fn walking_page(state: App, columns: Size, rows: Size) -> Page {
   var shown = Page {
     chart: marked_chart(state, book.last_mark().place, columns, rows),
     side: instruments(book, state.heading, rows),
-    message: progress(state.walk.mountain, book),
+    message: progress(state.walk),
     keys: [
       ("↑", "step"),
       ("←→", "turn"),
@@ -115,6 +115,7 @@ fn walking_page(state: App, columns: Size, rows: Size) -> Page {
     ],
   }
 
+  if state.walk.route is :descent { shown.keys.retain(((key, _)) => key != "t") }
   if book.is_mark_due() {
     shown.message = "Time to stop. Press m, and mark where you think you are."
     shown.is_urgent = true
@@ -159,8 +160,10 @@ fn confirming_page(state: App, ending: Ending, columns: Size, rows: Size) -> Pag
 
 // Returns the map with her marks numbered on it. If it's zoomed, it shows the part around `focus`.
 fn marked_chart(state: App, focus: Place, columns: Size, rows: Size) -> Chart {
-  var map = Chart(state.walk.mountain, columns, rows, if state.is_zoomed { focus } else { none })
-  map.number_marks(state.walk.notebook.marks, state.walk.mountain.terrain.summit.place())
+  walk = state.walk
+  var map =
+    Chart(walk.mountain, columns, rows, if state.is_zoomed { focus } else { none }, walk.route)
+  map.number_marks(walk.notebook.marks, walk.mountain, walk.route)
   map
 }
 
@@ -172,9 +175,10 @@ fn instruments(book: Notebook, heading: Bearing, rows: Size) -> Frame {
   side
 }
 
-fn progress(hill: Mountain, book: Notebook) -> Text {
-  to_summit = course(book.last_mark().place, hill.terrain.summit.place())
-  "From {last_mark_name(book)}, the summit is {to_summit}. {paced(book)}"
+fn progress(walk: Walk) -> Text {
+  book = walk.notebook
+  to_goal = course(book.last_mark().place, walk.route.goal(walk.mountain))
+  "From {last_mark_name(book)}, {walk.route.goal_name} is {to_goal}. {paced(book)}"
 }
 
 fn last_mark_name(book: Notebook) -> Text {

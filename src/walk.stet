@@ -5,19 +5,23 @@ import ./geometry { Node, Place, place_at, rounded }
 import ./ground { Slope, is_in_mist, is_view_from, look, top_is_not_overlooked }
 import ./mountain { Mountain }
 import ./notebook { Entry, Mark, Notebook, Reckoning, max_drift, stride }
+import ./route { Route }
 import ./terrain { Terrain }
 
 pub type Walk {
   pub readonly seed: u64,
   pub readonly mountain: Frozen<Mountain>,
+  pub readonly route: Route,
   pub readonly notebook: Notebook,
   pub readonly is_over: Bool = false,
   track: List<Place>,
 }
   claim is_record_of(@mountain.terrain, @notebook.entries, @track)
 
-  // She sets out from the S on the map.
-  claim @track[0] == @mountain.start and @notebook.start == @mountain.start
+  // She sets out from the S on the map, or on a descent from the summit.
+  claim @track[0] == @notebook.start
+    and @notebook.start
+      == if @route is :ascent { @mountain.start } else { @mountain.terrain.summit.place() }
 
   // The review says "nothing rises from a summit" of such a mark, so it has to be on the summit.
   claim every mark in @notebook.marks {
@@ -110,13 +114,14 @@ pub proof fn summit_keeps_its_name(walk: Walk, step: Size) {
 
 pub type StepResult = taken | mark_due | fence | walk_over
 
-pub fn Walk.new(seed: u64, take mountain: Mountain) -> Walk {
-  start = mountain.start
+pub fn Walk.new(seed: u64, take mountain: Mountain, route: Route = :ascent) -> Walk {
+  start = route.start(mountain)
   sighting = Frozen.of(look(mountain.terrain, start.nearest_node()))
   entry = Entry { heading: none, reckoned: Reckoning {}, sighting }
   Walk {
     seed,
     mountain: Frozen.of(mountain),
+    route,
     notebook: Notebook { start, entries: [entry] },
     track: [start],
   }

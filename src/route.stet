@@ -1,0 +1,23 @@
+// Which way she crosses the mountain, and the rules that differ between the two.
+import ./geometry { Place }
+import ./mountain { Mountain }
+
+// `foot_symbol` stands where an ascent starts, which is where a descent has its hut.
+pub table Route | goal_name: Str | foot_symbol: Str {
+  ascent        | "the summit"   | "S"
+  descent       | "the hut"      | "H"
+}
+
+pub fn Route.start(self, mountain: Mountain) -> Place {
+  match self {
+    :ascent => mountain.start
+    :descent => mountain.terrain.summit.place()
+  }
+}
+
+pub fn Route.goal(self, mountain: Mountain) -> Place {
+  match self {
+    :ascent => mountain.terrain.summit.place()
+    :descent => mountain.start
+  }
+}

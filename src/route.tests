@@ -1,0 +1,60 @@
+// Descents, as they're seen on a terminal of 80 by 24.
+import ./app { App }
+import ./screens { Screen }
+
+fn descent(seed: u64, keys: Str) -> Screen { screens.of(app.replay(seed, keys, :descent)) }
+
+// Walks this many whole legs, and marks the summit after each.
+fn legs(count: Size) -> Text { "wwwwwwwwmm".repeat(count) }
+
+// This ends a step from mountain 107's hut.
+const near_107 = "DDa" + legs(3) + "wwwww"
+
+test "a descent starts on the summit, facing north, and measures to the hut" {
+  screen = descent(3, "zz")
+  expect screen.line(22).trim()
+    == "From the start, the hut is 1278 m on 253°. You've paced 0 m since."
+  expect screen.below_mist().words().ends_with("heading ▲ 000° step head falls ground 0 N 5° top")
+  expect descent(3, "mAAm").line(22).starts_with("From mark 1, the hut is 1088 m on 250°.")
+}
+
+test "every page has an H where the ascent has its S, and no S" {
+  map = descent(3, each("zz", "m", "g", "wmmgy", "wmmgyd")).map()
+  expect map.find("H") == screens.of(App(3)).map().find("S") and map.find_all("S").is_empty()
+}
+
+test "neither a track nor a mark's number hides the H" {
+  // Each of these marks is on the hut, which is 1,220 m west of the summit and 380 m south.
+  on_hut = "m{"A".repeat(12)}aSSSssssm"
+  expect descent(3, on_hut).line(22).starts_with("From mark 1, the hut is 0 m away.")
+
+  // The believed track then goes on through it.
+  keys = on_hut + each("", "mm".repeat(10)) + each("", "z", "wmAmgy", "wmAmgya")
+  map = descent(3, keys).map()
+  (column, row) = map.find("H")
+  expect not map.at(column + 1, row).char.is_digit()
+}
+
+test "t does nothing on any page of a descent, and isn't offered" {
+  keys = each("", "w", "md", "g", "gy")
+  expect descent(3, keys + "t") == descent(3, keys)
+  expect descent(3, "ty") == descent(3, "")
+  expect descent(3, "").line(23).trim()
+    == "↑ step  ←→ turn  m mark  g give up  z zoom  h help  q quit"
+}
+
+test "giving up names the ground as the notebook does, and measures from the hut" {
+  expect descent(3, "tygy").side().words()
+    == "WALK ENDED You stopped on a top, 1278 m east of the hut. You made no marks."
+  expect descent(107, near_107 + "gy")
+    .side()
+    .words()
+    .starts_with("WALK ENDED You stopped on a spur, 61 m north-east of the hut.")
+
+  // On the way up, this would be "just short".
+  expect descent(3, "wwgy").side().words().starts_with("WALK ENDED You stopped on a spur, 12")
+}
+
+test "n starts the next mountain's descent" {
+  expect app.replay(3, "tygyn", :descent) == App(4, :descent)
+}
