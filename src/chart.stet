@@ -1,7 +1,8 @@
 // Draws the contour map in Braille characters, each of which is two dots wide and four dots high.
 import colors { ColorSupport }
 import extra/tui { Color, Frame, Style }
-import ./geometry { Place, map_height, map_width, place_at, rounded }
+import ./geometry { Node, Place, last_column, last_row, map_height, map_width, place_at, rounded }
+import ./ground { slope_at }
 import ./mountain { Mountain }
 import ./notebook { Mark }
 import ./route { Route }
@@ -22,14 +23,22 @@ pub table Ink   | color: Color       | is_bold: Bool {
 }
 
 // Of 16 colours, the nearest to a brown is the true track's red, or a yellow that's lost on the
-// paper.
-fn color_on(palette: ColorSupport, ink: Ink) -> Color {
-  if palette is :ansi16 and ink is :contour | :index_contour { :black } else { ink.color }
+// paper. On a crag, each brown has to be darker to show against the grey.
+fn color_on(palette: ColorSupport, ink: Ink, has_crag: Bool) -> Color {
+  match ink {
+    :contour | :index_contour if palette is :ansi16 => :black
+    :contour if has_crag => Ink.index_contour.color
+    :index_contour if has_crag => :rgb(44, 24, 8)
+    else => ink.color
+  }
 }
+
+const crag_grey: Color = :rgb(168, 168, 168)
 
 // A letter hides a cell's dots, or its top's •. Those show again if it's erased, in their own ink.
 type Cell {
   paper: Color = :usual,
+  has_crag: Bool = false,
   ink: Ink = :contour,
   dots: u8 = 0,
   has_top: Bool = false,
@@ -47,6 +56,7 @@ pub type Chart {
   west: F64,
   north: F64,
   metres_per_dot: F64,
+  route: Route,
   pub readonly interval: Interval,
   cells: List<Cell>,
   // The height under each dot, row by row. It's none off the map.
@@ -74,6 +84,7 @@ pub fn Chart.new(
     west: window_start(middle.east, width, map_width) + metres_per_dot / 2.0,
     north: window_start(middle.north, height, map_height) + height - metres_per_dot / 2.0,
     metres_per_dot,
+    route,
     interval: if metres_per_dot > 14.0 { 25 } else if metres_per_dot > 9.0 { 20 } else { 10 },
     cells: List.filled(columns * rows, Cell {}),
   }
@@ -81,6 +92,7 @@ pub fn Chart.new(
   terrain = mountain.terrain
   chart.survey(terrain)
   chart.draw_contours(terrain.height_at(terrain.summit.place()))
+  if route is :descent { chart.shade_crags(terrain) }
   for top in mountain.lesser_tops { chart.draw_top(terrain, top.place()) }
   chart.spot_height(terrain, terrain.summit.place(), "▲")
   chart.write(mountain.start, route.foot_symbol, :lettering)
@@ -176,6 +188,27 @@ fn Chart.draw_contours(edit self, top: Height) {
 fn tint(centimetres_below_summit: Int) -> Color {
   depth = (centimetres_below_summit / 100).clamp(0, 360)
   :rgb(u8(255 - depth / 6), u8(246 - depth / 20), u8(226 - depth / 9))
+}
+
+// This goes by the nodes and not by the dots, since the corner of a crag can lie between two dots.
+fn Chart.shade_crags(edit self, terrain: Terrain) {
+  for row in 0..=last_row {
+    for column in 0..=last_column {
+      if @route.is_crag(slope_at(terrain, column, row)) { @shade_crag(Node { column, row }) }
+    }
+  }
+}
+
+fn Chart.shade_crag(edit self, node: Node) {
+  (north_west, south_east) = node.corners()
+  (left, top) = @cell_at(north_west)
+  (right, bottom) = @cell_at(south_east)
+  for row in top..=bottom {
+    for column in left..=right {
+      index = @cell_index(column, row) else continue
+      @cells[index].has_crag = true
+    }
+  }
 }
 
 const braille_bits: [[u8; 2]; 4] = [[0x01, 0x08], [0x02, 0x10], [0x04, 0x20], [0x40, 0x80]]
@@ -318,7 +351,7 @@ fn Chart.plot(edit self, x: Int, y: Int, ink: Ink) {
   if cell.letter is none and cell.ink is :guess | :both_tracks and ink is :truth {
     cell.ink = :both_tracks
   } else if cell.ink != ink or cell.letter is not none {
-    cell = Cell { paper: cell.paper, ink }
+    cell = Cell { paper: cell.paper, has_crag: cell.has_crag, ink }
   }
 
   cell.dots |= dot_bit(x, y)
@@ -332,13 +365,25 @@ pub fn Chart.paint(self, edit frame: Frame, palette: ColorSupport = :true_color)
   for index, cell in @cells {
     shown = cell.letter else Letter { char: braille(cell.dots), ink: cell.ink }
     style = Style {
-      color: color_on(palette, shown.ink),
-      background: cell.paper,
+      color: color_on(palette, shown.ink, cell.has_crag),
+      background: @background(cell, palette),
       bold: shown.ink.is_bold,
     }
 
     frame.put(index % @columns, index / @columns, "{shown.char}", style)
   }
+}
+
+fn Chart.background(self, cell: Cell, palette: ColorSupport) -> Color {
+  if cell.has_crag { return crag_grey }
+
+  // Of 256 colours, the nearest to some of the paper's tints is a grey, which would pass for a
+  // crag.
+  if @route is :descent and palette is :ansi256 and cell.paper is :rgb(red, green, _) {
+    return :rgb(red, green, 175)
+  }
+
+  cell.paper
 }
 
 fn braille(dots: u8) -> Char {

@@ -1,3 +1,4 @@
+import ./ground
 import ./hills
 import ./screens { Screen }
 
@@ -211,4 +212,51 @@ test "at any size and zoom, a mark goes on the dot whose ground it's on, and the
       expect (F64(place.north - middle.north) - F64(middle_y - y) * per_dot).abs() <= 1.0
     }
   }
+}
+
+// A slow model of the grey cells, which tries every place on the map and asks the notebook's slope.
+fn cells_with_crags(chart: Chart, terrain: Terrain) -> Set<(Int, Int)> {
+  degrees = List.filled_by(101 * 81, at => {
+    ground.read(terrain, Node { column: at % 101, row: at / 101 }).slope.degrees
+  })
+
+  var cells = Set<(Int, Int)>()
+  for east in 0..=2000 {
+    for north in 0..=1600 {
+      place = Place { east, north }
+      node = place.nearest_node()
+      if degrees[101 * node.row + node.column] < 23 { continue }
+      (column, row) = chart.cell_at(place)
+      if chart.cell_index(column, row) is not none { cells.add((column, row)) }
+    }
+  }
+
+  cells
+}
+
+fn expect_true_greys(hill: Mountain, columns: Size, rows: Size, zoom_on: Place?) {
+  chart = Chart(hill, columns, rows, zoom_on, :descent)
+  expect Set.of(screen_of(chart).greys()) == cells_with_crags(chart, hill.terrain)
+}
+
+type Columns = Int where 50 <= it <= 150
+type Rows = Int where 21 <= it <= 60
+
+const craggy = mountain.invent(11)
+
+test "at any size and zoom, a cell is grey just when some place in it is a crag" (
+  columns: Columns,
+  rows: Rows,
+  zoom_on: Place?,
+) {
+  set_time_limit(120s)
+  expect_true_greys(craggy, columns, rows, zoom_on)
+}
+
+test "a slope of 23° is grey right up to the fence, and one of 22° isn't grey at all" {
+  (columns, rows) = each((50, 21), (50, 60), (115, 46))
+  zoom_on = each(none, Place { east: 0, north: 0 }, Place { east: 2000, north: 1600 })
+  expect_true_greys(hills.mountain_of(hills.plane(42, 0)), columns, rows, zoom_on)
+  gentler = Chart(hills.mountain_of(hills.plane(41, 0)), columns, rows, zoom_on, :descent)
+  expect screen_of(gentler).greys().is_empty()
 }

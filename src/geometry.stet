@@ -37,6 +37,16 @@ pub fn Place.nearest_node(self) -> Node {
   Node { column: (@east + spacing / 2) / spacing, row: (@north + spacing / 2) / spacing }
 }
 
+// Returns the north-west and south-east corners of the ground whose nearest node this is.
+pub fn Node.corners(self) -> (Place, Place) {
+  Place { east, north } = @place()
+  half = spacing / 2
+  (
+    Place { east: max(east - half, 0), north: min(north + half - 1, map_height) },
+    Place { east: min(east + half - 1, map_width), north: max(north - half, 0) },
+  )
+}
+
 pub fn Place.distance_to(self, other: Place) -> Int {
   // It's the straight distance, to the nearest metre.
   claim result >= 0 and 4 * @squared_distance_to(other) < (2 * result + 1) * (2 * result + 1)

@@ -148,7 +148,7 @@ pub fn read(terrain: Terrain, node: Node) -> Reading {
 
 fn rise(from: Height, to: Height) -> Rise { (to - from + 50).floor_div(100) }
 
-fn slope_at(terrain: Terrain, column: GridColumn, row: GridRow) -> Slope {
+pub fn slope_at(terrain: Terrain, column: GridColumn, row: GridRow) -> Slope {
   drop_east = terrain.node_height(column - 1, row) - terrain.node_height(column + 1, row)
   drop_north = terrain.node_height(column, row - 1) - terrain.node_height(column, row + 1)
   gradient = F64(drop_east * drop_east + drop_north * drop_north).sqrt() / F64(200 * spacing)

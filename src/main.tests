@@ -3,6 +3,7 @@ import sockets { FakeSignals }
 import system { FakeEnv, FakeLog, FakeStdin, FakeStdout }
 import unix { FakeTerminal }
 import extra/tui
+import ./route { Route }
 import ./screens { Screen }
 
 with Env = FakeEnv.new(),
@@ -86,10 +87,11 @@ test "q quits from the help" {
 }
 
 // What a terminal shows after these keys on mountain 1, if it has these settings.
-fn shown_on(term: Str, colorterm: Str, keys: Str) -> Screen {
+fn shown_on(term: Str, colorterm: Str, keys: Str, route: Route = :ascent) -> Screen {
   run_as_written()
   Env.vars = Map.of_pairs([("TERM", copy term), ("COLORTERM", copy colorterm)])
   Env.arguments = ["--seed", "1", "--keys", keys]
+  if route is :descent { Env.arguments.push("--descent") }
   Stdin.after(1s, "q")
   expect main() == 0
 
@@ -145,14 +147,44 @@ fn brightness(color: tui.Color) -> Int {
 test "however many colours a terminal has, red, blue and purple mean the same, and the map is legible" {
   (term, colorterm) = each(("xterm", "truecolor"), ("xterm-256color", ""), ("xterm", ""))
   keys = "DwwwwwwwwmDDddWWWWmwwwwww" + each("mDD", "gy", "gydz")
-  meant = screens.of(app.replay(1, keys)).map()
-  for row, cells in shown_on(term, colorterm, keys).map().rows {
+  expect_legible(shown_on(term, colorterm, keys).map(), screens.of(app.replay(1, keys)).map())
+}
+
+fn expect_legible(shown: Screen, meant: Screen) {
+  for row, cells in shown.rows {
     for column, cell in cells {
       expect cell.char == meant.at(column, row).char
       if cell.char == ' ' { continue }
       expect name_of(cell.style.color) == name_of(meant.at(column, row).style.color)
       if name_of(cell.style.color) == "other" {
         expect brightness(cell.style.background) - brightness(cell.style.color) >= 70
+      }
+    }
+  }
+}
+
+// How far a colour is from being a grey.
+fn colorfulness(color: tui.Color) -> Int {
+  (red, green, blue) = on_xterm(color)
+  max(red, max(green, blue)) - min(red, min(green, blue))
+}
+
+test "however many colours a terminal has, only the crags are grey, and what's on them shows" {
+  (term, colorterm) = each(("xterm", "truecolor"), ("xterm-256color", ""), ("xterm", ""))
+  keys = "wwmWW" + each("", "mgy", "mgydz")
+  shown = shown_on(term, colorterm, keys, :descent).map()
+  meant = screens.of(app.replay(1, keys, :descent)).map()
+  expect_legible(shown, meant)
+
+  crags = meant.greys()
+  expect not crags.is_empty()
+  for row, cells in shown.rows {
+    for column, cell in cells {
+      if crags.has((column, row)) {
+        expect colorfulness(cell.style.background) == 0
+        expect brightness(cell.style.background) - brightness(cell.style.color) >= 70
+      } else {
+        expect colorfulness(cell.style.background) >= 20
       }
     }
   }

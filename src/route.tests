@@ -58,3 +58,23 @@ test "giving up names the ground as the notebook does, and measures from the hut
 test "n starts the next mountain's descent" {
   expect app.replay(3, "tygyn", :descent) == App(4, :descent)
 }
+
+test "mountain 3 has 58 grey cells, and three are in the summit's row" {
+  map = descent(3, "zz").map()
+  (column, row) = map.find("▲")
+  expect map.greys().size == 58
+  expect map.greys().filter(cell => cell.1 == row).map(cell => column - cell.0) == [5, 4, 3]
+}
+
+test "the same cells are grey on every page, whatever is drawn in them, but not on the way up" {
+  // The pencil, the mark and the believed track all go onto the crags west of the summit.
+  keys = "AwwmAaaa" + each("", "m", "mg", "mgy", "mgyd")
+  expect descent(3, keys).map().greys() == descent(3, "").map().greys()
+  expect screens.of(app.replay(3, keys)).map().greys().is_empty()
+}
+
+test "apart from the H, a descent's map has all that the ascent's has" {
+  seed = u64(each(1..=4))
+  (down, up) = (descent(seed, "").map(), screens.of(App(seed)).map())
+  expect every row in 0..21 { down.line(row) == up.line(row).replace("S", "H") }
+}

@@ -68,6 +68,20 @@ pub fn Screen.find(self, text: Str) -> (Int, Int) {
   only
 }
 
+// Returns the column and row of each cell that has a grey background.
+pub fn Screen.greys(self) -> List<(Int, Int)> {
+  var found = List<(Int, Int)>()
+  for row, cells in @rows {
+    for column, cell in cells {
+      if cell.style.background is :rgb(red, green, blue) and red == green == blue {
+        found.push((column, row))
+      }
+    }
+  }
+
+  found
+}
+
 pub fn rgb(color: Color) -> (Int, Int, Int) {
   :rgb(red, green, blue) = color else panic("this colour depends on the terminal")
   (red, green, blue)
