@@ -1,6 +1,7 @@
 // Checks a drawing of the mist against the map's heights, going by what the help says it means.
 // It uses nothing from ground, compass or panel, so that it can't share a mistake with them.
 import ./geometry { Place, place_at }
+import ./route { Route }
 import ./screens { Cell, Screen, rgb }
 import ./terrain { Terrain }
 
@@ -9,9 +10,9 @@ const names: List<Text> = ["N", "NE", "E", "SE", "S", "SW", "W", "NW"]
 const arrows = "↑↗→↘↓↙←↖"
 
 // `feet` is a grid point that's at least 80 m inside the fence, so all that's seen is on the map.
-pub fn expect_view_from(mist: Screen, terrain: Terrain, feet: Place) {
+pub fn expect_view_from(mist: Screen, terrain: Terrain, feet: Place, route: Route = :ascent) {
   expect_figures(mist, terrain, feet)
-  expect_patches(mist, terrain, feet)
+  expect_patches(mist, terrain, feet, route)
 }
 
 // Returns the text that's drawn in reverse, which picks out one figure.
@@ -68,7 +69,7 @@ fn expect_figures(mist: Screen, terrain: Terrain, feet: Place) {
   }
 }
 
-fn expect_patches(mist: Screen, terrain: Terrain, feet: Place) {
+fn expect_patches(mist: Screen, terrain: Terrain, feet: Place, route: Route) {
   (her_column, her_row) = mist.find("@")
   var shades = List<(Int, Int)>()
   for east in -3..=3 {
@@ -82,6 +83,7 @@ fn expect_patches(mist: Screen, terrain: Terrain, feet: Place) {
         cell,
         height(terrain, feet, east - 1, north) - height(terrain, feet, east + 1, north),
         height(terrain, feet, east, north - 1) - height(terrain, feet, east, north + 1),
+        route,
       )
     }
   }
@@ -99,11 +101,12 @@ fn expect_patches(mist: Screen, terrain: Terrain, feet: Place) {
 }
 
 // The drops are in centimetres, over the 40 m between the grid points on either side.
-fn expect_slope(cell: Cell, drop_east: Int, drop_north: Int) {
+fn expect_slope(cell: Cell, drop_east: Int, drop_north: Int, route: Route) {
   degrees = (F64(drop_east).hypot(F64(drop_north)) / 4000.0).atan().to_degrees().round()
   expect cell.style.bold == (degrees >= 15.0)
   expect (cell.char == '·') == (degrees < 3.0)
-  if degrees >= 3.0 {
+  expect (cell.char == '^') == (route is :descent and degrees >= 23.0)
+  if degrees >= 3.0 and cell.char != '^' {
     point = arrows.char_list().find(cell.char) else panic("{cell.char} isn't an arrow")
     expect degrees_off(drop_east, drop_north, point) <= 22.5
   }

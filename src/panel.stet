@@ -4,6 +4,7 @@ import ./compass { Bearing, Point, nearest_point }
 import ./geometry { spacing }
 import ./ground { Patch, Sighting, Slope, sight }
 import ./notebook { Notebook, steps_per_leg }
+import ./route { Route }
 
 pub const width = 29
 pub const mist_rows = 9
@@ -16,12 +17,23 @@ const faint = Style { dim: true }
 const strong = Style { bold: true }
 
 // Draws the ground around her from above, with north at the top, as on the map.
-pub fn draw_mist(edit frame: Frame, top: Int, sighting: Sighting, highlighted: Point?) {
+pub fn draw_mist(
+  edit frame: Frame,
+  top: Int,
+  sighting: Sighting,
+  route: Route,
+  highlighted: Point?,
+) {
   style = Style { color: :rgb(20, 24, 30), background: mist_color }
   for row in 0..mist_rows { frame.put(0, top + row, " ".repeat(width), style) }
   frame.put(0, top, "mist: {sight * spacing} m", Style { ..style, color: :rgb(90, 96, 104) })
   for patch in sighting.patches {
-    frame.put(14 + 2 * patch.east, top + 4 - patch.north, "{glyph(patch)} ", patch_style(patch))
+    frame.put(
+      14 + 2 * patch.east,
+      top + 4 - patch.north,
+      "{glyph(patch, route)} ",
+      patch_style(patch),
+    )
   }
 
   for point in Point.all {
@@ -51,9 +63,10 @@ fn rim_label(point: Point, rise: Int) -> Text {
   "{point.letters} {if rise > 0 { "+" } else { "" }}{rise}"
 }
 
-fn glyph(patch: Patch) -> Str {
+fn glyph(patch: Patch, route: Route) -> Str {
   if patch.east == 0 and patch.north == 0 { return "@" }
   if patch.is_past_fence { return "#" }
+  if route.is_crag(patch.slope) { return "^" }
   patch.slope.falls?.arrow else "·"
 }
 

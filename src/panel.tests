@@ -6,9 +6,9 @@ import ./mountain
 import ./screens { Screen }
 import ./terrain { Terrain }
 
-fn mist_at(terrain: Terrain, node: Node) -> Screen {
+fn mist_at(terrain: Terrain, node: Node, route: Route = :ascent) -> Screen {
   var frame = Frame.new((width, mist_rows))
-  draw_mist(edit frame, 0, ground.look(terrain, node), none)
+  draw_mist(edit frame, 0, ground.look(terrain, node), route, none)
   Screen(frame)
 }
 
@@ -32,10 +32,11 @@ test "just north-east of a cone's top, the arrows run away from a level spot to 
 
 test "all over a mountain, the mist's arrows, shades and figures agree with the map" {
   terrain = mountain.invent(u64(each(1, 2))).terrain
+  route = each(Route.all)
   for column in 4..=96 by 7 {
     for row in 4..=76 by 6 {
       node = Node { column, row }
-      expect_view_from(mist_at(terrain, node), terrain, node.place())
+      expect_view_from(mist_at(terrain, node, route), terrain, node.place(), route)
     }
   }
 }
@@ -58,6 +59,21 @@ test "the fence is drawn on the side where it is" {
       expect is_fenced == (is_in_mist and not is_on_map)
     }
   }
+}
+
+test "a crag's ^ takes the place of its arrow, but not of the @ or the fence's #" {
+  corner = Node { column: 1, row: 0 }
+  expect lines_of(mist_at(hills.plane(42, 0), corner, :descent))[1..8] == [
+    "    NW -17  ^ ^ ^   NE +17",
+    "          # ^ ^ ^ ^",
+    "        # # ^ ^ ^ ^ ^",
+    " W -25  # # ^ @ ^ ^ ^  E +25",
+    "        # # # # # # #",
+    "          # # # # #",
+    "    SW -17  # # #   SE +17",
+  ]
+
+  expect mist_at(hills.plane(41, 0), corner, :descent).find_all("^").is_empty()
 }
 
 fn compass_on(heading: Bearing) -> Screen {

@@ -188,7 +188,7 @@ fn draw_verdict(edit side: Frame, map: Chart, walk: Walk, browser: Browser, verd
   clue = verdict.clues.get(browser.clue)
   step = clue?.step else verdict.mark.step
   highlighted: Point? = if clue?.sign is some(:rim(toward, _, _)) { toward } else { none }
-  panel.draw_mist(edit side, 0, walk.notebook.entries[step].sighting, highlighted)
+  panel.draw_mist(edit side, 0, walk.notebook.entries[step].sighting, walk.route, highlighted)
 
   (finding, style) = finding_of(verdict)
   side.put(0, panel.mist_rows, "Mark {browser.page}: ", strong)

@@ -78,3 +78,24 @@ test "apart from the H, a descent's map has all that the ascent's has" {
   (down, up) = (descent(seed, "").map(), screens.of(App(seed)).map())
   expect every row in 0..21 { down.line(row) == up.line(row).replace("S", "H") }
 }
+
+// This ends on mountain 3, a step above a crag.
+const above_crag_3 = "Aaawwwww"
+
+test "the mist has a ^ for each crag in sight, but only on the way down" {
+  expect descent(3, "zz").mist().find_all("^").is_empty()
+
+  screen = descent(3, above_crag_3)
+  expect screen.below_mist().words().contains("falls ground 5 250° SW 22° hillside")
+  (_, her_row) = screen.mist().find("@")
+  crags = screen.mist().find_all("^")
+  expect crags.size == 12 and crags.all(cell => her_row < cell.1 <= her_row + 3)
+
+  ascent = screens.of(app.replay(3, above_crag_3))
+  expect ascent.find_all("^").is_empty() and ascent.map().greys().is_empty()
+}
+
+test "a mark's page has the crags in its mist too" {
+  expect descent(3, above_crag_3 + "mAssmgyd").mist().find_all("^")
+    == descent(3, above_crag_3).mist().find_all("^")
+}

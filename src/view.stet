@@ -101,7 +101,7 @@ fn walking_page(state: App, columns: Size, rows: Size) -> Page {
   book = state.walk.notebook
   var shown = Page {
     chart: marked_chart(state, book.last_mark().place, columns, rows),
-    side: instruments(book, state.heading, rows),
+    side: instruments(state.walk, state.heading, rows),
     message: progress(state.walk),
     keys: [
       ("↑", "step"),
@@ -134,7 +134,7 @@ fn marking_page(state: App, pencil: Place, columns: Size, rows: Size) -> Page {
   measured = course(book.last_mark().place, pencil)
   Page {
     chart: map,
-    side: instruments(book, state.heading, rows),
+    side: instruments(state.walk, state.heading, rows),
     message: "From {last_mark_name(book)}, the pencil is {measured}. {paced(book)}",
     keys: [
       ("arrows", "pencil"),
@@ -167,9 +167,16 @@ fn marked_chart(state: App, focus: Place, columns: Size, rows: Size) -> Chart {
   map
 }
 
-fn instruments(book: Notebook, heading: Bearing, rows: Size) -> Frame {
+fn instruments(walk: Walk, heading: Bearing, rows: Size) -> Frame {
+  book = walk.notebook
   var side = Frame.new((panel.width, rows))
-  panel.draw_mist(edit side, 0, book.entries[book.steps()].sighting, nearest_point(heading))
+  panel.draw_mist(
+    edit side,
+    0,
+    book.entries[book.steps()].sighting,
+    walk.route,
+    nearest_point(heading),
+  )
   panel.draw_compass(edit side, panel.mist_rows, heading)
   panel.draw_notebook(edit side, panel.mist_rows + 3, book)
   side
