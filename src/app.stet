@@ -95,7 +95,10 @@ fn App.press_walking(edit self, key: Key) {
   proved require @mode is :walking
 
   match key {
-    :up | :far_up => @is_at_fence = @walk.step(@heading) is :fence
+    :up | :far_up => {
+      @is_at_fence = @walk.step(@heading) is :fence
+      if @walk.is_over { (@mode, @is_zoomed) = (summary_of(@walk), false) }
+    }
     :down | :far_down => @turn(180)
     :left => @turn(-10)
     :right => @turn(10)
@@ -148,9 +151,12 @@ fn App.finish(edit self, ending: Ending) {
     :giving_up => @walk.give_up()
   }
 
-  finished = review.of(@walk) else panic("the walk has just ended")
-  @mode = :reviewing(Browser { review: Frozen.of(finished) })
-  @is_zoomed = false
+  (@mode, @is_zoomed) = (summary_of(@walk), false)
+}
+
+fn summary_of(ended: Walk) -> Mode {
+  finished = review.of(ended) else panic("the walk has just ended")
+  :reviewing(Browser { review: Frozen.of(finished) })
 }
 
 // The pages go round in a ring, and so do a page's clues.

@@ -144,7 +144,12 @@ fn end_of_descent(walk: Walk, finished: Review) -> (Text, Style, Text) {
   place = finished.track[last]
   from_hut = "{place.distance_to(hut)} m {direction(hut, place)} of the hut"
   shape = walk.notebook.entries[last].sighting.shape()
-  ("WALK ENDED", bad, "You stopped {shape.phrase}, {from_hut}.")
+  match walk.halt {
+    some(:cragfast) => ("CRAGFAST", bad, "You stopped on a crag, {from_hut}.")
+    some(:down_safely) =>
+      ("DOWN SAFELY", good, "You found the hut in {last.with_noun("step", "steps")}.")
+    none => ("WALK ENDED", bad, "You stopped {shape.phrase}, {from_hut}.")
+  }
 }
 
 fn where_she_stopped(terrain: Terrain, place: Place, shape: Shape) -> Text {

@@ -99,3 +99,56 @@ test "a mark's page has the crags in its mist too" {
   expect descent(3, above_crag_3 + "mAssmgyd").mist().find_all("^")
     == descent(3, above_crag_3).mist().find_all("^")
 }
+
+// The summary's headline and its first sentence.
+fn ending(seed: u64, keys: Str) -> Text { descent(seed, keys).side().words().cut('.').0 }
+
+const cragfast_11 = "DawwwwwwwwmDDddwwmwwwwwwwwmDDddWWmww"
+const down_19 = "A" + legs(4) + "wwwww"
+
+test "a step onto a crag is taken, and opens the review with no new mark" {
+  expect ending(3, above_crag_3 + "w") == "CRAGFAST You stopped on a crag, 1094 m east of the hut"
+  expect descent(3, above_crag_3 + "w").side().words().contains("You made no marks.")
+  expect ending(11, cragfast_11) == "CRAGFAST You stopped on a crag, 680 m west of the hut"
+  expect descent(11, cragfast_11).side().words().contains("1 of 2 marks contradicted.")
+}
+
+test "a step that ends 60 m from the hut has found it, but not one that ends 61 m away" {
+  state = app.replay(19, down_19, :descent)
+  track = state.walk.true_track() else panic("the walk is over")
+  expect track[37].distance_to(state.walk.mountain.start) == 60
+  expect ending(19, down_19) == "DOWN SAFELY You found the hut in 37 steps"
+  expect screens.of(state).side().at(0, 0).style.color == :green
+  expect screens.of(state).side().words().contains(" of 4 marks contradicted.")
+
+  expect app.replay(107, near_107, :descent).mode == :walking
+  expect ending(107, near_107 + "w") == "DOWN SAFELY You found the hut in 30 steps"
+}
+
+test "a crag near the hut is still a crag" {
+  expect ending(1040, "d" + legs(3) + "wwwwwAdwww")
+    == "CRAGFAST You stopped on a crag, 53 m south-west of the hut"
+}
+
+test "the review that a step opens isn't zoomed, and doesn't wait for a mark that's due" {
+  expect descent(3, "z{above_crag_3}w") == descent(3, above_crag_3 + "w")
+
+  // This reaches the same hut on the eighth step after a mark.
+  state = app.replay(19, "A" + legs(3) + "wwwwwmmwwwwwwww", :descent)
+  expect state.walk.halt == :down_safely and state.walk.notebook.marks.size == 4
+  expect state.mode is :reviewing(_)
+}
+
+test "the marks of a descent are judged as on the way up" {
+  expect descent(11, cragfast_11 + "d")
+    .below_mist()
+    .words()
+    .starts_with("Mark 1: right You were 26 m ")
+
+  for clue, step in [9, 10, 11, 12, 13, 14, 15, 16, 16] {
+    page = descent(11, cragfast_11 + "dd" + "s".repeat(clue)).below_mist().words()
+    expect page.starts_with("Mark 2: contradicted You were 219 m ")
+    expect page.contains("Clue {clue + 1} of 9, at step {step} ")
+    expect page.contains("°") == (clue < 8) and page.contains(" m to the ") == (clue == 8)
+  }
+}

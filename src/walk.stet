@@ -5,7 +5,7 @@ import ./geometry { Node, Place, place_at, rounded }
 import ./ground { Slope, is_in_mist, is_view_from, look, top_is_not_overlooked }
 import ./mountain { Mountain }
 import ./notebook { Entry, Mark, Notebook, Reckoning, max_drift, stride }
-import ./route { Route }
+import ./route { Halt, Route }
 import ./terrain { Terrain }
 
 pub type Walk {
@@ -14,6 +14,8 @@ pub type Walk {
   pub readonly route: Route,
   pub readonly notebook: Notebook,
   pub readonly is_over: Bool = false,
+  // This is none unless her last step ended the walk.
+  pub readonly halt: Halt? = none,
   track: List<Place>,
 }
   claim is_record_of(@mountain.terrain, @notebook.entries, @track)
@@ -164,6 +166,8 @@ pub fn Walk.step(edit self, heading: Bearing) -> StepResult uses nothing {
     sighting: Frozen.of(look(@mountain.terrain, to.nearest_node())),
   }
 
+  @halt = @route.halt_at(@mountain, to, entry.sighting.reading.slope)
+  @is_over = @halt is not none
   @notebook.entries.push(entry)
   @track.push(to)
   :taken

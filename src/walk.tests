@@ -55,6 +55,19 @@ test "the track is given out only at the end, and nothing changes after that" {
     == [Mark { step: 2, place: Place { east: 1000, north: 800 }, is_top: true }]
 }
 
+test "on the way up, neither steep ground nor being near the S ends the walk" {
+  var walk = walk_on(hills.plane(0, 60))
+  walk.march(0, 4)
+  expect walk.halt is none and not walk.is_over
+}
+
+test "only where a step ends counts, so a descent can start on a crag" {
+  var walk = Walk(1, hills.mountain_of(hills.plane(0, 50)), :descent)
+  expect not walk.is_over
+  walk.march(135, 1)
+  expect walk.halt == :cragfast and walk.step(45) == :walk_over
+}
+
 test "where she marks has no effect on where she goes" (guess: Place) {
   var one = walk_on(hills.cone()), other = walk_on(hills.cone())
   other.mark(guess)
