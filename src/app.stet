@@ -3,7 +3,7 @@
 import ./compass { Bearing }
 import ./geometry { Place, map_height, map_width }
 import ./mountain
-import ./review { Review, Verdict, is_review_of }
+import ./review { Review, Verdict, Warning, is_review_of }
 import ./route { Route }
 import ./walk { Walk }
 
@@ -36,10 +36,15 @@ pub type Mode = walking | marking(pencil: Place) | confirming(Ending) | reviewin
 
 pub type Ending = on_top | giving_up
 
-// Page 0 of the review is its summary, and page n is about mark n. `clue` is the one that's shown.
+// Page 0 of the review is its summary, and page n is about mark n. If she was cragfast, one more
+// page is about the crag. `clue` is the one that's shown.
 pub data Browser { review: Frozen<Review>, page: Size = 0, clue: Size = 0 }
 
 pub fn Browser.verdict(self) -> read Verdict? { @review.verdicts.get(@page - 1) }
+
+pub fn Browser.warning(self) -> Warning? {
+  if @page > @review.verdicts.size { @review.warning } else { none }
+}
 
 // Keys written as their letters, which is how a walk is passed on.
 pub type Letters = Text
@@ -161,7 +166,7 @@ fn summary_of(ended: Walk) -> Mode {
 
 // The pages go round in a ring, and so do a page's clues.
 fn Browser.after(self, key: Key) -> Browser {
-  pages = @review.verdicts.size + 1
+  pages = @review.verdicts.size + if @review.warning is none { 1 } else { 2 }
   clues = max(@verdict()?.clues.size else 0, 1)
   match key {
     :left | :far_left => Browser { review: @review, page: (@page - 1).floor_mod(pages) }

@@ -16,37 +16,41 @@ const mist_color: Color = :rgb(198, 203, 208)
 const faint = Style { dim: true }
 const strong = Style { bold: true }
 
+// What's picked out in the mist: a figure at its edge, or the ground this many nodes from her.
+pub type Highlight = figure(Point) | patch(east: Int, north: Int)
+
 // Draws the ground around her from above, with north at the top, as on the map.
 pub fn draw_mist(
   edit frame: Frame,
   top: Int,
   sighting: Sighting,
   route: Route,
-  highlighted: Point?,
+  highlighted: Highlight?,
 ) {
   style = Style { color: :rgb(20, 24, 30), background: mist_color }
   for row in 0..mist_rows { frame.put(0, top + row, " ".repeat(width), style) }
   frame.put(0, top, "mist: {sight * spacing} m", Style { ..style, color: :rgb(90, 96, 104) })
   for patch in sighting.patches {
-    frame.put(
-      14 + 2 * patch.east,
-      top + 4 - patch.north,
-      "{glyph(patch, route)} ",
-      patch_style(patch),
-    )
+    (column, row) = (14 + 2 * patch.east, top + 4 - patch.north)
+    frame.put(column, row, "{glyph(patch, route)} ", patch_style(patch))
+    if highlighted == :patch(patch.east, patch.north) {
+      frame.put(column, row, glyph(patch, route), lit(patch_style(patch)))
+    }
   }
 
   for point in Point.all {
     (column, row) = label_position(point)
     label = rim_label(point, sighting.reading.rise_to(point))
-    is_highlighted = highlighted == point
-    frame.put(column, top + row, label, Style {
-      ..style,
-      bold: is_highlighted,
-      reverse: is_highlighted,
-    })
+    frame.put(
+      column,
+      top + row,
+      label,
+      if highlighted == :figure(point) { lit(style) } else { style },
+    )
   }
 }
+
+fn lit(style: Style) -> Style { Style { ..style, bold: true, reverse: true } }
 
 table label_position(point: Point) -> (Int, Int) {
   :north      => (12, 0)

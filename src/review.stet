@@ -1,6 +1,6 @@
 // Sets each mark of a finished walk beside the truth, and beside what the walker was shown.
 import ./clues { Clue, cites_figures, cites_slopes_before, is_fair, tolerance, was_shown }
-import ./compass { Point }
+import ./compass { Bearing, Point }
 import ./geometry { Place, rounded }
 import ./ground
 import ./notebook { Entry, Mark, Notebook }
@@ -10,7 +10,12 @@ import ./walk { Walk, is_record_of }
 // A mark is called contradictory if it has any clues against it.
 pub data Verdict { mark: Mark, was_at: Place, clues: List<Clue> }
 
-pub data Review { track: List<Place>, verdicts: List<Verdict> }
+// The mist at `step` had the crag that stopped her, `east` and `north` nodes from her. She then
+// took a step on `heading`.
+pub data Warning { step: Size, east: Int, north: Int, heading: Bearing }
+
+// It has a warning just when she was cragfast.
+pub data Review { track: List<Place>, verdicts: List<Verdict>, warning: Warning? = none }
 
 // Returns none until the walk is over.
 pub fn of(walk: Walk) -> Review? uses nothing {
@@ -21,7 +26,21 @@ pub fn of(walk: Walk) -> Review? uses nothing {
   verdicts = walk.notebook.marks.map(
     mark => judge(walk.mountain.terrain, walk.notebook.entries, track, mark)
   )
-  Review { track: copy track, verdicts }
+  warning = if walk.halt is some(:cragfast) {
+    warning_of(walk.notebook.entries, track)
+  } else {
+    none
+  }
+
+  Review { track: copy track, verdicts, warning }
+}
+
+fn warning_of(entries: [Entry], track: [Place]) -> Warning {
+  step = track.size - 2
+  from = track[step].nearest_node()
+  crag = track[step + 1].nearest_node()
+  heading = entries[step + 1].heading else panic("every step has a heading")
+  Warning { step, east: crag.column - from.column, north: crag.row - from.row, heading }
 }
 
 // It has the track that she walked, and an honest verdict on each of her marks.

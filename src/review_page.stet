@@ -1,14 +1,15 @@
-// The review's screens: both tracks on the map, and beside it a summary or one mark's verdict.
+// The review's screens: both tracks on the map, and beside it a summary, one mark's verdict or the
+// crag that stopped her.
 import extra/tui { Frame, Run, Style }
 import ./app { Browser }
 import ./chart { Chart }
 import ./clues { Clue }
-import ./compass { Point, bearing_between, nearest_point }
+import ./compass { Point, bearing_between, bearing_of, nearest_point }
 import ./geometry { Place }
 import ./ground { Rise, Shape, Slope, read }
 import ./page { Page }
 import ./panel
-import ./review { Review, Verdict, believed_track }
+import ./review { Review, Verdict, Warning, believed_track }
 import ./terrain { Terrain }
 import ./walk { Walk }
 
@@ -46,6 +47,10 @@ pub fn of(walk: Walk, browser: Browser, is_zoomed: Bool, columns: Size, rows: Si
     message = legend(map, track, verdict, clue?.step else verdict.mark.step)
     draw_verdict(edit side, map, walk, browser, verdict)
     if verdict.clues.size > 1 { keys.push(("↑↓", "clues")) }
+  } else if browser.warning() is some(warning) {
+    map.write(focus, "@", :truth)
+    message = "@ is where you stopped."
+    draw_warning(edit side, walk, warning)
   } else {
     map.number_marks(walk.notebook.marks, walk.mountain, walk.route)
     map.write(focus, "@", :truth)
@@ -111,14 +116,12 @@ fn draw_summary(edit side: Frame, walk: Walk, finished: Review) {
   }
 
   row += 1
-  if finished.verdicts.is_empty() { return paragraph(edit side, edit row, "You made no marks.") }
-
-  contradicted = finished.verdicts.count(verdict => not verdict.clues.is_empty())
-  tally = "{contradicted} of {finished.verdicts.size.with_noun("mark", "marks")} contradicted"
-  paragraph(edit side, edit row, "{tally}. Press → to go through them.")
-  if claim_of_top?.clues.is_empty() == false {
+  paragraph(edit side, edit row, tally(finished.verdicts))
+  if claim_of_top?.clues.is_empty() == false or finished.warning is not none {
     paragraph(edit side, edit row, "Press ← to see what should have warned you at the end.")
   }
+
+  if finished.verdicts.is_empty() { return }
 
   // If there isn't room for every mark, the last ones are listed.
   row += 1
@@ -135,6 +138,14 @@ fn draw_summary(edit side: Frame, walk: Walk, finished: Review) {
     )
     side.append(finding, style)
   }
+}
+
+fn tally(verdicts: [Verdict]) -> Text {
+  if verdicts.is_empty() { return "You made no marks." }
+
+  contradicted = verdicts.count(verdict => not verdict.clues.is_empty())
+  marks = verdicts.size.with_noun("mark", "marks")
+  "{contradicted} of {marks} contradicted. Press → to go through them."
 }
 
 // Returns the summary's headline, the style of that, and the sentence under it.
@@ -192,7 +203,12 @@ fn finding_of(verdict: Verdict) -> (Text, Style) {
 fn draw_verdict(edit side: Frame, map: Chart, walk: Walk, browser: Browser, verdict: Verdict) {
   clue = verdict.clues.get(browser.clue)
   step = clue?.step else verdict.mark.step
-  highlighted: Point? = if clue?.sign is some(:rim(toward, _, _)) { toward } else { none }
+  highlighted: panel.Highlight? = if clue?.sign is some(:rim(toward, _, _)) {
+    :figure(toward)
+  } else {
+    none
+  }
+
   panel.draw_mist(edit side, 0, walk.notebook.entries[step].sighting, walk.route, highlighted)
 
   (finding, style) = finding_of(verdict)
@@ -222,6 +238,27 @@ fn draw_verdict(edit side: Frame, map: Chart, walk: Walk, browser: Browser, verd
   } else {
     paragraph(edit side, edit row, no_clue)
   }
+}
+
+// Shows the mist from the step before the crag, with the ^ that she then stepped on lit.
+fn draw_warning(edit side: Frame, walk: Walk, warning: Warning) {
+  Warning { step, east, north, heading } = warning
+  panel.draw_mist(
+    edit side,
+    0,
+    walk.notebook.entries[step].sighting,
+    walk.route,
+    :patch(east, north),
+  )
+
+  var row = panel.mist_rows
+  paragraph(edit side, edit row, "The crag", strong)
+  way = nearest_point(bearing_of(east, north)).letters
+  paragraph(
+    edit side,
+    edit row,
+    "At step {step} it was in your mist, to the {way}. You headed {panel.degrees(heading)}.",
+  )
 }
 
 const no_clue = "The review found nothing on this leg that clearly rules the mark out. "

@@ -1,5 +1,6 @@
 // Descents, as they're seen on a terminal of 80 by 24.
 import ./app { App }
+import ./mists
 import ./screens { Screen }
 
 fn descent(seed: u64, keys: Str) -> Screen { screens.of(app.replay(seed, keys, :descent)) }
@@ -151,4 +152,45 @@ test "the marks of a descent are judged as on the way up" {
     expect page.contains("Clue {clue + 1} of 9, at step {step} ")
     expect page.contains("°") == (clue < 8) and page.contains(" m to the ") == (clue == 8)
   }
+}
+
+const warned = "Press ← to see what should have warned you at the end."
+
+test "the crag's page has the mist from one step before, with the ^ that she stepped on lit" {
+  expect descent(3, above_crag_3 + "w").side().words().ends_with("You made no marks. {warned}")
+
+  screen = descent(3, above_crag_3 + "wa")
+  expect screen.below_mist().words()
+    == "The crag At step 5 it was in your mist, to the SW. You headed 250°."
+  expect screen.line(22).trim() == "@ is where you stopped."
+
+  mist = screen.mist()
+  (column, row) = mist.find("@")
+  expect mists.highlighted(mist) == "^" and mist.at(column - 2, row + 1).style.reverse
+  expect mist.words() == descent(3, above_crag_3).mist().words()
+}
+
+test "the crag's page comes after the marks', and before the summary again" {
+  expect descent(11, cragfast_11).side().words().contains("Press → to go through them. {warned}")
+  expect descent(11, cragfast_11 + "ddd").below_mist().words()
+    == "The crag At step 17 it was in your mist, to the E. You headed 080°."
+  expect descent(11, cragfast_11 + each("a", "aw", "as")) == descent(11, cragfast_11 + "ddd")
+  expect descent(11, cragfast_11 + "dddd") == descent(11, cragfast_11)
+}
+
+test "the crag's map has both tracks and an @ where she stopped, and zooms on that" {
+  // With no marks to number, that's just what the summary's map has.
+  keys = above_crag_3 + "w" + each("", "z")
+  expect descent(3, keys + "a").map() == descent(3, keys).map()
+  expect descent(11, cragfast_11 + "a").map().find("@") == descent(11, cragfast_11).map().find("@")
+
+  (column, row) = descent(11, cragfast_11 + "az").map().find("@")
+  expect column is 24 | 25 and row == 10
+}
+
+test "no other ending has a page for a crag" {
+  (seed, keys) = each((19, down_19), (107, near_107 + "gy"))
+  expect not descent(u64(seed), keys).side().words().contains("warned")
+  expect descent(u64(seed), keys + "a").below_mist().words().starts_with("Mark ")
+  expect descent(3, above_crag_3 + "gya") == descent(3, above_crag_3 + "gy")
 }

@@ -175,7 +175,7 @@ fn instruments(walk: Walk, heading: Bearing, rows: Size) -> Frame {
     0,
     book.entries[book.steps()].sighting,
     walk.route,
-    nearest_point(heading),
+    :figure(nearest_point(heading)),
   )
   panel.draw_compass(edit side, panel.mist_rows, heading)
   panel.draw_notebook(edit side, panel.mist_rows + 3, book)
