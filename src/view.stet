@@ -32,7 +32,7 @@ pub fn show(edit state: App, edit is_help_open: Bool, palette: ColorSupport = :t
         true
       })
 
-      ui.canvas((edit frame) => briefing.draw(edit frame))
+      ui.canvas((edit frame) => briefing.draw(edit frame, state.walk.route))
     } else {
       if ui.is_pressed(:char('h')) or ui.is_pressed(:char('?')) { is_help_open = true }
       ui.intercept_keys(event => {

@@ -200,6 +200,17 @@ test "the key that closes the help does nothing else" {
   expect screen_after("").contains("h help  q quit")
 }
 
+test "a descent's help explains the hut and the crags, and doesn't offer t" {
+  var state = App(1, :descent)
+  help = type_into(edit state, "h")
+  for part in ["Find the hut H", "Grey has crags", "^ is a crag", "give up", "Press any key"] {
+    expect help.contains(part)
+  }
+
+  expect not help.words().has("t")
+  expect screen_after("h").words().has("t") and not screen_after("h").contains("crag")
+}
+
 test "the screen can be drawn after any keys, and so can the review of them" (keys: [Key; 40]) {
   var state = App(1)
   for key in keys { state.press(key) }
