@@ -39,6 +39,12 @@ pub fn Place.nearest_node(self) -> Node {
 
 // Returns the north-west and south-east corners of the ground whose nearest node this is.
 pub fn Node.corners(self) -> (Place, Place) {
+  claim every place: Place {
+    (place.nearest_node() == self)
+      == (result.0.east <= place.east <= result.1.east
+        and result.1.north <= place.north <= result.0.north)
+  }
+
   Place { east, north } = @place()
   half = spacing / 2
   (

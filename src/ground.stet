@@ -130,6 +130,7 @@ pub fn read(terrain: Terrain, node: Node) -> Reading {
   }
 
   claim has_fences_in_sight(result, node)
+  claim result.slope == slope_at(terrain, node.column, node.row)
 
   feet = terrain.node_height(node.column, node.row)
   var rim: [Rise; 8] = [0; 8]
@@ -189,6 +190,30 @@ pub proof fn top_is_not_overlooked(
 
   // That ground has a patch in the view, and `shape` looks at every patch.
   prove has_patch(sighting.patches, east, north)
+}
+
+// The mist gives nearby ground on the map the slope that she'd find underfoot if she went there.
+pub proof fn slope_is_foreseen(
+  terrain: Terrain,
+  from: Node,
+  before: Sighting,
+  to: Node,
+  after: Sighting,
+) {
+  spec east = to.column - from.column
+  spec north = to.row - from.row
+
+  require is_view_from(terrain, from, before), is_view_from(terrain, to, after)
+  require is_in_mist(east, north)
+
+  claim any patch in before.patches {
+    patch.east == east
+      and patch.north == north
+      and patch.slope == after.reading.slope
+      and not patch.is_past_fence
+  }
+
+  prove has_patch(before.patches, east, north)
 }
 
 // The opposite harm: the summit losing its name. Ground past the fence could be higher than it.

@@ -68,6 +68,12 @@ fn rim_label(point: Point, rise: Int) -> Text {
 }
 
 fn glyph(patch: Patch, route: Route) -> Str {
+  claim (result == "^")
+    == (route is :descent
+      and patch.slope.degrees >= 23
+      and not patch.is_past_fence
+      and (patch.east, patch.north) != (0, 0))
+
   if patch.east == 0 and patch.north == 0 { return "@" }
   if patch.is_past_fence { return "#" }
   if route.is_crag(patch.slope) { return "^" }

@@ -5,7 +5,7 @@ import ./geometry { Place, rounded }
 import ./ground
 import ./notebook { Entry, Mark, Notebook }
 import ./terrain { Terrain }
-import ./walk { Walk, is_record_of }
+import ./walk { Walk, is_within_two_nodes, is_record_of }
 
 // A mark is called contradictory if it has any clues against it.
 pub data Verdict { mark: Mark, was_at: Place, clues: List<Clue> }
@@ -27,7 +27,7 @@ pub fn of(walk: Walk) -> Review? uses nothing {
     mark => judge(walk.mountain.terrain, walk.notebook.entries, track, mark)
   )
   warning = if walk.halt is some(:cragfast) {
-    warning_of(walk.notebook.entries, track)
+    warning_of(walk.mountain.terrain, walk.notebook.entries, track)
   } else {
     none
   }
@@ -35,15 +35,29 @@ pub fn of(walk: Walk) -> Review? uses nothing {
   Review { track: copy track, verdicts, warning }
 }
 
-fn warning_of(entries: [Entry], track: [Place]) -> Warning {
+fn warning_of(terrain: Terrain, entries: [Entry], track: [Place]) -> Warning {
+  proved require is_record_of(terrain, entries, track), track.size > 1
+  proved require is_within_two_nodes(track[track.size - 2], track[track.size - 1])
+  proved require entries[track.size - 1].sighting.reading.slope.degrees >= 23
+  proved require track.size == 2 or entries[track.size - 2].sighting.reading.slope.degrees < 23
+  claim was_warned(entries, track, result)
+
   step = track.size - 2
   from = track[step].nearest_node()
   crag = track[step + 1].nearest_node()
+  proof ground.slope_is_foreseen(
+    terrain,
+    from,
+    entries[step].sighting,
+    crag,
+    entries[step + 1].sighting,
+  )
   heading = entries[step + 1].heading else panic("every step has a heading")
   Warning { step, east: crag.column - from.column, north: crag.row - from.row, heading }
 }
 
-// It has the track that she walked, and an honest verdict on each of her marks.
+// It has the track that she walked, an honest verdict on each of her marks, and the crag that
+// stopped her, if one did.
 pub spec fn is_review_of(walk: Walk, review: Review) -> Bool {
   walk.true_track() is some(walked)
     and review.track == walked
@@ -53,6 +67,30 @@ pub spec fn is_review_of(walk: Walk, review: Review) -> Bool {
       verdict.mark == walk.notebook.marks[at]
         and verdict.was_at == review.track[verdict.mark.step]
         and is_honest(walk.mountain.terrain, walk.notebook.entries, verdict)
+    }
+    and (review.warning is not none) == (walk.halt is some(:cragfast))
+    and if review.warning is some(warning) {
+      was_warned(walk.notebook.entries, review.track, warning)
+    }
+}
+
+// The harm that must never happen: being cragfast on ground that wasn't a crag in her mist one step
+// before. The warning points to that very ground.
+spec fn was_warned(entries: [Entry], track: [Place], warning: Warning) -> Bool {
+  Warning { step, east, north, heading } = warning
+  step + 2 == track.size
+    and entries.size == track.size
+    and entries[step + 1].heading == heading
+    and track[step].nearest_node().column + east == track[step + 1].nearest_node().column
+    and track[step].nearest_node().row + north == track[step + 1].nearest_node().row
+    // The @ hides the ground that she's on, but only the summit could be a crag without halting
+    // her.
+    and (east != 0 or north != 0 or step == 0)
+    and any patch in entries[step].sighting.patches {
+      patch.east == east
+        and patch.north == north
+        and patch.slope.degrees >= 23
+        and not patch.is_past_fence
     }
 }
 

@@ -39,6 +39,11 @@ pub type Halt = cragfast | down_safely
 
 // Returns how a step that ends at this place, and on this slope, ends the walk, if it does.
 pub fn Route.halt_at(self, mountain: Mountain, place: Place, slope: Slope) -> Halt? {
+  claim (result is some(:down_safely))
+    == (self is :descent
+      and slope.degrees < 23
+      and place.squared_distance_to(mountain.start) <= 60 * 61)
+
   if @is_crag(slope) { return :cragfast }
   if self is :descent and place.distance_to(@goal(mountain)) <= hut_reach {
     :down_safely

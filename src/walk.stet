@@ -33,6 +33,17 @@ pub type Walk {
   // She never goes further than a leg without marking the map.
   claim @notebook.steps_since_mark() <= 8
 
+  // No step outruns the mist, which reaches three nodes.
+  claim every step in 1..@track.size { is_within_two_nodes(@track[step - 1], @track[step]) }
+
+  // The first step that ends on a crag or by the hut is her last, and no other step halts her.
+  claim every step in 1..@track.size {
+    halt_due(@route, @mountain.start, @notebook.entries[step], @track[step])
+      == if step == @track.size - 1 { @halt } else { none }
+  }
+
+  claim if @halt is not none { @is_over and @track.size > 1 }
+
   // The review cites the notebook, so what she was shown and what she marked are never rewritten.
   claim every method { goes_on_from((old self).notebook, @notebook) }
 
@@ -40,6 +51,18 @@ pub type Walk {
   claim every method {
     if (old self).is_over { identical(self, old self) }
   }
+
+pub spec fn is_within_two_nodes(from: Place, to: Place) -> Bool {
+  -2 <= to.nearest_node().column - from.nearest_node().column <= 2
+    and -2 <= to.nearest_node().row - from.nearest_node().row <= 2
+}
+
+// A distance rounds to 60 m or less if its square is at most 60 × 61.
+spec fn halt_due(route: Route, hut: Place, entry: Entry, place: Place) -> Halt? {
+  if route is :ascent { return none }
+  if entry.sighting.reading.slope.degrees >= 23 { return :cragfast }
+  if place.squared_distance_to(hut) <= 60 * 61 { :down_safely } else { none }
+}
 
 // Entries and marks are only added, and a new mark is for the step that she has reached.
 spec fn goes_on_from(before: Notebook, after: Notebook) -> Bool {
@@ -137,6 +160,9 @@ pub fn Walk.true_track(self) -> [Place]? {
   if @is_over { @track[..] } else { none }
 }
 
+// How far east or north she means a step to go.
+type Aim = Int where -stride <= it <= stride
+
 pub fn Walk.step(edit self, heading: Bearing) -> StepResult uses nothing {
   // A step that's taken gets one entry, and one that's refused changes nothing.
   claim if result is :taken {
@@ -145,14 +171,19 @@ pub fn Walk.step(edit self, heading: Bearing) -> StepResult uses nothing {
     identical(self, old self)
   }
 
+  // It ends the walk only by halting her, and never adds a mark.
+  claim if result is :taken {
+    @is_over == (@halt is not none) and @notebook.marks == old @notebook.marks
+  }
+
   if @is_over { return :walk_over }
   if @notebook.is_mark_due() { return :mark_due }
 
   steps = @notebook.steps()
   from = @track[steps]
   last = @notebook.entries[steps]
-  meant_east = rounded(F64(stride) * F64(heading).to_radians().sin())
-  meant_north = rounded(F64(stride) * F64(heading).to_radians().cos())
+  meant_east: Aim = rounded(F64(stride) * F64(heading).to_radians().sin())
+  meant_north: Aim = rounded(F64(stride) * F64(heading).to_radians().cos())
   (off_east, off_north) = drift(@seed, steps, heading, last.sighting.reading.slope)
   to = place_at(from.east + meant_east + off_east, from.north + meant_north + off_north)
     else return :fence
@@ -170,7 +201,43 @@ pub fn Walk.step(edit self, heading: Bearing) -> StepResult uses nothing {
   @is_over = @halt is not none
   @notebook.entries.push(entry)
   @track.push(to)
+  proof record_goes_on(
+    @mountain.terrain,
+    (old @notebook).entries,
+    old @track,
+    @notebook.entries,
+    @track,
+  )
   :taken
+}
+
+// It's still a record after one more step, if that has its view and drifts by no more than 6 m.
+proof fn record_goes_on(
+  terrain: Terrain,
+  old_entries: [Entry],
+  old_track: [Place],
+  entries: [Entry],
+  track: [Place],
+) {
+  spec new = old_track.size
+
+  require is_record_of(terrain, old_entries, old_track), new > 0
+  require entries.size == new + 1, track.size == new + 1
+  require every at in 0..new {
+    identical(entries[at], old_entries[at]) and track[at] == old_track[at]
+  }
+
+  require is_view_from(terrain, track[new].nearest_node(), entries[new].sighting)
+  require is_within(
+    east_error(entries[new], track[new]) - east_error(entries[new - 1], track[new - 1]),
+    1,
+  )
+  require is_within(
+    north_error(entries[new], track[new]) - north_error(entries[new - 1], track[new - 1]),
+    1,
+  )
+
+  claim is_record_of(terrain, entries, track)
 }
 
 type Drift = Int where -max_drift <= it <= max_drift
