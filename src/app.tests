@@ -51,10 +51,14 @@ test "the review's pages go round, and only the review has a next mountain" {
   expect after("wn").walk.seed == 1 and after("wgyn") == App(2)
 }
 
-test "a walk's seed and letters give the same walk again" (seed: u64, keys: List<Key>) {
-  var app = App(seed)
+test "a walk's seed and letters give the same walk again" (
+  seed: u64,
+  route: Route,
+  keys: List<Key>,
+) {
+  var app = App(seed, route)
   for key in keys { app.press(key) }
-  expect replay(app.walk.seed, app.letters) == app
+  expect replay(app.walk.seed, app.letters, route) == app
 }
 
 // A change to the mountains or the drift breaks this, and with it every walk that anyone has kept.
@@ -66,11 +70,21 @@ test "a recorded walk still goes exactly where it went" {
 
 const even_slope = hills.mountain_of(hills.plane(10, 20))
 
+// Its summit is the north-east corner, and the hut is just off the way down from there.
+const even_slope_with_hut = mountain.Mountain {
+  ..even_slope,
+  start: Place { east: 1420, north: 710 },
+}
+
 // An even slope looks the same everywhere. So if two walkers on it drift apart, out of sight of the
 // fence, any difference between their screens but the seed tells them where they are.
-fn expect_nothing_given_away(keys: [Key]) {
-  var one = App { walk: Walk(1, even_slope) }, other = App { walk: Walk(2, even_slope) }
-  for letter in "wwwwwwwwmWWm".repeat(2).chars {
+fn expect_nothing_given_away(keys: [Key], route: Route = :ascent) {
+  hill = if route is :ascent { even_slope } else { even_slope_with_hut }
+  var one = App { walk: Walk(1, hill, route) }, other = App { walk: Walk(2, hill, route) }
+
+  // A descent starts in a corner, so it has further to go to be clear of the fence.
+  away = if route is :ascent { "" } else { "sdddd" + "wwwwwwwwmm".repeat(2) }
+  for letter in (away + "wwwwwwwwmWWm".repeat(2)).chars {
     key = key_for(letter) else panic("{letter} isn't a key")
     one.press(key)
     other.press(key)
@@ -80,7 +94,7 @@ fn expect_nothing_given_away(keys: [Key]) {
   for key in keys {
     one.press(key)
     other.press(key)
-    if one.walk.is_over { return }
+    if one.walk.is_over or other.walk.is_over { return }
     (hers, theirs) = (screens.of(one), screens.of(other))
     expect hers.line(0).replace("seed 1", "seed 2") == theirs.line(0)
     expect hers.rows[1..] == theirs.rows[1..]
@@ -94,10 +108,18 @@ fn whereabouts(take ended: Walk) -> Place {
 
 test "no page gives away where she is, zoomed or not" {
   letters = each("", "z") + "DwwwtxgxmdwxwwwwwwmDDmw"
-  expect_nothing_given_away(letters.char_list().filter_map(letter => key_for(letter)))
+  expect_nothing_given_away(
+    letters.char_list().filter_map(letter => key_for(letter)),
+    each(Route.all),
+  )
 }
 
 test "no keys give away where she is" (keys: [Key; 16]) {
   set_time_limit(120s)
   expect_nothing_given_away(keys)
+}
+
+test "nor do any on the way down, though one walker is nearer to the hut" (keys: [Key; 16]) {
+  set_time_limit(120s)
+  expect_nothing_given_away(keys, :descent)
 }

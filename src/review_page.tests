@@ -241,7 +241,7 @@ fn expect_tops_show(state: App, columns: Size, rows: Size) -> Int {
   for (column, row) in tops {
     shown = map.at(column, row).char
     is_mark_number = shown.is_digit() and hue_at(map, (column, row)) == :blue
-    expect is_mark_number or "•S▲@X!?".char_list().has(shown)
+    expect is_mark_number or "•{state.walk.route.foot_symbol}▲@X!?".char_list().has(shown)
   }
 
   tops.size
@@ -259,6 +259,19 @@ test "on every page of a review, each top has its •, unless a symbol or a mark
   var tops = 0
   for _ in 0..=state.walk.notebook.marks.size {
     tops += expect_tops_show(state, columns, rows)
+    state.press(:right)
+  }
+
+  expect tops > 0
+}
+
+test "so it has on a descent whose tracks cross a top, on the crag's page too" {
+  // She walks down mountain 1's ridge and over its false top, and then turns onto a crag.
+  var state = app.replay(1, "AawwwwwwwwmmawwwwwwwwmmwwDdddwww" + each("", "z"), :descent)
+  expect state.walk.halt == :cragfast
+  var tops = 0
+  for _ in 0..state.walk.notebook.marks.size + 2 {
+    tops += expect_tops_show(state, 50, 21)
     state.press(:right)
   }
 
@@ -336,6 +349,21 @@ test "each clue shows the mist that she saw at its step, and quotes the map wher
 
   expect kinds.keys().sorted()
     == ["fence", "fence in sight", "figures", "higher ground", "no clue", "slope"]
+}
+
+test "on a descent too, each clue shows the mist that she saw, and quotes the map rightly" {
+  var state = App(11, :descent), seen: List<Seen> = [first_seen(state)]
+  for letter in "DawwwwwwwwmDDddwwmwwwwwwwwmDDddWWmwwdd".chars {
+    press_noting(edit state, edit seen, app.key_for(letter) else panic("{letter} isn't a key"))
+  }
+
+  mark = state.walk.notebook.last_mark()
+  for clue in 0..9 {
+    kind =
+      expect_true_page(screens.of(state), state.walk.mountain.terrain, seen, mark.step, mark.place)
+    expect kind == if clue < 8 { "slope" } else { "figures" }
+    state.press(:down)
+  }
 }
 
 test "earlier figures are shown in their own step's mist, with the ! and the ? for that step" {

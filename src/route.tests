@@ -1,5 +1,6 @@
 // Descents, as they're seen on a terminal of 80 by 24.
 import ./app { App }
+import ./compass
 import ./mists
 import ./screens { Screen }
 
@@ -193,4 +194,89 @@ test "no other ending has a page for a crag" {
   expect not descent(u64(seed), keys).side().words().contains("warned")
   expect descent(u64(seed), keys + "a").below_mist().words().starts_with("Mark ")
   expect descent(3, above_crag_3 + "gya") == descent(3, above_crag_3 + "gy")
+}
+
+// The rest of these tests are of the rules that must always hold.
+
+type Turn = Int where -9 <= it <= 9
+
+// She turns right by this many tens of degrees before each leg, and stops if the walk ends. Returns
+// how things stood before the last key.
+fn roam(edit state: App, turns: [Turn]) -> App {
+  var before = copy state
+  for turn in turns {
+    for letter in "{(if turn < 0 { "a" } else { "d" }).repeat(turn.abs())}{legs(1)}".chars {
+      if state.walk.is_over { return before }
+      before = copy state
+      state.press(app.key_for(letter) else panic("{letter} isn't a key"))
+    }
+  }
+
+  before
+}
+
+// Goes by the screens alone: the one from before her last step, and the crag's page.
+fn expect_warned(before: App, take after: App) {
+  after.press(:left)
+  (seen, page) = (screens.of(before), screens.of(after))
+  expect seen.map().greys().has(page.map().find("@"))
+  expect page.mist().words() == seen.mist().words() and mists.highlighted(page.mist()) == "^"
+
+  // The lit ^ is as far from the @ as her last grid point is from the one before.
+  track = after.walk.true_track() else panic("the walk is over")
+  (from, to) = (track[track.size - 2].nearest_node(), track[track.size - 1].nearest_node())
+  (column, row) = page.mist().find("@")
+  (across, down) = (2 * (to.column - from.column), from.row - to.row)
+  expect page.mist().at(column + across, row + down).style.reverse
+
+  way = compass.nearest_point(compass.bearing_between(from.place(), to.place())).letters
+  expect page.below_mist().words()
+    == "The crag At step {track.size - 2} it was in your mist, to the {way}. "
+      + "You headed {before.heading.zero_pad(3)}°."
+
+  // It's grey when zoomed too.
+  after.press(:zoom)
+  zoomed = screens.of(after).map()
+  expect zoomed.greys().has(zoomed.find("@"))
+}
+
+test "she's never cragfast on ground that wasn't grey, or wasn't a ^ one step before" (
+  seed: u16,
+  turns: [Turn; 12],
+) {
+  set_time_limit(120s)
+  var state = App(seed, :descent)
+  before = roam(edit state, turns)
+  if state.walk.halt is some(:cragfast) { expect_warned(before, state) }
+}
+
+test "so it is whichever way she leaves a summit" {
+  set_time_limit(120s)
+  seed = u64(each(3, 11, 1040))
+  var cragfast = 0
+  for first in -9..=9 {
+    for about in ["", "s"] {
+      var state = app.replay(seed, about, :descent)
+      before = roam(edit state, [first, 0, 0, 0])
+      if state.walk.halt is not some(:cragfast) { continue }
+      expect_warned(before, state)
+      cragfast += 1
+    }
+  }
+
+  expect cragfast >= 10  // Otherwise this would test very little.
+}
+
+test "after each key of a descent, the mist shows the ground where she really is, and no hut" {
+  (seed, keys) = each((3, above_crag_3), (107, near_107))
+  var state = App(u64(seed), :descent)
+  for letter in keys.chars {
+    state.press(app.key_for(letter) else panic("{letter} isn't a key"))
+    var ended = copy state.walk
+    ended.give_up()
+    here = (ended.true_track() else panic("she gave up"))[ended.notebook.steps()]
+    mist = screens.of(state).mist()
+    mists.expect_view_from(mist, ended.mountain.terrain, here.nearest_node().place(), :descent)
+    expect mist.find_all("H").is_empty()
+  }
 }

@@ -219,6 +219,18 @@ test "the screen can be drawn after any keys, and so can the review of them" (ke
   expect type_into(edit state, "").contains("next mountain")
 }
 
+test "so can a descent, and its review never speaks of a false top or stopping short" (
+  keys: [Key; 40],
+) {
+  var state = App(3, :descent)
+  for key in keys { state.press(key) }
+  expect type_into(edit state, "").contains("Not the Top Yet")
+  for key in [Key.cancel, :give_up, :yes] { state.press(key) }
+  summary = side_text(type_into(edit state, ""))
+  expect not summary.contains("false top") and not summary.contains("just short")
+  expect type_into(edit state, "az").contains("next mountain")
+}
+
 // This climb of mountain 910 ends a step or two from the summit.
 const near_910 = "AAwwwwwwwwmSSssmwwwwwwwwmSSssmwwwwwwwwmSSssmdwawdwawdwawwdwmaSSssmAddddw"
 

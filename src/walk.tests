@@ -68,6 +68,15 @@ test "only where a step ends counts, so a descent can start on a crag" {
   expect walk.halt == :cragfast and walk.step(45) == :walk_over
 }
 
+test "on every heading her first step leaves the summit's grid point, so the @ hides no crag" {
+  start = Walk(u64(each(0..5)), hills.mountain_of(hills.cone()), :descent)
+  for heading in 0..360 {
+    var walk = copy start
+    walk.march(heading, 1)
+    expect walk.track[1].nearest_node() != walk.mountain.terrain.summit
+  }
+}
+
 test "where she marks has no effect on where she goes" (guess: Place) {
   var one = walk_on(hills.cone()), other = walk_on(hills.cone())
   other.mark(guess)
