@@ -15,7 +15,7 @@ fn wait_for(terminal: net.Conn, edit screen: tui.Pane, text: Str) {
 
 // Presses each group of keys and waits for its text, and then quits. Returns the last screen before
 // quitting, and what was left on the terminal afterwards.
-fn play(letters: Str, turns: [(Str, Str)]) -> (Text, Text) {
+fn play(letters: Str, turns: [(Str, Str)], is_descent: Bool = false) -> (Text, Text) {
   program = Env.get("PROGRAM") else panic("PROGRAM isn't set")
   options = exec.Start {
     input: :terminal,
@@ -27,7 +27,12 @@ fn play(letters: Str, turns: [(Str, Str)]) -> (Text, Text) {
 
   // An empty list leaves the option out.
   replayed: List<Text> = if letters.is_empty() { [] } else { [letters] }
-  command: Command = "env -- {any_argument(program)} --seed=1 --keys={any_argument(replayed)}"
+  command: Command = if is_descent {
+    "env -- {any_argument(program)} --descent --seed=1 --keys={any_argument(replayed)}"
+  } else {
+    "env -- {any_argument(program)} --seed=1 --keys={any_argument(replayed)}"
+  }
+
   :started(child) = exec.start(command, options) else panic("it didn't start")
   terminal = Exec.stream(child, :input) else panic("it has no terminal")
   var screen = tui.Pane.new(80, 24, 0)
@@ -64,4 +69,20 @@ fn main() {
 
   // This is about as long as one argument can be.
   _ = play("D" + "wwwwwwwwmms".repeat(11_900), [("", "From mark"), ("ty", "NOT THE TOP YET")])
+
+  // So is this descent, which goes down a ridge and then paces to and fro for 90,000 steps.
+  long_descent = "ddd" + "wwwwwwwwmm".repeat(6) + "swwwwwwwwmm".repeat(11_890)
+  _ = play(long_descent, [("", "the hut is"), ("gy", "WALK ENDED")], true)
+
+  (_, after_descent) = play(
+    "",
+    [
+      ("", "Find the hut H"),
+      (" ", "From the start, the hut is"),
+      ("AawwwwwwwwmmawwwwwwwwmmwwDdddwww", "CRAGFAST"),
+      ("\x1b[D", "@ is where you stopped."),
+    ],
+    true,
+  )
+  if not after_descent.contains("--descent --seed 1") { panic("it ended with {after_descent}") }
 }
