@@ -48,7 +48,8 @@ Each holds on the way down too, wherever it applies.
 - It's the same mountain. She starts on the summit, at step 0 and heading 000°, and the hut is where the S would be. n starts the next mountain's descent.
 - t does nothing, on any page: it doesn't even answer "no" to giving up. It's still recorded among the keys.
 - A place on the map is a crag if the notebook would give its slope as 23° or more, so it goes by the nearest grid point. Only a descent has crags, and they aren't a new kind of clue against a mark.
-- A cell of the map is grey just when some place in it is a crag, on every page, zoomed or not. What's drawn in it still shows, and the grey stands out from the paper even with 16 colours.
+- A cell of the map is grey just when some place in it is a crag, on every page, zoomed or not. What's drawn in it still shows, and the grey stands out from the paper even with 16 colours. Contours are darker on it. With 256 colours the paper is a little yellower than on the way up, so that none of it is grey.
+- The zoomed map still follows her last mark and not her, so a crag that's near her can be out of its view. The whole map always has it.
 - The mist has ^ in place of a crag's arrow, in the review too. The @ and the fence's # stay. It never shows the hut, and nothing says that she's near it.
 - Only where a step ends counts. A step that ends on a crag is taken, and she's cragfast. Any other step that ends 60 m or less from the hut, to the nearest metre, gets her down safely. Both open the review at once, and add no mark.
 - The summary measures from the hut. If she gave up, it has the notebook's name for the ground. It never says "false top" or "just short".
