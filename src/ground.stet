@@ -212,8 +212,6 @@ pub proof fn slope_is_foreseen(
       and patch.slope == after.reading.slope
       and not patch.is_past_fence
   }
-
-  prove has_patch(before.patches, east, north)
 }
 
 // The opposite harm: the summit losing its name. Ground past the fence could be higher than it.
