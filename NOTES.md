@@ -1,7 +1,7 @@
 # Notes
 
 ## Open questions
-None.
+- Should the review cite figures that she kept hidden? Rule 4 and SPEC.md say that it cites only what she was shown, so it doesn't, and rule 10 now speaks only of figures that she was shown. So a wrong mark, or a wrong call of the top, that only hidden figures rule out gets "no clear clue", under a mist that has those figures.
 
 ## Rules that must always hold
 Each holds on the way down too, wherever it applies.
@@ -15,9 +15,12 @@ Each holds on the way down too, wherever it applies.
 7. I'm never told that I stopped on a false top when I was within 60 m of the summit.
 8. The notebook never says "top" where the mist shows ground more than 3 m above me.
 9. Standing on the summit itself, the notebook says "top" if at least six of the figures round the mist are below me.
-10. If I wrongly call a place the top, and a pair of figures from my last 24 steps rules that out, the review cites such a pair.
+10. If I wrongly call a place the top, and a pair of figures that I was shown in my last 24 steps rules that out, the review cites such a pair.
 11. No track hides a top's •.
 12. I'm never cragfast on ground that the map didn't show as grey, or that wasn't a ^ in my mist one step before.
+13. While the figures are hidden, none of them is on the screen until the review opens.
+14. f never moves me, turns me, moves the pencil or changes where my later steps end.
+15. Apart from the help, a walk on which I never press f is just as it would be with no such key.
 
 ## Other rules
 - The map is 2,000 m by 1,600 m, with a fence round it. A step into the fence is refused. The summit is at least 60 m inside it.
@@ -25,12 +28,15 @@ Each holds on the way down too, wherever it applies.
 - There's no altimeter: the mist shows heights only relative to her feet.
 - She veers to one side all through a walk, stumbles a little, and slips downhill. The seed decides the side.
 - Ground under 3° looks level.
+- While she's walking or holding the pencil, f hides the eight figures, or shows them again. They stay so until the next such f, and every mountain starts with them showing. When she's asked yes or no, f only answers no. In the review it does nothing, and the mist always has its figures. It's recorded among the keys on every page but the help.
+- A hidden figure leaves just its compass point, where its label starts, and the one nearest her heading is still lit. The rest of the mist and the notebook don't change, so hidden figures still count towards the name "top".
 - A place is a "top" if no figure at the edge of the mist is above her, at least six of the eight are below, and no ground in the mist is more than 3 m up, to the nearest metre. Ground past the fence counts, since the mist shows it. The review uses the notebook's names.
 - A mark, or a call of the top, is right just when its printed distance is 40 m or less.
 - A clue needs a plain difference: more than 4°, more than one point of the eight-point compass, or more than 4 m at the edge of the mist. It has to hold everywhere within 40 m of where the mark puts that step, plus 6 m for each step since.
 - Slopes go no further back than the notebook's eight steps. A pair of figures comes from the mark's own step, or for a call of the top, from that step or the 23 before it, whatever marks lie between.
-- Only one pair is cited against the map, as the last clue. It's from the latest step that has one, and leads with the figure that differs most from the map where the mark puts that step. If that's beyond the fence, any pair that rules the mark out will do.
-- Against wrongly calling a place the top, any of the eight figures where she calls it is a clue if it's above zero, however small. Higher ground inside the mist isn't one.
+- A step's figures can be a clue only if they were showing at some time while she stood there, however briefly, and before she made the mark. Showing them after a mark doesn't count against that mark, nor does showing them at another step. Slopes and the fence are clues either way.
+- Only one pair is cited against the map, as the last clue. It's from the latest step that has one that she was shown, and leads with the figure that differs most from the map where the mark puts that step. If that's beyond the fence, any pair that rules the mark out will do.
+- Against wrongly calling a place the top, any of the eight figures where she calls it is a clue if she was shown it and it's above zero, however small. Higher ground inside the mist isn't one.
 - A fence that's in the mist where she makes a mark is a clue, if the mark is 100 m or more from that side. Seeing no fence isn't one.
 - A wrong mark with no such clue is reported as "no clear clue".
 - The pencil starts on her last mark, and the zoomed map follows the pencil or that mark.
