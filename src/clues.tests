@@ -11,6 +11,7 @@ fn northward(terrain: Terrain, east: Int, north: Int, steps: Int) -> List<Entry>
     sighting: Frozen.of(
       ground.look(terrain, Place { east, north: north + 30 * step }.nearest_node())
     ),
+    were_figures_shown: true,
   })
 }
 

@@ -16,15 +16,32 @@ pub const steps_per_leg = 8
 pub data Reckoning { east: Int = 0, north: Int = 0 }
 
 // Entry n is made after step n. Entry 0 is made at the start, so it has no heading.
-pub data Entry { heading: Bearing?, reckoned: Reckoning, sighting: Frozen<Sighting> }
+pub data Entry {
+  heading: Bearing?,
+  reckoned: Reckoning,
+  sighting: Frozen<Sighting>,
+  // Whether the figures round the mist have been showing at any time while she stood there.
+  were_figures_shown: Bool,
+}
 
 // A guess at where she was after a step. With `is_top`, she said that she was on the summit.
-pub data Mark { step: Size, place: Place, is_top: Bool = false }
+pub data Mark {
+  step: Size,
+  place: Place,
+  is_top: Bool = false,
+  // What its step's entry said when she made it. She may show the figures only afterwards.
+  were_figures_shown: Bool = true,
+}
 
 pub data Notebook { start: Place, entries: List<Entry>, marks: List<Mark> = [] }
   where entries.size > 0, every mark in marks { mark.step < entries.size }
 
 pub fn Notebook.steps(self) -> Size { @entries.size - 1 }
+
+// The mark that she would make by choosing this place now.
+pub fn Notebook.mark_now(self, place: Place) -> Mark {
+  Mark { step: @steps(), place, were_figures_shown: @entries[@steps()].were_figures_shown }
+}
 
 // The start stands in for a mark until she has made one.
 pub fn Notebook.last_mark(self) -> Mark { @marks.last() else Mark { step: 0, place: @start } }

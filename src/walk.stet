@@ -16,6 +16,7 @@ pub type Walk {
   pub readonly is_over: Bool = false,
   // This is none unless her last step ended the walk.
   pub readonly halt: Halt? = none,
+  pub readonly are_figures_hidden: Bool = false,
   track: List<Place>,
 }
   claim is_record_of(@mountain.terrain, @notebook.entries, @track)
@@ -47,6 +48,17 @@ pub type Walk {
   // The review cites the notebook, so what she was shown and what she marked are never rewritten.
   claim every method { goes_on_from((old self).notebook, @notebook) }
 
+  // A step's figures count as shown just when they've been showing while she stood there.
+  claim @are_figures_hidden or @notebook.entries[@notebook.steps()].were_figures_shown
+  claim every method {
+    every at, entry in @notebook.entries {
+      entry.were_figures_shown
+        == ((at <= (old self).notebook.steps()
+            and (old self).notebook.entries[at].were_figures_shown)
+          or (at == @notebook.steps() and not @are_figures_hidden))
+    }
+  }
+
   // Once she can learn where she is, she can't walk or mark any more.
   claim every method {
     if (old self).is_over { identical(self, old self) }
@@ -64,14 +76,23 @@ spec fn halt_due(route: Route, hut: Place, entry: Entry, place: Place) -> Halt? 
   if place.squared_distance_to(hut) <= 60 * 61 { :down_safely } else { none }
 }
 
-// Entries and marks are only added, and a new mark is for the step that she has reached.
+// Entries and marks are only added, though an entry's figures may be shown later. A new mark is for
+// the step that she has reached, and says whether she had been shown its figures by then.
 spec fn goes_on_from(before: Notebook, after: Notebook) -> Bool {
   after.start == before.start
     and before.entries.size <= after.entries.size
-    and every at, entry in before.entries { after.entries[at] == entry }
+    and every at, entry in before.entries {
+      after.entries[at]
+        == Entry { ..entry, were_figures_shown: after.entries[at].were_figures_shown }
+    }
     and before.marks.size <= after.marks.size
     and every at, mark in after.marks {
-      if at < before.marks.size { mark == before.marks[at] } else { mark.step == before.steps() }
+      if at < before.marks.size {
+        mark == before.marks[at]
+      } else {
+        mark.step == before.steps()
+          and mark.were_figures_shown == before.entries[mark.step].were_figures_shown
+      }
     }
 }
 
@@ -142,7 +163,7 @@ pub type StepResult = taken | mark_due | fence | walk_over
 pub fn Walk.new(seed: u64, take mountain: Mountain, route: Route = :ascent) -> Walk {
   start = route.start(mountain)
   sighting = Frozen.of(look(mountain.terrain, start.nearest_node()))
-  entry = Entry { heading: none, reckoned: Reckoning {}, sighting }
+  entry = Entry { heading: none, reckoned: Reckoning {}, sighting, were_figures_shown: true }
   Walk {
     seed,
     mountain: Frozen.of(mountain),
@@ -195,6 +216,7 @@ pub fn Walk.step(edit self, heading: Bearing) -> StepResult uses nothing {
       north: last.reckoned.north + meant_north,
     },
     sighting: Frozen.of(look(@mountain.terrain, to.nearest_node())),
+    were_figures_shown: not @are_figures_hidden,
   }
 
   @halt = @route.halt_at(@mountain, to, entry.sighting.reading.slope)
@@ -264,16 +286,29 @@ fn drift(seed: u64, step: Size, heading: Bearing, slope: Slope) -> (Drift, Drift
   (rounded(east).clamp(-max_drift, max_drift), rounded(north).clamp(-max_drift, max_drift))
 }
 
+pub fn Walk.toggle_figures(edit self) {
+  if @is_over { return }
+  @are_figures_hidden = not @are_figures_hidden
+  if not @are_figures_hidden {
+    @notebook.entries[@notebook.steps()].were_figures_shown = true
+  }
+}
+
 pub fn Walk.mark(edit self, place: Place) {
   // The mark that's judged is the one that she made.
   claim if not old @is_over {
     @notebook.marks
-      == old @notebook.marks + [Mark { step: @notebook.steps(), place, is_top: false }]
+      == old @notebook.marks + [
+        Mark {
+          step: @notebook.steps(),
+          place,
+          is_top: false,
+          were_figures_shown: @notebook.entries[@notebook.steps()].were_figures_shown,
+        },
+      ]
   }
 
-  if not @is_over {
-    @notebook.marks.push(Mark { step: @notebook.steps(), place })
-  }
+  if not @is_over { @notebook.marks.push(@notebook.mark_now(place)) }
 }
 
 // Saying that this is the top is a last mark, on the summit.
@@ -282,7 +317,7 @@ pub fn Walk.claim_top(edit self) {
 
   if @is_over { return }
   summit = @mountain.terrain.summit.place()
-  @notebook.marks.push(Mark { step: @notebook.steps(), place: summit, is_top: true })
+  @notebook.marks.push(Mark { ..@notebook.mark_now(summit), is_top: true })
   @is_over = true
 }
 

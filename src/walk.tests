@@ -112,3 +112,38 @@ test "she veers to one side all through a walk, and the seed decides which" {
 
   expect sides == Set.of([-1, 1])
 }
+
+test "a step's figures count as shown if they were showing at any time while she stood there" {
+  var walk = walk_on(hills.cone())
+  walk.toggle_figures()
+  walk.march(0, 2)
+  walk.toggle_figures()
+  walk.toggle_figures()
+  walk.march(0, 2)
+  walk.toggle_figures()
+  walk.march(0, 1)
+  expect walk.notebook.entries.map(entry => entry.were_figures_shown)
+    == [true, false, true, false, true, true]
+}
+
+test "a mark keeps whether she had been shown its step's figures when she made it" {
+  var walk = walk_on(hills.cone())
+  walk.toggle_figures()
+  walk.march(0, 1)
+  for _ in 0..3 {
+    walk.mark(walk.notebook.start)
+    walk.toggle_figures()
+  }
+
+  expect walk.notebook.marks.map(mark => mark.were_figures_shown) == [false, true, true]
+}
+
+test "the figures can't be shown once the walk is over" {
+  var walk = walk_on(hills.cone())
+  walk.toggle_figures()
+  walk.march(0, 1)
+  walk.claim_top()
+  ended = copy walk
+  walk.toggle_figures()
+  expect walk == ended and not walk.notebook.last_mark().were_figures_shown
+}
