@@ -37,10 +37,17 @@ pub spec fn was_shown(entries: [Entry], mark: Mark, clue: Clue) -> Bool {
     :slope(slope) =>
       mark.step - clue.step < 8 and slope == entries[clue.step].sighting.reading.slope
     :rim(point, ahead, behind) => clue.step >= figures_start(mark)
+      and had_figures(entries, mark, clue.step)
       and ahead == entries[clue.step].sighting.reading.rise_to(point)
       and behind == entries[clue.step].sighting.reading.rise_to(point.turned(4))
     :fence(side) => clue.step == mark.step and entries[clue.step].sighting.reading.has_fence(side)
   }
+}
+
+// Whether a step's figures had been on the screen by the time that she made the mark.
+spec fn had_figures(entries: [Entry], mark: Mark, step: Size) -> Bool {
+  (step < mark.step and entries[step].were_figures_shown)
+    or (step == mark.step and mark.were_figures_shown)
 }
 
 // Whether the clue's objection allows for all the drift since its step, and is true of the map.
@@ -143,13 +150,20 @@ fn latest_pair(terrain: Terrain, entries: [Entry], mark: Mark) -> Clue? {
   }
 
   claim every step in figures_start(mark)..mark.step + 1 {
-    if has_telling_figures(terrain, entries, mark, step) {
+    if had_figures(entries, mark, step) and has_telling_figures(terrain, entries, mark, step) {
       result is some(clue) and clue.step >= step
     }
   }
 
   steps = if mark.is_top { steps_of_approach } else { 1 }
   for step in reverse max(mark.step + 1 - steps, 0)..mark.step + 1 {
+    were_shown = if step == mark.step {
+      mark.were_figures_shown
+    } else {
+      entries[step].were_figures_shown
+    }
+
+    if not were_shown { continue }
     if plainest_pair(terrain, entries, mark, step) is some(clue) { return clue }
   }
 
@@ -211,12 +225,12 @@ spec fn figures_start(mark: Mark) -> Int {
   if mark.is_top { max(mark.step - 23, 0) } else { mark.step }
 }
 
-// Whether, if any two figures that face each other rule the mark out, the last clue is such a pair,
-// from that step or a later one.
+// Whether, if she was shown two figures that face each other and rule the mark out, the last clue
+// is such a pair, from that step or a later one.
 pub spec fn cites_figures(terrain: Terrain, entries: [Entry], mark: Mark, clues: [Clue]) -> Bool {
   opaque
   every step in figures_start(mark)..mark.step + 1 {
-    if has_telling_figures(terrain, entries, mark, step) {
+    if had_figures(entries, mark, step) and has_telling_figures(terrain, entries, mark, step) {
       clues.last() is some(clue) and is_pair_off_map(clue) and clue.step >= step
     }
   }
@@ -299,7 +313,7 @@ fn lines_near(metres: Int, reach: Int, last_line: Int) -> (Int, Int) {
   (max(first, 0), min(last, last_line) + 1)
 }
 
-// Returns the highest ground in sight, if she called this the top and it was above her.
+// Returns the highest figure, if she had been shown it above her and still called this the top.
 pub fn higher_ground(entries: [Entry], mark: Mark) -> Clue? {
   require mark.step < entries.size
   claim if result is some(clue) {
@@ -311,7 +325,11 @@ pub fn higher_ground(entries: [Entry], mark: Mark) -> Clue? {
   }
 
   claim (result is not none)
-    == (mark.is_top and any point: Point { entries[mark.step].sighting.reading.rise_to(point) > 0 })
+    == (mark.is_top
+      and mark.were_figures_shown
+      and any point: Point { entries[mark.step].sighting.reading.rise_to(point) > 0 })
+
+  if not mark.were_figures_shown { return none }
 
   seen = entries[mark.step].sighting.reading
   highest = try Point.all.max_by(point => seen.rise_to(point))

@@ -106,3 +106,29 @@ test "higher ground in sight is a clue only against calling this the top" {
   expect higher_ground(entries, Mark { ..top, is_top: false }) is none
   expect higher_ground(entries, Mark { ..top, step: 4 }) is none
 }
+
+test "a mark that's made before the figures are shown has only its slopes cited" {
+  cone = hills.cone()
+  entries = northward(cone, 600, 500, 12)
+  mark = mark_at(12, 1400, 860)
+  expect against(cone, entries, Mark { ..mark, were_figures_shown: false })
+    == against(cone, entries, mark)[..8]
+}
+
+test "a call of the top passes over steps whose figures were hidden, to the latest that wasn't" {
+  // Steps 7 to 11 are the ones that it puts too far past the fence.
+  plane = hills.plane(10, 20)
+  var entries = northward(plane, 500, 500, 30)
+  top = Mark { ..mark_at(30, 500, 400), is_top: true }
+  for step in reverse 7..12 {
+    expect against(plane, entries, top).map(clue => clue.step) == [step]
+    entries[step].were_figures_shown = false
+  }
+
+  expect against(plane, entries, top).is_empty()
+}
+
+test "higher ground isn't a clue if its figure was hidden" {
+  top = Mark { ..mark_at(0, 1000, 800), is_top: true, were_figures_shown: false }
+  expect higher_ground(northward(hills.cone(), 1000, 680, 0), top) is none
+}

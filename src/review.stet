@@ -115,11 +115,14 @@ spec fn is_honest(terrain: Terrain, entries: [Entry], verdict: Verdict) -> Bool 
     }
 }
 
-// She wrongly called it the top, with a figure above zero in the mist.
+// She wrongly called it the top, where she had been shown a figure above zero.
 spec fn ignores_rise(entries: [Entry], verdict: Verdict) -> Bool {
-  verdict.mark.is_top and not is_close(verdict.mark.place, verdict.was_at) and any point: Point {
-    entries[verdict.mark.step].sighting.reading.rise_to(point) > 0
-  }
+  verdict.mark.is_top
+    and verdict.mark.were_figures_shown
+    and not is_close(verdict.mark.place, verdict.was_at)
+    and any point: Point {
+      entries[verdict.mark.step].sighting.reading.rise_to(point) > 0
+    }
 }
 
 // She was less than 50 m from a side of the fence, so the mist showed it, and her mark is at least

@@ -43,8 +43,9 @@ test "blind climbs end on a false top, and the review can say what gave it away"
 }
 
 // She steers straight for the top that's nearest to the start, walks round and round a small square
-// on it for this many more steps, and calls it the top.
-fn call_false_top(seed: u64, more_steps: Int) -> Walk {
+// on it for this many more steps, and calls it the top. She keeps the figures hidden for the steps
+// that `is_hidden` says.
+fn call_false_top(seed: u64, more_steps: Int, is_hidden: fn(Int) -> Bool) -> Walk {
   var walk = Walk(seed, mountain.invent(seed))
   start = walk.notebook.start
   top = walk.mountain.lesser_tops.map(node => node.place()).min_by(at => start.distance_to(at))
@@ -52,17 +53,19 @@ fn call_false_top(seed: u64, more_steps: Int) -> Walk {
 
   for _ in 0..100 {
     if truth(walk).distance_to(top) <= 20 { break }
-    pace(edit walk, bearing_between(truth(walk), top))
+    pace(edit walk, bearing_between(truth(walk), top), is_hidden)
   }
 
-  for step in 0..more_steps { pace(edit walk, 90 * (step / 2 % 4)) }
+  for step in 0..more_steps { pace(edit walk, 90 * (step / 2 % 4), is_hidden) }
   walk.claim_top()
   walk
 }
 
-fn pace(edit walk: Walk, heading: Bearing) {
+fn pace(edit walk: Walk, heading: Bearing, is_hidden: fn(Int) -> Bool) {
   if walk.notebook.is_mark_due() { walk.mark(truth(walk)) }
+  if not walk.are_figures_hidden and is_hidden(walk.notebook.steps() + 1) { walk.toggle_figures() }
   result = walk.step(heading)
+  if walk.are_figures_hidden and not is_hidden(walk.notebook.steps()) { walk.toggle_figures() }
 
   // A top can stand by the fence, which refuses a step that would have ended past it.
   if result is :fence {
@@ -74,12 +77,14 @@ fn pace(edit walk: Walk, heading: Bearing) {
 
 // A slow model of which pairs may be cited against her call, from the heights and the true track.
 // There's more than one only if they tie, or if the call puts their step beyond the fence.
-fn fair_pairs(walk: Walk, track: [Place]) -> List<Clue> {
+fn fair_pairs(walk: Walk, track: [Place], is_hidden: fn(Int) -> Bool) -> List<Clue> {
   terrain = walk.mountain.terrain
   entries = walk.notebook.entries
   last = track.size - 1
   for since in 0..min(24, track.size) {
     step = last - since
+    if is_hidden(step) { continue }
+
     summit = terrain.summit.place()
     spot = Spot {
       east: summit.east + entries[step].reckoned.east - entries[last].reckoned.east,
@@ -134,18 +139,28 @@ test "on any false top, a call of the top gets the one pair of figures that the 
   more_steps: Lingering,
 ) {
   set_time_limit(120s)
-  expect_fair_pair(call_false_top(seed, more_steps))
+  expect_fair_pair(seed, more_steps, _ => false)
+}
+
+test "so it does if she hides the figures for some of her steps" (
+  seed: u16,
+  more_steps: Lingering,
+  hidden: [Bool; 12],
+) {
+  set_time_limit(120s)
+  expect_fair_pair(seed, more_steps, step => step > 0 and hidden[step % hidden.size])
 }
 
 test "so it does on a top that's beside the fence" {
-  expect_fair_pair(call_false_top(each(22, 275), 8))
+  expect_fair_pair(each(22, 275), 8, _ => false)
 }
 
-fn expect_fair_pair(walk: Walk) {
+fn expect_fair_pair(seed: u64, more_steps: Int, is_hidden: fn(Int) -> Bool) {
+  walk = call_false_top(seed, more_steps, is_hidden)
   review = finished(walk)
   clues = (review.verdicts.last() else panic("she claimed the top")).clues
   cited = clues.filter(clue => clue.sign is :rim(_, _, _) and clue.objection is :not_on_map(_, _))
-  fair = fair_pairs(walk, review.track)
+  fair = fair_pairs(walk, review.track, is_hidden)
   expect cited.size == min(fair.size, 1)
   expect cited.all(clue => fair.has(clue) and clues.last() == clue)
 }
