@@ -18,6 +18,7 @@ pub table Key   | letter: Char {
   far_left      | 'A'
   far_right     | 'D'
   zoom          | 'z'
+  figures       | 'f'
   mark          | 'm'
   cancel        | 'x'
   top           | 't'
@@ -49,7 +50,7 @@ pub fn Browser.warning(self) -> Warning? {
 // Keys written as their letters, which is how a walk is passed on.
 pub type Letters = Text
   where it.chars.all(letter => key_for(letter) is not none),
-    "may only have the letters wasdWASDzmxtgyn"
+    "may only have the letters wasdWASDzfmxtgyn"
 
 pub type App {
   // Every key that has been pressed on this mountain.
@@ -109,6 +110,7 @@ fn App.press_walking(edit self, key: Key) {
     :right => @turn(10)
     :far_left => @turn(-90)
     :far_right => @turn(90)
+    :figures => @walk.toggle_figures()
     // Starting the pencil anywhere else would do her navigating for her.
     :mark => @mode = :marking(@walk.notebook.last_mark().place)
     :top => @mode = :confirming(:on_top)
@@ -128,6 +130,7 @@ fn App.press_marking(edit self, key: Key, pencil: Place) {
       @mode = :walking
     }
     :cancel => @mode = :walking
+    :figures => @walk.toggle_figures()
     else => {
       (east, north) = pencil_move(key)
       @mode = :marking(Place {

@@ -60,6 +60,15 @@ test "a descent is printed with --descent, and n goes on to the next mountain's"
   )
 }
 
+test "f can be replayed or typed, and is printed with the other keys" {
+  run_as_written()
+  (replayed, typed) = each(("fgyn", "fD"), ("fgynfD", ""))
+  Env.arguments = ["--seed", "1", "--keys", replayed]
+  Stdin.after(1s, "{typed}q")
+  expect main() == 0
+  expect Stdout.out.ends_with("To repeat this walk, or go on with it: --seed 2 --keys fD\n")
+}
+
 test "a descent needs no seed" {
   run_as_written()
   Env.arguments = ["--descent"]

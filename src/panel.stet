@@ -26,6 +26,7 @@ pub fn draw_mist(
   sighting: Sighting,
   route: Route,
   highlighted: Highlight?,
+  are_figures_hidden: Bool = false,
 ) {
   style = Style { color: :rgb(20, 24, 30), background: mist_color }
   for row in 0..mist_rows { frame.put(0, top + row, " ".repeat(width), style) }
@@ -40,7 +41,12 @@ pub fn draw_mist(
 
   for point in Point.all {
     (column, row) = label_position(point)
-    label = rim_label(point, sighting.reading.rise_to(point))
+    label: Text = if are_figures_hidden {
+      point.letters
+    } else {
+      rim_label(point, sighting.reading.rise_to(point))
+    }
+
     frame.put(
       column,
       top + row,

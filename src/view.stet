@@ -176,6 +176,7 @@ fn instruments(walk: Walk, heading: Bearing, rows: Size) -> Frame {
     book.entries[book.steps()].sighting,
     walk.route,
     :figure(nearest_point(heading)),
+    walk.are_figures_hidden,
   )
   panel.draw_compass(edit side, panel.mist_rows, heading)
   panel.draw_notebook(edit side, panel.mist_rows + 3, book)

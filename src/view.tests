@@ -200,6 +200,11 @@ test "the key that closes the help does nothing else" {
   expect screen_after("").contains("h help  q quit")
 }
 
+test "the figures stay hidden through the help, and an f that closes it does nothing else" {
+  expect screen_after("fh" + each(" ", "f")) == screen_after("f")
+  expect screen_after("hf") == screen_after("") and screen_after("f") != screen_after("")
+}
+
 test "a descent's help explains the hut and the crags, and doesn't offer t" {
   var state = App(1, :descent)
   help = type_into(edit state, "h")
