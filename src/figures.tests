@@ -1,5 +1,6 @@
 // Hiding the figures round the mist, as it's seen on a terminal of 80 by 24.
-import ./app
+import random
+import ./app { App, Key }
 import ./mists
 import ./route { Route }
 import ./screens { Screen }
@@ -85,5 +86,135 @@ test "on the way down the crags still show, and the crag's page has its figures"
 test "the next mountain starts with its figures showing" {
   expect has_labels(after("fgyn"), ["N -11", "S +6"]) and is_bare(after("fgynfD"))
   route = each(Route.all)
-  expect app.replay(1, "fgyn", route) == app.App(2, route)
+  expect app.replay(1, "fgyn", route) == App(2, route)
+}
+
+// The rest of these tests are of the rules that must always hold.
+
+// The screen with the labels round the mist rubbed out. They're all that's on the mist's own grey.
+fn without_labels(take screen: Screen) -> Screen {
+  grey = screen.mist().at(0, 0).style.background
+  for edit cells in screen.rows[1..10] {
+    for edit cell in cells[51..] {
+      if cell.style.background == grey { cell = screens.Cell {} }
+    }
+  }
+
+  screen
+}
+
+test "whatever keys she presses, f changes nothing about a walk but the labels" (
+  route: Route,
+  presses: [(Key, Bool); 10],
+) {
+  set_time_limit(120s)
+  var hers = App(3, route), plain = App(3, route), is_hidden = false
+  for (key, is_then_f) in presses {
+    for pressed in if is_then_f { [key, :figures] } else { [key, :up] } {
+      if hers.walk.is_over { break }
+      if pressed is :figures and hers.mode is not :confirming(_) { is_hidden = not is_hidden }
+      hers.press(pressed)
+
+      // Until the review, n is a key that does nothing but answer no.
+      plain.press(if pressed is :figures { :next_mountain } else { pressed })
+    }
+
+    if hers.walk.is_over { break }
+    (seen, usual) = (screens.of(hers), screens.of(plain))
+    expect if is_hidden {
+      is_bare(seen) and without_labels(seen) == without_labels(usual)
+    } else {
+      seen == usual
+    }
+  }
+
+  var one = copy hers.walk, other = copy plain.walk
+  one.give_up()
+  other.give_up()
+  expect one.true_track() == other.true_track()
+}
+
+// The words on the page that these keys end on.
+fn verdict(keys: Str, seed: u64 = 1) -> Text { after(keys, seed).below_mist().words() }
+
+// This moves the pencil to the far side of mountain 1, where the ground falls the other way.
+const far_side = "D".repeat(15)
+const wrong_mark = "m{far_side}m"
+
+test "a mark's figures are cited only if she had seen them there before she made it" {
+  (keys, were_seen) = each(
+    ("fDww{wrong_mark}", false),
+    ("fDww{wrong_mark}f", false),
+    ("fDwffw{wrong_mark}", false),
+    ("fDwwgf{wrong_mark}", false),
+    ("Dwwf{wrong_mark}", true),
+    ("fDwwff{wrong_mark}", true),
+    ("fDwwmfx{wrong_mark}", true),
+    ("fDwwm{far_side}fm", true),
+  )
+
+  // This turns to the last clue, which is the pair of figures if there is one.
+  page = verdict("{keys}gydw")
+  expect page.contains(" m to the ") == were_seen
+  expect page.contains(if were_seen { "Clue 4 of 4" } else { "Clue 3 of 3" })
+}
+
+test "figures that she shows after one mark count against the next at that step" {
+  keys = "fDww{wrong_mark}fmmgy"
+  expect not verdict("{keys}dw").contains(" m to the ")
+  expect verdict("{keys}ddw").contains(" m to the ")
+}
+
+test "higher ground is held against a call of the top only if she had seen its figure" {
+  expect verdict("fDwwfftya").ends_with("Nothing rises from a summit.")
+  expect not verdict("fDwwtya").contains("Nothing rises")
+}
+
+test "a false top that only hidden figures gave away has no clear clue" {
+  // With the figures showing, the one clue against this is from step 23, where `before` ends.
+  (before, rest) = ("Dawwwwwwwmmawwwwwwwmmdwwwwwwwmmww", "wwwwmmDaaw")
+  expect verdict("f{before}{rest}tya", 3).starts_with("Mark 5: no clear clue You were 492 m W")
+  expect not after("f{before}{rest}ty", 3).side().words().contains("should have warned you")
+  expect verdict("f{before}ff{rest}tya", 3) == verdict("{before}{rest}tya", 3)
+  expect verdict("{before}{rest}tya", 3).contains("Clue 1 of 1, at step 23 ")
+}
+
+// Three legs, each with a mark that's made at random, and f pressed now and then.
+fn wandering(seed: u64) -> Text {
+  var rng = random.new(seed), letters = ""
+  for _ in 0..3 {
+    for choices in ["DAs", "w", "w", "ad", "w", "w", "m", "WSAD", "WSAD", "WSAD", "m"] {
+      if rng.chance(0.3) { letters.add("f") }
+      letters.push_char(rng.choice(choices.char_list()) else panic("there's always a choice"))
+    }
+  }
+
+  letters
+}
+
+test "each figure that the review cites was on the screen at that step, before the mark" {
+  set_time_limit(120s)
+  var cited = 0, unseen = 0
+  for seed in 1..=12 {
+    // For each mark, this has the steps whose figures had been on the screen by then.
+    var state = App(u64(seed)), seen = Set.of([0]), seen_by_mark = List<Set<Int>>()
+    for letter in "{wandering(u64(seed))}ty".chars {
+      state.press(app.key_for(letter) else panic("{letter} isn't a key"))
+      if state.walk.notebook.marks.size > seen_by_mark.size { seen_by_mark.push(seen) }
+      if state.walk.is_over { break }
+      if not is_bare(screens.of(state)) { seen.add(state.walk.notebook.steps()) }
+    }
+
+    :reviewing(browser) = state.mode else panic("she called it the top")
+    for at, judged in browser.review.verdicts {
+      if not seen_by_mark[at].has(judged.mark.step) { unseen += 1 }
+      for clue in judged.clues {
+        if clue.sign is not :rim(_, _, _) { continue }
+        expect seen_by_mark[at].has(clue.step)
+        cited += 1
+      }
+    }
+  }
+
+  expect cited >= 10 and unseen >= 5  // Otherwise this would test very little.
 }
