@@ -20,6 +20,7 @@ It opens with a page of help. When you quit, it prints the seed and the keys tha
 | ← →, or a d | turn 10° | move the pencil 20 m | change mark |
 | the same with Shift | turn 90° | move it 100 m | |
 | m, Enter or Space | pick up the pencil | mark this place | |
+| f | hide or show the figures round the mist | the same | |
 | Esc or x | | put the pencil down | |
 | t, then y | say that this is the top (not on a descent) | | |
 | g, then y | give up | | |
@@ -28,6 +29,8 @@ It opens with a page of help. When you quit, it prints the seed and the keys tha
 z zooms the map, h or ? shows the help, and q quits.
 
 The review cites only what you were shown, which means what's on the screen for a step, at or before your mark. Keys that are replayed or typed ahead count, though their screens may never be painted. So after those it can cite a mist that you didn't get to see.
+
+With the figures hidden, you can practise on the look of the slope alone. The review's mist always has them, but it holds a step's figures against a mark only if they were showing at that step, however briefly, before you made the mark.
 
 ### The way down
 With `--descent` you start on the summit, and look for a hut, H, where the S was. Ground of 23° or more is a crag: it's grey on the map, and a ^ in the mist. A step that ends on one leaves you cragfast, and any other step that ends within 60 m of the hut gets you down safely. Either opens the review. This walk ends on a crag, and ← then shows the mist that should have warned you:

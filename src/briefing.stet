@@ -23,7 +23,8 @@ const ascent_text = """
     ←→ or a d    turn 10°                           at least every eight steps
     with Shift   turn 90°              t            say that this is the top
     ↓ or s       turn round            g            give up, and see the review
-    z            zoom the map          h or ?       show this page
+    z            zoom the map          f            hide or show the figures
+    h or ?       show this page
   The pencil also measures bearings: press m, move it, and then press Esc.
 
   #Press any key to go on, or q to quit.
@@ -49,8 +50,8 @@ const descent_text = """
     ↑ or w       step 30 m             m or Enter   mark where you think you are,
     ←→ or a d    turn 10°                           at least every eight steps
     with Shift   turn 90°              g            give up, and see the review
-    ↓ or s       turn round            h or ?       show this page
-    z            zoom the map
+    ↓ or s       turn round            f            hide or show the figures
+    z            zoom the map          h or ?       show this page
   The pencil also measures bearings: press m, move it, and then press Esc.
 
   #Press any key to go on, or q to quit.

@@ -2,6 +2,7 @@
 import random
 import ./ground
 import ./mists
+import ./route
 import ./screens
 
 const up = "\x1b[A"
@@ -198,6 +199,14 @@ test "the key that closes the help does nothing else" {
   expect screen_after(each("h", "?")).contains("Press any key to go on")
   expect screen_after("Dhww") == screen_after("Dw")
   expect screen_after("").contains("h help  q quit")
+}
+
+test "both pages of help list f and still end on the screen, and the line of keys has no f" {
+  var state = App(1, each(route.Route.all))
+  expect not type_into(edit state, "").lines()[23].words().has("f")
+  help = type_into(edit state, "h")
+  expect help.words().list().join(" ").contains(" f hide or show the figures ")
+  expect help.lines()[23] == "Press any key to go on, or q to quit."
 }
 
 test "the figures stay hidden through the help, and an f that closes it does nothing else" {
