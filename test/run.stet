@@ -70,6 +70,9 @@ fn main() {
   // This is about as long as one argument can be.
   _ = play("D" + "wwwwwwwwmms".repeat(11_900), [("", "From mark"), ("ty", "NOT THE TOP YET")])
 
+  // So is this one, with the figures hidden for every step and shown at the end of each leg.
+  _ = play("D" + "fwwwwwwwwfmms".repeat(10_000), [("", "From mark"), ("ty", "NOT THE TOP YET")])
+
   // So is this descent, which goes down a ridge and then paces to and fro for 90,000 steps.
   long_descent = "ddd" + "wwwwwwwwmm".repeat(6) + "swwwwwwwwmm".repeat(11_890)
   _ = play(long_descent, [("", "the hut is"), ("gy", "WALK ENDED")], true)
