@@ -5,7 +5,7 @@ import ./geometry { Place, map_height, map_width }
 import ./mountain
 import ./review { Review, Verdict, Warning, is_review_of }
 import ./route { Route }
-import ./walk { Walk }
+import ./walk { Walk, is_same_but_for_figures }
 
 // Each key has a letter. The arrows, Enter and Esc are other names for some of them.
 pub table Key   | letter: Char {
@@ -80,6 +80,19 @@ pub fn replay(seed: u64, letters: Letters, route: Route = :ascent) -> App uses n
 }
 
 pub fn App.press(edit self, key: Key) uses nothing {
+  // The harm that must never happen: an f that moves her, turns her or moves the pencil.
+  claim if key is :figures {
+    is_same_but_for_figures(old @walk, @walk)
+      and @heading == old @heading
+      and if old @mode is :marking(pencil) { @mode is :marking(now) and now == pencil }
+  }
+
+  // Until the review, only f hides or shows the figures, and not when it answers no.
+  claim if old @mode is not :reviewing(_) {
+    (@walk.are_figures_hidden != old @walk.are_figures_hidden)
+      == (key is :figures and old @mode is not :confirming(_))
+  }
+
   @letters.push_char(key.letter)
   if key is :top and @walk.route is :descent { return }
 

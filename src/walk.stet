@@ -161,6 +161,8 @@ pub proof fn summit_keeps_its_name(walk: Walk, step: Size) {
 pub type StepResult = taken | mark_due | fence | walk_over
 
 pub fn Walk.new(seed: u64, take mountain: Mountain, route: Route = :ascent) -> Walk {
+  claim not result.are_figures_hidden
+
   start = route.start(mountain)
   sighting = Frozen.of(look(mountain.terrain, start.nearest_node()))
   entry = Entry { heading: none, reckoned: Reckoning {}, sighting, were_figures_shown: true }
@@ -286,7 +288,20 @@ fn drift(seed: u64, step: Size, heading: Bearing, slope: Slope) -> (Drift, Drift
   (rounded(east).clamp(-max_drift, max_drift), rounded(north).clamp(-max_drift, max_drift))
 }
 
+// It's the same walk, and she has gone no further and made no more marks.
+pub spec fn is_same_but_for_figures(before: Walk, after: Walk) -> Bool {
+  after.seed == before.seed
+    and after.route == before.route
+    and identical(after.mountain, before.mountain)
+    and after.is_over == before.is_over
+    and after.track == before.track
+    and after.notebook.marks == before.notebook.marks
+}
+
 pub fn Walk.toggle_figures(edit self) {
+  claim is_same_but_for_figures(old self, self)
+  claim if not @is_over { @are_figures_hidden != old @are_figures_hidden }
+
   if @is_over { return }
   @are_figures_hidden = not @are_figures_hidden
   if not @are_figures_hidden {
