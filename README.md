@@ -48,7 +48,9 @@ The proofs are about heights, the notebook and the review's verdicts. They hold 
 
 **The walk**
 - You set out from the S, or on a descent from the summit, and drift from the notebook's reckoning by at most 6 m a step east or west, and 6 m north or south. That the reckoning follows your heading is only tested.
-- You never go more than eight steps without a mark. A mark is for the step that you've reached, and is kept where you put it, or on the summit if you called it the top. No entry or mark is changed afterwards.
+- You never go more than eight steps without a mark. A mark is for the step that you've reached, and is kept where you put it, or on the summit if you called it the top. No entry or mark is changed afterwards, except to record that you've shown a step's figures.
+- A walk starts with the figures showing. Until the review, only f hides or shows them, and it does so unless you're being asked yes or no. It never moves you, turns you, moves the pencil or makes a mark. That it doesn't change where your later steps end is only tested.
+- A step's figures count as shown just when they weren't hidden at some time while you stood there, and for a mark at that step, just when that was before you made it. That they're drawn just when they aren't hidden is only tested.
 - The walk gives out its true track, and the review is open, just when the walk is over. The review has that very track, and is of that walk, which can't change any more.
 
 **The way down**
@@ -57,10 +59,10 @@ The proofs are about heights, the notebook and the review's verdicts. They hold 
 - That the crag was grey on the map is only tested.
 
 **The review**
-- Each clue against a mark is a slope from the eight latest notebook entries, or two figures or the fence from the mist where you made the mark. If you called it the top, the figures may be from any of your last 24 steps. Either no grid point within reach of where the mark puts that step could pass for it, or it's higher ground that you saw from what you called the top.
+- Each clue against a mark is a slope from the eight latest notebook entries, or two figures or the fence from the mist where you made the mark. If you called it the top, the figures may be from any of your last 24 steps. Figures are cited only if they count as shown. Either no grid point within reach of where the mark puts that step could pass for it, or it's higher ground that you saw from what you called the top.
 - The reach is 40 m, and 6 m for each step since. Ground passes for a slope that's within 4° and, unless either looks level, one point of the compass. It passes for two figures that are each within 4 m.
-- Each of those eight slopes that rules the mark out is cited. If any opposite pair of those figures does, the last clue is such a pair, from the latest step that has one. Which of that step's pairs it is, and that there's only one, are only tested.
-- A mark has a clue if you were less than 50 m from a side of the fence and put it 100 m or more from that side, or if you wrongly called it the top with a figure above zero. Nothing says that every wrong mark has one.
+- Each of those eight slopes that rules the mark out is cited. If any opposite pair of those shown figures does, the last clue is such a pair, from the latest step that has one. Which of that step's pairs it is, and that there's only one, are only tested.
+- A mark has a clue if you were less than 50 m from a side of the fence and put it 100 m or more from that side, or if you wrongly called it the top where you'd been shown a figure above zero. Nothing says that every wrong mark has one.
 - A mark within 40 m of the truth has no clue against it, and a mark's verdict is "contradicted" just when it has a clue. With no clue, it's "right" just when it's 40 m out or less, to the nearest metre.
 - On the way up, the summary's words for where you stopped are "on a false top" just for a top that's more than 60 m from the summit, to the nearest metre. That the summary asks about your last step is only tested.
 
@@ -77,6 +79,7 @@ Besides the jobs named above:
   - The map: that contours, their labels and the tops' heights are true, and so is the scale.
   - The crags: that a cell is grey just when some place in it is a crag, at any size and zoom, against a model that tries every place. With 24-bit colour, 256 colours or 16, nothing else is grey, and what's drawn on the grey shows.
   - The mist: that its arrows, crags, shades, figures and fence agree with the map where you really are, and that the notebook prints each step's slope and name.
+  - Hidden figures: that none is on the screen until the review, that nothing else on it changes, and that the review's mist has them.
   - The compass, on every heading.
   - The review: where each track and symbol is, and its colour, that no track hides a top's •, that no track or mark's number hides the H, and that its words name just the symbols that show.
   - That the tracks' colours mean the same with 24-bit colour, 256 colours or 16.
