@@ -38,38 +38,54 @@ With `--descent` you start on the summit, and look for a hut, H, where the S was
     tmp/main --descent --seed 11 --keys DawwwwwwwwmDDddwwmwwwwwwwwmDDddWWmww
 
 ## What's proved
-The proofs are about heights, the notebook and the review's verdicts. They hold on the way up and on the way down. They stop where those are turned into what's on the screen, and they don't rule out a crash.
+The proofs are about heights, the notebook and the review's verdicts. They hold on the way up and on the way down, and they don't rule out a crash. They don't cover what's drawn, so that the screen shows these things rightly is only tested. So is what each key does, apart from f.
+
+Heights are kept at grid points, 20 m apart, and you see the ground from the one nearest to where you really are. Heights in the mist, and the distances that judge you, are rounded to the nearest metre.
 
 **The ground**
-- The height that the map samples at a grid point is the one that the mist uses. Between grid points it's no higher or lower than the four around it, and that it slopes evenly there is only tested. Nowhere on the map is above the summit.
-- Each notebook entry keeps the whole view from the grid point nearest to where you really were: the slope, the eight figures, and every grid point less than 64 m from it. It holds no other ground, and its heights are the map's, to the nearest metre. Working out a slope's angle and direction is only tested.
-- So no step of a walk is named "top" if one of those grid points is more than 3 m up, to the nearest metre.
-- A step whose nearest grid point is the summit is named "top" just when six or more of its figures are below zero. That needs the summit to be at least 60 m inside the fence, which is checked as each mountain is made.
+- The map and the mist use the same height at each grid point. Between grid points, the map is no higher or lower than the four around it. That it slopes evenly there is only tested.
+- Nowhere on the map is above the summit.
+- The notebook keeps each step's whole view, and no other ground: the slope, the eight figures, and every grid point less than 64 m from yours. Its heights are the map's. Working out a slope's angle and direction is only tested.
+- No step is named "top" if a grid point in its view is more than 3 m up.
+- On the summit's own grid point, a step is named "top" just when six or more of its figures are below zero.
 
 **The walk**
-- You set out from the S, or on a descent from the summit, and drift from the notebook's reckoning by at most 6 m a step east or west, and 6 m north or south. That the reckoning follows your heading is only tested.
-- You never go more than eight steps without a mark. A mark is for the step that you've reached, and is kept where you put it, or on the summit if you called it the top. No entry or mark is changed afterwards, except to record that you've shown a step's figures.
-- A walk starts with the figures showing. Until the review, only f hides or shows them, and it does so unless you're being asked yes or no. It never moves you, turns you, moves the pencil or makes a mark. That it doesn't change where your later steps end is only tested.
-- A step's figures count as shown just when they weren't hidden at some time while you stood there, and for a mark at that step, just when that was before you made it. That they're drawn just when they aren't hidden is only tested.
-- The walk gives out its true track, and the review is open, just when the walk is over. The review has that very track, and is of that walk, which can't change any more.
+- You set out from the S, or on a descent from the summit.
+- A step drifts at most 6 m east or west of the notebook's reckoning, and 6 m north or south. That the notebook has the heading that you steered, and reckons by it, is only tested.
+- You never go more than eight steps without a mark. That only a due mark or the fence refuses a step is only tested.
+- A mark is for the step that you've reached, and a call of the top is a mark on the summit. That any other mark goes where the pencil was is only tested.
+- No entry or mark is changed afterwards, except to record that you've shown a step's figures.
+- A walk starts with the figures showing. While you're walking or holding the pencil, f hides or shows them, and no other key does before the review.
+- f never moves you, turns you, moves the pencil or makes a mark. That it doesn't change where your later steps end is only tested.
+- A step's figures count as shown just when they were showing at some time while you stood there. For a mark at that step, that has to be before you made it.
+- Your true track is given out, and the review is open, just when the walk is over. The review has that very track, and the walk can't change any more.
 
 **The way down**
-- A step leaves you cragfast just when it's on a descent and the notebook gives its slope as 23° or more. It gets you down safely just when it's any other step of a descent that ends 60 m or less from the hut, to the nearest metre. Either ends the walk with no new mark, and no other step ends it.
-- The review has a crag to show just when you're cragfast. It names the step before your last, your last heading, and the grid point that stopped you. That step's view had that grid point, inside the fence and at 23° or more, and the mist's symbol for such ground is ^, except under the @. Only the summit could be a crag under the @. That your first step leaves the summit's grid point, and that the right ^ is drawn and lit, are only tested.
-- That the crag was grey on the map is only tested.
+- A step leaves you cragfast just when the notebook gives its slope as 23° or more. Any other step gets you down safely just when it ends 60 m or less from the hut.
+- Either ends the walk, with no new mark. No other step ends a walk, and none does on the way up.
+- The review has a crag to show just when you're cragfast. It names the step before your last, the notebook's last heading, and the grid point that stopped you.
+- That grid point was a ^ in your mist one step before, unless it's the summit's own, which is under the @. That your first step always leaves the summit's grid point is only tested, and so is that the crag was grey on the map.
 
 **The review**
-- Each clue against a mark is a slope from the eight latest notebook entries, or two figures or the fence from the mist where you made the mark. If you called it the top, the figures may be from any of your last 24 steps. Figures are cited only if they count as shown. Either no grid point within reach of where the mark puts that step could pass for it, or it's higher ground that you saw from what you called the top.
-- The reach is 40 m, and 6 m for each step since. Ground passes for a slope that's within 4° and, unless either looks level, one point of the compass. It passes for two figures that are each within 4 m.
-- Each of those eight slopes that rules the mark out is cited. If any opposite pair of those shown figures does, the last clue is such a pair, from the latest step that has one. Which of that step's pairs it is, and that there's only one, are only tested.
-- A mark has a clue if you were less than 50 m from a side of the fence and put it 100 m or more from that side, or if you wrongly called it the top where you'd been shown a figure above zero. Nothing says that every wrong mark has one.
-- A mark within 40 m of the truth has no clue against it, and a mark's verdict is "contradicted" just when it has a clue. With no clue, it's "right" just when it's 40 m out or less, to the nearest metre.
-- On the way up, the summary's words for where you stopped are "on a false top" just for a top that's more than 60 m from the summit, to the nearest metre. That the summary asks about your last step is only tested.
+
+A sight *rules a mark out* if no grid point near where the mark puts that step could pass for it:
+- "Near" is a square, and not a circle. It reaches 40 m east, west, north and south, plus 6 m for each step since, and its sides move to the nearest grid points. So ground in a corner, 57 m away or more, can excuse a mark.
+- Ground passes for a slope if it's within 4° of it, and falls the same way to within one point of the compass. The way doesn't matter if either looks level.
+- It passes for two opposite figures if each is within 4 m, and for the fence if that side of it is in sight.
+
+These are proved:
+- Every clue is something that you saw: a slope from the eight latest notebook entries, or the fence or two shown figures from where you made the mark. If you called it the top, the figures may be from any of your last 24 steps.
+- Every clue rules the mark out, or else is higher ground that you saw from what you called the top.
+- Each of those eight slopes that rules the mark out is cited.
+- If a pair of those shown figures rules it out, the last clue is such a pair, from the latest step that has one. Which of that step's pairs it is, and that there's only one, are only tested.
+- A mark has a clue if you were less than 50 m from a side of the fence, and put it 100 m or more from that side. So has a wrong call of the top, if you'd been shown a figure above zero there. Other wrong marks may have no clue.
+- A mark is "contradicted" just when it has a clue. It's "right" just when it's 40 m out or less, and then it has none.
+- On the way up, the summary says "on a false top" just for a top that's more than 60 m from the summit. That it's your last step that the summary describes is only tested.
 
 The compiler also checks that the code which turns a seed and keys into a walk uses no clock, terminal or outside source of chance.
 
 ## What's checked as it runs
-A mountain is passed over unless it has a false top, and its summit is at least 60 m inside the fence. That a seed always finds one is only tested.
+A mountain is passed over unless it has a false top, and its summit is at least 60 m inside the fence. The proof that the summit is named "top" relies on that distance. That a seed always finds such a mountain is only tested.
 
 Each step is checked to aim no more than 30 m east or west, and 30 m north or south. The proof that a crag was in your mist relies on that.
 
