@@ -218,3 +218,48 @@ test "each figure that the review cites was on the screen at that step, before t
 
   expect cited >= 10 and unseen >= 5  // Otherwise this would test very little.
 }
+
+// This climb of mountain 1 ends on the spur under the summit, 57 m from it.
+const under_summit = "Daa" + "wwwwwwwwmm".repeat(5) + "ww"
+
+test "a wrong call of the top is contradicted by the notebook's line, with the figures hidden" {
+  summary = after("f{under_summit}ty").side().words()
+  expect summary.contains("6 of 6 marks contradicted.")
+  expect summary.contains("Press ← to see what should have warned you at the end.")
+  expect verdict("f{under_summit}tya")
+    == "Mark 6: contradicted You were 57 m W of it. Clue 1 of 1, at step 42 "
+      + "You were on a spur, and saw the ground fall W at 18°. Your notebook didn't call it a top."
+}
+
+test "a figure above zero that she was shown stands in place of the notebook's line" {
+  page = verdict("{under_summit}tya")
+  expect page.contains("Clue 1 of 2, at step 42 ")
+    and page.ends_with("Nothing rises from a summit.")
+  expect verdict("{under_summit}tyas").ends_with(" m fits.")
+}
+
+test "the notebook's line counts against a call that's 41 m out, but not one that's 37 m out" {
+  right = "f{under_summit}ddddddw"
+  expect after(right).below_mist().line(4).trim().ends_with("spur")
+  expect verdict("{right}tya").starts_with("Mark 6: right You were 37 m ")
+
+  page = verdict("f{under_summit}dddddddwtya")
+  expect page.starts_with("Mark 6: contradicted You were 41 m ")
+  expect page.ends_with(
+    "Clue 1 of 1, at step 43 "
+      + "You were on a spur, and saw the ground fall SW at 17°. Your notebook didn't call it a top."
+  )
+}
+
+test "the notebook's line is the first clue if the figures were showing, and none was above zero" {
+  keys = "mmAwwwwwwwmmwwwwwwwmmwwwwwwwmmwwwwwtya"
+  expect verdict(keys, 26).ends_with(
+    "Clue 1 of 2, at step 26 You were on an open hillside, and saw the ground fall NE at 9°. "
+      + "Your notebook didn't call it a top."
+  )
+  expect verdict("{keys}s", 26).ends_with(
+    "Clue 2 of 2, at step 26 "
+      + "You were on an open hillside, and saw the ground stay level to the W and fall 6 m to the E. "
+      + "At the X it would fall 15 m and fall 13 m. Nowhere within 40 m fits."
+  )
+}
