@@ -113,6 +113,14 @@ spec fn is_honest(terrain: Terrain, entries: [Entry], verdict: Verdict) -> Bool 
     and if ignores_fence(verdict.mark.place, verdict.was_at) or ignores_rise(entries, verdict) {
       not verdict.clues.is_empty()
     }
+    and if ignores_name(entries, verdict) { not verdict.clues.is_empty() }
+}
+
+// She wrongly called it the top, where her notebook had another name for the ground.
+spec fn ignores_name(entries: [Entry], verdict: Verdict) -> Bool {
+  verdict.mark.is_top
+    and not is_close(verdict.mark.place, verdict.was_at)
+    and entries[verdict.mark.step].sighting.shape() is not :top
 }
 
 // She wrongly called it the top, where she had been shown a figure above zero.
