@@ -21,6 +21,7 @@ Each holds on the way down too, wherever it applies.
 13. While the figures are hidden, none of them is on the screen until the review opens.
 14. f never moves me, turns me, moves the pencil or changes where my later steps end.
 15. Apart from the help, a walk on which I never press f is just as it would be with no such key.
+16. If I wrongly call a place the top, and my notebook didn't name it "top", the call is contradicted.
 
 ## Other rules
 - The map is 2,000 m by 1,600 m, with a fence round it. A step into the fence is refused. The summit is at least 60 m inside it.
@@ -32,11 +33,11 @@ Each holds on the way down too, wherever it applies.
 - A hidden figure leaves just its compass point, where its label starts, and the one nearest her heading is still lit. The rest of the mist and the notebook don't change, so hidden figures still count towards the name "top".
 - A place is a "top" if no figure at the edge of the mist is above her, at least six of the eight are below, and no ground in the mist is more than 3 m up, to the nearest metre. Ground past the fence counts, since the mist shows it. The review uses the notebook's names.
 - A mark, or a call of the top, is right just when its printed distance is 40 m or less.
-- A clue needs a plain difference: more than 4°, more than one point of the eight-point compass, or more than 4 m at the edge of the mist. It has to hold everywhere within 40 m of where the mark puts that step, plus 6 m for each step since.
+- A clue against the map needs a plain difference: more than 4°, more than one point of the eight-point compass, or more than 4 m at the edge of the mist. It has to hold everywhere within 40 m of where the mark puts that step, plus 6 m for each step since.
 - Slopes go no further back than the notebook's eight steps. A pair of figures comes from the mark's own step, or for a call of the top, from that step or the 23 before it, whatever marks lie between.
 - A step's figures can be a clue only if they were showing at some time while she stood there, however briefly, and before she made the mark. Showing them after a mark doesn't count against that mark, nor does showing them at another step. Slopes and the fence are clues either way.
 - Only one pair is cited against the map, as the last clue. It's from the latest step that has one that she was shown, and leads with the figure that differs most from the map where the mark puts that step. If that's beyond the fence, any pair that rules the mark out will do.
-- Against wrongly calling a place the top, any of the eight figures where she calls it is a clue if she was shown it and it's above zero, however small. Higher ground inside the mist isn't one.
+- Against wrongly calling a place the top, any of the eight figures where she calls it is a clue if she was shown it and it's above zero, however small. Otherwise the notebook's line for that step is one, unless it says "top". Either is the first clue, and the others follow. Higher ground inside the mist counts only through that name.
 - A fence that's in the mist where she makes a mark is a clue, if the mark is 100 m or more from that side. Seeing no fence isn't one.
 - A wrong mark with no such clue is reported as "no clear clue".
 - The pencil starts on her last mark, and the zoomed map follows the pencil or that mark.

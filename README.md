@@ -75,7 +75,8 @@ A sight *rules a mark out* if no grid point near where the mark puts that step c
 
 These are proved:
 - Every clue is something that you saw: a slope from the eight latest notebook entries, or the fence or two shown figures from where you made the mark. If you called it the top, the figures may be from any of your last 24 steps.
-- Every clue rules the mark out, or else is higher ground that you saw from what you called the top.
+- Every clue rules the mark out, or else is from what you wrongly called the top: higher ground that you saw there, or the notebook's line, if that didn't say "top" and you'd been shown no figure above zero.
+- A wrong call of the top, on a step that the notebook didn't name "top", has one of those two as its first clue.
 - Each of those eight slopes that rules the mark out is cited.
 - If a pair of those shown figures rules it out, the last clue is such a pair, from the latest step that has one. Which of that step's pairs it is, and that there's only one, are only tested.
 - A mark has a clue if you were less than 50 m from a side of the fence, and put it 100 m or more from that side. So has a wrong call of the top, if you'd been shown a figure above zero there. Other wrong marks may have no clue.

@@ -27,6 +27,8 @@ pub type Objection =
   | not_on_map(place: Spot, reach: Int)
   // She said that she was on the summit, with higher ground in sight.
   | above_the_top
+  // She said that she was on the summit, where her notebook had another name for the ground.
+  | not_named_top
 
 pub data Clue { step: Size, sign: Sign, objection: Objection }
 
@@ -335,4 +337,13 @@ pub fn higher_ground(entries: [Entry], mark: Mark) -> Clue? {
   highest = try Point.all.max_by(point => seen.rise_to(point))
   if not mark.is_top or seen.rise_to(highest) <= 0 { return none }
   Clue { step: mark.step, sign: rim_sign(seen, highest), objection: :above_the_top }
+}
+
+// Returns the notebook's line for her step, if she called this the top and the notebook didn't.
+pub fn other_landform(entries: [Entry], mark: Mark) -> Clue? {
+  require mark.step < entries.size
+
+  sighting = entries[mark.step].sighting
+  if not mark.is_top or sighting.shape() is :top { return none }
+  Clue { step: mark.step, sign: :slope(sighting.reading.slope), objection: :not_named_top }
 }

@@ -103,6 +103,10 @@ spec fn is_honest(terrain: Terrain, entries: [Entry], verdict: Verdict) -> Bool 
         and clue.step == verdict.mark.step
         and clue.sign is :rim(_, rise, _)
         and rise > 0
+      :not_named_top => ignores_name(entries, verdict)
+        and not ignores_rise(entries, verdict)
+        and clue.step == verdict.mark.step
+        and clue.sign is :slope(_)
     }
   }
     // The harm that must never happen: being told off for a guess that was right.
@@ -113,7 +117,9 @@ spec fn is_honest(terrain: Terrain, entries: [Entry], verdict: Verdict) -> Bool 
     and if ignores_fence(verdict.mark.place, verdict.was_at) or ignores_rise(entries, verdict) {
       not verdict.clues.is_empty()
     }
-    and if ignores_name(entries, verdict) { not verdict.clues.is_empty() }
+    and if ignores_name(entries, verdict) {
+      verdict.clues.first() is some(first) and first.objection is :above_the_top | :not_named_top
+    }
 }
 
 // She wrongly called it the top, where her notebook had another name for the ground.
@@ -161,8 +167,9 @@ fn judge(terrain: Terrain, entries: [Entry], track: [Place], mark: Mark) -> Verd
   }
 
   // A few paces short of the summit there's still higher ground, but that counts as reaching it.
-  if not is_close(mark.place, was_at) and clues.higher_ground(entries, mark) is some(clue) {
-    found.insert(0, clue)
+  if not is_close(mark.place, was_at) {
+    underfoot = clues.higher_ground(entries, mark) else clues.other_landform(entries, mark)
+    if underfoot is some(clue) { found.insert(0, clue) }
   }
 
   Verdict { mark, was_at, clues: found }

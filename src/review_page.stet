@@ -273,7 +273,11 @@ fn explain(map: Chart, walk: Walk, clue: Clue, is_at_mark: Bool) -> Text {
   }
 
   witness = "You were {shape.phrase}, and saw {seen}."
-  :not_on_map(spot, reach) = clue.objection else return "{witness} Nothing rises from a summit."
+  (spot, reach) = match clue.objection {
+    :above_the_top => return "{witness} Nothing rises from a summit."
+    :not_named_top => return "{witness} Your notebook didn't call it a top."
+    :not_on_map(implied, metres) => (implied, metres)
+  }
 
   place = spot.on_map()
     else return "{witness} Your mark puts that step beyond the fence. Nowhere within {reach} m fits."

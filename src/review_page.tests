@@ -424,6 +424,18 @@ test "the words of a clue from earlier figures fit at 80 by 24, however long the
   }
 }
 
+test "the notebook's line is worded as other clues are on level ground too" {
+  var walk = Walk(1, hills.mountain_of(hills.plane(1, 1)))
+  walk.toggle_figures()
+  _ = walk.step(0)
+  walk.claim_top()
+  verdict = (review.of(walk) else panic("the walk is over")).verdicts[0]
+  expect verdict_words(Chart(walk.mountain, 50, 21), walk, verdict).ends_with(
+    "Clue 1 of 1, at step 1 You were on flat ground, and saw the ground lie nearly level. "
+      + "Your notebook didn't call it a top."
+  )
+}
+
 // The words beside the map at 80 by 24, if this were the walk's only verdict.
 fn verdict_words(map: Chart, walk: Walk, verdict: Verdict) -> Text {
   review = Review { track: copy track_of(walk), verdicts: [verdict] }

@@ -263,7 +263,7 @@ fn ending(seed: u64, keys: Str) -> Text { side_after(seed, keys).cut('.').0 }
 test "a walk that ends 41 to 60 m from the summit stopped just short" {
   expect ending(910, near_910 + "wty")
     == "NOT THE TOP YET You stopped just short, 51 m west of the summit and 7 m below it"
-  expect side_after(910, near_910 + "wty").ends_with(" 5 51 m no clear clue")
+  expect side_after(910, near_910 + "wty").ends_with(" 5 51 m contradicted")
   expect ending(910, near_910 + "wgy")
     == "WALK ENDED You stopped just short, 51 m west of the summit and 7 m below it"
   expect ending(910, near_910 + "Adddwty")
@@ -343,8 +343,10 @@ test "earlier figures are the last clue, after the slopes" {
   )
 }
 
-test "a call of the top that's nearly right has no clue, and one that's 40 m out is right" {
-  expect verdict_after(910, near_910 + "wtya").starts_with("Mark 5: no clear clue You were 51 m ")
+test "a call of the top that's nearly right has only the notebook against it, and at 40 m is right" {
+  expect verdict_after(910, near_910 + "wtya")
+    == "Mark 5: contradicted You were 51 m W of it. Clue 1 of 1, at step 34 "
+      + "You were on a spur, and saw the ground fall W at 14°. Your notebook didn't call it a top."
   expect verdict_after(910, near_910 + "aaawtya").starts_with("Mark 5: right You were 40 m ")
 }
 
@@ -426,7 +428,8 @@ test "only a mark with a clue is counted as contradicted, and only a right one i
 
 test "the summary says that something should have warned her only if it has a clue to show" {
   expect side_after(1, false_top_1 + "ty").contains("should have warned you")
-  expect not side_after(910, near_910 + "wty").contains("should have warned you")
+  expect side_after(910, near_910 + "wty").contains("should have warned you")
+  expect not side_after(200, false_top_200 + "wty").contains("should have warned you")
 }
 
 test "a summary with no room for every mark ends with the last" {
