@@ -263,3 +263,28 @@ test "the notebook's line is the first clue if the figures were showing, and non
       + "At the X it would fall 15 m and fall 13 m. Nowhere within 40 m fits."
   )
 }
+
+fn hidden_at(step: Int) -> Text {
+  "Nothing that you were shown clearly rules the mark out. "
+    + "The figures at step {step} do, but you had hidden them."
+}
+
+const count_paces = "count your paces and allow for drift."
+
+test "she's told of hidden figures that gave a false top away, under their own step's mist" {
+  keys = "fDawwwwwwwmmawwwwwwwmmdwwwwwwwmmwwwwwwmmDaawty"
+  page = after("{keys}a", 3)
+  expect page.below_mist().words()
+    == "Mark 5: no clear clue You were 492 m W of it. {hidden_at(23)}"
+  expect has_labels(page, ["NE +6", "SW -3"]) and mists.highlighted(page.mist()) == ""
+  expect page.line(22).trim() == "X is your mark, and @ is where you were."
+  expect page.map().find_all("!").is_empty() and page.map().find_all("?").is_empty()
+  expect after(keys, 3).side().words().contains("4 of 5 marks contradicted.")
+}
+
+test "so she is of an ordinary mark, but only if the hidden figures rule it out" {
+  expect verdict("fwmDmgyd").starts_with("Mark 1: no clear clue ")
+  expect verdict("fwmDmgyd").ends_with(hidden_at(1))
+  expect verdict("fawwmsmgyd", 160).ends_with(count_paces)
+  expect after("fawwmsmgyd", 160) == after("awwmsmgyd", 160)
+}
