@@ -288,3 +288,50 @@ test "so she is of an ordinary mark, but only if the hidden figures rule it out"
   expect verdict("fawwmsmgyd", 160).ends_with(count_paces)
   expect after("fawwmsmgyd", 160) == after("awwmsmgyd", 160)
 }
+
+// Four short legs, with f pressed now and then. Each mark is near the last, so that slopes often
+// can't rule it out.
+fn dawdling(seed: u64) -> Text {
+  var rng = random.new(seed), letters = "f"
+  for _ in 0..4 {
+    for choices in ["DAs", "w", "m", "WSAD", "wsad", "m"] {
+      if rng.chance(0.15) { letters.add("f") }
+      letters.push_char(rng.choice(choices.char_list()) else panic("there's always a choice"))
+    }
+  }
+
+  letters
+}
+
+test "with no clear clue, she's told of just the figures that would have been cited without f" {
+  set_time_limit(120s)
+  route = each(Route.all)
+  var told = 0, untold = 0
+  for seed in 1..=20 {
+    keys = "{dawdling(u64(seed))}gy"
+    var hers = app.replay(u64(seed), keys, route)
+    var plain = app.replay(u64(seed), keys.replace("f", ""), route)
+    for _ in 0..hers.walk.notebook.marks.size {
+      hers.press(:right)
+      plain.press(:right)
+      (page, usual) = (screens.of(hers), screens.of(plain))
+      words = page.below_mist().words()
+      if not words.contains("no clear clue") {
+        expect not words.contains("hidden")
+        continue
+      }
+
+      :reviewing(browser) = plain.mode else panic("she gave up")
+      if browser.verdict()?.clues.last() is some(clue) {
+        expect words.ends_with(hidden_at(clue.step))
+        expect page.mist() == mists.without_highlight(usual.mist())
+        told += 1
+      } else {
+        expect page == usual and words.ends_with(count_paces)
+        untold += 1
+      }
+    }
+  }
+
+  expect told >= 5 and untold >= 5  // Otherwise this would test very little.
+}
