@@ -1,7 +1,7 @@
 # Notes
 
 ## Open questions
-- Should the review cite figures that she kept hidden? Rule 4 and SPEC.md say that it cites only what she was shown, so it doesn't, and rule 10 now speaks only of figures that she was shown. So a wrong mark, or a wrong call of the top, that only hidden figures rule out gets "no clear clue", under a mist that has those figures.
+None.
 
 ## Rules that must always hold
 Each holds on the way down too, wherever it applies.
@@ -22,6 +22,7 @@ Each holds on the way down too, wherever it applies.
 14. f never moves me, turns me, moves the pencil or changes where my later steps end.
 15. Apart from the help, a walk on which I never press f is just as it would be with no such key.
 16. If I wrongly call a place the top, and my notebook didn't name it "top", the call is contradicted.
+17. Hidden figures never make a mark "contradicted", and I'm told that they rule it out only if they do.
 
 ## Other rules
 - The map is 2,000 m by 1,600 m, with a fence round it. A step into the fence is refused. The summit is at least 60 m inside it.
@@ -39,7 +40,7 @@ Each holds on the way down too, wherever it applies.
 - Only one pair is cited against the map, as the last clue. It's from the latest step that has one that she was shown, and leads with the figure that differs most from the map where the mark puts that step. If that's beyond the fence, any pair that rules the mark out will do.
 - Against wrongly calling a place the top, any of the eight figures where she calls it is a clue if she was shown it and it's above zero, however small. Otherwise the notebook's line for that step is one, unless it says "top". Either is the first clue, and the others follow. Higher ground inside the mist counts only through that name.
 - A fence that's in the mist where she makes a mark is a clue, if the mark is 100 m or more from that side. Seeing no fence isn't one.
-- A wrong mark with no such clue is reported as "no clear clue".
+- A wrong mark with no such clue is reported as "no clear clue". If a pair of hidden figures would have been cited had they been showing, its page says so, names that step and shows that step's mist, with no figure lit. Its map has no ! or ?, and the summary doesn't say that anything should have warned her.
 - The pencil starts on her last mark, and the zoomed map follows the pencil or that mark.
 - She may mark early, or twice at one step, and each mark is judged. Saying that this is the top counts as a mark on the summit.
 - If an ascent ends more than 40 m from the summit and no more than 60 m, by the distance that's printed, the summary says that she stopped "just short" and names no landform. That goes for giving up too.

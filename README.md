@@ -30,7 +30,7 @@ z zooms the map, h or ? shows the help, and q quits.
 
 The review cites only what you were shown, which means what's on the screen for a step, at or before your mark. Keys that are replayed or typed ahead count, though their screens may never be painted. So after those it can cite a mist that you didn't get to see.
 
-With the figures hidden, you can practise on the look of the slope alone. The review's mist always has them, but it holds a step's figures against a mark only if they were showing at that step, however briefly, before you made the mark.
+With the figures hidden, you can practise on the look of the slope alone. The review's mist always has them, but it holds a step's figures against a mark only if they were showing at that step, however briefly, before you made the mark. If only hidden figures rule a mark out, it gets "no clear clue", and its page shows you the step that had them.
 
 ### The way down
 With `--descent` you start on the summit, and look for a hut, H, where the S was. Ground of 23° or more is a crag: it's grey on the map, and a ^ in the mist. A step that ends on one leaves you cragfast, and any other step that ends within 60 m of the hut gets you down safely. Either opens the review. This walk ends on a crag, and ← then shows the mist that should have warned you:
@@ -80,6 +80,7 @@ These are proved:
 - Each of those eight slopes that rules the mark out is cited.
 - If a pair of those shown figures rules it out, the last clue is such a pair, from the latest step that has one. Which of that step's pairs it is, and that there's only one, are only tested.
 - A mark has a clue if you were less than 50 m from a side of the fence, and put it 100 m or more from that side. So has a wrong call of the top, if you'd been shown a figure above zero there. Other wrong marks may have no clue.
+- A wrong mark with no clue names a step just when a pair of hidden figures rules it out, going back as far as for shown ones. It names the latest step that has such a pair. No other mark names one.
 - A mark is "contradicted" just when it has a clue. It's "right" just when it's 40 m out or less, and then it has none.
 - On the way up, the summary says "on a false top" just for a top that's more than 60 m from the summit. That it's your last step that the summary describes is only tested.
 
@@ -96,7 +97,7 @@ Besides the jobs named above:
   - The map: that contours, their labels and the tops' heights are true, and so is the scale.
   - The crags: that a cell is grey just when some place in it is a crag, at any size and zoom, against a model that tries every place. With 24-bit colour, 256 colours or 16, nothing else is grey, and what's drawn on the grey shows.
   - The mist: that its arrows, crags, shades, figures and fence agree with the map where you really are, and that the notebook prints each step's slope and name.
-  - Hidden figures: that none is on the screen until the review, that nothing else on it changes, and that the review's mist has them.
+  - Hidden figures: that none is on the screen until the review, that nothing else on it changes, that the review's mist has them, and that a mark's page tells you when only they rule it out.
   - The compass, on every heading.
   - The review: where each track and symbol is, and its colour, that no track hides a top's •, that no track or mark's number hides the H, and that its words name just the symbols that show.
   - That the tracks' colours mean the same with 24-bit colour, 256 colours or 16.

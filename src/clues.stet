@@ -138,21 +138,35 @@ pub fn against(terrain: Terrain, entries: [Entry], mark: Mark) -> List<Clue> {
     if weigh(terrain, entries, mark, mark.step, :fence(side)) is some(clue) { clues.push(clue) }
   }
 
-  if latest_pair(terrain, entries, mark) is some(clue) { clues.push(clue) }
+  if latest_pair(terrain, entries, mark, among_shown: true) is some(clue) { clues.push(clue) }
   clues
 }
 
-// The figures round the mist mostly tell one story, so only one pair is cited.
-fn latest_pair(terrain: Terrain, entries: [Entry], mark: Mark) -> Clue? {
+// Returns the latest step whose figures rule the mark out, but were hidden from her.
+pub fn hidden_giveaway(terrain: Terrain, entries: [Entry], mark: Mark) -> Size? {
+  require mark.step < entries.size
+  claim is_hidden_giveaway(terrain, entries, mark, result)
+
+  latest_pair(terrain, entries, mark, among_shown: false)?.step
+}
+
+// The figures round the mist mostly tell one story, so only one pair is cited. This looks among the
+// steps whose figures she was shown, or else among the others.
+fn latest_pair(terrain: Terrain, entries: [Entry], mark: Mark, among_shown: Bool) -> Clue? {
   require mark.step < entries.size
   claim if result is some(clue) {
     clue.sign is :rim(_, _, _)
-      and was_shown(entries, mark, clue)
       and is_fair(terrain, entries, mark, clue)
+      and if among_shown {
+        was_shown(entries, mark, clue)
+      } else {
+        hid_telling_figures(terrain, entries, mark, clue.step)
+      }
   }
 
   claim every step in figures_start(mark)..mark.step + 1 {
-    if had_figures(entries, mark, step) and has_telling_figures(terrain, entries, mark, step) {
+    is_among = had_figures(entries, mark, step) == among_shown
+    if is_among and has_telling_figures(terrain, entries, mark, step) {
       result is some(clue) and clue.step >= step
     }
   }
@@ -165,7 +179,7 @@ fn latest_pair(terrain: Terrain, entries: [Entry], mark: Mark) -> Clue? {
       entries[step].were_figures_shown
     }
 
-    if not were_shown { continue }
+    if were_shown != among_shown { continue }
     if plainest_pair(terrain, entries, mark, step) is some(clue) { return clue }
   }
 
@@ -176,7 +190,7 @@ fn latest_pair(terrain: Terrain, entries: [Entry], mark: Mark) -> Clue? {
 // the map's. Beyond the fence there's no map to compare with, so any will do.
 fn plainest_pair(terrain: Terrain, entries: [Entry], mark: Mark, step: Size) -> Clue? {
   require step <= mark.step < entries.size
-  claim if has_telling_figures(terrain, entries, mark, step) { result is not none }
+  claim (result is not none) == has_telling_figures(terrain, entries, mark, step)
   claim if result is some(clue) {
     clue.step == step
       and is_fair(terrain, entries, mark, clue)
@@ -236,6 +250,29 @@ pub spec fn cites_figures(terrain: Terrain, entries: [Entry], mark: Mark, clues:
       clues.last() is some(clue) and is_pair_off_map(clue) and clue.step >= step
     }
   }
+}
+
+// Whether `found` is the latest step whose figures rule the mark out but were hidden, or is none
+// because there's no such step.
+pub spec fn is_hidden_giveaway(
+  terrain: Terrain,
+  entries: [Entry],
+  mark: Mark,
+  found: Size?,
+) -> Bool {
+  opaque
+  (if found is some(latest) { hid_telling_figures(terrain, entries, mark, latest) })
+    and every step in 0..mark.step + 1 {
+      if hid_telling_figures(terrain, entries, mark, step) {
+        found is some(latest) and latest >= step
+      }
+    }
+}
+
+spec fn hid_telling_figures(terrain: Terrain, entries: [Entry], mark: Mark, step: Size) -> Bool {
+  figures_start(mark) <= step <= mark.step
+    and not had_figures(entries, mark, step)
+    and has_telling_figures(terrain, entries, mark, step)
 }
 
 spec fn has_telling_figures(terrain: Terrain, entries: [Entry], mark: Mark, step: Size) -> Bool {

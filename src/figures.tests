@@ -289,10 +289,10 @@ test "so she is of an ordinary mark, but only if the hidden figures rule it out"
   expect after("fawwmsmgyd", 160) == after("awwmsmgyd", 160)
 }
 
-// Four short legs, with f pressed now and then. Each mark is near the last, so that slopes often
-// can't rule it out.
+// A long leg, to get off the summit's telltale slopes, and four short ones with f pressed now and
+// then. Each of their marks is near the last, so that slopes often can't rule it out.
 fn dawdling(seed: u64) -> Text {
-  var rng = random.new(seed), letters = "f"
+  var rng = random.new(seed), letters = "fwwwwwwwwmWWwwm"
   for _ in 0..4 {
     for choices in ["DAs", "w", "m", "WSAD", "wsad", "m"] {
       if rng.chance(0.15) { letters.add("f") }
@@ -307,10 +307,15 @@ test "with no clear clue, she's told of just the figures that would have been ci
   set_time_limit(120s)
   route = each(Route.all)
   var told = 0, untold = 0
-  for seed in 1..=20 {
-    keys = "{dawdling(u64(seed))}gy"
-    var hers = app.replay(u64(seed), keys, route)
-    var plain = app.replay(u64(seed), keys.replace("f", ""), route)
+  for seed in 1..=30 {
+    var hers = App(u64(seed), route), plain = copy hers
+    for letter in "{dawdling(u64(seed))}gy".chars {
+      if hers.walk.is_over { break }
+      key = app.key_for(letter) else panic("{letter} isn't a key")
+      hers.press(key)
+      if key is not :figures { plain.press(key) }
+    }
+
     for _ in 0..hers.walk.notebook.marks.size {
       hers.press(:right)
       plain.press(:right)
@@ -321,7 +326,7 @@ test "with no clear clue, she's told of just the figures that would have been ci
         continue
       }
 
-      :reviewing(browser) = plain.mode else panic("she gave up")
+      :reviewing(browser) = plain.mode else panic("the walk is over")
       if browser.verdict()?.clues.last() is some(clue) {
         expect words.ends_with(hidden_at(clue.step))
         expect page.mist() == mists.without_highlight(usual.mist())

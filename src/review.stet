@@ -8,7 +8,14 @@ import ./terrain { Terrain }
 import ./walk { Walk, is_within_two_nodes, is_record_of }
 
 // A mark is called contradictory if it has any clues against it.
-pub data Verdict { mark: Mark, was_at: Place, clues: List<Clue> }
+pub data Verdict {
+  mark: Mark,
+  was_at: Place,
+  clues: List<Clue>,
+  // For a wrong mark with no clue, the step whose figures would have been cited if they'd been
+  // shown.
+  hidden_giveaway: Size? = none,
+}
 
 // The mist at `step` had the crag that stopped her, `east` and `north` nodes from her. She then
 // took a step on `heading`.
@@ -120,6 +127,12 @@ spec fn is_honest(terrain: Terrain, entries: [Entry], verdict: Verdict) -> Bool 
     and if ignores_name(entries, verdict) {
       verdict.clues.first() is some(first) and first.objection is :above_the_top | :not_named_top
     }
+    // She's told of hidden figures just when they're all that rules out a wrong mark.
+    and if verdict.clues.is_empty() and not is_close(verdict.mark.place, verdict.was_at) {
+      clues.is_hidden_giveaway(terrain, entries, verdict.mark, verdict.hidden_giveaway)
+    } else {
+      verdict.hidden_giveaway is none
+    }
 }
 
 // She wrongly called it the top, where her notebook had another name for the ground.
@@ -167,12 +180,17 @@ fn judge(terrain: Terrain, entries: [Entry], track: [Place], mark: Mark) -> Verd
   }
 
   // A few paces short of the summit there's still higher ground, but that counts as reaching it.
-  if not is_close(mark.place, was_at) {
-    underfoot = clues.higher_ground(entries, mark) else clues.other_landform(entries, mark)
-    if underfoot is some(clue) { found.insert(0, clue) }
+  if is_close(mark.place, was_at) { return Verdict { mark, was_at, clues: found } }
+
+  underfoot = clues.higher_ground(entries, mark) else clues.other_landform(entries, mark)
+  if underfoot is some(clue) { found.insert(0, clue) }
+  hidden_giveaway = if found.is_empty() {
+    clues.hidden_giveaway(terrain, entries, mark)
+  } else {
+    none
   }
 
-  Verdict { mark, was_at, clues: found }
+  Verdict { mark, was_at, clues: found, hidden_giveaway }
 }
 
 // If a mark is right, then where she really stood at an earlier step is within a clue's reach, and

@@ -151,6 +151,10 @@ test "so it does if she hides the figures for some of her steps" (
   expect_fair_pair(seed, more_steps, step => step > 0 and hidden[step % hidden.size])
 }
 
+test "so it does if she hides them all the way" {
+  expect_fair_pair(u64(each(1..=8)), each(0, 20), step => step > 0)
+}
+
 test "so it does on a top that's beside the fence" {
   expect_fair_pair(each(22, 275), 8, _ => false)
 }
@@ -158,11 +162,20 @@ test "so it does on a top that's beside the fence" {
 fn expect_fair_pair(seed: u64, more_steps: Int, is_hidden: fn(Int) -> Bool) {
   walk = call_false_top(seed, more_steps, is_hidden)
   review = finished(walk)
-  clues = (review.verdicts.last() else panic("she claimed the top")).clues
+  verdict = review.verdicts.last() else panic("she claimed the top")
+  clues = verdict.clues
   cited = clues.filter(clue => clue.sign is :rim(_, _, _) and clue.objection is :not_on_map(_, _))
   fair = fair_pairs(walk, review.track, is_hidden)
   expect cited.size == min(fair.size, 1)
   expect cited.all(clue => fair.has(clue) and clues.last() == clue)
+
+  // With no clue, she's told of the step that the model gives when nothing is hidden.
+  expect verdict.hidden_giveaway
+    == if clues.is_empty() {
+      fair_pairs(walk, review.track, _ => false).first()?.step
+    } else {
+      none
+    }
 }
 
 const hill = mountain.invent(5)

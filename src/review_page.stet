@@ -202,7 +202,7 @@ fn finding_of(verdict: Verdict) -> (Text, Style) {
 // Shows the mist again as it was at the cited step, with the verdict under it.
 fn draw_verdict(edit side: Frame, map: Chart, walk: Walk, browser: Browser, verdict: Verdict) {
   clue = verdict.clues.get(browser.clue)
-  step = clue?.step else verdict.mark.step
+  step = clue?.step else verdict.hidden_giveaway else verdict.mark.step
   highlighted: panel.Highlight? = if clue?.sign is some(:rim(toward, _, _)) {
     :figure(toward)
   } else {
@@ -235,6 +235,13 @@ fn draw_verdict(edit side: Frame, map: Chart, walk: Walk, browser: Browser, verd
     paragraph(edit side, edit row, explain(map, walk, cited, step == verdict.mark.step))
   } else if verdict.is_right() {
     paragraph(edit side, edit row, "That's within {clues.tolerance} m. Well done.")
+  } else if verdict.hidden_giveaway is not none {
+    paragraph(
+      edit side,
+      edit row,
+      "Nothing that you were shown clearly rules the mark out. "
+        + "The figures at step {step} do, but you had hidden them.",
+    )
   } else {
     paragraph(edit side, edit row, no_clue)
   }
