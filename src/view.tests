@@ -209,6 +209,17 @@ test "both pages of help list f and still end on the screen, and the line of key
   expect help.lines()[23] == "Press any key to go on, or q to quit."
 }
 
+test "the notebook can say top far from any •, and both pages of help warn of that" {
+  small_top = app.replay(15, "Ddddddddwwwdw")
+  here = track_of(small_top)[4].nearest_node().place()
+  expect screens.of(small_top).below_mist().line(4).trim().ends_with(" top")
+  expect small_top.walk.mountain.lesser_tops.map(top => top.place().distance_to(here)).min() == 877
+
+  var state = App(15, each(route.Route.all))
+  help = type_into(edit state, "h").words().list().join(" ")
+  expect help.contains(" • is a top, but a small top may have no •. ")
+}
+
 test "the figures stay hidden through the help, and an f that closes it does nothing else" {
   expect screen_after("fh" + each(" ", "f")) == screen_after("f")
   expect screen_after("hf") == screen_after("") and screen_after("f") != screen_after("")
