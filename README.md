@@ -32,6 +32,11 @@ The review cites only what you were shown, which means what's on the screen for 
 
 With the figures hidden, you can practise on the look of the slope alone. The review's mist always has them, but it holds a step's figures against a mark only if they were showing at that step, however briefly, before you made the mark. If only hidden figures rule a mark out, it gets "no clear clue", and its page shows you the step that had them.
 
+### Which tops get a •
+The map keeps a height every 20 m. One of those grid points gets a • just when it isn't the summit, which has the ▲, and it's higher than every other grid point in a square that reaches 80 m east, west, north and south of it. Ground past the fence counts, and a tie isn't higher. Other lettering may cover a •.
+
+The notebook goes only by the 60 m that you can see, and allows a few metres of higher ground. So it may say "top" on a small top that has no •, and is far from any.
+
 ### The way down
 With `--descent` you start on the summit, and look for a hut, H, where the S was. Ground of 23° or more is a crag: it's grey on the map, and a ^ in the mist. A step that ends on one leaves you cragfast, and any other step that ends within 60 m of the hut gets you down safely. Either opens the review. This walk ends on a crag, and ← then shows the mist that should have warned you:
 
@@ -94,7 +99,7 @@ Each step is checked to aim no more than 30 m east or west, and 30 m north or so
 ## What's only tested
 Besides the jobs named above:
 - Everything that's drawn. The tests read the screen back, with its colours:
-  - The map: that contours, their labels and the tops' heights are true, and so is the scale.
+  - The map: that contours, their labels and the tops' heights are true, and so is the scale, and which tops get a •.
   - The crags: that a cell is grey just when some place in it is a crag, at any size and zoom, against a model that tries every place. With 24-bit colour, 256 colours or 16, nothing else is grey, and what's drawn on the grey shows.
   - The mist: that its arrows, crags, shades, figures and fence agree with the map where you really are, and that the notebook prints each step's slope and name.
   - Hidden figures: that none is on the screen until the review, that nothing else on it changes, that the review's mist has them, and that a mark's page tells you when only they rule it out.

@@ -101,7 +101,8 @@ pub proof fn map_passes_through_nodes(terrain: Terrain, node: Node) {
   claim terrain.height_at(node.place()) == terrain.node_height(node.column, node.row)
 }
 
-// Returns the nodes that are higher than all the ground within 80 m, apart from the summit.
+// Returns the nodes, apart from the summit, that are higher than all the others in a square that
+// reaches 80 m each way. The notebook sees less far, so it also says "top" of some smaller ones.
 pub fn Terrain.lesser_tops(self) -> List<Node> {
   var tops = List<Node>()
   for column in 0..=last_column {
