@@ -11,7 +11,8 @@ const ascent_text = """
   #The map
   Each contour line joins points of equal height. The closer together they are,
   the steeper the ground. Contours that bulge downhill show a spur, and those that
-  bend uphill a re-entrant. A shoulder is a level step in a ridge. • is a top.
+  bend uphill a re-entrant. A shoulder is a level step in a ridge.
+  • is a top, but a small top may have no •.
 
   #The mist
   You are the @, and north is up. Arrows point downhill, and # is the fence. The
@@ -26,7 +27,6 @@ const ascent_text = """
     z            zoom the map          f            hide or show the figures
     h or ?       show this page
   The pencil also measures bearings: press m, move it, and then press Esc.
-
   #Press any key to go on, or q to quit.
   """
 
@@ -39,7 +39,8 @@ const descent_text = """
   #The map
   Each contour line joins points of equal height. The closer together they are,
   the steeper the ground. Contours that bulge downhill show a spur, and those that
-  bend uphill a re-entrant. • is a top. Grey has crags: slopes of 23° or more.
+  bend uphill a re-entrant. Grey has crags: slopes of 23° or more.
+  • is a top, but a small top may have no •.
 
   #The mist
   You are the @, and north is up. Arrows point downhill, ^ is a crag, and # is the
@@ -53,7 +54,6 @@ const descent_text = """
     ↓ or s       turn round            f            hide or show the figures
     z            zoom the map          h or ?       show this page
   The pencil also measures bearings: press m, move it, and then press Esc.
-
   #Press any key to go on, or q to quit.
   """
 
