@@ -20,15 +20,15 @@ pub fn Screen.new(frame: Frame) -> Screen {
   Screen { rows }
 }
 
-// The whole screen, on a terminal of 80 by 24.
-pub fn of(take state: App) -> Screen {
-  var session = ui.Session.new((80, 24)), is_help_open = false
+// The whole screen, on a terminal of this many columns and rows.
+pub fn of(take state: App, size: (Int, Int) = (80, 24)) -> Screen {
+  var session = ui.Session.new(size), is_help_open = false
   Screen(session.render((edit provider) => with ui.View = edit provider {
     view.show(edit state, edit is_help_open)
   }))
 }
 
-// These are the parts of such a screen.
+// These are the parts of a screen of 80 by 24.
 pub fn Screen.map(self) -> Screen { @part(0, 1, 50, 21) }
 pub fn Screen.side(self) -> Screen { @part(51, 1, 29, 21) }
 pub fn Screen.mist(self) -> Screen { @part(51, 1, 29, 9) }

@@ -460,3 +460,22 @@ test "the pencil's cross is where the mark will go, and a zoomed map follows the
   expect cross.map(cell => cell.char) == "⠤⡧⠄".char_list()
   expect screens.of(app.replay(1, keys + "m")).map().at(column, 10).char == '1'
 }
+
+test "a top or a mark on the south fence is in the paper's last row, with a blank row under it" {
+  (seed, keys, text, size, last_row) = each(
+    (220, "zz", "•1003", (80, 24), 21),
+    (220, "zz", "•1003", (80, 25), 21),
+    (1, "mSSSSSSm", "1", (80, 24), 21),
+    (1, "mSSSSSSm", "1", (80, 25), 21),
+    (1, "mSSSSSSm", "1", (80, 27), 22),
+    (1, "mSSSSSSm", "1", (110, 37), 33),
+  )
+  screen = screens.of(app.replay(u64(seed), keys), size)
+  (column, _) = screen.find_all(text).first_where(((_, row)) => row == last_row)
+    else panic("{text} isn't in row {last_row}")
+
+  expect screen.at(column, last_row).style.background != :usual
+  if size != (80, 24) {
+    expect screen.rows[last_row + 1][..size.0 - 30].all(cell => cell == screens.Cell {})
+  }
+}
