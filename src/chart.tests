@@ -260,3 +260,41 @@ test "a slope of 23° is grey right up to the fence, and one of 22° isn't grey 
   gentler = Chart(hills.mountain_of(hills.plane(41, 0)), columns, rows, zoom_on, :descent)
   expect screen_of(gentler).greys().is_empty()
 }
+
+// Its sides are crags all the way out to the fence.
+const steep_plane = hills.mountain_of(hills.plane(42, 0))
+
+test "at any size and zoom, whatever is drawn for a place on the fence is on the paper" (
+  width: Columns,
+  rows: Rows,
+  place: Place,
+  is_zoomed: Bool,
+) {
+  set_time_limit(120s)
+
+  // The view never makes a chart wider than the map needs.
+  columns = min(width, columns_for(rows))
+  for on_fence in [
+    Place { ..place, north: 0 },
+    Place { ..place, north: map_height },
+    Place { ..place, east: 0 },
+    Place { ..place, east: map_width },
+  ] {
+    zoom_on = if is_zoomed { on_fence } else { none }
+    paper = screen_of(Chart(steep_plane, columns, rows, zoom_on))
+    var chart = Chart(steep_plane, columns, rows, zoom_on, :descent)
+    chart.draw_track([(place.east, place.north), (on_fence.east, on_fence.north)], :truth)
+    chart.draw_top(steep_plane.terrain, on_fence)
+    chart.write(on_fence, "XX", :guess)
+
+    drawn = screen_of(chart)
+    expect drawn.find_all("XX").size == 1
+    for row, cells in drawn.rows {
+      for column, cell in cells {
+        if paper.at(column, row).style.background is :usual {
+          expect cell.char == ' ' and cell.style.background is :usual
+        }
+      }
+    }
+  }
+}
