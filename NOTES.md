@@ -47,6 +47,7 @@ Each holds on the way down too, wherever it applies.
 - The believed track keeps the shape that she steered, stretched to meet each mark.
 - Contours are 25, 20 or 10 m apart, depending on the scale. A height that a mark or a track would partly cover is left out. So is a mark's number that would run into a later one or cover the ▲ or the H, and what was under it shows in its own colour.
 - S, H, ▲, @, X, !, ?, a mark's number and the pencil's cross may hide a •. No track or mark's number hides the ▲ or the H, but @, X, !, ? and the cross may.
+- A place on the fence is on the map. At any size, its symbol, its height, its mark's number and its grey are on the paper, and so are a track through it and the middle of the pencil's cross. Only the cross's arms, and a believed track that strays past the fence, can leave the paper.
 - Contours are brown, or black on a terminal with only 16 colours.
 - On a mark's page, a cell shows the first of @, X, ! and ? that's in it. The words name only the symbols that show.
 - While the terminal is under 80 by 24, keys other than those that quit are ignored. They aren't recorded, and nor are those that open and close the help.

@@ -133,7 +133,16 @@ fn Chart.dot_at(self, east: Int, north: Int) -> (Int, Int) {
   y = (@north - F64(north)) / @metres_per_dot
 
   // A place on the very edge of the map is half a dot out, and belongs to the outermost dot.
-  (dot_within(x, 2 * @columns), dot_within(y, 4 * @rows))
+  (across, down) = (dot_within(x, 2 * @columns), dot_within(y, 4 * @rows))
+  if place_at(east, north) is none or not @is_margin(down.floor_div(4)) { return (across, down) }
+
+  // The nearest dot is just past the fence, and off the paper, so the next one in has to do.
+  (across, if north < map_height / 2 { down - 1 } else { down + 1 })
+}
+
+// A chart that's taller than the map has rows with no paper, above it and below it.
+fn Chart.is_margin(self, row: Int) -> Bool {
+  @cell_index(@columns / 2, row) is some(index) and @cells[index].paper is :usual
 }
 
 fn dot_within(position: F64, count: Int) -> Int {

@@ -476,6 +476,7 @@ test "a top or a mark on the south fence is in the paper's last row, with a blan
 
   expect screen.at(column, last_row).style.background != :usual
   if size != (80, 24) {
-    expect screen.rows[last_row + 1][..size.0 - 30].all(cell => cell == screens.Cell {})
+    under = screen.rows[last_row + 1][..size.0 - 30]
+    expect under.all(cell => cell.char == ' ' and cell.style.background is :usual)
   }
 }
