@@ -1,5 +1,9 @@
 // The numbers of her marks, as they're seen on mountain 1 on a terminal of 80 by 24.
-import ./app
+import random { Rng }
+import extra/tui { Frame }
+import ./app { App }
+import ./chart { Chart, Ink }
+import ./review
 import ./route { Route }
 import ./screens { Screen }
 
@@ -29,4 +33,109 @@ test "a number that the @ or the pencil's cross is on takes nothing with it" {
 
   // Mark 10 is on the S and the cell east of it, and the cross reaches only the second of those.
   expect map_after("mWWWm" + "mm".repeat(8) + "mSSSmmdddd").line(start_row).starts_with("⠜  S")
+}
+
+// A slow model of the map that's on the screen, on which only these marks have a number. It writes
+// each of them, and then everything that may cover one.
+fn map_with(state: App, take map: Chart, numbers: [Int]) -> Screen {
+  walk = state.walk
+  for number in numbers {
+    map.write(walk.notebook.marks[number - 1].place, "{number}", :guess)
+  }
+
+  if walk.route is :descent { map.write(walk.mountain.start, "H", :lettering) }
+  map.write(walk.mountain.terrain.summit.place(), "▲", :lettering)
+  if state.mode is :marking(pencil) { map.cross(pencil, :pencil) }
+  if walk.true_track() is some(track) { map.write(track[track.size - 1], "@", :truth) }
+
+  var frame = Frame.new((50, 21))
+  map.paint(edit frame)
+  Screen(frame)
+}
+
+// What's on the map before any mark is numbered.
+fn unnumbered(state: App) -> Chart {
+  walk = state.walk
+  focus = match state.mode {
+    :marking(pencil) => pencil
+    :reviewing(browser) => browser.review.track[walk.notebook.steps()]
+    else => walk.notebook.last_mark().place
+  }
+
+  var map = Chart(walk.mountain, 50, 21, if state.is_zoomed { focus } else { none }, walk.route)
+  if walk.true_track() is some(track) {
+    map.draw_track(review.believed_track(walk.notebook), :guess)
+    map.draw_track(track.map(place => (place.east, place.north)), :truth)
+    map.write(walk.mountain.start, walk.route.foot_symbol, :lettering)
+  }
+
+  map
+}
+
+fn blue_numbers(map: Screen) -> List<Int> {
+  var text = ""
+  for cells in map.rows {
+    for cell in cells {
+      is_in_number = cell.char.is_digit() and cell.style.color == Ink.guess.color
+      text.push_char(if is_in_number { cell.char } else { ' ' })
+    }
+
+    text.add(" ")
+  }
+
+  text.words().filter_map(word => word.to_int())
+}
+
+type Page = walking | marking | summary
+type Anchor = start | goal | false_top | east_fence
+
+// The keys that take the pencil there from where it starts.
+table way_to(route: Route, anchor: Anchor) -> Str {
+  _        | :start      => ""
+  :ascent  | :goal       => "DDDDDDDDDDDDdWWwwww"
+  :descent | :goal       => "AAAAAAAAAAAAaSSssss"
+  :ascent  | :false_top  => "DDDDDDDdddWW"
+  :descent | :false_top  => "AAAAaaassss"
+  _        | :east_fence => "DDDDDDDDDDDDDDDDDDD"
+}
+
+fn nudge_keys(nudge: Int) -> Text {
+  (if nudge < 0 { "a" } else { "d" }).repeat(nudge.abs())
+}
+
+// A step, and then a few marks round the anchor, so that they often run into it and each other.
+fn crowding(edit rng: Rng, route: Route, anchor: Anchor, page: Page) -> Text {
+  // Eight marks out of the way first make some of the numbers two digits long.
+  var keys = "Dwm{way_to(route, anchor)}", from = 0
+  if rng.chance(0.5) { keys.add("WWW{"mm".repeat(8)}SSS") }
+  for _ in 0..rng.between(1, 4) {
+    nudge = rng.between(-4, 4)
+    keys.add("{nudge_keys(-from)}{nudge_keys(nudge)}mm")
+    from = nudge
+  }
+
+  keys.add(match page {
+    :walking => "x"
+    :marking => nudge_keys(rng.between(-5, 5))
+    :summary => "xgy"
+  })
+
+  keys + if rng.chance(0.25) { "z" } else { "" }
+}
+
+test "the map is just as if only the marks whose numbers show had one, and each shows if it can" {
+  set_time_limit(120s)
+  (route, anchor, page) = (each(Route.all), each(Anchor.all), each(Page.all))
+  var rng = random.new(u64(100 * Int(route) + 10 * Int(anchor) + Int(page)))
+  for _ in 0..12 {
+    state = app.replay(1, crowding(edit rng, route, anchor, page), route)
+    bare = unnumbered(state)
+    var numbers = List<Int>()
+    for number in reverse 1..=state.walk.notebook.marks.size {
+      tried = [number] + numbers
+      if blue_numbers(map_with(state, bare, tried)).has(number) { numbers = tried }
+    }
+
+    expect screens.of(state).map() == map_with(state, bare, numbers)
+  }
 }
