@@ -23,6 +23,7 @@ Each holds on the way down too, wherever it applies.
 15. Apart from the help, a walk on which I never press f is just as it would be with no such key.
 16. If I wrongly call a place the top, and my notebook didn't name it "top", the call is contradicted.
 17. Hidden figures never make a mark "contradicted", and I'm told that they rule it out only if they do.
+18. A mark's number that's left out changes nothing else on the map.
 
 ## Other rules
 - The map is 2,000 m by 1,600 m, with a fence round it. A step into the fence is refused. The summit is at least 60 m inside it.
@@ -45,7 +46,7 @@ Each holds on the way down too, wherever it applies.
 - She may mark early, or twice at one step, and each mark is judged. Saying that this is the top counts as a mark on the summit.
 - If an ascent ends more than 40 m from the summit and no more than 60 m, by the distance that's printed, the summary says that she stopped "just short" and names no landform. That goes for giving up too.
 - The believed track keeps the shape that she steered, stretched to meet each mark.
-- Contours are 25, 20 or 10 m apart, depending on the scale. A height that a mark or a track would partly cover is left out. So is a mark's number that would run into a later one or cover the ▲ or the H, and what was under it shows in its own colour.
+- Contours are 25, 20 or 10 m apart, depending on the scale. A height that a mark or a track would partly cover is left out. So is a mark's number that would run into a later one that's drawn, or share a cell with the ▲, the H, the summary's @ or the pencil's cross. The map is then just as if that mark had no number.
 - S, H, ▲, @, X, !, ?, a mark's number and the pencil's cross may hide a •. No track or mark's number hides the ▲ or the H, but @, X, !, ? and the cross may.
 - A place on the fence is on the map. At any size, its symbol, its height, its mark's number and its grey are on the paper, and so are a track through it and the middle of the pencil's cross. Only the cross's arms, and a believed track that strays past the fence, can leave the paper.
 - Contours are brown, or black on a terminal with only 16 colours.

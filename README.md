@@ -100,6 +100,7 @@ Each step is checked to aim no more than 30 m east or west, and 30 m north or so
 Besides the jobs named above:
 - Everything that's drawn. The tests read the screen back, with its colours:
   - The map: that contours, their labels and the tops' heights are true, and so is the scale, and which tops get a •. At any size, what's drawn for a place on the fence is on the paper.
+  - The marks' numbers: that each shows if there's room for it, and that one that's left out changes nothing else on the map, against a slow model.
   - The crags: that a cell is grey just when some place in it is a crag, at any size and zoom, against a model that tries every place. With 24-bit colour, 256 colours or 16, nothing else is grey, and what's drawn on the grey shows.
   - The mist: that its arrows, crags, shades, figures and fence agree with the map where you really are, and that the notebook prints each step's slope and name.
   - Hidden figures: that none is on the screen until the review, that nothing else on it changes, that the review's mist has them, and that a mark's page tells you when only they rule it out.

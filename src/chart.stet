@@ -279,11 +279,17 @@ fn Chart.is_clear_around(self, column: Int, row: Int) -> Bool {
   true
 }
 
-// Writes text whose first character is on this place, or as near to it as the edge allows.
 pub fn Chart.write(edit self, place: Place, text: Str, ink: Ink) {
+  (column, row) = @start_of(place, text) else return
+  @write_at(column, row, text, ink)
+}
+
+// Text starts on its place, or as near to it as the edge allows. This is none if that's out of
+// view.
+fn Chart.start_of(self, place: Place, text: Str) -> (Int, Int)? {
   (column, row) = @cell_at(place)
-  if @cell_index(column, row) is none { return }
-  @write_at(min(column, @columns - text.char_count()), row, text, ink)
+  if @cell_index(column, row) is none { return none }
+  (min(column, @columns - text.char_count()), row)
 }
 
 // Returns the letter that shows on this place, if it's in view and has one.
@@ -316,14 +322,26 @@ fn Chart.erase_number(edit self, column: Int, row: Int) {
   @erase_number(column + 1, row)
 }
 
-// Numbers her marks, but never at the cost of the summit's symbol or the hut's.
-pub fn Chart.number_marks(edit self, marks: [Mark], mountain: Mountain, route: Route) {
-  for index, mark in marks {
-    if not mark.is_top { @write(mark.place, "{index + 1}", :guess) }
+// Numbers her marks where there's room, latest first. Nothing may be drawn after this, since a
+// number that was then covered would already have wiped out the lettering that it touched.
+pub fn Chart.number_marks(edit self, marks: [Mark]) {
+  for index, mark in reverse marks {
+    number = "{index + 1}"
+    if not mark.is_top and @has_room_for(mark.place, number) { @write(mark.place, number, :guess) }
+  }
+}
+
+// A mark's number mustn't run into another's, or cover the ▲, the H, the @ or the pencil's cross.
+fn Chart.has_room_for(self, place: Place, number: Str) -> Bool {
+  (first, row) = @start_of(place, number) else return false
+  for column in first - 1..=first + number.size {
+    cell = @cells[@cell_index(column, row) else continue]
+    is_number = cell.letter?.ink is some(:guess)
+    is_symbol = cell.letter?.char is some('▲' | 'H' | '@') or cell.ink is :pencil
+    if is_number or (is_symbol and first <= column < first + number.size) { return false }
   }
 
-  if route is :descent { @write(mountain.start, route.foot_symbol, :lettering) }
-  @write(mountain.terrain.summit.place(), "▲", :lettering)
+  true
 }
 
 // Draws a cross, which shows a place to the nearest dot, where a letter would show only its cell.

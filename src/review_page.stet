@@ -52,8 +52,8 @@ pub fn of(walk: Walk, browser: Browser, is_zoomed: Bool, columns: Size, rows: Si
     message = "@ is where you stopped."
     draw_warning(edit side, walk, warning)
   } else {
-    map.number_marks(walk.notebook.marks, walk.mountain, walk.route)
     map.write(focus, "@", :truth)
+    map.number_marks(walk.notebook.marks)
     draw_summary(edit side, walk, browser.review)
   }
 

@@ -100,7 +100,7 @@ fn draw_keys(edit frame: Frame, row: Int, keys: [(Text, Text)]) {
 fn walking_page(state: App, columns: Size, rows: Size) -> Page {
   book = state.walk.notebook
   var shown = Page {
-    chart: marked_chart(state, book.last_mark().place, columns, rows),
+    chart: marked_chart(state, columns, rows),
     side: instruments(state.walk, state.heading, rows),
     message: progress(state.walk),
     keys: [
@@ -129,11 +129,9 @@ fn walking_page(state: App, columns: Size, rows: Size) -> Page {
 
 fn marking_page(state: App, pencil: Place, columns: Size, rows: Size) -> Page {
   book = state.walk.notebook
-  var map = marked_chart(state, pencil, columns, rows)
-  map.cross(pencil, :pencil)
   measured = course(book.last_mark().place, pencil)
   Page {
-    chart: map,
+    chart: marked_chart(state, columns, rows, pencil),
     side: instruments(state.walk, state.heading, rows),
     message: "From {last_mark_name(book)}, the pencil is {measured}. {paced(book)}",
     keys: [
@@ -158,12 +156,15 @@ fn confirming_page(state: App, ending: Ending, columns: Size, rows: Size) -> Pag
   }
 }
 
-// Returns the map with her marks numbered on it. If it's zoomed, it shows the part around `focus`.
-fn marked_chart(state: App, focus: Place, columns: Size, rows: Size) -> Chart {
+// Returns the map with her marks numbered on it. If it's zoomed, it shows the part around the
+// pencil, or else around her last mark.
+fn marked_chart(state: App, columns: Size, rows: Size, pencil: Place? = none) -> Chart {
   walk = state.walk
+  focus = pencil else walk.notebook.last_mark().place
   var map =
     Chart(walk.mountain, columns, rows, if state.is_zoomed { focus } else { none }, walk.route)
-  map.number_marks(walk.notebook.marks, walk.mountain, walk.route)
+  if pencil is some(place) { map.cross(place, :pencil) }
+  map.number_marks(walk.notebook.marks)
   map
 }
 
