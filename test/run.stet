@@ -73,6 +73,13 @@ fn main() {
   // So is this one, with the figures hidden for every step and shown at the end of each leg.
   _ = play("D" + "fwwwwwwwwfmms".repeat(10_000), [("", "From mark"), ("ty", "NOT THE TOP YET")])
 
+  // So is this one, with 65,000 marks in one place, which only hidden figures rule out.
+  _ = play("fwmDm" + "mm".repeat(65_000), [
+    ("", "From mark"),
+    ("gy", "WALK ENDED"),
+    ("a", "hidden"),
+  ])
+
   // So is this descent, which goes down a ridge and then paces to and fro for 90,000 steps.
   long_descent = "ddd" + "wwwwwwwwmm".repeat(6) + "swwwwwwwwmm".repeat(11_890)
   _ = play(long_descent, [("", "the hut is"), ("gy", "WALK ENDED")], true)
