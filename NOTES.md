@@ -1,7 +1,8 @@
 # Notes
 
 ## Open questions
-None.
+- Is a mark's number "left out" when the summary's @ or the pencil's cross is on it? I've taken it so, since it isn't on the screen, and rule 18 would otherwise fail there. So with `--seed 1 --keys mmDwmddmgy`, the @ is on mark 2, and mark 1 shows beside it.
+- May one top's height hide another top's •? It does with `--seed 63401` at 80 by 24, though a height isn't among the things below that may. It's left as it is, since the map's tops were to be left alone.
 
 ## Rules that must always hold
 Each holds on the way down too, wherever it applies.

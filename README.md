@@ -81,10 +81,9 @@ A sight *rules a mark out* if no grid point near where the mark puts that step c
 These are proved:
 - Every clue is something that you saw: a slope from the eight latest notebook entries, or the fence or two shown figures from where you made the mark. If you called it the top, the figures may be from any of your last 24 steps.
 - Every clue rules the mark out, or else is from what you wrongly called the top: higher ground that you saw there, or the notebook's line, if that didn't say "top" and you'd been shown no figure above zero.
-- A wrong call of the top, on a step that the notebook didn't name "top", has one of those two as its first clue.
 - Each of those eight slopes that rules the mark out is cited.
 - If a pair of those shown figures rules it out, the last clue is such a pair, from the latest step that has one. Which of that step's pairs it is, and that there's only one, are only tested.
-- A mark has a clue if you were less than 50 m from a side of the fence, and put it 100 m or more from that side. So has a wrong call of the top, if you'd been shown a figure above zero there. Other wrong marks may have no clue.
+- A mark has a clue if you were less than 50 m from a side of the fence, and put it 100 m or more from that side. So has a wrong call of the top, if you'd been shown a figure above zero there, or the notebook didn't name that step "top". For such a step, the first clue is the higher ground or the notebook's line. Other wrong marks may have no clue.
 - A wrong mark with no clue names a step just when a pair of hidden figures rules it out, going back as far as for shown ones. It names the latest step that has such a pair. No other mark names one.
 - A mark is "contradicted" just when it has a clue. It's "right" just when it's 40 m out or less, and then it has none.
 - On the way up, the summary says "on a false top" just for a top that's more than 60 m from the summit. That it's your last step that the summary describes is only tested.
