@@ -52,6 +52,10 @@ pub type Letters = Text
   where it.chars.all(letter => key_for(letter) is not none),
     "may only have the letters wasdWASDzfmxtgyn"
 
+pub fn keys_of(letters: Letters) -> List<Key> {
+  letters.chars.map(letter => key_for(letter) else panic("Letters holds only keys"))
+}
+
 pub type App {
   // Every key that has been pressed on this mountain.
   pub readonly letters: Text = "",
@@ -72,10 +76,7 @@ pub fn App.new(seed: u64, route: Route = :ascent) -> App uses nothing {
 
 pub fn replay(seed: u64, letters: Letters, route: Route = :ascent) -> App uses nothing {
   var app = App(seed, route)
-  for letter in letters.chars {
-    app.press(key_for(letter) else panic("Letters holds only keys"))
-  }
-
+  for key in keys_of(letters) { app.press(key) }
   app
 }
 

@@ -1,5 +1,6 @@
 import ./hills
 import ./screens
+import ./walks { legs, whereabouts }
 
 fn after(letters: Letters) -> App { replay(1, letters) }
 
@@ -83,9 +84,8 @@ fn expect_nothing_given_away(keys: [Key], route: Route = :ascent) {
   var one = App { walk: Walk(1, hill, route) }, other = App { walk: Walk(2, hill, route) }
 
   // A descent starts in a corner, so it has further to go to be clear of the fence.
-  away = if route is :ascent { "" } else { "sdddd" + "wwwwwwwwmm".repeat(2) }
-  for letter in (away + "wwwwwwwwmWWm".repeat(2)).chars {
-    key = key_for(letter) else panic("{letter} isn't a key")
+  away = if route is :ascent { "" } else { "sdddd" + legs(2) }
+  for key in keys_of(away + "wwwwwwwwmWWm".repeat(2)) {
     one.press(key)
     other.press(key)
   }
@@ -101,17 +101,9 @@ fn expect_nothing_given_away(keys: [Key], route: Route = :ascent) {
   }
 }
 
-fn whereabouts(take ended: Walk) -> Place {
-  ended.give_up()
-  (ended.true_track() else panic("the walk is over"))[ended.notebook.steps()]
-}
-
 test "no page gives away where she is, zoomed or not" {
   letters = each("", "z") + "DwwwtxgxmdwxwwwwwwmDDmw"
-  expect_nothing_given_away(
-    letters.char_list().filter_map(letter => key_for(letter)),
-    each(Route.all),
-  )
+  expect_nothing_given_away(keys_of(letters), each(Route.all))
 }
 
 test "no keys give away where she is" (keys: [Key; 16]) {

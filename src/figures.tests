@@ -4,6 +4,7 @@ import ./app { App, Key }
 import ./mists
 import ./route { Route }
 import ./screens { Screen }
+import ./walks { false_top_3, from_step_23_on_3, legs, to_step_23_on_3, track_of }
 
 fn after(keys: Str, seed: u64 = 1, route: Route = :ascent) -> Screen {
   screens.of(app.replay(seed, keys, route))
@@ -128,10 +129,7 @@ test "whatever keys she presses, f changes nothing about a walk but the labels" 
     }
   }
 
-  var one = copy hers.walk, other = copy plain.walk
-  one.give_up()
-  other.give_up()
-  expect one.true_track() == other.true_track()
+  expect track_of(hers.walk) == track_of(plain.walk)
 }
 
 // The words on the page that these keys end on.
@@ -171,12 +169,12 @@ test "higher ground is held against a call of the top only if she had seen its f
 }
 
 test "a false top that only hidden figures gave away has no clear clue" {
-  // With the figures showing, the one clue against this is from step 23, where `before` ends.
-  (before, rest) = ("Dawwwwwwwmmawwwwwwwmmdwwwwwwwmmww", "wwwwmmDaaw")
-  expect verdict("f{before}{rest}tya", 3).starts_with("Mark 5: no clear clue You were 492 m W")
-  expect not after("f{before}{rest}ty", 3).side().words().contains("should have warned you")
-  expect verdict("f{before}ff{rest}tya", 3) == verdict("{before}{rest}tya", 3)
-  expect verdict("{before}{rest}tya", 3).contains("Clue 1 of 1, at step 23 ")
+  // With the figures showing, the one clue against this is from step 23.
+  seen_at_23 = "f{to_step_23_on_3}ff{from_step_23_on_3}"
+  expect verdict("f{false_top_3}tya", 3).starts_with("Mark 5: no clear clue You were 492 m W")
+  expect not after("f{false_top_3}ty", 3).side().words().contains("should have warned you")
+  expect verdict("{seen_at_23}tya", 3) == verdict("{false_top_3}tya", 3)
+  expect verdict("{false_top_3}tya", 3).contains("Clue 1 of 1, at step 23 ")
 }
 
 // Three legs, each with a mark that's made at random, and f pressed now and then.
@@ -198,8 +196,8 @@ test "each figure that the review cites was on the screen at that step, before t
   for seed in 1..=12 {
     // For each mark, this has the steps whose figures had been on the screen by then.
     var state = App(u64(seed)), seen = Set.of([0]), seen_by_mark = List<Set<Int>>()
-    for letter in "{wandering(u64(seed))}ty".chars {
-      state.press(app.key_for(letter) else panic("{letter} isn't a key"))
+    for key in app.keys_of("{wandering(u64(seed))}ty") {
+      state.press(key)
       if state.walk.notebook.marks.size > seen_by_mark.size { seen_by_mark.push(seen) }
       if state.walk.is_over { break }
       if not is_bare(screens.of(state)) { seen.add(state.walk.notebook.steps()) }
@@ -220,7 +218,7 @@ test "each figure that the review cites was on the screen at that step, before t
 }
 
 // This climb of mountain 1 ends on the spur under the summit, 57 m from it.
-const under_summit = "Daa" + "wwwwwwwwmm".repeat(5) + "ww"
+const under_summit = "Daa" + legs(5) + "ww"
 
 test "a wrong call of the top is contradicted by the notebook's line, with the figures hidden" {
   summary = after("f{under_summit}ty").side().words()
@@ -272,7 +270,7 @@ fn hidden_at(step: Int) -> Text {
 const count_paces = "count your paces and allow for drift."
 
 test "she's told of hidden figures that gave a false top away, under their own step's mist" {
-  keys = "fDawwwwwwwmmawwwwwwwmmdwwwwwwwmmwwwwwwmmDaawty"
+  keys = "f{false_top_3}ty"
   page = after("{keys}a", 3)
   expect page.below_mist().words()
     == "Mark 5: no clear clue You were 492 m W of it. {hidden_at(23)}"
@@ -309,9 +307,8 @@ test "with no clear clue, she's told of just the figures that would have been ci
   var told = 0, untold = 0
   for seed in 1..=30 {
     var hers = App(u64(seed), route), plain = copy hers
-    for letter in "{dawdling(u64(seed))}gy".chars {
+    for key in app.keys_of("{dawdling(u64(seed))}gy") {
       if hers.walk.is_over { break }
-      key = app.key_for(letter) else panic("{letter} isn't a key")
       hers.press(key)
       if key is not :figures { plain.press(key) }
     }

@@ -6,6 +6,7 @@ import ./chart { Chart, Ink }
 import ./review
 import ./route { Route }
 import ./screens { Screen }
+import ./walks { rightward }
 
 fn map_after(keys: Str, route: Route = :ascent) -> Screen {
   screens.of(app.replay(1, keys, route)).map()
@@ -99,10 +100,6 @@ table way_to(route: Route, anchor: Anchor) -> Str {
   _        | :east_fence => "DDDDDDDDDDDDDDDDDDD"
 }
 
-fn nudge_keys(nudge: Int) -> Text {
-  (if nudge < 0 { "a" } else { "d" }).repeat(nudge.abs())
-}
-
 // A step, and then a few marks round the anchor, so that they often run into it and each other.
 fn crowding(edit rng: Rng, route: Route, anchor: Anchor, page: Page) -> Text {
   // Eight marks out of the way first make some of the numbers two digits long.
@@ -110,13 +107,13 @@ fn crowding(edit rng: Rng, route: Route, anchor: Anchor, page: Page) -> Text {
   if rng.chance(0.5) { keys.add("WWW{"mm".repeat(8)}SSS") }
   for _ in 0..rng.between(1, 4) {
     nudge = rng.between(-4, 4)
-    keys.add("{nudge_keys(-from)}{nudge_keys(nudge)}mm")
+    keys.add("{rightward(-from)}{rightward(nudge)}mm")
     from = nudge
   }
 
   keys.add(match page {
     :walking => "x"
-    :marking => nudge_keys(rng.between(-5, 5))
+    :marking => rightward(rng.between(-5, 5))
     :summary => "xgy"
   })
 

@@ -2,16 +2,11 @@ import ./compass { Bearing, Point, bearing_between }
 import ./geometry { Node, Side, Spot }
 import ./hills
 import ./mountain
+import ./walks { whereabouts }
 
 fn finished(take walk: Walk) -> Review {
   walk.give_up()
   of(walk) else panic("the walk is over")
-}
-
-// Where she really is, which a test can learn by ending a copy of the walk.
-fn truth(take walk: Walk) -> Place {
-  walk.give_up()
-  (walk.true_track() else panic("the walk is over"))[walk.notebook.steps()]
 }
 
 // A beginner who goes uphill until there's no more uphill in sight, and calls that the top.
@@ -52,8 +47,8 @@ fn call_false_top(seed: u64, more_steps: Int, is_hidden: fn(Int) -> Bool) -> Wal
     else panic("every mountain has a false top")
 
   for _ in 0..100 {
-    if truth(walk).distance_to(top) <= 20 { break }
-    pace(edit walk, bearing_between(truth(walk), top), is_hidden)
+    if whereabouts(walk).distance_to(top) <= 20 { break }
+    pace(edit walk, bearing_between(whereabouts(walk), top), is_hidden)
   }
 
   for step in 0..more_steps { pace(edit walk, 90 * (step / 2 % 4), is_hidden) }
@@ -62,14 +57,14 @@ fn call_false_top(seed: u64, more_steps: Int, is_hidden: fn(Int) -> Bool) -> Wal
 }
 
 fn pace(edit walk: Walk, heading: Bearing, is_hidden: fn(Int) -> Bool) {
-  if walk.notebook.is_mark_due() { walk.mark(truth(walk)) }
+  if walk.notebook.is_mark_due() { walk.mark(whereabouts(walk)) }
   if not walk.are_figures_hidden and is_hidden(walk.notebook.steps() + 1) { walk.toggle_figures() }
   result = walk.step(heading)
   if walk.are_figures_hidden and not is_hidden(walk.notebook.steps()) { walk.toggle_figures() }
 
   // A top can stand by the fence, which refuses a step that would have ended past it.
   if result is :fence {
-    expect Side.all.any(side => truth(walk).metres_to(side) < 36)
+    expect Side.all.any(side => whereabouts(walk).metres_to(side) < 36)
   } else {
     expect result == :taken
   }
@@ -188,7 +183,7 @@ test "a mark within 40 m of the truth is right, and has no clues" (
   var walk = Walk(seed, hill)
   for heading in headings {
     _ = walk.step(heading)
-    here = truth(walk)
+    here = whereabouts(walk)
     angle = F64(aside).to_radians()
     guess = geometry.place_at(
       here.east + rounded(39.0 * angle.sin()),

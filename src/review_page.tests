@@ -5,6 +5,7 @@ import ./hills
 import ./mists
 import ./notebook { Mark }
 import ./screens { Screen, rgb }
+import ./walks { by_false_top_1, false_top_200, false_top_3, rightward, track_of }
 
 test "near the summit, the summary goes by the distance that it prints, whatever the landform" {
   cone = hills.cone()
@@ -66,8 +67,6 @@ fn cell_of(place: Place) -> (Int, Int) { (min(place.east / 40, 49), (1640 - plac
 fn is_beside(cells: [(Int, Int)], column: Int, row: Int) -> Bool {
   cells.any(cell => (cell.0 - column).abs() <= 1 and (cell.1 - row).abs() <= 1)
 }
-
-fn track_of(walk: Walk) -> [Place] { walk.true_track() else panic("the walk is over") }
 
 // From (140, 600) on mountain 1, she walks 240 m east, marks (380, 1400), and walks 180 m further.
 const astray = "DwwwwwwwwmDDddWWWWWWWWmwwwwwwgy"
@@ -157,9 +156,8 @@ type Nudge = Int where -8 <= it <= 8
 data Leg { paces: Paces, east: Nudge, north: Nudge }
 
 fn Leg.letters(self) -> Text {
-  across = (if @east < 0 { "a" } else { "d" }).repeat(3 * @east.abs())
   along = (if @north < 0 { "s" } else { "w" }).repeat(2 * @north.abs())
-  "{"w".repeat(@paces)}m{across}{along}m"
+  "{"w".repeat(@paces)}m{rightward(3 * @east)}{along}m"
 }
 
 test "on every page of a review, the words name just the symbols that are on the map" (
@@ -205,14 +203,14 @@ test "a track that crosses a top leaves its • and its height" {
 }
 
 test "a track that goes on through a top's height leaves just the •" {
-  map = screens.of(app.replay(1, "Daa" + "wwwwwwwwmDDwwwwm".repeat(3) + "wwwwwwwwgy")).map()
+  map = screens.of(app.replay(1, by_false_top_1 + "wwwwgy")).map()
   (column, row) = map.find("@")
   expect map.at(column - 3, row).char == '•'
   expect map.rows[row][column - 2..column + 2].all(cell => not cell.char.is_digit())
 }
 
 // This climbs mountain 1 to beside its false top, and puts mark 4 on that top's •.
-const marked_false_top = "Daa" + "wwwwwwwwmDDwwwwm".repeat(3) + "wwwwmDdddssm"
+const marked_false_top = by_false_top_1 + "mDdddssm"
 
 // A turn to the right, a few steps, and then a mark that's 40 m or less from the last one.
 type Quarters = Int where 0 <= it <= 3
@@ -220,8 +218,7 @@ type Shift = Int where -2 <= it <= 2
 data Loop { turn: Quarters, paces: Paces, east: Shift }
 
 fn Loop.letters(self) -> Text {
-  across = (if @east < 0 { "a" } else { "d" }).repeat(@east.abs())
-  "{"D".repeat(@turn)}{"w".repeat(@paces)}m{across}m"
+  "{"D".repeat(@turn)}{"w".repeat(@paces)}m{rightward(@east)}m"
 }
 
 fn painted(map: Chart, columns: Size, rows: Size) -> Screen {
@@ -353,8 +350,8 @@ test "each clue shows the mist that she saw at its step, and quotes the map wher
 
 test "on a descent too, each clue shows the mist that she saw, and quotes the map rightly" {
   var state = App(11, :descent), seen: List<Seen> = [first_seen(state)]
-  for letter in "DawwwwwwwwmDDddwwmwwwwwwwwmDDddWWmwwdd".chars {
-    press_noting(edit state, edit seen, app.key_for(letter) else panic("{letter} isn't a key"))
+  for key in app.keys_of("DawwwwwwwwmDDddwwmwwwwwwwwmDDddWWmwwdd") {
+    press_noting(edit state, edit seen, key)
   }
 
   mark = state.walk.notebook.last_mark()
@@ -368,19 +365,9 @@ test "on a descent too, each clue shows the mist that she saw, and quotes the ma
 
 test "earlier figures are shown in their own step's mist, with the ! and the ? for that step" {
   set_time_limit(120s)
-  (seed, keys, step, lit) = each(
-    (3, "DawwwwwwwmmawwwwwwwmmdwwwwwwwmmwwwwwwmmDaaw", 23, "SW -3"),
-    (
-      200,
-      "Addddwwwwwwwmmwwwwwwwmmawwwwwwwmmdwwwwwwwmmawwmmwswswswswswswswsmmwswswswswswsws",
-      22,
-      "NE +6",
-    ),
-  )
+  (seed, keys, step, lit) = each((3, false_top_3, 23, "SW -3"), (200, false_top_200, 22, "NE +6"))
   var state = App(u64(seed)), seen: List<Seen> = [first_seen(state)]
-  for letter in "{keys}tya".chars {
-    press_noting(edit state, edit seen, app.key_for(letter) else panic("{letter} isn't a key"))
-  }
+  for key in app.keys_of("{keys}tya") { press_noting(edit state, edit seen, key) }
 
   screen = screens.of(state)
   terrain = state.walk.mountain.terrain
@@ -438,7 +425,7 @@ test "the notebook's line is worded as other clues are on level ground too" {
 
 // The words beside the map at 80 by 24, if this were the walk's only verdict.
 fn verdict_words(map: Chart, walk: Walk, verdict: Verdict) -> Text {
-  review = Review { track: copy track_of(walk), verdicts: [verdict] }
+  review = Review { track: track_of(walk), verdicts: [verdict] }
   var side = Frame.new((panel.width, 21))
   draw_verdict(edit side, map, walk, Browser { review: Frozen.of(review), page: 1 }, verdict)
   Screen(side).words()

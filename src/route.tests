@@ -3,11 +3,9 @@ import ./app { App }
 import ./compass
 import ./mists
 import ./screens { Screen }
+import ./walks { legs, rightward, whereabouts }
 
 fn descent(seed: u64, keys: Str) -> Screen { screens.of(app.replay(seed, keys, :descent)) }
-
-// Walks this many whole legs, and marks the summit after each.
-fn legs(count: Size) -> Text { "wwwwwwwwmm".repeat(count) }
 
 // This ends a step from mountain 107's hut.
 const near_107 = "DDa" + legs(3) + "wwwww"
@@ -205,10 +203,10 @@ type Turn = Int where -9 <= it <= 9
 fn roam(edit state: App, turns: [Turn]) -> App {
   var before = copy state
   for turn in turns {
-    for letter in "{(if turn < 0 { "a" } else { "d" }).repeat(turn.abs())}{legs(1)}".chars {
+    for key in app.keys_of(rightward(turn) + legs(1)) {
       if state.walk.is_over { return before }
       before = copy state
-      state.press(app.key_for(letter) else panic("{letter} isn't a key"))
+      state.press(key)
     }
   }
 
@@ -270,13 +268,11 @@ test "so it is whichever way she leaves a summit" {
 test "after each key of a descent, the mist shows the ground where she really is, and no hut" {
   (seed, keys) = each((3, above_crag_3), (107, near_107))
   var state = App(u64(seed), :descent)
-  for letter in keys.chars {
-    state.press(app.key_for(letter) else panic("{letter} isn't a key"))
-    var ended = copy state.walk
-    ended.give_up()
-    here = (ended.true_track() else panic("she gave up"))[ended.notebook.steps()]
+  for key in app.keys_of(keys) {
+    state.press(key)
+    feet = whereabouts(state.walk).nearest_node().place()
     mist = screens.of(state).mist()
-    mists.expect_view_from(mist, ended.mountain.terrain, here.nearest_node().place(), :descent)
+    mists.expect_view_from(mist, state.walk.mountain.terrain, feet, :descent)
     expect mist.find_all("H").is_empty()
   }
 }

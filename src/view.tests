@@ -4,6 +4,9 @@ import ./ground
 import ./mists
 import ./route
 import ./screens
+import ./walks {
+  by_false_top_1, false_top_1, false_top_200, false_top_3, legs_up_1, near_446, near_910, track_of,
+}
 
 const up = "\x1b[A"
 const right = "\x1b[C"
@@ -82,12 +85,9 @@ fn side_text(screen: Str) -> Text {
   joined.words().list().join(" ")
 }
 
-// Walks up mountain 1 on 070°, and marks each leg by reckoning alone.
-fn after_legs(legs: Int) -> App { app.replay(1, "Daa" + "wwwwwwwwmDDwwwwm".repeat(legs)) }
-
 test "a false top is named, with the clues that gave it away" {
-  var state = after_legs(3)
-  summary = side_text(type_into(edit state, "wwwwty"))
+  var state = app.replay(1, by_false_top_1)
+  summary = side_text(type_into(edit state, "ty"))
   expect summary.starts_with(
     "NOT THE TOP YET You stopped on a false top, 459 m west of the summit and 84 m below it."
   )
@@ -107,7 +107,7 @@ test "a false top is named, with the clues that gave it away" {
 }
 
 test "the real top can be reached" {
-  var state = after_legs(5)
+  var state = app.replay(1, legs_up_1(5))
   expect side_text(type_into(edit state, "dwwwwty"))
     .starts_with("THE TOP! You found the summit in 44 steps.")
 }
@@ -211,7 +211,7 @@ test "both pages of help list f and still end on the screen, and the line of key
 
 test "the notebook can say top far from any •, and both pages of help warn of that" {
   small_top = app.replay(15, "Ddddddddwwwdw")
-  here = track_of(small_top)[4].nearest_node().place()
+  here = track_of(small_top.walk)[4].nearest_node().place()
   expect screens.of(small_top).below_mist().line(4).trim().ends_with(" top")
   expect small_top.walk.mountain.lesser_tops.map(top => top.place().distance_to(here)).min() == 877
 
@@ -256,16 +256,6 @@ test "so can a descent, and its review never speaks of a false top or stopping s
   expect type_into(edit state, "az").contains("next mountain")
 }
 
-// This climb of mountain 910 ends a step or two from the summit.
-const near_910 = "AAwwwwwwwwmSSssmwwwwwwwwmSSssmwwwwwwwwmSSssmdwawdwawdwawwdwmaSSssmAddddw"
-
-// This one goes up the north side of mountain 446's summit.
-const near_446 =
-  "DDaawwwwwwwwmddddSSsmwwwwwwwwmddddSSssmwwwwwwawwmDSSsmdwawdwawdwawdwawmDSSmdwawwDaww"
-
-// This one ends on mountain 1's false top, with ground 3 m higher in the mist.
-const false_top_1 = "Daa" + "wwwwwwwwmDDwwwwm".repeat(3) + "wwwwDw"
-
 fn side_after(seed: u64, keys: Str) -> Text { side_text(screen_after(keys, seed)) }
 
 // The summary's headline and its first sentence.
@@ -296,12 +286,6 @@ test "a walk that ends more than 60 m from the summit has its landform named" {
   expect ending(1, false_top_1 + "ty")
     == "NOT THE TOP YET You stopped on a false top, 458 m west of the summit and 86 m below it"
 }
-
-// These go straight to the false tops of mountains 3 and 200. The second then paces to and fro.
-const false_top_3 = "DawwwwwwwmmawwwwwwwmmdwwwwwwwmmwwwwwwmmDaaw"
-
-const false_top_200 =
-  "Addddwwwwwwwmmwwwwwwwmmawwwwwwwmmdwwwwwwwmmawwmmwswswswswswswswsmmwswswswswswsws"
 
 // The words on the page that these keys end on.
 fn verdict_after(seed: u64, keys: Str) -> Text {
@@ -340,7 +324,7 @@ test "the figures may be from 23 steps before she calls it the top, but not 24" 
 }
 
 test "earlier figures are the last clue, after the slopes" {
-  keys = "Daa" + "wwwwwwwwmDDwwwwm".repeat(3) + "wwwwtya"
+  keys = by_false_top_1 + "tya"
   for clue, step in [22, 23, 24] {
     page = verdict_after(1, keys + "s".repeat(clue))
     expect page.contains("Clue {clue + 1} of 4, at step {step} ") and page.contains("°")
@@ -378,21 +362,14 @@ test "a clue names the ground as the notebook did" {
   expect side_after(1, false_top_1 + "mAAAmgyaw").contains("at step 29 You were on a top,")
 }
 
-// Where she really was at each step, which a test can learn by ending a copy of the walk.
-fn track_of(state: App) -> List<Place> {
-  var ended = copy state.walk
-  ended.give_up()
-  copy (ended.true_track() else panic("the walk is over"))
-}
-
 test "after each key of a climb, the mist and the notebook show the ground where she really was" {
   (seed, keys) = each((1, false_top_1 + "zt"), (910, near_910 + "wg"))
   var state = App(u64(seed))
-  for letter in keys.chars {
-    state.press(key_for(letter) else panic("{letter} isn't a key"))
+  for key in app.keys_of(keys) {
+    state.press(key)
     screen = screens.of(state)
     terrain = state.walk.mountain.terrain
-    track = track_of(state)
+    track = track_of(state.walk)
     mists.expect_view_from(screen.mist(), terrain, track[track.size - 1].nearest_node().place())
     for age in 0..min(8, track.size) {
       step = track.size - 1 - age
