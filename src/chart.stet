@@ -388,7 +388,8 @@ fn Chart.cell_index(self, column: Int, row: Int) -> Int? {
   if 0 <= column < @columns and 0 <= row < @rows { row * @columns + column } else { none }
 }
 
-pub fn Chart.paint(self, edit frame: Frame, palette: ColorSupport = :true_color) {
+pub fn Chart.paint(self, palette: ColorSupport = :true_color) -> Frame {
+  var frame = Frame.new((@columns, @rows))
   for index, cell in @cells {
     shown = cell.letter else Letter { char: braille(cell.dots), ink: cell.ink }
     style = Style {
@@ -399,6 +400,8 @@ pub fn Chart.paint(self, edit frame: Frame, palette: ColorSupport = :true_color)
 
     frame.put(index % @columns, index / @columns, "{shown.char}", style)
   }
+
+  frame
 }
 
 fn Chart.background(self, cell: Cell, palette: ColorSupport) -> Color {

@@ -2,12 +2,6 @@ import ./ground
 import ./hills
 import ./screens { Screen }
 
-fn painted(chart: Chart) -> List<List<Char>> {
-  var frame = Frame.new((chart.columns, chart.rows))
-  chart.paint(edit frame)
-  frame.text().lines().map(line => line.pad_end(chart.columns).char_list())
-}
-
 // Reads a dot back from the painted text, by Unicode's numbering. Lettering has no dots to read.
 fn has_dot(picture: [List<Char>], x: Int, y: Int) -> Bool? {
   char = picture[y / 4][x / 2]
@@ -18,7 +12,7 @@ fn has_dot(picture: [List<Char>], x: Int, y: Int) -> Bool? {
 }
 
 test "a slope of 10% has straight contours 250 m apart" {
-  picture = painted(Chart(hills.mountain_of(hills.plane(10, 0)), 50, 20))
+  picture = Screen(Chart(hills.mountain_of(hills.plane(10, 0)), 50, 20).paint()).chars()
 
   // Each dot is 20 m wide, and the first is centred 10 m in from the edge.
   inked = List.filled_by(100, x => x).filter(x => has_dot(picture, x, 30) == true)
@@ -27,7 +21,7 @@ test "a slope of 10% has straight contours 250 m apart" {
 }
 
 test "level ground has no contours" {
-  picture = painted(Chart(hills.mountain_of(hills.plane(0, 0)), 50, 20))
+  picture = Screen(Chart(hills.mountain_of(hills.plane(0, 0)), 50, 20).paint()).chars()
   expect picture.all(row => row.all(char => char is not '\u{2800}'..='⣿'))
 }
 
@@ -35,7 +29,7 @@ test "each dot of a contour is at that contour's height, and no crossing is left
   invented = mountain.invent(u64(each(1, 2)))
   (columns, rows) = each((50, 21), (110, 46))
   chart = Chart(invented, columns, rows, each(none, invented.start))
-  picture = painted(chart)
+  picture = Screen(chart.paint()).chars()
   band = 100 * chart.interval
   for y in 0..4 * rows - 1 {
     for x in 0..2 * columns - 1 {
@@ -54,7 +48,7 @@ test "each dot of a contour is at that contour's height, and no crossing is left
 }
 
 test "north is up, and the summit, the start and the index contours are labelled" {
-  lines = painted(Chart(hills.mountain_of(hills.cone()), 50, 20))
+  lines = Screen(Chart(hills.mountain_of(hills.cone()), 50, 20).paint()).chars()
   expect lines[10][25..29] == "▲900".char_list() and lines[15][25] == 'S'
 
   // The 800 m contour is 333 m from the summit, and a cell is 40 m wide and 80 m high.
@@ -76,7 +70,7 @@ test "every corner of the map is on the chart, zoomed or not" {
   var chart = Chart(hills.mountain_of(hills.cone()), 50, 20, each(none, corner))
   chart.write(corner, "X", :lettering)
   row = if corner.north == 0 { 19 } else { 0 }
-  expect painted(chart)[row][if corner.east == 0 { 0 } else { 49 }] == 'X'
+  expect Screen(chart.paint()).chars()[row][if corner.east == 0 { 0 } else { 49 }] == 'X'
 }
 
 test "a height is shown whole or not at all" {
@@ -84,13 +78,13 @@ test "a height is shown whole or not at all" {
   for east in 1000..=1160 by 40 {
     var numbered = Chart(cone, 50, 20), crossed = Chart(cone, 50, 20)
     numbered.write(Place { east, north: 760 }, "7", :guess)
-    expect painted(numbered)[10][22..32].filter(char => char.is_digit()) == ['7']
+    expect Screen(numbered.paint()).chars()[10][22..32].filter(char => char.is_digit()) == ['7']
     crossed.cross(Place { east, north: 760 }, :pencil)
-    expect painted(crossed)[10][22..32].count(char => char.is_digit()) is 0 | 3
+    expect Screen(crossed.paint()).chars()[10][22..32].count(char => char.is_digit()) is 0 | 3
   }
 
   // This summit is in the bottom right corner.
-  corner = painted(Chart(hills.mountain_of(hills.plane(10, -20)), 50, 20))
+  corner = Screen(Chart(hills.mountain_of(hills.plane(10, -20)), 50, 20).paint()).chars()
   expect corner[19][45..] == "1100▲".char_list()
 }
 
@@ -98,14 +92,8 @@ test "each track has its own colour, and a cell that both cross keeps the dots o
   var chart = Chart(hills.mountain_of(hills.plane(0, 0)), 50, 20)
   chart.draw_track([(-200, 1590), (70, 1590)], :guess)
   chart.draw_track([(50, 1530), (110, 1530)], :truth)
-  expect painted(chart)[0][..4] == "⠉⣉⣀ ".char_list()
+  expect Screen(chart.paint()).chars()[0][..4] == "⠉⣉⣀ ".char_list()
   expect chart.cells[..3].map(cell => cell.ink) == [:guess, :both_tracks, :truth]
-}
-
-fn screen_of(chart: Chart) -> Screen {
-  var frame = Frame.new((chart.columns, chart.rows))
-  chart.paint(edit frame)
-  Screen(frame)
 }
 
 // These are all near the summit and its height, so that they often run into each other.
@@ -135,8 +123,8 @@ test "whatever is drawn over the map, all that's left in brown is just as the ma
 
   var contours = Chart { ..cone_chart, cells: List.filled(50 * 20, Cell {}) }
   contours.draw_contours(90_000)
-  bare = screen_of(contours)
-  for row, cells in screen_of(chart).rows {
+  bare = Screen(contours.paint())
+  for row, cells in Screen(chart.paint()).rows {
     for column, cell in cells {
       is_brown = [Ink.contour, :index_contour].any(ink => ink.color == cell.style.color)
       if is_brown and not cell.char.is_digit() { expect cell == bare.at(column, row) }
@@ -149,7 +137,7 @@ test "every number on a mountain's map is the height of the top beside it, or of
   terrain = invented.terrain
   (columns, rows) = each((50, 21), (110, 46))
   chart = Chart(invented, columns, rows, each(none, terrain.summit.place()))
-  var picture = painted(chart)
+  var picture = Screen(chart.paint()).chars()
   for top in invented.lesser_tops + [terrain.summit] {
     (column, row) = chart.cell_at(top.place())
     if chart.cell_index(column, row) is none { continue }
@@ -236,7 +224,7 @@ fn cells_with_crags(chart: Chart, terrain: Terrain) -> Set<(Int, Int)> {
 
 fn expect_true_greys(hill: Mountain, columns: Size, rows: Size, zoom_on: Place?) {
   chart = Chart(hill, columns, rows, zoom_on, :descent)
-  expect Set.of(screen_of(chart).greys()) == cells_with_crags(chart, hill.terrain)
+  expect Set.of(Screen(chart.paint()).greys()) == cells_with_crags(chart, hill.terrain)
 }
 
 type Columns = Int where 50 <= it <= 150
@@ -258,7 +246,7 @@ test "a slope of 23° is grey right up to the fence, and one of 22° isn't grey 
   zoom_on = each(none, Place { east: 0, north: 0 }, Place { east: 2000, north: 1600 })
   expect_true_greys(hills.mountain_of(hills.plane(42, 0)), columns, rows, zoom_on)
   gentler = Chart(hills.mountain_of(hills.plane(41, 0)), columns, rows, zoom_on, :descent)
-  expect screen_of(gentler).greys().is_empty()
+  expect Screen(gentler.paint()).greys().is_empty()
 }
 
 // Its sides are crags all the way out to the fence.
@@ -281,13 +269,13 @@ test "at any size and zoom, whatever is drawn for a place on the fence is on the
     Place { ..place, east: map_width },
   ] {
     zoom_on = if is_zoomed { on_fence } else { none }
-    paper = screen_of(Chart(steep_plane, columns, rows, zoom_on))
+    paper = Screen(Chart(steep_plane, columns, rows, zoom_on).paint())
     var chart = Chart(steep_plane, columns, rows, zoom_on, :descent)
     chart.draw_track([(place.east, place.north), (on_fence.east, on_fence.north)], :truth)
     chart.draw_top(steep_plane.terrain, on_fence)
     chart.write(on_fence, "XX", :guess)
 
-    drawn = screen_of(chart)
+    drawn = Screen(chart.paint())
     expect drawn.find_all("XX").size == 1
     for row, cells in drawn.rows {
       for column, cell in cells {

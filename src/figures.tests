@@ -3,12 +3,8 @@ import random
 import ./app { App, Key }
 import ./mists
 import ./route { Route }
-import ./screens { Screen }
+import ./screens { Screen, after }
 import ./walks { false_top_3, from_step_23_on_3, legs, to_step_23_on_3, track_of }
-
-fn after(keys: Str, seed: u64 = 1, route: Route = :ascent) -> Screen {
-  screens.of(app.replay(seed, keys, route))
-}
 
 // Whether the mist has its corner and the eight compass points, and no other letter or number.
 fn is_bare(screen: Screen) -> Bool {
@@ -22,8 +18,8 @@ fn has_labels(screen: Screen, labels: [Str]) -> Bool {
 }
 
 test "f leaves just the compass points round the mist, and f again brings the figures back" {
-  screen = after("f")
-  expect List.filled_by(9, row => copy screen.mist().line(row).trim_end()) == [
+  screen = after(1, "f")
+  expect screen.mist().lines() == [
     "mist: 60 m  N",
     "    NW      ← ← ←   NE",
     "          ← ← ← ← ←",
@@ -37,55 +33,54 @@ test "f leaves just the compass points round the mist, and f again brings the fi
 
   expect mists.highlighted(screen.mist()) == "N"
   expect screen.below_mist().words().ends_with("falls ground 0 W 15° hillside")
-  expect after("ff") == after("zz") and has_labels(after("ff"), ["N +1", "E +18"])
+  expect after(1, "ff") == after(1, "zz") and has_labels(after(1, "ff"), ["N +1", "E +18"])
 }
 
 test "they stay hidden as she turns and steps" {
-  screen = after("fDaawww")
+  screen = after(1, "fDaawww")
   expect is_bare(screen) and mists.highlighted(screen.mist()) == "E"
   expect screen.below_mist().words().contains("falls ground 3 070° W 20° hillside")
 
-  shown = after("fDaawwwf")
+  shown = after(1, "fDaawwwf")
   expect has_labels(shown, [
     "N -1", "NE +14", "E +23", "SE +14", "S -2", "SW -15", "W -20", "NW -14",
   ])
-  expect shown == after("Daawww")
+  expect shown == after(1, "Daawww")
 }
 
 test "she can hide them with the pencil in her hand, and they stay hidden after it" {
-  expect is_bare(after("Daawwwmdf" + each("", "x", "m", "z")))
+  expect is_bare(after(1, "Daawwwmdf" + each("", "x", "m", "z")))
   expect app.replay(1, "Daawwwmdf").mode == app.replay(1, "Daawwwmd").mode
-  expect after("Daawwwmdf").line(22).trim()
+  expect after(1, "Daawwwmdf").message()
     == "From the start, the pencil is 20 m on 090°. You've paced 90 m since."
-  expect after("fDaawwwmdf") == after("Daawwwmd")
+  expect after(1, "fDaawwwmdf") == after(1, "Daawwwmd")
 }
 
 test "when she's asked yes or no, f only answers no" {
   ask = each("g", "t")
-  expect after("{ask}f") == after("")
-  expect is_bare(after("f{ask}")) and after("f{ask}f") == after("f")
-  expect after("fg").line(22).trim() == "End the walk here, and see the review?"
+  expect after(1, "{ask}f") == after(1, "")
+  expect is_bare(after(1, "f{ask}")) and after(1, "f{ask}f") == after(1, "f")
+  expect after(1, "fg").message() == "End the walk here, and see the review?"
 }
 
 test "the review's mist has its figures, and f does nothing there" {
-  screen = after("fDaawmmgyd")
-  expect screen.below_mist().words().starts_with("Mark 1: right You were 28 m E of it.")
+  screen = after(1, "fDaawmmgyd")
+  expect screen.verdict().starts_with("Mark 1: right You were 28 m E of it.")
   expect has_labels(screen, ["E +20", "W -15"])
-  expect after("fDaawmmgydf") == screen and after("Daawmmgydf") == screen
+  expect after(1, "fDaawmmgydf") == screen and after(1, "Daawmmgydf") == screen
 }
 
 test "on the way down the crags still show, and the crag's page has its figures" {
-  screen = after("fAaawwwww", 3, :descent)
+  screen = after(3, "fAaawwwww", :descent)
   expect is_bare(screen) and screen.mist().find_all("^").size == 12
 
-  page = after("fAaawwwwwwa", 3, :descent)
-  expect page.below_mist().words()
-    == "The crag At step 5 it was in your mist, to the SW. You headed 250°."
+  page = after(3, "fAaawwwwwwa", :descent)
+  expect page.verdict() == "The crag At step 5 it was in your mist, to the SW. You headed 250°."
   expect has_labels(page, ["SW -23", "E +21"])
 }
 
 test "the next mountain starts with its figures showing" {
-  expect has_labels(after("fgyn"), ["N -11", "S +6"]) and is_bare(after("fgynfD"))
+  expect has_labels(after(1, "fgyn"), ["N -11", "S +6"]) and is_bare(after(1, "fgynfD"))
   route = each(Route.all)
   expect app.replay(1, "fgyn", route) == App(2, route)
 }
@@ -132,9 +127,6 @@ test "whatever keys she presses, f changes nothing about a walk but the labels" 
   expect track_of(hers.walk) == track_of(plain.walk)
 }
 
-// The words on the page that these keys end on.
-fn verdict(keys: Str, seed: u64 = 1) -> Text { after(keys, seed).below_mist().words() }
-
 // This moves the pencil to the far side of mountain 1, where the ground falls the other way.
 const far_side = "D".repeat(15)
 const wrong_mark = "m{far_side}m"
@@ -152,29 +144,31 @@ test "a mark's figures are cited only if she had seen them there before she made
   )
 
   // This turns to the last clue, which is the pair of figures if there is one.
-  page = verdict("{keys}gydw")
+  page = after(1, "{keys}gydw").verdict()
   expect page.contains(" m to the ") == were_seen
   expect page.contains(if were_seen { "Clue 4 of 4" } else { "Clue 3 of 3" })
 }
 
 test "figures that she shows after one mark count against the next at that step" {
   keys = "fDww{wrong_mark}fmmgy"
-  expect not verdict("{keys}dw").contains(" m to the ")
-  expect verdict("{keys}ddw").contains(" m to the ")
+  expect not after(1, "{keys}dw").verdict().contains(" m to the ")
+  expect after(1, "{keys}ddw").verdict().contains(" m to the ")
 }
 
 test "higher ground is held against a call of the top only if she had seen its figure" {
-  expect verdict("fDwwfftya").ends_with("Nothing rises from a summit.")
-  expect not verdict("fDwwtya").contains("Nothing rises")
+  expect after(1, "fDwwfftya").verdict().ends_with("Nothing rises from a summit.")
+  expect not after(1, "fDwwtya").verdict().contains("Nothing rises")
 }
 
 test "a false top that only hidden figures gave away has no clear clue" {
   // With the figures showing, the one clue against this is from step 23.
   seen_at_23 = "f{to_step_23_on_3}ff{from_step_23_on_3}"
-  expect verdict("f{false_top_3}tya", 3).starts_with("Mark 5: no clear clue You were 492 m W")
-  expect not after("f{false_top_3}ty", 3).side().words().contains("should have warned you")
-  expect verdict("{seen_at_23}tya", 3) == verdict("{false_top_3}tya", 3)
-  expect verdict("{false_top_3}tya", 3).contains("Clue 1 of 1, at step 23 ")
+  expect after(3, "f{false_top_3}tya")
+    .verdict()
+    .starts_with("Mark 5: no clear clue You were 492 m W")
+  expect not after(3, "f{false_top_3}ty").summary().contains("should have warned you")
+  expect after(3, "{seen_at_23}tya").verdict() == after(3, "{false_top_3}tya").verdict()
+  expect after(3, "{false_top_3}tya").verdict().contains("Clue 1 of 1, at step 23 ")
 }
 
 // Three legs, each with a mark that's made at random, and f pressed now and then.
@@ -221,27 +215,27 @@ test "each figure that the review cites was on the screen at that step, before t
 const under_summit = "Daa" + legs(5) + "ww"
 
 test "a wrong call of the top is contradicted by the notebook's line, with the figures hidden" {
-  summary = after("f{under_summit}ty").side().words()
+  summary = after(1, "f{under_summit}ty").summary()
   expect summary.contains("6 of 6 marks contradicted.")
   expect summary.contains("Press ← to see what should have warned you at the end.")
-  expect verdict("f{under_summit}tya")
+  expect after(1, "f{under_summit}tya").verdict()
     == "Mark 6: contradicted You were 57 m W of it. Clue 1 of 1, at step 42 "
       + "You were on a spur, and saw the ground fall W at 18°. Your notebook didn't call it a top."
 }
 
 test "a figure above zero that she was shown stands in place of the notebook's line" {
-  page = verdict("{under_summit}tya")
+  page = after(1, "{under_summit}tya").verdict()
   expect page.contains("Clue 1 of 2, at step 42 ")
     and page.ends_with("Nothing rises from a summit.")
-  expect verdict("{under_summit}tyas").ends_with(" m fits.")
+  expect after(1, "{under_summit}tyas").verdict().ends_with(" m fits.")
 }
 
 test "the notebook's line counts against a call that's 41 m out, but not one that's 37 m out" {
   right = "f{under_summit}ddddddw"
-  expect after(right).below_mist().line(4).trim().ends_with("spur")
-  expect verdict("{right}tya").starts_with("Mark 6: right You were 37 m ")
+  expect after(1, right).below_mist().line(4).trim().ends_with("spur")
+  expect after(1, "{right}tya").verdict().starts_with("Mark 6: right You were 37 m ")
 
-  page = verdict("f{under_summit}dddddddwtya")
+  page = after(1, "f{under_summit}dddddddwtya").verdict()
   expect page.starts_with("Mark 6: contradicted You were 41 m ")
   expect page.ends_with(
     "Clue 1 of 1, at step 43 "
@@ -251,15 +245,19 @@ test "the notebook's line counts against a call that's 41 m out, but not one tha
 
 test "the notebook's line is the first clue if the figures were showing, and none was above zero" {
   keys = "mmAwwwwwwwmmwwwwwwwmmwwwwwwwmmwwwwwtya"
-  expect verdict(keys, 26).ends_with(
-    "Clue 1 of 2, at step 26 You were on an open hillside, and saw the ground fall NE at 9°. "
-      + "Your notebook didn't call it a top."
-  )
-  expect verdict("{keys}s", 26).ends_with(
-    "Clue 2 of 2, at step 26 "
-      + "You were on an open hillside, and saw the ground stay level to the W and fall 6 m to the E. "
-      + "At the X it would fall 15 m and fall 13 m. Nowhere within 40 m fits."
-  )
+  expect after(26, keys)
+    .verdict()
+    .ends_with(
+      "Clue 1 of 2, at step 26 You were on an open hillside, and saw the ground fall NE at 9°. "
+        + "Your notebook didn't call it a top."
+    )
+  expect after(26, "{keys}s")
+    .verdict()
+    .ends_with(
+      "Clue 2 of 2, at step 26 "
+        + "You were on an open hillside, and saw the ground stay level to the W and fall 6 m to the E. "
+        + "At the X it would fall 15 m and fall 13 m. Nowhere within 40 m fits."
+    )
 }
 
 fn hidden_at(step: Int) -> Text {
@@ -271,20 +269,19 @@ const count_paces = "count your paces and allow for drift."
 
 test "she's told of hidden figures that gave a false top away, under their own step's mist" {
   keys = "f{false_top_3}ty"
-  page = after("{keys}a", 3)
-  expect page.below_mist().words()
-    == "Mark 5: no clear clue You were 492 m W of it. {hidden_at(23)}"
+  page = after(3, "{keys}a")
+  expect page.verdict() == "Mark 5: no clear clue You were 492 m W of it. {hidden_at(23)}"
   expect has_labels(page, ["NE +6", "SW -3"]) and mists.highlighted(page.mist()) == ""
-  expect page.line(22).trim() == "X is your mark, and @ is where you were."
+  expect page.message() == "X is your mark, and @ is where you were."
   expect page.map().find_all("!").is_empty() and page.map().find_all("?").is_empty()
-  expect after(keys, 3).side().words().contains("4 of 5 marks contradicted.")
+  expect after(3, keys).summary().contains("4 of 5 marks contradicted.")
 }
 
 test "so she is of an ordinary mark, but only if the hidden figures rule it out" {
-  expect verdict("fwmDmgyd").starts_with("Mark 1: no clear clue ")
-  expect verdict("fwmDmgyd").ends_with(hidden_at(1))
-  expect verdict("fawwmsmgyd", 160).ends_with(count_paces)
-  expect after("fawwmsmgyd", 160) == after("awwmsmgyd", 160)
+  expect after(1, "fwmDmgyd").verdict().starts_with("Mark 1: no clear clue ")
+  expect after(1, "fwmDmgyd").verdict().ends_with(hidden_at(1))
+  expect after(160, "fawwmsmgyd").verdict().ends_with(count_paces)
+  expect after(160, "fawwmsmgyd") == after(160, "awwmsmgyd")
 }
 
 // A long leg, to get off the summit's telltale slopes, and four short ones with f pressed now and
@@ -317,7 +314,7 @@ test "with no clear clue, she's told of just the figures that would have been ci
       hers.press(:right)
       plain.press(:right)
       (page, usual) = (screens.of(hers), screens.of(plain))
-      words = page.below_mist().words()
+      words = page.verdict()
       if not words.contains("no clear clue") {
         expect not words.contains("hidden")
         continue

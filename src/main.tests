@@ -156,7 +156,7 @@ fn brightness(color: tui.Color) -> Int {
 test "however many colours a terminal has, red, blue and purple mean the same, and the map is legible" {
   (term, colorterm) = each(("xterm", "truecolor"), ("xterm-256color", ""), ("xterm", ""))
   keys = "DwwwwwwwwmDDddWWWWmwwwwww" + each("mDD", "gy", "gydz")
-  expect_legible(shown_on(term, colorterm, keys).map(), screens.of(app.replay(1, keys)).map())
+  expect_legible(shown_on(term, colorterm, keys).map(), screens.after(1, keys).map())
 }
 
 fn expect_legible(shown: Screen, meant: Screen) {
@@ -182,7 +182,7 @@ test "however many colours a terminal has, only the crags are grey, and what's o
   (term, colorterm) = each(("xterm", "truecolor"), ("xterm-256color", ""), ("xterm", ""))
   keys = "wwmWW" + each("", "mgy", "mgydz")
   shown = shown_on(term, colorterm, keys, :descent).map()
-  meant = screens.of(app.replay(1, keys, :descent)).map()
+  meant = screens.after(1, keys, :descent).map()
   expect_legible(shown, meant)
 
   crags = meant.greys()

@@ -12,12 +12,8 @@ fn mist_at(terrain: Terrain, node: Node, route: Route = :ascent) -> Screen {
   Screen(frame)
 }
 
-fn lines_of(screen: Screen) -> List<Text> {
-  List.filled_by(screen.rows.size, row => copy screen.line(row).trim_end())
-}
-
 test "just north-east of a cone's top, the arrows run away from a level spot to the south-west" {
-  expect lines_of(mist_at(hills.cone(), Node { column: 51, row: 41 })) == [
+  expect mist_at(hills.cone(), Node { column: 51, row: 41 }).lines() == [
     "mist: 60 m  N -16",
     "    NW -10  ↑ ↑ ↗   NE -17",
     "          ↑ ↑ ↑ ↗ ↗",
@@ -63,7 +59,7 @@ test "the fence is drawn on the side where it is" {
 
 test "a crag's ^ takes the place of its arrow, but not of the @ or the fence's #" {
   corner = Node { column: 1, row: 0 }
-  expect lines_of(mist_at(hills.plane(42, 0), corner, :descent))[1..8] == [
+  expect mist_at(hills.plane(42, 0), corner, :descent).lines()[1..8] == [
     "    NW -17  ^ ^ ^   NE +17",
     "          # ^ ^ ^ ^",
     "        # # ^ ^ ^ ^ ^",
@@ -83,7 +79,7 @@ fn compass_on(heading: Bearing) -> Screen {
 }
 
 test "facing north, the compass has north-west on the left and north-east on the right" {
-  expect lines_of(compass_on(0)) == ["  ·  NW ·  ·  N  ·  ·  NE ·", "      heading ▲ 000°"]
+  expect compass_on(0).lines() == ["  ·  NW ·  ·  N  ·  ·  NE ·", "      heading ▲ 000°"]
 }
 
 test "each point is as far to the right on the compass as she'd have to turn right to face it" {

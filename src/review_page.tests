@@ -4,7 +4,7 @@ import ./geometry { Spot }
 import ./hills
 import ./mists
 import ./notebook { Mark }
-import ./screens { Screen, rgb }
+import ./screens { Screen, after, rgb }
 import ./walks { by_false_top_1, false_top_200, false_top_3, rightward, track_of }
 
 test "near the summit, the summary goes by the distance that it prints, whatever the landform" {
@@ -43,9 +43,8 @@ test "a mark is called right, and praised, just when its printed distance is 40 
 }
 
 test "a mark that's 45 m out isn't right, and one that's 40 m out is" {
-  expect screens.of(app.replay(1, "mddwmgyd")).below_mist().words()
-    == "Mark 1: no clear clue You were 45 m SW of it. {no_clue}"
-  expect screens.of(app.replay(1, "mddmgyd")).below_mist().words()
+  expect after(1, "mddwmgyd").verdict() == "Mark 1: no clear clue You were 45 m SW of it. {no_clue}"
+  expect after(1, "mddmgyd").verdict()
     == "Mark 1: right You were 40 m W of it. That's within 40 m. Well done."
 }
 
@@ -97,9 +96,9 @@ test "where she walked is red, and where she thought she did is blue, on every p
 }
 
 test "where the tracks agree they're purple, and the legend says which colour is which" {
-  screen = screens.of(app.replay(1, "Dwwwwgy"))
+  screen = after(1, "Dwwwwgy")
   expect hue_at(screen.map(), cell_of(Place { east: 170, north: 600 })) == :purple
-  expect screen.line(22).trim()
+  expect screen.message()
     == "Red is where you walked, blue is where you thought you did, and purple is both."
 }
 
@@ -120,8 +119,7 @@ test "the summary shows the start, the summit, her marks and where she ended" {
 test "a mark's page has the X on her mark and the @ where she was, and likewise the ? and the !" {
   state = app.replay(1, astray + "d")
   screen = screens.of(state)
-  expect screen.line(22).trim()
-    == "X is your mark, and @ is where you were. You saw this clue at the !."
+  expect screen.message() == "X is your mark, and @ is where you were. You saw this clue at the !."
   expect_symbol(screen.map(), 'X', astray_mark, :blue)
   expect_symbol(screen.map(), '@', track_of(state.walk)[8], :red)
 
@@ -146,8 +144,8 @@ test "the words don't send her to a symbol that's under another, or outside the 
     ),
     (astray + "dwz", "@ is where you were. Your mark is out of view.", "At your mark it would"),
   )
-  screen = screens.of(app.replay(1, keys))
-  expect screen.line(22).trim() == legend and screen.below_mist().words().contains(words)
+  screen = after(1, keys)
+  expect screen.message() == legend and screen.verdict().contains(words)
 }
 
 // A few steps, and then a mark that's moved this way from the last one.
@@ -172,7 +170,7 @@ test "on every page of a review, the words name just the symbols that are on the
     :reviewing(browser) = copy state.mode else panic("the walk is over")
     for _ in 0..max(browser.verdict()?.clues.size else 0, 1) {
       screen = screens.of(state)
-      words = screen.line(22) + screen.below_mist().words()
+      words = screen.line(22) + screen.verdict()
       for symbol in ["X", "@", "!", "?"] {
         expect screen.map().find_all(symbol).size == if words.contains(symbol) { 1 } else { 0 }
       }
@@ -185,25 +183,24 @@ test "on every page of a review, the words name just the symbols that are on the
 test "a zoomed review is centred on where she was" {
   // She marks the far corner of the map, after the second of three legs.
   keys = "Daawwwwwwwwmmwwwwwwwwm{"DW".repeat(20)}mwwwwwwwwgyz{each("", "dd")}"
-  (column, row) = screens.of(app.replay(1, keys)).map().find("@")
+  (column, row) = after(1, keys).map().find("@")
   expect column is 24 | 25 and row == 10
 }
 
 test "a mark whose number gives way to the next one leaves its track, and no false contour" {
   // Marks 1 and 2 are in neighbouring cells, where their numbers would read as 12.
-  map = screens.of(app.replay(1, "DwwwwmDDWWWmwwmddmgy")).map()
+  map = after(1, "DwwwwmDDWWWmwwmddmgy").map()
   expect_symbol(map, '2', Place { east: 380, north: 900 }, :blue)
   expect hue_at(map, cell_of(Place { east: 340, north: 900 })) == :blue
 }
 
 test "a track that crosses a top leaves its • and its height" {
   keys = "wwwwwwwmmwwwwwwwmmawwwwmmdddwmmwww"
-  expect screens.of(app.replay(56, keys + "gy")).map().find("•715")
-    == screens.of(app.replay(56, keys)).map().find("•715")
+  expect after(56, keys + "gy").map().find("•715") == after(56, keys).map().find("•715")
 }
 
 test "a track that goes on through a top's height leaves just the •" {
-  map = screens.of(app.replay(1, by_false_top_1 + "wwwwgy")).map()
+  map = after(1, by_false_top_1 + "wwwwgy").map()
   (column, row) = map.find("@")
   expect map.at(column - 3, row).char == '•'
   expect map.rows[row][column - 2..column + 2].all(cell => not cell.char.is_digit())
@@ -221,20 +218,14 @@ fn Loop.letters(self) -> Text {
   "{"D".repeat(@turn)}{"w".repeat(@paces)}m{rightward(@east)}m"
 }
 
-fn painted(map: Chart, columns: Size, rows: Size) -> Screen {
-  var frame = Frame.new((columns, rows))
-  map.paint(edit frame)
-  Screen(frame)
-}
-
 // Checks the page that's open against a bare map of the same place, and returns how many tops it
 // has.
 fn expect_tops_show(state: App, columns: Size, rows: Size) -> Int {
   :reviewing(browser) = state.mode else panic("the walk is over")
   focus = browser.verdict()?.was_at else browser.review.track[state.walk.notebook.steps()]
   bare = Chart(state.walk.mountain, columns, rows, if state.is_zoomed { focus } else { none })
-  map = painted(of(state.walk, browser, state.is_zoomed, columns, rows).chart, columns, rows)
-  tops = painted(bare, columns, rows).find_all("•")
+  map = Screen(of(state.walk, browser, state.is_zoomed, columns, rows).chart.paint())
+  tops = Screen(bare.paint()).find_all("•")
   for (column, row) in tops {
     shown = map.at(column, row).char
     is_mark_number = shown.is_digit() and hue_at(map, (column, row)) == :blue
@@ -277,7 +268,7 @@ test "so it has on a descent whose tracks cross a top, on the crag's page too" {
 
 test "a top shows again when the number of a mark on it gives way to the next" {
   // Marks 4 and 5 are in neighbouring cells, where their numbers would read as 45.
-  map = screens.of(app.replay(1, "{marked_false_top}maamDDwwwwwgy")).map()
+  map = after(1, "{marked_false_top}maamDDwwwwwgy").map()
   expect_symbol(map, '5', Place { east: 860, north: 800 }, :blue)
   expect_symbol(map, '•', Place { east: 900, north: 800 }, :other)
 }
@@ -439,7 +430,7 @@ fn expect_true_page(
   marked_at: Int,
   mark: Place,
 ) -> Text {
-  page = screen.below_mist().words()
+  page = screen.verdict()
   step = between(page, "at step ", " ").to_int() else marked_at
   expect mists.without_highlight(screen.mist()) == mists.without_highlight(seen[step].mist)
 
@@ -504,6 +495,6 @@ fn climb(terrain: Terrain, node: geometry.Node, east: Int, north: Int) -> Text {
 }
 
 // This is empty if `before` isn't there.
-fn between(text: Str, before: Str, after: Str) -> Text {
-  (text.cut_text(before).1 else "").cut_text(after).0
+fn between(text: Str, before: Str, end: Str) -> Text {
+  (text.cut_text(before).1 else "").cut_text(end).0
 }

@@ -2,57 +2,53 @@
 import ./app { App }
 import ./compass
 import ./mists
-import ./screens { Screen }
+import ./screens { Screen, after }
 import ./walks { legs, rightward, whereabouts }
-
-fn descent(seed: u64, keys: Str) -> Screen { screens.of(app.replay(seed, keys, :descent)) }
 
 // This ends a step from mountain 107's hut.
 const near_107 = "DDa" + legs(3) + "wwwww"
 
 test "a descent starts on the summit, facing north, and measures to the hut" {
-  screen = descent(3, "zz")
-  expect screen.line(22).trim()
-    == "From the start, the hut is 1278 m on 253°. You've paced 0 m since."
+  screen = after(3, "zz", :descent)
+  expect screen.message() == "From the start, the hut is 1278 m on 253°. You've paced 0 m since."
   expect screen.below_mist().words().ends_with("heading ▲ 000° step head falls ground 0 N 5° top")
-  expect descent(3, "mAAm").line(22).starts_with("From mark 1, the hut is 1088 m on 250°.")
+  expect after(3, "mAAm", :descent).message().starts_with("From mark 1, the hut is 1088 m on 250°.")
 }
 
 test "every page has an H where the ascent has its S, and no S" {
-  map = descent(3, each("zz", "m", "g", "wmmgy", "wmmgyd")).map()
+  map = after(3, each("zz", "m", "g", "wmmgy", "wmmgyd"), :descent).map()
   expect map.find("H") == screens.of(App(3)).map().find("S") and map.find_all("S").is_empty()
 }
 
 test "neither a track nor a mark's number hides the H" {
   // Each of these marks is on the hut, which is 1,220 m west of the summit and 380 m south.
   on_hut = "m{"A".repeat(12)}aSSSssssm"
-  expect descent(3, on_hut).line(22).starts_with("From mark 1, the hut is 0 m away.")
+  expect after(3, on_hut, :descent).message().starts_with("From mark 1, the hut is 0 m away.")
 
   // The believed track then goes on through it.
   keys = on_hut + each("", "mm".repeat(10)) + each("", "z", "wmAmgy", "wmAmgya")
-  map = descent(3, keys).map()
+  map = after(3, keys, :descent).map()
   (column, row) = map.find("H")
   expect not map.at(column + 1, row).char.is_digit()
 }
 
 test "t does nothing on any page of a descent, and isn't offered" {
   keys = each("", "w", "md", "g", "gy")
-  expect descent(3, keys + "t") == descent(3, keys)
-  expect descent(3, "ty") == descent(3, "")
-  expect descent(3, "").line(23).trim()
+  expect after(3, keys + "t", :descent) == after(3, keys, :descent)
+  expect after(3, "ty", :descent) == after(3, "", :descent)
+  expect after(3, "", :descent).keys()
     == "↑ step  ←→ turn  m mark  g give up  z zoom  h help  q quit"
 }
 
 test "giving up names the ground as the notebook does, and measures from the hut" {
-  expect descent(3, "tygy").side().words()
+  expect after(3, "tygy", :descent).summary()
     == "WALK ENDED You stopped on a top, 1278 m east of the hut. You made no marks."
-  expect descent(107, near_107 + "gy")
-    .side()
-    .words()
+  expect after(107, near_107 + "gy", :descent)
+    .summary()
     .starts_with("WALK ENDED You stopped on a spur, 61 m north-east of the hut.")
 
   // On the way up, this would be "just short".
-  expect descent(3, "wwgy").side().words().starts_with("WALK ENDED You stopped on a spur, 12")
+  expect after(3, "wwgy", :descent).summary().starts_with("WALK ENDED You stopped on a spur, 12")
 }
 
 test "n starts the next mountain's descent" {
@@ -60,7 +56,7 @@ test "n starts the next mountain's descent" {
 }
 
 test "mountain 3 has 58 grey cells, and three are in the summit's row" {
-  map = descent(3, "zz").map()
+  map = after(3, "zz", :descent).map()
   (column, row) = map.find("▲")
   expect map.greys().size == 58
   expect map.greys().filter(cell => cell.1 == row).map(cell => column - cell.0) == [5, 4, 3]
@@ -69,13 +65,13 @@ test "mountain 3 has 58 grey cells, and three are in the summit's row" {
 test "the same cells are grey on every page, whatever is drawn in them, but not on the way up" {
   // The pencil, the mark and the believed track all go onto the crags west of the summit.
   keys = "AwwmAaaa" + each("", "m", "mg", "mgy", "mgyd")
-  expect descent(3, keys).map().greys() == descent(3, "").map().greys()
-  expect screens.of(app.replay(3, keys)).map().greys().is_empty()
+  expect after(3, keys, :descent).map().greys() == after(3, "", :descent).map().greys()
+  expect after(3, keys).map().greys().is_empty()
 }
 
 test "apart from the H, a descent's map has all that the ascent's has" {
   seed = u64(each(1..=4))
-  (down, up) = (descent(seed, "").map(), screens.of(App(seed)).map())
+  (down, up) = (after(seed, "", :descent).map(), screens.of(App(seed)).map())
   expect every row in 0..21 { down.line(row) == up.line(row).replace("S", "H") }
 }
 
@@ -83,55 +79,55 @@ test "apart from the H, a descent's map has all that the ascent's has" {
 const above_crag_3 = "Aaawwwww"
 
 test "the mist has a ^ for each crag in sight, but only on the way down" {
-  expect descent(3, "zz").mist().find_all("^").is_empty()
+  expect after(3, "zz", :descent).mist().find_all("^").is_empty()
 
-  screen = descent(3, above_crag_3)
+  screen = after(3, above_crag_3, :descent)
   expect screen.below_mist().words().contains("falls ground 5 250° SW 22° hillside")
   (_, her_row) = screen.mist().find("@")
   crags = screen.mist().find_all("^")
   expect crags.size == 12 and crags.all(cell => her_row < cell.1 <= her_row + 3)
 
-  ascent = screens.of(app.replay(3, above_crag_3))
+  ascent = after(3, above_crag_3)
   expect ascent.find_all("^").is_empty() and ascent.map().greys().is_empty()
 }
 
 test "a mark's page has the crags in its mist too" {
-  expect descent(3, above_crag_3 + "mAssmgyd").mist().find_all("^")
-    == descent(3, above_crag_3).mist().find_all("^")
+  expect after(3, above_crag_3 + "mAssmgyd", :descent).mist().find_all("^")
+    == after(3, above_crag_3, :descent).mist().find_all("^")
 }
-
-// The summary's headline and its first sentence.
-fn ending(seed: u64, keys: Str) -> Text { descent(seed, keys).side().words().cut('.').0 }
 
 const cragfast_11 = "DawwwwwwwwmDDddwwmwwwwwwwwmDDddWWmww"
 const down_19 = "A" + legs(4) + "wwwww"
 
 test "a step onto a crag is taken, and opens the review with no new mark" {
-  expect ending(3, above_crag_3 + "w") == "CRAGFAST You stopped on a crag, 1094 m east of the hut"
-  expect descent(3, above_crag_3 + "w").side().words().contains("You made no marks.")
-  expect ending(11, cragfast_11) == "CRAGFAST You stopped on a crag, 680 m west of the hut"
-  expect descent(11, cragfast_11).side().words().contains("1 of 2 marks contradicted.")
+  expect after(3, above_crag_3 + "w", :descent).ending()
+    == "CRAGFAST You stopped on a crag, 1094 m east of the hut"
+  expect after(3, above_crag_3 + "w", :descent).summary().contains("You made no marks.")
+  expect after(11, cragfast_11, :descent).ending()
+    == "CRAGFAST You stopped on a crag, 680 m west of the hut"
+  expect after(11, cragfast_11, :descent).summary().contains("1 of 2 marks contradicted.")
 }
 
 test "a step that ends 60 m from the hut has found it, but not one that ends 61 m away" {
   state = app.replay(19, down_19, :descent)
   track = state.walk.true_track() else panic("the walk is over")
   expect track[37].distance_to(state.walk.mountain.start) == 60
-  expect ending(19, down_19) == "DOWN SAFELY You found the hut in 37 steps"
+  expect after(19, down_19, :descent).ending() == "DOWN SAFELY You found the hut in 37 steps"
   expect screens.of(state).side().at(0, 0).style.color == :green
-  expect screens.of(state).side().words().contains(" of 4 marks contradicted.")
+  expect screens.of(state).summary().contains(" of 4 marks contradicted.")
 
   expect app.replay(107, near_107, :descent).mode == :walking
-  expect ending(107, near_107 + "w") == "DOWN SAFELY You found the hut in 30 steps"
+  expect after(107, near_107 + "w", :descent).ending()
+    == "DOWN SAFELY You found the hut in 30 steps"
 }
 
 test "a crag near the hut is still a crag" {
-  expect ending(1040, "d" + legs(3) + "wwwwwAdwww")
+  expect after(1040, "d" + legs(3) + "wwwwwAdwww", :descent).ending()
     == "CRAGFAST You stopped on a crag, 53 m south-west of the hut"
 }
 
 test "the review that a step opens isn't zoomed, and doesn't wait for a mark that's due" {
-  expect descent(3, "z{above_crag_3}w") == descent(3, above_crag_3 + "w")
+  expect after(3, "z{above_crag_3}w", :descent) == after(3, above_crag_3 + "w", :descent)
 
   // This reaches the same hut on the eighth step after a mark.
   state = app.replay(19, "A" + legs(3) + "wwwwwmmwwwwwwww", :descent)
@@ -140,13 +136,12 @@ test "the review that a step opens isn't zoomed, and doesn't wait for a mark tha
 }
 
 test "the marks of a descent are judged as on the way up" {
-  expect descent(11, cragfast_11 + "d")
-    .below_mist()
-    .words()
+  expect after(11, cragfast_11 + "d", :descent)
+    .verdict()
     .starts_with("Mark 1: right You were 26 m ")
 
   for clue, step in [9, 10, 11, 12, 13, 14, 15, 16, 16] {
-    page = descent(11, cragfast_11 + "dd" + "s".repeat(clue)).below_mist().words()
+    page = after(11, cragfast_11 + "dd" + "s".repeat(clue), :descent).verdict()
     expect page.starts_with("Mark 2: contradicted You were 219 m ")
     expect page.contains("Clue {clue + 1} of 9, at step {step} ")
     expect page.contains("°") == (clue < 8) and page.contains(" m to the ") == (clue == 8)
@@ -156,42 +151,43 @@ test "the marks of a descent are judged as on the way up" {
 const warned = "Press ← to see what should have warned you at the end."
 
 test "the crag's page has the mist from one step before, with the ^ that she stepped on lit" {
-  expect descent(3, above_crag_3 + "w").side().words().ends_with("You made no marks. {warned}")
+  expect after(3, above_crag_3 + "w", :descent).summary().ends_with("You made no marks. {warned}")
 
-  screen = descent(3, above_crag_3 + "wa")
-  expect screen.below_mist().words()
-    == "The crag At step 5 it was in your mist, to the SW. You headed 250°."
-  expect screen.line(22).trim() == "@ is where you stopped."
+  screen = after(3, above_crag_3 + "wa", :descent)
+  expect screen.verdict() == "The crag At step 5 it was in your mist, to the SW. You headed 250°."
+  expect screen.message() == "@ is where you stopped."
 
   mist = screen.mist()
   (column, row) = mist.find("@")
   expect mists.highlighted(mist) == "^" and mist.at(column - 2, row + 1).style.reverse
-  expect mist.words() == descent(3, above_crag_3).mist().words()
+  expect mist.words() == after(3, above_crag_3, :descent).mist().words()
 }
 
 test "the crag's page comes after the marks', and before the summary again" {
-  expect descent(11, cragfast_11).side().words().contains("Press → to go through them. {warned}")
-  expect descent(11, cragfast_11 + "ddd").below_mist().words()
+  expect after(11, cragfast_11, :descent).summary().contains("Press → to go through them. {warned}")
+  expect after(11, cragfast_11 + "ddd", :descent).verdict()
     == "The crag At step 17 it was in your mist, to the E. You headed 080°."
-  expect descent(11, cragfast_11 + each("a", "aw", "as")) == descent(11, cragfast_11 + "ddd")
-  expect descent(11, cragfast_11 + "dddd") == descent(11, cragfast_11)
+  expect after(11, cragfast_11 + each("a", "aw", "as"), :descent)
+    == after(11, cragfast_11 + "ddd", :descent)
+  expect after(11, cragfast_11 + "dddd", :descent) == after(11, cragfast_11, :descent)
 }
 
 test "the crag's map has both tracks and an @ where she stopped, and zooms on that" {
   // With no marks to number, that's just what the summary's map has.
   keys = above_crag_3 + "w" + each("", "z")
-  expect descent(3, keys + "a").map() == descent(3, keys).map()
-  expect descent(11, cragfast_11 + "a").map().find("@") == descent(11, cragfast_11).map().find("@")
+  expect after(3, keys + "a", :descent).map() == after(3, keys, :descent).map()
+  expect after(11, cragfast_11 + "a", :descent).map().find("@")
+    == after(11, cragfast_11, :descent).map().find("@")
 
-  (column, row) = descent(11, cragfast_11 + "az").map().find("@")
+  (column, row) = after(11, cragfast_11 + "az", :descent).map().find("@")
   expect column is 24 | 25 and row == 10
 }
 
 test "no other ending has a page for a crag" {
   (seed, keys) = each((19, down_19), (107, near_107 + "gy"))
-  expect not descent(u64(seed), keys).side().words().contains("warned")
-  expect descent(u64(seed), keys + "a").below_mist().words().starts_with("Mark ")
-  expect descent(3, above_crag_3 + "gya") == descent(3, above_crag_3 + "gy")
+  expect not after(u64(seed), keys, :descent).summary().contains("warned")
+  expect after(u64(seed), keys + "a", :descent).verdict().starts_with("Mark ")
+  expect after(3, above_crag_3 + "gya", :descent) == after(3, above_crag_3 + "gy", :descent)
 }
 
 // The rest of these tests are of the rules that must always hold.
@@ -214,27 +210,27 @@ fn roam(edit state: App, turns: [Turn]) -> App {
 }
 
 // Goes by the screens alone: the one from before her last step, and the crag's page.
-fn expect_warned(before: App, take after: App) {
-  after.press(:left)
-  (seen, page) = (screens.of(before), screens.of(after))
+fn expect_warned(before: App, take ended: App) {
+  ended.press(:left)
+  (seen, page) = (screens.of(before), screens.of(ended))
   expect seen.map().greys().has(page.map().find("@"))
   expect page.mist().words() == seen.mist().words() and mists.highlighted(page.mist()) == "^"
 
   // The lit ^ is as far from the @ as her last grid point is from the one before.
-  track = after.walk.true_track() else panic("the walk is over")
+  track = ended.walk.true_track() else panic("the walk is over")
   (from, to) = (track[track.size - 2].nearest_node(), track[track.size - 1].nearest_node())
   (column, row) = page.mist().find("@")
   (across, down) = (2 * (to.column - from.column), from.row - to.row)
   expect page.mist().at(column + across, row + down).style.reverse
 
   way = compass.nearest_point(compass.bearing_between(from.place(), to.place())).letters
-  expect page.below_mist().words()
+  expect page.verdict()
     == "The crag At step {track.size - 2} it was in your mist, to the {way}. "
       + "You headed {before.heading.zero_pad(3)}°."
 
   // It's grey when zoomed too.
-  after.press(:zoom)
-  zoomed = screens.of(after).map()
+  ended.press(:zoom)
+  zoomed = screens.of(ended).map()
   expect zoomed.greys().has(zoomed.find("@"))
 }
 

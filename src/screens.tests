@@ -2,6 +2,7 @@
 import extra/term_ui as ui
 import extra/tui { Color, Frame, Style }
 import ./app { App }
+import ./route { Route }
 import ./view
 
 pub data Cell { char: Char = ' ', style: Style = Style {} }
@@ -23,6 +24,24 @@ pub fn Screen.new(frame: Frame) -> Screen {
 // The whole screen, on a terminal of this many columns and rows.
 pub fn of(take state: App, size: (Int, Int) = (80, 24)) -> Screen {
   var session = ui.Session.new(size), is_help_open = false
+  render(edit session, edit state, edit is_help_open)
+}
+
+// The whole screen at 80 by 24, as `--seed` and `--keys` would open it.
+pub fn after(seed: u64, keys: Str, route: Route = :ascent) -> Screen {
+  of(app.replay(seed, keys, route))
+}
+
+// Sends text as a terminal would, so it may have escape sequences and the keys for the help.
+pub fn type_into(edit state: App, text: Str, size: (Int, Int) = (80, 24)) -> Screen {
+  var session = ui.Session.new(size), is_help_open = false
+  _ = render(edit session, edit state, edit is_help_open)
+  session.send_keys(text, uses_alt: false)
+  render(edit session, edit state, edit is_help_open)
+}
+
+// A Session runs the view with no terminal.
+fn render(edit session: ui.Session, edit state: App, edit is_help_open: Bool) -> Screen {
   Screen(session.render((edit provider) => with ui.View = edit provider {
     view.show(edit state, edit is_help_open)
   }))
@@ -34,6 +53,17 @@ pub fn Screen.side(self) -> Screen { @part(51, 1, 29, 21) }
 pub fn Screen.mist(self) -> Screen { @part(51, 1, 29, 9) }
 pub fn Screen.below_mist(self) -> Screen { @part(51, 10, 29, 12) }
 
+// The line under the map, and the line of keys under that.
+pub fn Screen.message(self) -> Text { @line(22).trim_end() }
+pub fn Screen.keys(self) -> Text { @line(23).trim_end() }
+
+// The words of a mark's page, or of the crag's.
+pub fn Screen.verdict(self) -> Text { @below_mist().words() }
+
+// The words of the summary, and just its headline and first sentence.
+pub fn Screen.summary(self) -> Text { @side().words() }
+pub fn Screen.ending(self) -> Text { @summary().cut('.').0 }
+
 fn Screen.part(self, left: Int, top: Int, columns: Int, rows: Int) -> Screen {
   Screen { rows: @rows[top..top + rows].map(cells => copy cells[left..left + columns]) }
 }
@@ -41,6 +71,15 @@ fn Screen.part(self, left: Int, top: Int, columns: Int, rows: Int) -> Screen {
 pub fn Screen.at(self, column: Int, row: Int) -> Cell { @rows[row][column] }
 
 pub fn Screen.line(self, row: Int) -> Text { @rows[row].map(cell => "{cell.char}").join("") }
+
+// These have no spaces at their ends.
+pub fn Screen.lines(self) -> List<Text> {
+  List.filled_by(@rows.size, row => copy @line(row).trim_end())
+}
+
+pub fn Screen.chars(self) -> List<List<Char>> { @rows.map(cells => cells.map(cell => cell.char)) }
+
+pub fn Screen.has(self, text: Str) -> Bool { not @find_all(text).is_empty() }
 
 // All the words, with the lines joined up.
 pub fn Screen.words(self) -> Text {
@@ -51,8 +90,7 @@ pub fn Screen.words(self) -> Text {
 pub fn Screen.find_all(self, text: Str) -> List<(Int, Int)> {
   wanted = text.char_list()
   var found = List<(Int, Int)>()
-  for row, cells in @rows {
-    chars = cells.map(cell => cell.char)
+  for row, chars in @chars() {
     for column in 0..chars.size {
       if chars[column..].first_items(wanted.size) == wanted { found.push((column, row)) }
     }

@@ -71,9 +71,7 @@ fn draw(edit frame: Frame, state: App, palette: ColorSupport) {
     :reviewing(browser) => review_page.of(state.walk, browser, state.is_zoomed, columns, rows)
   }
 
-  var map = Frame.new((columns, rows))
-  shown.chart.paint(edit map, palette)
-  frame.put_frame(0, 1, map)
+  frame.put_frame(0, 1, shown.chart.paint(palette))
   frame.put_frame(columns + 1, 1, shown.side)
   draw_title(edit frame, state.walk.seed, shown.chart)
   style = if shown.is_urgent { Style { color: :yellow, bold: true } } else { Style {} }

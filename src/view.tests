@@ -1,9 +1,8 @@
-// A Session runs the view with no terminal.
 import random
 import ./ground
 import ./mists
 import ./route
-import ./screens
+import ./screens { Screen, after, type_into }
 import ./walks {
   by_false_top_1, false_top_1, false_top_200, false_top_3, legs_up_1, near_446, near_910, track_of,
 }
@@ -12,82 +11,57 @@ const up = "\x1b[A"
 const right = "\x1b[C"
 const shift_right = "\x1b[1;2C"
 
-fn render(edit session: ui.Session, edit state: App, edit is_help_open: Bool) -> Text {
-  session
-    .render((edit provider) => with ui.View = edit provider { show(edit state, edit is_help_open) })
-    .text()
-}
-
-fn type_into(edit state: App, keys: Str, size: (Int, Int) = (80, 24)) -> Text {
-  var session = ui.Session.new(size), is_help_open = false
-  _ = render(edit session, edit state, edit is_help_open)
-  session.send_keys(keys, uses_alt: false)
-  render(edit session, edit state, edit is_help_open)
-}
-
-fn screen_after(keys: Str, seed: u64 = 1, size: (Int, Int) = (80, 24)) -> Text {
-  var state = App(seed)
-  type_into(edit state, keys, size)
+// The screen after this is typed on mountain 1.
+fn typed(text: Str, size: (Int, Int) = (80, 24)) -> Screen {
+  var state = App(1)
+  type_into(edit state, text, size)
 }
 
 test "the first screen has the map, its scale, the mist and the compass" {
-  screen = screen_after("")
+  screen = typed("")
   for part in ["▲999", "├────┤ 200 m", "contours 25 m", "@", "heading ▲ 000°", "From the start"] {
-    expect screen.contains(part)
+    expect screen.has(part)
   }
 }
 
 test "arrows do what their letters do" {
-  expect screen_after(shift_right + right + up) == screen_after("Ddw")
-  expect screen_after("Ddw").contains("   1 100°") and screen_after("Ddw").contains("paced 30 m")
+  expect typed(shift_right + right + up) == typed("Ddw")
+  expect typed("Ddw").has("   1 100°") and typed("Ddw").has("paced 30 m")
 }
 
 test "the map doesn't change as she walks" {
   zoom = each("", "z")
-  before = screen_after(zoom).lines().map(line => line.pad_end(80).char_list())
-  after = screen_after(zoom + "Dwwwwww").lines().map(line => line.pad_end(80).char_list())
-  expect every row in 1..22 { before[row][..50] == after[row][..50] }
+  expect typed(zoom).map() == typed(zoom + "Dwwwwww").map()
 }
 
 test "she can't walk while the terminal is too small to show her the ground" {
   var state = App(1)
-  expect type_into(edit state, "ww", each((79, 24), (80, 23))).contains("at least 80 by 24")
+  expect type_into(edit state, "ww", each((79, 24), (80, 23))).has("at least 80 by 24")
   expect state.walk.notebook.steps() == 0
 }
 
 test "a screen of any size can be drawn" {
   (columns, rows) = (each(0, 1, 80, 81, 250), each(0, 1, 24, 70))
-  expect screen_after("w", size: (columns, rows)).contains("▲999") == (columns > 1 and rows > 1)
+  expect typed("w", size: (columns, rows)).has("▲999") == (columns > 1 and rows > 1)
 }
 
 test "a mark is asked for after a leg, measured with the pencil, and numbered on the map" {
   leg = "Dwwwwwwww"
-  expect screen_after(leg).contains("Press m")
-  expect screen_after(leg + "mDDdd").contains("the pencil is 240 m on 090°. You've paced 240 m")
-  marked = screen_after(leg + "\rDDdd\r")
-  expect marked.contains("From mark 1") and marked.lines()[14].char_list()[9] == '1'
-  expect screen_after(leg + " DD\x1b") == screen_after(leg)
+  expect typed(leg).has("Press m")
+  expect typed(leg + "mDDdd").has("the pencil is 240 m on 090°. You've paced 240 m")
+  marked = typed(leg + "\rDDdd\r")
+  expect marked.has("From mark 1") and marked.at(9, 14).char == '1'
+  expect typed(leg + " DD\x1b") == typed(leg)
 }
 
 test "the pencil can be seen to move by one step on the smallest screen" {
-  maps = ["m", "mw", "md"].map(keys => screen_after(keys).lines()[1..22].join("\n"))
+  maps = ["m", "mw", "md"].map(keys => typed(keys).lines()[1..22].join("\n"))
   expect maps[0] != maps[1] and maps[0] != maps[2]
-}
-
-// The words in the side panel, with the lines joined up.
-fn side_text(screen: Str) -> Text {
-  var joined = ""
-  for line in screen.lines()[1..22] {
-    for char in line.pad_end(80).char_list()[51..] { joined.push_char(char) }
-    joined.add(" ")
-  }
-
-  joined.words().list().join(" ")
 }
 
 test "a false top is named, with the clues that gave it away" {
   var state = app.replay(1, by_false_top_1)
-  summary = side_text(type_into(edit state, "ty"))
+  summary = type_into(edit state, "ty").summary()
   expect summary.starts_with(
     "NOT THE TOP YET You stopped on a false top, 459 m west of the summit and 84 m below it."
   )
@@ -96,26 +70,26 @@ test "a false top is named, with the clues that gave it away" {
   )
 
   screen = type_into(edit state, "a")
-  expect side_text(screen).ends_with(
+  expect screen.verdict().ends_with(
     "Mark 4: contradicted You were 459 m W of it. Clue 1 of 4, at step 22 "
       + "You were on a spur, and saw the ground fall W at 9°. "
       + "At the ?, where your mark puts that step, it would fall SW at 20°. Nowhere within 76 m fits."
   )
 
-  map = screen.lines()[1..22].flat_map(line => line.char_list().first_items(50).map(char => char))
-  expect ['X', '@', '!', '?'].all(symbol => map.has(symbol))
+  expect ["X", "@", "!", "?"].all(symbol => screen.map().has(symbol))
 }
 
 test "the real top can be reached" {
   var state = app.replay(1, legs_up_1(5))
-  expect side_text(type_into(edit state, "dwwwwty"))
+  expect type_into(edit state, "dwwwwty")
+    .summary()
     .starts_with("THE TOP! You found the summit in 44 steps.")
 }
 
 test "giving up shows the tracks and calls nothing contradicted" {
-  screen = screen_after("Dwwwgy")
-  expect screen.contains("WALK ENDED") and screen.contains("You made no marks.")
-  expect screen.contains("Red is where you walked")
+  screen = typed("Dwwwgy")
+  expect screen.has("WALK ENDED") and screen.has("You made no marks.")
+  expect screen.has("Red is where you walked")
 }
 
 test "on walks that go astray, each clue quotes the screen of its mark, and fits the panel" {
@@ -126,20 +100,20 @@ test "on walks that go astray, each clue quotes the screen of its mark, and fits
       state.press(rng.choice([Key.far_up, :far_down, :far_left, :far_right]) else :up)
     }
 
-    panels.push(side_text(type_into(edit state, "")))
+    panels.push(type_into(edit state, "").side().words())
     state.press(:mark)
   }
 
-  panels.push(side_text(type_into(edit state, "t")))
+  panels.push(type_into(edit state, "t").side().words())
   state.press(:yes)
   var cited = 0
   for shown in panels {
     state.press(:right)
     :reviewing(browser) = copy state.mode else panic("the walk is over")
     clues = (browser.verdict() else panic("there's a page for each mark")).clues
-    expect side_text(type_into(edit state, "")).contains("contradicted") == (clues.size > 0)
+    expect type_into(edit state, "").side().words().contains("contradicted") == (clues.size > 0)
     for _ in clues {
-      expect_quoted(side_text(type_into(edit state, "s")), shown)
+      expect_quoted(type_into(edit state, "s").side().words(), shown)
       cited += 1
     }
   }
@@ -170,22 +144,27 @@ fn expect_quoted(page: Str, shown: Str) {
   for half in seen.split_text(" and ") { expect shown.contains(" {mists.label_for(half)} ") }
 }
 
-fn between(text: Str, before: Str, after: Str) -> Text {
+fn between(text: Str, before: Str, end: Str) -> Text {
   rest = text.cut_text(before).1 else panic("{before} isn't in {text}")
-  rest.cut_text(after).0
+  rest.cut_text(end).0
 }
 
 test "a mark that leaves no room for the leg inside the fence is contradicted" {
-  expect side_text(screen_after("DwwwwwwwwmAAmgyd")).contains("puts that step beyond the fence")
+  expect typed("DwwwwwwwwmAAmgyd").verdict().contains("puts that step beyond the fence")
 }
 
 test "a mark that's far from the fence is contradicted if she could see the fence" {
   // On mountain 3 she starts 140 m from the west fence, walks up to it, and marks the start.
-  expect screens.of(app.replay(3, "Awwwwm")).mist().words().contains("#")
-  expect screens.of(app.replay(3, "Awwwwmmgyd")).below_mist().words()
+  expect after(3, "Awwwwm").mist().words().contains("#")
+  expect after(3, "Awwwwmmgyd").verdict()
     == "Mark 1: contradicted You were 119 m W of it. Clue 1 of 1, at step 4 "
       + "You were on a spur, and saw the fence to the west. "
       + "At the X it would be 140 m away. Nowhere within 40 m fits."
+}
+
+test "typing each key's letter gives the screen that replaying it does" {
+  keys = "Dwm" + each("", "x", "xg", "mgy") + "{each(Key.all).letter}"
+  expect typed(keys) == after(1, keys)
 }
 
 test "the terminal's size has no effect on a walk" {
@@ -196,17 +175,17 @@ test "the terminal's size has no effect on a walk" {
 }
 
 test "the key that closes the help does nothing else" {
-  expect screen_after(each("h", "?")).contains("Press any key to go on")
-  expect screen_after("Dhww") == screen_after("Dw")
-  expect screen_after("").contains("h help  q quit")
+  expect typed(each("h", "?")).has("Press any key to go on")
+  expect typed("Dhww") == typed("Dw")
+  expect typed("").has("h help  q quit")
 }
 
 test "both pages of help list f and still end on the screen, and the line of keys has no f" {
   var state = App(1, each(route.Route.all))
-  expect not type_into(edit state, "").lines()[23].words().has("f")
+  expect not type_into(edit state, "").keys().words().has("f")
   help = type_into(edit state, "h")
-  expect help.words().list().join(" ").contains(" f hide or show the figures ")
-  expect help.lines()[23] == "Press any key to go on, or q to quit."
+  expect help.words().contains(" f hide or show the figures ")
+  expect help.keys() == "Press any key to go on, or q to quit."
 }
 
 test "the notebook can say top far from any •, and both pages of help warn of that" {
@@ -216,32 +195,32 @@ test "the notebook can say top far from any •, and both pages of help warn of 
   expect small_top.walk.mountain.lesser_tops.map(top => top.place().distance_to(here)).min() == 877
 
   var state = App(15, each(route.Route.all))
-  help = type_into(edit state, "h").words().list().join(" ")
+  help = type_into(edit state, "h").words()
   expect help.contains(" • is a top, but a small top may have no •. ")
 }
 
 test "the figures stay hidden through the help, and an f that closes it does nothing else" {
-  expect screen_after("fh" + each(" ", "f")) == screen_after("f")
-  expect screen_after("hf") == screen_after("") and screen_after("f") != screen_after("")
+  expect typed("fh" + each(" ", "f")) == typed("f")
+  expect typed("hf") == typed("") and typed("f") != typed("")
 }
 
 test "a descent's help explains the hut and the crags, and doesn't offer t" {
   var state = App(1, :descent)
   help = type_into(edit state, "h")
   for part in ["Find the hut H", "Grey has crags", "^ is a crag", "give up", "Press any key"] {
-    expect help.contains(part)
+    expect help.has(part)
   }
 
-  expect not help.words().has("t")
-  expect screen_after("h").words().has("t") and not screen_after("h").contains("crag")
+  expect not help.words().words().has("t")
+  expect typed("h").words().words().has("t") and not typed("h").has("crag")
 }
 
 test "the screen can be drawn after any keys, and so can the review of them" (keys: [Key; 40]) {
   var state = App(1)
   for key in keys { state.press(key) }
-  expect type_into(edit state, "").contains("Not the Top Yet")
+  expect type_into(edit state, "").has("Not the Top Yet")
   for key in [Key.cancel, :top, :yes, :left, :zoom] { state.press(key) }
-  expect type_into(edit state, "").contains("next mountain")
+  expect type_into(edit state, "").has("next mountain")
 }
 
 test "so can a descent, and its review never speaks of a false top or stopping short" (
@@ -249,51 +228,42 @@ test "so can a descent, and its review never speaks of a false top or stopping s
 ) {
   var state = App(3, :descent)
   for key in keys { state.press(key) }
-  expect type_into(edit state, "").contains("Not the Top Yet")
+  expect type_into(edit state, "").has("Not the Top Yet")
   for key in [Key.cancel, :give_up, :yes] { state.press(key) }
-  summary = side_text(type_into(edit state, ""))
+  summary = type_into(edit state, "").summary()
   expect not summary.contains("false top") and not summary.contains("just short")
-  expect type_into(edit state, "az").contains("next mountain")
+  expect type_into(edit state, "az").has("next mountain")
 }
 
-fn side_after(seed: u64, keys: Str) -> Text { side_text(screen_after(keys, seed)) }
-
-// The summary's headline and its first sentence.
-fn ending(seed: u64, keys: Str) -> Text { side_after(seed, keys).cut('.').0 }
-
 test "a walk that ends 41 to 60 m from the summit stopped just short" {
-  expect ending(910, near_910 + "wty")
+  expect after(910, near_910 + "wty").ending()
     == "NOT THE TOP YET You stopped just short, 51 m west of the summit and 7 m below it"
-  expect side_after(910, near_910 + "wty").ends_with(" 5 51 m contradicted")
-  expect ending(910, near_910 + "wgy")
+  expect after(910, near_910 + "wty").summary().ends_with(" 5 51 m contradicted")
+  expect after(910, near_910 + "wgy").ending()
     == "WALK ENDED You stopped just short, 51 m west of the summit and 7 m below it"
-  expect ending(910, near_910 + "Adddwty")
+  expect after(910, near_910 + "Adddwty").ending()
     == "NOT THE TOP YET You stopped just short, 41 m north-west of the summit and 7 m below it"
-  expect ending(910, near_910 + "wdwaaawty")
+  expect after(910, near_910 + "wdwaaawty").ending()
     == "NOT THE TOP YET You stopped just short, 60 m south of the summit and 9 m below it"
-  expect ending(446, near_446 + "ty")
+  expect after(446, near_446 + "ty").ending()
     == "NOT THE TOP YET You stopped just short, 41 m north of the summit and 5 m below it"
 }
 
 test "a walk that ends 40 m from the summit reached it" {
-  expect ending(910, near_910 + "aaawty") == "THE TOP! You found the summit in 34 steps"
-  expect ending(910, near_910 + "aaawgy") == "WALK ENDED You were on the summit, and didn't say so"
+  expect after(910, near_910 + "aaawty").ending() == "THE TOP! You found the summit in 34 steps"
+  expect after(910, near_910 + "aaawgy").ending()
+    == "WALK ENDED You were on the summit, and didn't say so"
 }
 
 test "a walk that ends more than 60 m from the summit has its landform named" {
-  expect ending(910, near_910 + "ddwty")
+  expect after(910, near_910 + "ddwty").ending()
     == "NOT THE TOP YET You stopped on a spur, 61 m west of the summit and 10 m below it"
-  expect ending(1, false_top_1 + "ty")
+  expect after(1, false_top_1 + "ty").ending()
     == "NOT THE TOP YET You stopped on a false top, 458 m west of the summit and 86 m below it"
 }
 
-// The words on the page that these keys end on.
-fn verdict_after(seed: u64, keys: Str) -> Text {
-  screens.of(app.replay(seed, keys)).below_mist().words()
-}
-
 test "calling a false top the top is contradicted by the figures from a few steps before" {
-  expect verdict_after(3, false_top_3 + "tya")
+  expect after(3, false_top_3 + "tya").verdict()
     == "Mark 5: contradicted You were 492 m W of it. Clue 1 of 1, at step 23 "
       + "You were on an open hillside, and saw the ground fall 3 m to the SW and rise 6 m to the NE. "
       + "At the ?, where your mark puts that step, it would fall 15 m and rise 10 m. "
@@ -301,7 +271,7 @@ test "calling a false top the top is contradicted by the figures from a few step
 }
 
 test "so it is if she marks the map and walks a square on it first" {
-  expect verdict_after(3, false_top_3 + "mmwwDwwDwwDwwtya")
+  expect after(3, false_top_3 + "mmwwDwwDwwDwwtya").verdict()
     == "Mark 6: contradicted You were 498 m W of it. Clue 1 of 1, at step 34 "
       + "You were on a spur, and saw the ground fall 6 m to the SW and rise 6 m to the NE. "
       + "At the ?, where your mark puts that step, it would fall 21 m and rise 8 m. "
@@ -309,44 +279,48 @@ test "so it is if she marks the map and walks a square on it first" {
 }
 
 test "earlier figures aren't held against an ordinary mark, even on the summit" {
-  expect verdict_after(3, false_top_3 + "mDDDDDDDDDDDDdWWWwwwwmgya")
+  expect after(3, false_top_3 + "mDDDDDDDDDDDDdWWWwwwwmgya")
+    .verdict()
     .starts_with("Mark 5: no clear clue You were 492 m W of it.")
 }
 
 test "the figures may be from 23 steps before she calls it the top, but not 24" {
-  expect verdict_after(200, false_top_200 + "tya")
+  expect after(200, false_top_200 + "tya").verdict()
     == "Mark 7: contradicted You were 455 m SE of it. Clue 1 of 1, at step 22 "
       + "You were on an open hillside, and saw the ground rise 6 m to the NE and fall 7 m to the SW. "
       + "At the ?, where your mark puts that step, it would fall 7 m and rise 5 m. "
       + "Nowhere within 178 m fits."
-  expect verdict_after(200, false_top_200 + "wtya")
+  expect after(200, false_top_200 + "wtya")
+    .verdict()
     .starts_with("Mark 7: no clear clue You were 479 m ")
 }
 
 test "earlier figures are the last clue, after the slopes" {
   keys = by_false_top_1 + "tya"
   for clue, step in [22, 23, 24] {
-    page = verdict_after(1, keys + "s".repeat(clue))
+    page = after(1, keys + "s".repeat(clue)).verdict()
     expect page.contains("Clue {clue + 1} of 4, at step {step} ") and page.contains("°")
   }
 
-  expect verdict_after(1, keys + "sss").ends_with(
-    "Clue 4 of 4, at step 25 "
-      + "You were on a shoulder, and saw the ground fall 6 m to the SW and rise 1 m to the NE. "
-      + "At the ?, where your mark puts that step, it would fall 20 m and rise 14 m. "
-      + "Nowhere within 58 m fits."
-  )
+  expect after(1, keys + "sss")
+    .verdict()
+    .ends_with(
+      "Clue 4 of 4, at step 25 "
+        + "You were on a shoulder, and saw the ground fall 6 m to the SW and rise 1 m to the NE. "
+        + "At the ?, where your mark puts that step, it would fall 20 m and rise 14 m. "
+        + "Nowhere within 58 m fits."
+    )
 }
 
 test "a call of the top that's nearly right has only the notebook against it, and at 40 m is right" {
-  expect verdict_after(910, near_910 + "wtya")
+  expect after(910, near_910 + "wtya").verdict()
     == "Mark 5: contradicted You were 51 m W of it. Clue 1 of 1, at step 34 "
       + "You were on a spur, and saw the ground fall W at 14°. Your notebook didn't call it a top."
-  expect verdict_after(910, near_910 + "aaawtya").starts_with("Mark 5: right You were 40 m ")
+  expect after(910, near_910 + "aaawtya").verdict().starts_with("Mark 5: right You were 40 m ")
 }
 
 fn has_newest_row(seed: u64, keys: Str, row: Str) -> Bool {
-  side_after(seed, keys).contains("falls ground {row} ")
+  after(seed, keys).side().words().contains("falls ground {row} ")
 }
 
 test "the notebook says top with ground 3 m higher in the mist, but not 4 m" {
@@ -358,8 +332,8 @@ test "the notebook says top with ground 3 m higher in the mist, but not 4 m" {
 
 test "a clue names the ground as the notebook did" {
   // She marks the map far from where she is, and turns to that mark's last clue.
-  expect side_after(910, near_910 + "wmAAAmgyaw").contains("at step 34 You were on a spur,")
-  expect side_after(1, false_top_1 + "mAAAmgyaw").contains("at step 29 You were on a top,")
+  expect after(910, near_910 + "wmAAAmgyaw").verdict().contains("at step 34 You were on a spur,")
+  expect after(1, false_top_1 + "mAAAmgyaw").verdict().contains("at step 29 You were on a top,")
 }
 
 test "after each key of a climb, the mist and the notebook show the ground where she really was" {
@@ -392,36 +366,36 @@ test "as she turns, the compass follows, and the mist picks out the figure that 
     ("st", "180°", "S"),
     ("Aaaa", "240°", "SW"),
   )
-  screen = screens.of(app.replay(1, keys))
+  screen = after(1, keys)
   expect screen.below_mist().line(1).trim() == "heading ▲ {heading}"
   expect mists.highlighted(screen.mist()).cut(' ').0 == faced
 }
 
 test "the course to the summit is measured from her last mark" {
   // The start is at (140, 600), and the summit is at (1360, 880).
-  expect screen_after("Dwww").contains("the summit is 1252 m on 077°. You've paced 90 m since.")
-  expect screen_after("DwwwmDDmw").contains("the summit is 1058 m on 075°. You've paced 30 m")
+  expect typed("Dwww").has("the summit is 1252 m on 077°. You've paced 90 m since.")
+  expect typed("DwwwmDDmw").has("the summit is 1058 m on 075°. You've paced 30 m")
 }
 
 test "zooming changes the scale and the contour interval in the title" {
-  expect screen_after("z").contains("├────┤ 80 m  contours 10 m")
+  expect typed("z").has("├────┤ 80 m  contours 10 m")
 }
 
 test "only a mark with a clue is counted as contradicted, and only a right one is praised" {
-  summary = side_after(1, false_top_1 + "ty")
+  summary = after(1, false_top_1 + "ty").summary()
   expect summary.contains("2 of 4 marks contradicted.") and summary.count("m contradicted") == 2
-  expect side_after(1, false_top_1 + "tyd").ends_with("That's within 40 m. Well done.")
-  expect side_after(1, false_top_1 + "tydd").contains("The review found nothing on this leg")
+  expect after(1, false_top_1 + "tyd").verdict().ends_with("That's within 40 m. Well done.")
+  expect after(1, false_top_1 + "tydd").verdict().contains("The review found nothing on this leg")
 }
 
 test "the summary says that something should have warned her only if it has a clue to show" {
-  expect side_after(1, false_top_1 + "ty").contains("should have warned you")
-  expect side_after(910, near_910 + "wty").contains("should have warned you")
-  expect not side_after(200, false_top_200 + "wty").contains("should have warned you")
+  expect after(1, false_top_1 + "ty").summary().contains("should have warned you")
+  expect after(910, near_910 + "wty").summary().contains("should have warned you")
+  expect not after(200, false_top_200 + "wty").summary().contains("should have warned you")
 }
 
 test "a summary with no room for every mark ends with the last" {
-  expect side_after(1, "mm".repeat(30) + "ty").ends_with("30 0 m right 31 1252 m contradicted")
+  expect after(1, "mm".repeat(30) + "ty").summary().ends_with("30 0 m right 31 1252 m contradicted")
 }
 
 test "each arrow, with Shift or without, is recorded as its own letter" {
@@ -433,9 +407,9 @@ test "each arrow, with Shift or without, is recorded as its own letter" {
 test "the pencil's cross is where the mark will go, and a zoomed map follows them both" {
   // The pencil goes to (1040, 800). The middle of the map's window is in column 25 of row 10.
   (keys, column) = each(("mDDDDDDDDDWW", 26), ("zmDDDDDDDDDWW", 25))
-  cross = screens.of(app.replay(1, keys)).map().rows[10][column - 1..column + 2]
+  cross = after(1, keys).map().rows[10][column - 1..column + 2]
   expect cross.map(cell => cell.char) == "⠤⡧⠄".char_list()
-  expect screens.of(app.replay(1, keys + "m")).map().at(column, 10).char == '1'
+  expect after(1, keys + "m").map().at(column, 10).char == '1'
 }
 
 test "a top or a mark on the south fence is in the paper's last row, with a blank row under it" {
