@@ -60,6 +60,15 @@ test "a descent is printed with --descent, and n goes on to the next mountain's"
   )
 }
 
+test "the mountain after the largest seed's has seed 0" {
+  run_as_written()
+  Env.arguments = ["--seed", "18446744073709551615", "--keys", "gyn"]
+  Stdin.after(1s, "q")
+  expect main() == 0
+  expect Stdout.out.ends_with("To repeat this walk, or go on with it: --seed 0\n")
+  expect screens.after(u64.max_value(), "gyn").line(0).starts_with("Not the Top Yet  seed 0  ")
+}
+
 test "f can be replayed or typed, and is printed with the other keys" {
   run_as_written()
   (replayed, typed) = each(("fgyn", "fD"), ("fgynfD", ""))

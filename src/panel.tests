@@ -3,7 +3,7 @@ import ./ground
 import ./hills
 import ./mists { expect_view_from }
 import ./mountain
-import ./screens { Screen }
+import ./screens { Screen, after }
 import ./terrain { Terrain }
 
 fn mist_at(terrain: Terrain, node: Node, route: Route = :ascent) -> Screen {
@@ -94,5 +94,13 @@ test "each point is as far to the right on the compass as she'd have to turn rig
       expect strip.find_all(name).has((pointer + turn / 5, 0))
       expect (strip.at(pointer + turn / 5, 0).style.color is :red) == (name == "N")
     }
+  }
+}
+
+test "the notebook's newest row is bold, and those up to her last mark are faint" {
+  notebook = after(1, "Dwwmmww").below_mist()
+  for age, style in [Style { bold: true }, Style {}] + List.filled(3, Style { dim: true }) {
+    line = notebook.lines()[4 + age]
+    expect line.starts_with("   {4 - age} ") and notebook.style_of(line) == style
   }
 }

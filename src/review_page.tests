@@ -5,7 +5,7 @@ import ./hills
 import ./mists
 import ./notebook { Mark }
 import ./screens { Screen, after, rgb }
-import ./walks { by_false_top_1, false_top_200, false_top_3, rightward, track_of }
+import ./walks { by_false_top_1, false_top_200, false_top_3, legs_up_1, rightward, track_of }
 
 test "near the summit, the summary goes by the distance that it prints, whatever the landform" {
   cone = hills.cone()
@@ -46,6 +46,31 @@ test "a mark that's 45 m out isn't right, and one that's 40 m out is" {
   expect after(1, "mddwmgyd").verdict() == "Mark 1: no clear clue You were 45 m SW of it. {no_clue}"
   expect after(1, "mddmgyd").verdict()
     == "Mark 1: right You were 40 m W of it. That's within 40 m. Well done."
+}
+
+test "the line of keys offers ↑↓ only for a mark that has several clues" {
+  expect after(3, "Awwwwmmgy").summary().contains(" 1 of 1 mark contradicted. ")
+  one = after(3, "Awwwwmmgyd")
+  expect one.verdict().contains("Clue 1 of 1,")
+  expect one.keys() == "←→ marks  z zoom  n next mountain  q quit"
+
+  three = after(1, "DwwmDDDDWWWWWWWWmgyd")
+  expect three.verdict().contains("Clue 1 of 3,")
+  expect three.keys() == "←→ marks  ↑↓ clues  z zoom  n next mountain  q quit"
+}
+
+test "the summary has good news in bold green, bad news in bold red, and no clear clue in yellow" {
+  (green, red) = (Style { bold: true, color: :green }, Style { bold: true, color: :red })
+  side = after(1, legs_up_1(5) + "dwwwwty").side()
+  expect side.style_of("THE TOP!") == green
+  expect after(3, "Awwwwmmgy").side().style_of("WALK ENDED") == red
+
+  (_, heading) = side.find("mark     out")
+  findings = [("right", green), ("no clear clue", Style { color: :yellow }), ("contradicted", red)]
+  for index, (finding, style) in findings {
+    line = Screen { rows: [side.rows[heading + 1 + index]] }
+    expect line.words().starts_with("{index + 1} ") and line.style_of(finding) == style
+  }
 }
 
 type Hue = red | blue | purple | other

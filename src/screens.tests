@@ -106,6 +106,14 @@ pub fn Screen.find(self, text: Str) -> (Int, Int) {
   only
 }
 
+// The style of text that's there just once, and is all in one style.
+pub fn Screen.style_of(self, text: Str) -> Style {
+  (column, row) = @find(text)
+  cells = @rows[row][column..column + text.char_count()]
+  expect cells.all(cell => cell.style == cells[0].style)
+  cells[0].style
+}
+
 // Returns the column and row of each cell that has a grey background.
 pub fn Screen.greys(self) -> List<(Int, Int)> {
   var found = List<(Int, Int)>()

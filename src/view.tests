@@ -377,6 +377,30 @@ test "the course to the summit is measured from her last mark" {
   expect typed("DwwwmDDmw").has("the summit is 1058 m on 075°. You've paced 30 m")
 }
 
+test "the fence is reported in bold yellow, until the next key" {
+  stopped = after(1, "Awwwwwww")
+  expect stopped.message() == "The fence at the edge of the map is in the way."
+  expect stopped.style_of(stopped.message()) == Style { bold: true, color: :yellow }
+
+  turned = after(1, "Awwwwwwwd")
+  expect turned.message()
+    == "From the start, the summit is 1252 m on 077°. You've paced 120 m since."
+  expect turned.style_of(turned.message()) == Style {}
+}
+
+test "the question about the top, and the pencil, each have their own message and keys" {
+  expect after(1, "t").message() == "Is this the summit? Saying so ends the walk."
+  expect after(1, "t").keys() == "y yes  Esc no, walk on"
+  expect after(1, "m").message()
+    == "From the start, the pencil is 0 m away. You've paced 0 m since."
+  expect after(1, "m").keys() == "arrows pencil  Shift further  Enter I'm here  Esc cancel  z zoom"
+}
+
+test "a larger terminal has a finer scale, and closer contours" {
+  expect typed("zz", (120, 40)).lines()[0].ends_with("├────┤ 111 m  contours 20 m")
+  expect typed("zz", (160, 50)).lines()[0].ends_with("├────┤ 85 m  contours 10 m")
+}
+
 test "zooming changes the scale and the contour interval in the title" {
   expect typed("z").has("├────┤ 80 m  contours 10 m")
 }
