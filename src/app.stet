@@ -3,7 +3,7 @@
 import ./compass { Bearing }
 import ./geometry { Place, map_height, map_width }
 import ./mountain
-import ./review { Review, Verdict, Warning, is_review_of }
+import ./review { Crag, Review, Verdict, is_review_of }
 import ./route { Route }
 import ./walk { Walk, is_same_but_for_figures }
 
@@ -43,8 +43,8 @@ pub data Browser { review: Frozen<Review>, page: Size = 0, clue: Size = 0 }
 
 pub fn Browser.verdict(self) -> read Verdict? { @review.verdicts.get(@page - 1) }
 
-pub fn Browser.warning(self) -> Warning? {
-  if @page > @review.verdicts.size { @review.warning } else { none }
+pub fn Browser.crag(self) -> Crag? {
+  if @page > @review.verdicts.size { @review.crag } else { none }
 }
 
 // Keys written as their letters, which is how a walk is passed on.
@@ -183,7 +183,7 @@ fn summary_of(ended: Walk) -> Mode {
 
 // The pages go round in a ring, and so do a page's clues.
 fn Browser.after(self, key: Key) -> Browser {
-  pages = @review.verdicts.size + if @review.warning is none { 1 } else { 2 }
+  pages = @review.verdicts.size + if @review.crag is none { 1 } else { 2 }
   clues = max(@verdict()?.clues.size else 0, 1)
   match key {
     :left | :far_left => Browser { review: @review, page: (@page - 1).floor_mod(pages) }

@@ -74,7 +74,7 @@ const even_slope = hills.mountain_of(hills.plane(10, 20))
 // Its summit is the north-east corner, and the hut is just off the way down from there.
 const even_slope_with_hut = mountain.Mountain {
   ..even_slope,
-  start: Place { east: 1420, north: 710 },
+  foot: Place { east: 1420, north: 710 },
 }
 
 // An even slope looks the same everywhere. So if two walkers on it drift apart, out of sight of the

@@ -95,7 +95,7 @@ pub fn Chart.new(
   if route is :descent { chart.shade_crags(terrain) }
   for top in mountain.lesser_tops { chart.draw_top(terrain, top.place()) }
   chart.spot_height(terrain, terrain.summit.place(), "▲")
-  chart.write(mountain.start, route.foot_symbol, :lettering)
+  chart.write(mountain.foot, route.foot_symbol, :lettering)
   chart.label_contours()
   chart
 }

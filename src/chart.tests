@@ -28,7 +28,7 @@ test "level ground has no contours" {
 test "each dot of a contour is at that contour's height, and no crossing is left blank" {
   invented = mountain.invent(u64(each(1, 2)))
   (columns, rows) = each((50, 21), (110, 46))
-  chart = Chart(invented, columns, rows, each(none, invented.start))
+  chart = Chart(invented, columns, rows, each(none, invented.foot))
   picture = Screen(chart.paint()).chars()
   band = 100 * chart.interval
   for y in 0..4 * rows - 1 {

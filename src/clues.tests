@@ -15,8 +15,9 @@ fn northward(terrain: Terrain, east: Int, north: Int, steps: Int) -> List<Entry>
   })
 }
 
+// A mark that she makes with the figures showing.
 fn mark_at(step: Size, east: Int, north: Int) -> Mark {
-  Mark { step, place: Place { east, north } }
+  Mark { step, place: Place { east, north }, were_figures_shown: true }
 }
 
 test "a mark on the wrong side of a hill is contradicted by each step of the leg" {
@@ -45,7 +46,8 @@ test "ground that looks the same everywhere contradicts only a mark that puts th
   // The notebook goes back 210 m from a mark, and a clue that old allows 82 m for error.
   is_leg_within_fence = place.north - 210 + 82 >= -10
   plane = hills.plane(10, 20)
-  expect against(plane, northward(plane, 500, 500, 8), Mark { step: 8, place }).is_empty()
+  expect against(plane, northward(plane, 500, 500, 8), mark_at(8, place.east, place.north))
+      .is_empty()
     == is_leg_within_fence
 }
 

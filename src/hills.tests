@@ -13,7 +13,7 @@ pub fn cone() -> Terrain {
   Terrain.new((column, row) => 90_000 - rounded(600.0 * F64(column - 50).hypot(F64(row - 40))))
 }
 
-// The walk starts 400 m south of the middle of the map.
+// Its foot is 400 m south of the middle of the map.
 pub fn mountain_of(terrain: Terrain) -> Mountain {
-  Mountain { terrain, start: Place { east: 1000, north: 400 }, lesser_tops: [] }
+  Mountain { terrain, foot: Place { east: 1000, north: 400 }, lesser_tops: [] }
 }

@@ -1,14 +1,15 @@
 // Invents a mountain from a seed.
 //
 // Ridges run out from the summit, and the ground falls away on both sides of each. The ridge that
-// leads to the start is given a shoulder, which is the trap that the trainer is about.
+// leads to the foot is given a shoulder, which is the trap that the trainer is about.
 import math { tau }
 import random { Rng }
 import ./geometry { Node, Place, map_height, map_width, rounded, spacing }
 import ./ground { is_clear_of_fence }
 import ./terrain { Terrain }
 
-pub data Mountain { terrain: Terrain, start: Place, lesser_tops: List<Node> }
+// `foot` is where an ascent starts, and where a descent has its hut.
+pub data Mountain { terrain: Terrain, foot: Place, lesser_tops: List<Node> }
 
 // A point on a ridge, with its depth below the summit. All three are in metres.
 type Crest { east: F64, north: F64, depth: F64 }
@@ -38,20 +39,20 @@ pub fn invent(seed: u64) -> Mountain uses nothing {
   }
 }
 
-// Whether a top is nearer to the start than the summit is, and well below it and well away from it.
+// Whether a top is nearer to the foot than the summit is, and well below it and well away from it.
 fn Mountain.is_false_top(self, top: Place) -> Bool {
   summit = @terrain.summit.place()
-  @start.distance_to(top) < @start.distance_to(summit)
+  @foot.distance_to(top) < @foot.distance_to(summit)
     and top.distance_to(summit) >= 300
     and @terrain.height_at(summit) - @terrain.height_at(top) >= 4000
 }
 
 fn propose(edit rng: Rng) -> Mountain {
-  // The summit is a little past the middle of the map, as seen from the start.
+  // The summit is a little past the middle of the map, as seen from the foot.
   outward = uniform(edit rng, 0.0, tau)
   summit = toward_edge(outward, -0.36)
-  foot = toward_edge(outward, 0.86)
-  main_bearing = (foot.east - summit.east).atan2(foot.north - summit.north)
+  low_end = toward_edge(outward, 0.86)
+  main_bearing = (low_end.east - summit.east).atan2(low_end.north - summit.north)
 
   var ridges: List<List<Crest>> = [ridge(edit rng, summit, main_bearing, shouldered(edit rng))]
   others = rng.between(2, 3)
@@ -76,8 +77,8 @@ fn propose(edit rng: Rng) -> Mountain {
     rounded(100.0 * (altitude - depth + roughness * ripple))
   })
 
-  start = Place { east: rounded(foot.east), north: rounded(foot.north) }.nearest_node().place()
-  Mountain { start, lesser_tops: terrain.lesser_tops(), terrain }
+  foot = Place { east: rounded(low_end.east), north: rounded(low_end.north) }.nearest_node().place()
+  Mountain { foot, lesser_tops: terrain.lesser_tops(), terrain }
 }
 
 fn uniform(edit rng: Rng, low: F64, high: F64) -> F64 { low + (high - low) * rng.float() }

@@ -30,7 +30,7 @@ pub data Mark {
   place: Place,
   is_top: Bool = false,
   // What its step's entry said when she made it. She may show the figures only afterwards.
-  were_figures_shown: Bool = true,
+  were_figures_shown: Bool,
 }
 
 pub data Notebook { start: Place, entries: List<Entry>, marks: List<Mark> = [] }
@@ -44,7 +44,11 @@ pub fn Notebook.mark_now(self, place: Place) -> Mark {
 }
 
 // The start stands in for a mark until she has made one.
-pub fn Notebook.last_mark(self) -> Mark { @marks.last() else Mark { step: 0, place: @start } }
+pub fn Notebook.start_mark(self) -> Mark {
+  Mark { step: 0, place: @start, were_figures_shown: @entries[0].were_figures_shown }
+}
+
+pub fn Notebook.last_mark(self) -> Mark { @marks.last() else @start_mark() }
 
 pub fn Notebook.steps_since_mark(self) -> Int { @steps() - @last_mark().step }
 

@@ -39,7 +39,7 @@ fn map_with(state: App, take map: Chart, numbers: [Int]) -> Screen {
     map.write(walk.notebook.marks[number - 1].place, "{number}", :guess)
   }
 
-  if walk.route is :descent { map.write(walk.mountain.start, "H", :lettering) }
+  if walk.route is :descent { map.write(walk.mountain.foot, "H", :lettering) }
   map.write(walk.mountain.terrain.summit.place(), "▲", :lettering)
   if state.mode is :marking(pencil) { map.cross(pencil, :pencil) }
   if walk.true_track() is some(track) { map.write(track[track.size - 1], "@", :truth) }
@@ -59,7 +59,7 @@ fn unnumbered(state: App) -> Chart {
   if walk.true_track() is some(track) {
     map.draw_track(review.believed_track(walk.notebook), :guess)
     map.draw_track(track.map(place => (place.east, place.north)), :truth)
-    map.write(walk.mountain.start, walk.route.foot_symbol, :lettering)
+    map.write(walk.mountain.foot, walk.route.foot_symbol, :lettering)
   }
 
   map

@@ -19,20 +19,19 @@ const strong = Style { bold: true }
 // What's picked out in the mist: a figure at its edge, or the ground this many nodes from her.
 pub type Highlight = figure(Point) | patch(east: Int, north: Int)
 
-// Draws the ground around her from above, with north at the top, as on the map.
+// Draws the ground around her from above, with north up as on the map, in the frame's first rows.
 pub fn draw_mist(
   edit frame: Frame,
-  top: Int,
   sighting: Sighting,
   route: Route,
   highlighted: Highlight?,
   are_figures_hidden: Bool = false,
 ) {
   style = Style { color: :rgb(20, 24, 30), background: mist_color }
-  for row in 0..mist_rows { frame.put(0, top + row, " ".repeat(width), style) }
-  frame.put(0, top, "mist: {sight * spacing} m", Style { ..style, color: :rgb(90, 96, 104) })
+  for row in 0..mist_rows { frame.put(0, row, " ".repeat(width), style) }
+  frame.put(0, 0, "mist: {sight * spacing} m", Style { ..style, color: :rgb(90, 96, 104) })
   for patch in sighting.patches {
-    (column, row) = (14 + 2 * patch.east, top + 4 - patch.north)
+    (column, row) = (14 + 2 * patch.east, 4 - patch.north)
     frame.put(column, row, "{glyph(patch, route)} ", patch_style(patch))
     if highlighted == :patch(patch.east, patch.north) {
       frame.put(column, row, glyph(patch, route), lit(patch_style(patch)))
@@ -47,12 +46,7 @@ pub fn draw_mist(
       rim_label(point, sighting.reading.rise_to(point))
     }
 
-    frame.put(
-      column,
-      top + row,
-      label,
-      if highlighted == :figure(point) { lit(style) } else { style },
-    )
+    frame.put(column, row, label, if highlighted == :figure(point) { lit(style) } else { style })
   }
 }
 

@@ -8,7 +8,7 @@ import ./terrain { Terrain }
 
 fn mist_at(terrain: Terrain, node: Node, route: Route = :ascent) -> Screen {
   var frame = Frame.new((width, mist_rows))
-  draw_mist(edit frame, 0, ground.look(terrain, node), route, none)
+  draw_mist(edit frame, ground.look(terrain, node), route, none)
   Screen(frame)
 }
 

@@ -17,12 +17,12 @@ pub data Verdict {
   hidden_giveaway: Size? = none,
 }
 
-// The mist at `step` had the crag that stopped her, `east` and `north` nodes from her. She then
-// took a step on `heading`.
-pub data Warning { step: Size, east: Int, north: Int, heading: Bearing }
+// The crag that stopped her. The mist at `step` had it `east` and `north` nodes from her, and she
+// then took a step on `heading`.
+pub data Crag { step: Size, east: Int, north: Int, heading: Bearing }
 
-// It has a warning just when she was cragfast.
-pub data Review { track: List<Place>, verdicts: List<Verdict>, warning: Warning? = none }
+// It has a `crag` just when she was cragfast.
+pub data Review { track: List<Place>, verdicts: List<Verdict>, crag: Crag? = none }
 
 // Returns none until the walk is over.
 pub fn of(walk: Walk) -> Review? uses nothing {
@@ -33,16 +33,16 @@ pub fn of(walk: Walk) -> Review? uses nothing {
   verdicts = walk.notebook.marks.map(
     mark => judge(walk.mountain.terrain, walk.notebook.entries, track, mark)
   )
-  warning = if walk.halt is some(:cragfast) {
-    warning_of(walk.mountain.terrain, walk.notebook.entries, track)
+  crag = if walk.halt is some(:cragfast) {
+    crag_of(walk.mountain.terrain, walk.notebook.entries, track)
   } else {
     none
   }
 
-  Review { track: copy track, verdicts, warning }
+  Review { track: copy track, verdicts, crag }
 }
 
-fn warning_of(terrain: Terrain, entries: [Entry], track: [Place]) -> Warning {
+fn crag_of(terrain: Terrain, entries: [Entry], track: [Place]) -> Crag {
   proved require is_record_of(terrain, entries, track), track.size > 1
   proved require is_within_two_nodes(track[track.size - 2], track[track.size - 1])
   proved require entries[track.size - 1].sighting.reading.slope.degrees >= 23
@@ -51,16 +51,16 @@ fn warning_of(terrain: Terrain, entries: [Entry], track: [Place]) -> Warning {
 
   step = track.size - 2
   from = track[step].nearest_node()
-  crag = track[step + 1].nearest_node()
+  to = track[step + 1].nearest_node()
   proof ground.slope_is_foreseen(
     terrain,
     from,
     entries[step].sighting,
-    crag,
+    to,
     entries[step + 1].sighting,
   )
   heading = entries[step + 1].heading else panic("every step has a heading")
-  Warning { step, east: crag.column - from.column, north: crag.row - from.row, heading }
+  Crag { step, east: to.column - from.column, north: to.row - from.row, heading }
 }
 
 // It has the track that she walked, an honest verdict on each of her marks, and the crag that
@@ -75,16 +75,14 @@ pub spec fn is_review_of(walk: Walk, review: Review) -> Bool {
         and verdict.was_at == review.track[verdict.mark.step]
         and is_honest(walk.mountain.terrain, walk.notebook.entries, verdict)
     }
-    and (review.warning is not none) == (walk.halt is some(:cragfast))
-    and if review.warning is some(warning) {
-      was_warned(walk.notebook.entries, review.track, warning)
-    }
+    and (review.crag is not none) == (walk.halt is some(:cragfast))
+    and if review.crag is some(crag) { was_warned(walk.notebook.entries, review.track, crag) }
 }
 
 // The harm that must never happen: being cragfast on ground that wasn't a crag in her mist one step
-// before. The warning points to that very ground.
-spec fn was_warned(entries: [Entry], track: [Place], warning: Warning) -> Bool {
-  Warning { step, east, north, heading } = warning
+// before. The review points to that very ground.
+spec fn was_warned(entries: [Entry], track: [Place], crag: Crag) -> Bool {
+  Crag { step, east, north, heading } = crag
   step + 2 == track.size
     and entries.size == track.size
     and entries[step + 1].heading == heading
@@ -242,7 +240,7 @@ pub fn Verdict.is_right(self) -> Bool { is_close(@mark.place, @was_at) }
 // is stretched evenly so that it ends on her mark. The result may stray off the map.
 pub fn believed_track(book: Notebook) -> List<(Int, Int)> {
   var points: List<(Int, Int)> = [(book.start.east, book.start.north)]
-  var from = Mark { step: 0, place: book.start }
+  var from = book.start_mark()
   for mark in book.marks {
     (end_east, end_north) = reckon(book, from, mark.step)
     for step in from.step + 1..mark.step {

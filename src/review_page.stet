@@ -9,7 +9,7 @@ import ./geometry { Place }
 import ./ground { Rise, Shape, Slope, read }
 import ./page { Page }
 import ./panel
-import ./review { Review, Verdict, Warning, believed_track }
+import ./review { Crag, Review, Verdict, believed_track }
 import ./terrain { Terrain }
 import ./walk { Walk }
 
@@ -26,7 +26,7 @@ pub fn of(walk: Walk, browser: Browser, is_zoomed: Bool, columns: Size, rows: Si
   var map = Chart(walk.mountain, columns, rows, if is_zoomed { focus } else { none }, walk.route)
   map.draw_track(believed_track(walk.notebook), :guess)
   map.draw_track(track.map(place => (place.east, place.north)), :truth)
-  map.write(walk.mountain.start, walk.route.foot_symbol, :lettering)
+  map.write(walk.mountain.foot, walk.route.foot_symbol, :lettering)
   map.write(walk.mountain.terrain.summit.place(), "▲", :lettering)
 
   var side = Frame.new((panel.width, rows))
@@ -47,10 +47,10 @@ pub fn of(walk: Walk, browser: Browser, is_zoomed: Bool, columns: Size, rows: Si
     message = legend(map, track, verdict, clue?.step else verdict.mark.step)
     draw_verdict(edit side, map, walk, browser, verdict)
     if verdict.clues.size > 1 { keys.push(("↑↓", "clues")) }
-  } else if browser.warning() is some(warning) {
+  } else if browser.crag() is some(crag) {
     map.write(focus, "@", :truth)
     message = "@ is where you stopped."
-    draw_warning(edit side, walk, warning)
+    draw_crag(edit side, walk, crag)
   } else {
     map.write(focus, "@", :truth)
     map.number_marks(walk.notebook.marks)
@@ -117,7 +117,7 @@ fn draw_summary(edit side: Frame, walk: Walk, finished: Review) {
 
   row += 1
   paragraph(edit side, edit row, tally(finished.verdicts))
-  if claim_of_top?.clues.is_empty() == false or finished.warning is not none {
+  if claim_of_top?.clues.is_empty() == false or finished.crag is not none {
     paragraph(edit side, edit row, "Press ← to see what should have warned you at the end.")
   }
 
@@ -209,7 +209,7 @@ fn draw_verdict(edit side: Frame, map: Chart, walk: Walk, browser: Browser, verd
     none
   }
 
-  panel.draw_mist(edit side, 0, walk.notebook.entries[step].sighting, walk.route, highlighted)
+  panel.draw_mist(edit side, walk.notebook.entries[step].sighting, walk.route, highlighted)
 
   (finding, style) = finding_of(verdict)
   side.put(0, panel.mist_rows, "Mark {browser.page}: ", strong)
@@ -248,15 +248,9 @@ fn draw_verdict(edit side: Frame, map: Chart, walk: Walk, browser: Browser, verd
 }
 
 // Shows the mist from the step before the crag, with the ^ that she then stepped on lit.
-fn draw_warning(edit side: Frame, walk: Walk, warning: Warning) {
-  Warning { step, east, north, heading } = warning
-  panel.draw_mist(
-    edit side,
-    0,
-    walk.notebook.entries[step].sighting,
-    walk.route,
-    :patch(east, north),
-  )
+fn draw_crag(edit side: Frame, walk: Walk, crag: Crag) {
+  Crag { step, east, north, heading } = crag
+  panel.draw_mist(edit side, walk.notebook.entries[step].sighting, walk.route, :patch(east, north))
 
   var row = panel.mist_rows
   paragraph(edit side, edit row, "The crag", strong)

@@ -28,7 +28,7 @@ test "a mark is called right, and praised, just when its printed distance is 40 
   var walk = Walk(1, hills.mountain_of(hills.cone()))
   walk.give_up()
   map = Chart(walk.mountain, 50, 21)
-  mark = Mark { step: 0, place: Place { east: 1000, north: 400 } }
+  mark = Mark { step: 0, place: Place { east: 1000, north: 400 }, were_figures_shown: true }
 
   // Due east she's a whole number of metres out. At 6 and 7 m north, 40 m east rounds each way.
   north = each(0, 6, 7, -29)

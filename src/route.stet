@@ -17,7 +17,7 @@ pub table Route | goal_name: Str | foot_symbol: Str {
 
 pub fn Route.start(self, mountain: Mountain) -> Place {
   match self {
-    :ascent => mountain.start
+    :ascent => mountain.foot
     :descent => mountain.terrain.summit.place()
   }
 }
@@ -25,7 +25,7 @@ pub fn Route.start(self, mountain: Mountain) -> Place {
 pub fn Route.goal(self, mountain: Mountain) -> Place {
   match self {
     :ascent => mountain.terrain.summit.place()
-    :descent => mountain.start
+    :descent => mountain.foot
   }
 }
 
@@ -42,7 +42,7 @@ pub fn Route.halt_at(self, mountain: Mountain, place: Place, slope: Slope) -> Ha
   claim (result is some(:down_safely))
     == (self is :descent
       and slope.degrees < 23
-      and place.squared_distance_to(mountain.start) <= 60 * 61)
+      and place.squared_distance_to(mountain.foot) <= 60 * 61)
 
   if @is_crag(slope) { return :cragfast }
   if self is :descent and place.distance_to(@goal(mountain)) <= hut_reach {

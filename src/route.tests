@@ -111,7 +111,7 @@ test "a step onto a crag is taken, and opens the review with no new mark" {
 test "a step that ends 60 m from the hut has found it, but not one that ends 61 m away" {
   state = app.replay(19, down_19, :descent)
   track = state.walk.true_track() else panic("the walk is over")
-  expect track[37].distance_to(state.walk.mountain.start) == 60
+  expect track[37].distance_to(state.walk.mountain.foot) == 60
   expect after(19, down_19, :descent).ending() == "DOWN SAFELY You found the hut in 37 steps"
   expect screens.of(state).side().at(0, 0).style.color == :green
   expect screens.of(state).summary().contains(" of 4 marks contradicted.")

@@ -4,8 +4,14 @@ import ./geometry { Easting, Node, Place, Row, last_column, last_row, spacing }
 // Centimetres above the sea.
 pub type Height = Int where 0 <= it <= 200_000
 
-// The grid goes this many nodes past each edge of the map, since a walker can see past it.
+// A lesser top is higher than all the other ground for this many nodes each way, which is 80 m.
+const top_reach = 4
+
+// The grid goes this many nodes past each edge of the map. A walker at the fence sees three nodes
+// past it, and the slope there takes one more. A top at the fence needs its whole reach too.
 pub const margin = 4
+expect margin >= top_reach
+
 pub const grid_columns = last_column + 1 + 2 * margin
 pub const grid_rows = last_row + 1 + 2 * margin
 
@@ -117,8 +123,8 @@ pub fn Terrain.lesser_tops(self) -> List<Node> {
 
 fn Terrain.is_top(self, node: Node) -> Bool {
   height = @node_height(node.column, node.row)
-  for east in -margin..=margin {
-    for north in -margin..=margin {
+  for east in -top_reach..=top_reach {
+    for north in -top_reach..=top_reach {
       is_other = east != 0 or north != 0
       if is_other and @node_height(node.column + east, node.row + north) >= height { return false }
     }

@@ -171,7 +171,6 @@ fn instruments(walk: Walk, heading: Bearing, rows: Size) -> Frame {
   var side = Frame.new((panel.width, rows))
   panel.draw_mist(
     edit side,
-    0,
     book.entries[book.steps()].sighting,
     walk.route,
     :figure(nearest_point(heading)),

@@ -24,7 +24,7 @@ pub type Walk {
   // She sets out from the S on the map, or on a descent from the summit.
   claim @track[0] == @notebook.start
     and @notebook.start
-      == if @route is :ascent { @mountain.start } else { @mountain.terrain.summit.place() }
+      == if @route is :ascent { @mountain.foot } else { @mountain.terrain.summit.place() }
 
   // The review says "nothing rises from a summit" of such a mark, so it has to be on the summit.
   claim every mark in @notebook.marks {
@@ -39,7 +39,7 @@ pub type Walk {
 
   // The first step that ends on a crag or by the hut is her last, and no other step halts her.
   claim every step in 1..@track.size {
-    halt_due(@route, @mountain.start, @notebook.entries[step], @track[step])
+    halt_due(@route, @mountain.foot, @notebook.entries[step], @track[step])
       == if step == @track.size - 1 { @halt } else { none }
   }
 

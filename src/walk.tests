@@ -51,8 +51,14 @@ test "the track is given out only at the end, and nothing changes after that" {
   walk.mark(walk.notebook.start)
   walk.claim_top()
   expect walk.step(0) == :walk_over
-  expect walk.notebook.marks
-    == [Mark { step: 2, place: Place { east: 1000, north: 800 }, is_top: true }]
+  expect walk.notebook.marks == [
+    Mark {
+      step: 2,
+      place: Place { east: 1000, north: 800 },
+      is_top: true,
+      were_figures_shown: true,
+    },
+  ]
 }
 
 test "on the way up, neither steep ground nor being near the S ends the walk" {
