@@ -1,9 +1,10 @@
 // What each key does. This module uses no clock, terminal or source of chance, so a walk depends
 // only on its seed and its keys.
+import ./browser { Browser, Topic }
 import ./compass { Bearing }
 import ./geometry { Place, map_height, map_width }
 import ./mountain
-import ./review { Crag, Review, Verdict, is_review_of }
+import ./review { is_review_of }
 import ./route { Route }
 import ./walk { Walk, is_same_but_for_figures }
 
@@ -36,16 +37,6 @@ const far_pencil_step = 100
 pub type Mode = walking | marking(pencil: Place) | confirming(Ending) | reviewing(Browser)
 
 pub type Ending = on_top | giving_up
-
-// Page 0 of the review is its summary, and page n is about mark n. If she was cragfast, one more
-// page is about the crag. `clue` is the one that's shown.
-pub data Browser { review: Frozen<Review>, page: Size = 0, clue: Size = 0 }
-
-pub fn Browser.verdict(self) -> read Verdict? { @review.verdicts.get(@page - 1) }
-
-pub fn Browser.crag(self) -> Crag? {
-  if @page > @review.verdicts.size { @review.crag } else { none }
-}
 
 // Keys written as their letters, which is how a walk is passed on.
 pub type Letters = Text
@@ -106,7 +97,7 @@ pub fn App.press(edit self, key: Key) uses nothing {
     :reviewing(browser) => if key is :next_mountain {
       self = App(@walk.seed +% 1, @walk.route)
     } else {
-      @mode = :reviewing(browser.after(key))
+      @mode = :reviewing(Browser { ..browser, page: page_after(browser, key) })
     }
   }
 }
@@ -181,15 +172,12 @@ fn summary_of(ended: Walk) -> Mode {
   :reviewing(Browser { review: Frozen.of(finished) })
 }
 
-// The pages go round in a ring, and so do a page's clues.
-fn Browser.after(self, key: Key) -> Browser {
-  pages = @review.verdicts.size + if @review.crag is none { 1 } else { 2 }
-  clues = max(@verdict()?.clues.size else 0, 1)
+fn page_after(browser: Browser, key: Key) -> Topic {
   match key {
-    :left | :far_left => Browser { review: @review, page: (@page - 1).floor_mod(pages) }
-    :right | :far_right => Browser { review: @review, page: (@page + 1) % pages }
-    :up | :far_up => Browser { ..self, clue: (@clue - 1).floor_mod(clues) }
-    :down | :far_down => Browser { ..self, clue: (@clue + 1) % clues }
-    else => self
+    :left | :far_left => browser.previous_page()
+    :right | :far_right => browser.next_page()
+    :up | :far_up => browser.with_clue_moved(-1)
+    :down | :far_down => browser.with_clue_moved(1)
+    else => browser.page
   }
 }

@@ -45,10 +45,10 @@ test "the walk ends only if she confirms it" {
 }
 
 test "the review's pages go round, and only the review has a next mountain" {
-  expect after("mmwtyd").mode is :reviewing(Browser { page: 1, .. })
-  expect after("mmwtya").mode is :reviewing(Browser { page: 2, .. })
-  expect after("mmwtyad").mode is :reviewing(Browser { page: 0, .. })
-  expect after("gyadws").mode is :reviewing(Browser { page: 0, clue: 0, .. })
+  expect after("mmwtyd").mode is :reviewing(Browser { page: :mark(0, 0), .. })
+  expect after("mmwtya").mode is :reviewing(Browser { page: :mark(1, 0), .. })
+  expect after("mmwtyad").mode is :reviewing(Browser { page: :summary, .. })
+  expect after("gyadws").mode is :reviewing(Browser { page: :summary, .. })
   expect after("wn").walk.seed == 1 and after("wgyn") == App(2)
 }
 

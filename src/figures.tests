@@ -4,7 +4,9 @@ import ./app { App, Key }
 import ./mists
 import ./route { Route }
 import ./screens { Screen, after }
-import ./walks { false_top_3, from_step_23_on_3, legs, to_step_23_on_3, track_of }
+import ./walks {
+  false_top_3, from_step_23_on_3, legs, open_verdict, review_of, to_step_23_on_3, track_of,
+}
 
 // Whether the mist has its corner and the eight compass points, and no other letter or number.
 fn is_bare(screen: Screen) -> Bool {
@@ -197,8 +199,7 @@ test "each figure that the review cites was on the screen at that step, before t
       if not is_bare(screens.of(state)) { seen.add(state.walk.notebook.steps()) }
     }
 
-    :reviewing(browser) = state.mode else panic("she called it the top")
-    for at, judged in browser.review.verdicts {
+    for at, judged in review_of(state).verdicts {
       if not seen_by_mark[at].has(judged.mark.step) { unseen += 1 }
       for clue in judged.clues {
         if clue.sign is not :rim(_, _, _) { continue }
@@ -320,8 +321,7 @@ test "with no clear clue, she's told of just the figures that would have been ci
         continue
       }
 
-      :reviewing(browser) = plain.mode else panic("the walk is over")
-      if browser.verdict()?.clues.last() is some(clue) {
+      if open_verdict(plain)?.clues.last() is some(clue) {
         expect words.ends_with(hidden_at(clue.step))
         expect page.mist() == mists.without_highlight(usual.mist())
         told += 1

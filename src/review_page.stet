@@ -1,7 +1,7 @@
 // The review's screens: both tracks on the map, and beside it a summary, one mark's verdict or the
 // crag that stopped her.
 import extra/tui { Frame, Run, Style }
-import ./app { Browser }
+import ./browser { Browser }
 import ./chart { Chart }
 import ./clues { Clue }
 import ./compass { Point, bearing_between, bearing_of, nearest_point }
@@ -22,7 +22,11 @@ const bad = Style { bold: true, color: :red }
 
 pub fn of(walk: Walk, browser: Browser, is_zoomed: Bool, columns: Size, rows: Size) -> Page {
   track = browser.review.track
-  focus = browser.verdict()?.was_at else track[walk.notebook.steps()]
+  focus = match browser.page {
+    :mark(index, _) => browser.review.verdicts[index].was_at
+    :summary | :crag(_) => track[walk.notebook.steps()]
+  }
+
   var map = Chart(walk.mountain, columns, rows, if is_zoomed { focus } else { none }, walk.route)
   map.draw_track(believed_track(walk.notebook), :guess)
   map.draw_track(track.map(place => (place.east, place.north)), :truth)
@@ -32,8 +36,9 @@ pub fn of(walk: Walk, browser: Browser, is_zoomed: Bool, columns: Size, rows: Si
   var side = Frame.new((panel.width, rows))
   var message = "Red is where you walked, blue is where you thought you did, and purple is both."
   var keys: List<(Text, Text)> = [("←→", "marks")]
-  if browser.verdict() is some(verdict) {
-    clue = verdict.clues.get(browser.clue)
+  if browser.page is :mark(index, clue_index) {
+    verdict = browser.review.verdicts[index]
+    clue = verdict.clues.get(clue_index)
     if clue is some(cited) and cited.step != verdict.mark.step {
       if cited.objection is :not_on_map(spot, _) and spot.on_map() is some(implied) {
         map.write(implied, "?", :guess)
@@ -45,9 +50,9 @@ pub fn of(walk: Walk, browser: Browser, is_zoomed: Bool, columns: Size, rows: Si
     map.write(verdict.mark.place, "X", :guess)
     map.write(verdict.was_at, "@", :truth)
     message = legend(map, track, verdict, clue?.step else verdict.mark.step)
-    draw_verdict(edit side, map, walk, browser, verdict)
+    draw_verdict(edit side, map, walk, verdict, index, clue_index)
     if verdict.clues.size > 1 { keys.push(("↑↓", "clues")) }
-  } else if browser.crag() is some(crag) {
+  } else if browser.page is :crag(crag) {
     map.write(focus, "@", :truth)
     message = "@ is where you stopped."
     draw_crag(edit side, walk, crag)
@@ -200,8 +205,15 @@ fn finding_of(verdict: Verdict) -> (Text, Style) {
 }
 
 // Shows the mist again as it was at the cited step, with the verdict under it.
-fn draw_verdict(edit side: Frame, map: Chart, walk: Walk, browser: Browser, verdict: Verdict) {
-  clue = verdict.clues.get(browser.clue)
+fn draw_verdict(
+  edit side: Frame,
+  map: Chart,
+  walk: Walk,
+  verdict: Verdict,
+  index: Size,
+  clue_index: Size,
+) {
+  clue = verdict.clues.get(clue_index)
   step = clue?.step else verdict.hidden_giveaway else verdict.mark.step
   highlighted: panel.Highlight? = if clue?.sign is some(:rim(toward, _, _)) {
     :figure(toward)
@@ -212,7 +224,7 @@ fn draw_verdict(edit side: Frame, map: Chart, walk: Walk, browser: Browser, verd
   panel.draw_mist(edit side, walk.notebook.entries[step].sighting, walk.route, highlighted)
 
   (finding, style) = finding_of(verdict)
-  side.put(0, panel.mist_rows, "Mark {browser.page}: ", strong)
+  side.put(0, panel.mist_rows, "Mark {index + 1}: ", strong)
   side.append(finding, style)
 
   var row = panel.mist_rows + 1
@@ -229,7 +241,7 @@ fn draw_verdict(edit side: Frame, map: Chart, walk: Walk, browser: Browser, verd
     paragraph(
       edit side,
       edit row,
-      "Clue {browser.clue + 1} of {verdict.clues.size}, at step {step}",
+      "Clue {clue_index + 1} of {verdict.clues.size}, at step {step}",
       strong,
     )
     paragraph(edit side, edit row, explain(map, walk, cited, step == verdict.mark.step))

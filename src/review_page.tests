@@ -5,7 +5,9 @@ import ./hills
 import ./mists
 import ./notebook { Mark }
 import ./screens { Screen, after, rgb }
-import ./walks { by_false_top_1, false_top_200, false_top_3, legs_up_1, rightward, track_of }
+import ./walks {
+  by_false_top_1, false_top_200, false_top_3, legs_up_1, open_verdict, rightward, track_of,
+}
 
 test "near the summit, the summary goes by the distance that it prints, whatever the landform" {
   cone = hills.cone()
@@ -192,8 +194,7 @@ test "on every page of a review, the words name just the symbols that are on the
   if is_zoomed { state.press(:zoom) }
   for _ in 0..3 {
     state.press(:right)
-    :reviewing(browser) = copy state.mode else panic("the walk is over")
-    for _ in 0..max(browser.verdict()?.clues.size else 0, 1) {
+    for _ in 0..max(open_verdict(state)?.clues.size else 0, 1) {
       screen = screens.of(state)
       words = screen.line(22) + screen.verdict()
       for symbol in ["X", "@", "!", "?"] {
@@ -247,7 +248,7 @@ fn Loop.letters(self) -> Text {
 // has.
 fn expect_tops_show(state: App, columns: Size, rows: Size) -> Int {
   :reviewing(browser) = state.mode else panic("the walk is over")
-  focus = browser.verdict()?.was_at else browser.review.track[state.walk.notebook.steps()]
+  focus = open_verdict(state)?.was_at else browser.review.track[state.walk.notebook.steps()]
   bare = Chart(state.walk.mountain, columns, rows, if state.is_zoomed { focus } else { none })
   map = Screen(of(state.walk, browser, state.is_zoomed, columns, rows).chart.paint())
   tops = Screen(bare.paint()).find_all("•")
@@ -441,9 +442,8 @@ test "the notebook's line is worded as other clues are on level ground too" {
 
 // The words beside the map at 80 by 24, if this were the walk's only verdict.
 fn verdict_words(map: Chart, walk: Walk, verdict: Verdict) -> Text {
-  review = Review { track: track_of(walk), verdicts: [verdict] }
   var side = Frame.new((panel.width, 21))
-  draw_verdict(edit side, map, walk, Browser { review: Frozen.of(review), page: 1 }, verdict)
+  draw_verdict(edit side, map, walk, verdict, 0, 0)
   Screen(side).words()
 }
 

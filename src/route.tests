@@ -3,7 +3,7 @@ import ./app { App }
 import ./compass
 import ./mists
 import ./screens { Screen, after }
-import ./walks { legs, rightward, whereabouts }
+import ./walks { cragfast_11, legs, rightward, whereabouts }
 
 // This ends a step from mountain 107's hut.
 const near_107 = "DDa" + legs(3) + "wwwww"
@@ -96,7 +96,6 @@ test "a mark's page has the crags in its mist too" {
     == after(3, above_crag_3, :descent).mist().find_all("^")
 }
 
-const cragfast_11 = "DawwwwwwwwmDDddwwmwwwwwwwwmDDddWWmww"
 const down_19 = "A" + legs(4) + "wwwww"
 
 test "a step onto a crag is taken, and opens the review with no new mark" {

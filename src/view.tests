@@ -4,7 +4,8 @@ import ./mists
 import ./route
 import ./screens { Screen, after, type_into }
 import ./walks {
-  by_false_top_1, false_top_1, false_top_200, false_top_3, legs_up_1, near_446, near_910, track_of,
+  by_false_top_1, false_top_1, false_top_200, false_top_3, legs_up_1, near_446, near_910,
+  open_verdict, track_of,
 }
 
 const up = "\x1b[A"
@@ -109,8 +110,7 @@ test "on walks that go astray, each clue quotes the screen of its mark, and fits
   var cited = 0
   for shown in panels {
     state.press(:right)
-    :reviewing(browser) = copy state.mode else panic("the walk is over")
-    clues = (browser.verdict() else panic("there's a page for each mark")).clues
+    clues = (open_verdict(state) else panic("there's a page for each mark")).clues
     expect type_into(edit state, "").side().words().contains("contradicted") == (clues.size > 0)
     for _ in clues {
       expect_quoted(type_into(edit state, "s").side().words(), shown)

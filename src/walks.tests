@@ -1,5 +1,7 @@
 // The walks that several files of tests take, and ways to look behind the screen at how one went.
+import ./app { App }
 import ./geometry { Place }
+import ./review { Review, Verdict }
 import ./walk { Walk }
 
 // Where she really was at each step, which a test can learn by ending a copy of the walk.
@@ -10,6 +12,18 @@ pub fn track_of(take walk: Walk) -> List<Place> {
 
 // Where she really is.
 pub fn whereabouts(walk: Walk) -> Place { track_of(walk)[walk.notebook.steps()] }
+
+pub fn review_of(state: App) -> Frozen<Review> {
+  :reviewing(browser) = state.mode else panic("the walk is over")
+  browser.review
+}
+
+// This is none unless a mark's page is open.
+pub fn open_verdict(state: App) -> Verdict? {
+  :reviewing(browser) = state.mode else panic("the walk is over")
+  :mark(index, _) = browser.page else return none
+  browser.review.verdicts[index]
+}
 
 // Walks this many whole legs, and after each marks the same place as before.
 pub fn legs(count: Size) -> Text { "wwwwwwwwmm".repeat(count) }
@@ -43,3 +57,6 @@ pub const near_910 = "AAwwwwwwwwmSSssmwwwwwwwwmSSssmwwwwwwwwmSSssmdwawdwawdwawwd
 // This one goes up the north side of mountain 446's summit.
 pub const near_446 =
   "DDaawwwwwwwwmddddSSsmwwwwwwwwmddddSSssmwwwwwwawwmDSSsmdwawdwawdwawdwawmDSSmdwawwDaww"
+
+// This descent of mountain 11 has a right mark and a contradicted one, and ends on a crag.
+pub const cragfast_11 = "DawwwwwwwwmDDddwwmwwwwwwwwmDDddWWmww"
