@@ -234,7 +234,12 @@ fn is_close(one: Place, other: Place) -> Bool {
   east * east + north * north <= tolerance * (tolerance + 1)
 }
 
+// Where she really was when the walk ended.
+pub fn Review.last_place(self) -> Place { @track[@track.size - 1] }
+
 pub fn Verdict.is_right(self) -> Bool { is_close(@mark.place, @was_at) }
+
+pub fn Verdict.metres_out(self) -> Int { @mark.place.distance_to(@was_at) }
 
 // Returns where she believed she was at each step. Each leg keeps the shape that she steered, and
 // is stretched evenly so that it ends on her mark. The result may stray off the map.
