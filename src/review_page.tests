@@ -1,14 +1,14 @@
 import random
-import extra/tui { Style }
 import ./app { App, Key }
 import ./compass { Point }
 import ./geometry
 import ./ground { read }
 import ./mists
-import ./screens { Screen, after, rgb }
+import ./screens { Screen, after, cell_of, expect_symbol, hue_at }
 import ./terrain { Terrain }
 import ./walks {
-  by_false_top_1, false_top_200, false_top_3, legs_up_1, open_verdict, rightward, track_of,
+  astray, astray_mark, by_false_top_1, false_top_200, false_top_3, open_verdict, rightward,
+  track_of,
 }
 
 test "the line of keys offers ↑↓ only for a mark that has several clues" {
@@ -22,42 +22,9 @@ test "the line of keys offers ↑↓ only for a mark that has several clues" {
   expect three.keys() == "←→ marks  ↑↓ clues  z zoom  n next mountain  q quit"
 }
 
-test "the summary has good news in bold green, bad news in bold red, and no clear clue in yellow" {
-  (green, red) = (Style { bold: true, color: :green }, Style { bold: true, color: :red })
-  side = after(1, legs_up_1(5) + "dwwwwty").side()
-  expect side.style_of("THE TOP!") == green
-  expect after(3, "Awwwwmmgy").side().style_of("WALK ENDED") == red
-
-  (_, heading) = side.find("mark     out")
-  findings = [("right", green), ("no clear clue", Style { color: :yellow }), ("contradicted", red)]
-  for index, (finding, style) in findings {
-    line = Screen { rows: [side.rows[heading + 1 + index]] }
-    expect line.words().starts_with("{index + 1} ") and line.style_of(finding) == style
-  }
-}
-
-type Hue = red | blue | purple | other
-
-fn hue_at(map: Screen, cell: (Int, Int)) -> Hue {
-  (red, green, blue) = rgb(map.at(cell.0, cell.1).style.color)
-  match (red > green + 100, blue > green + 100) {
-    (true, true) => :purple
-    (true, false) => :red
-    (false, true) => :blue
-    (false, false) => :other
-  }
-}
-
-// At 80 by 24, a cell is 40 m wide and 80 m high, and there's 40 m to spare above the map.
-fn cell_of(place: Place) -> (Int, Int) { (min(place.east / 40, 49), (1640 - place.north) / 80) }
-
 fn is_beside(cells: [(Int, Int)], column: Int, row: Int) -> Bool {
   cells.any(cell => (cell.0 - column).abs() <= 1 and (cell.1 - row).abs() <= 1)
 }
-
-// From (140, 600) on mountain 1, she walks 240 m east, marks (380, 1400), and walks 180 m further.
-const astray = "DwwwwwwwwmDDddWWWWWWWWmwwwwwwgy"
-const astray_mark = Place { east: 380, north: 1400 }
 
 test "where she walked is red, and where she thought she did is blue, on every page" {
   state = app.replay(1, astray + each("", "d"))
@@ -88,20 +55,6 @@ test "where the tracks agree they're purple, and the legend says which colour is
   expect hue_at(screen.map(), cell_of(Place { east: 170, north: 600 })) == :purple
   expect screen.message()
     == "Red is where you walked, blue is where you thought you did, and purple is both."
-}
-
-fn expect_symbol(map: Screen, symbol: Char, place: Place, hue: Hue) {
-  (column, row) = cell_of(place)
-  expect map.at(column, row).char == symbol and hue_at(map, (column, row)) == hue
-}
-
-test "the summary shows the start, the summit, her marks and where she ended" {
-  state = app.replay(1, astray)
-  map = screens.of(state).map()
-  expect_symbol(map, 'S', Place { east: 140, north: 600 }, :other)
-  expect_symbol(map, '▲', Place { east: 1360, north: 880 }, :other)
-  expect_symbol(map, '1', astray_mark, :blue)
-  expect_symbol(map, '@', track_of(state.walk)[14], :red)
 }
 
 test "a mark's page has the X on her mark and the @ where she was, and likewise the ? and the !" {

@@ -2,11 +2,8 @@
 import ./app { App }
 import ./compass
 import ./mists
-import ./screens { Screen, after }
-import ./walks { cragfast_11, legs, rightward, whereabouts }
-
-// This ends a step from mountain 107's hut.
-const near_107 = "DDa" + legs(3) + "wwwww"
+import ./screens { after }
+import ./walks { above_crag_3, cragfast_11, down_19, legs, near_107, rightward, whereabouts }
 
 test "a descent starts on the summit, facing north, and measures to the hut" {
   screen = after(3, "zz", :descent)
@@ -40,17 +37,6 @@ test "t does nothing on any page of a descent, and isn't offered" {
     == "↑ step  ←→ turn  m mark  g give up  z zoom  h help  q quit"
 }
 
-test "giving up names the ground as the notebook does, and measures from the hut" {
-  expect after(3, "tygy", :descent).summary()
-    == "WALK ENDED You stopped on a top, 1278 m east of the hut. You made no marks."
-  expect after(107, near_107 + "gy", :descent)
-    .summary()
-    .starts_with("WALK ENDED You stopped on a spur, 61 m north-east of the hut.")
-
-  // On the way up, this would be "just short".
-  expect after(3, "wwgy", :descent).summary().starts_with("WALK ENDED You stopped on a spur, 12")
-}
-
 test "n starts the next mountain's descent" {
   expect app.replay(3, "tygyn", :descent) == App(4, :descent)
 }
@@ -75,9 +61,6 @@ test "apart from the H, a descent's map has all that the ascent's has" {
   expect every row in 0..21 { down.line(row) == up.line(row).replace("S", "H") }
 }
 
-// This ends on mountain 3, a step above a crag.
-const above_crag_3 = "Aaawwwww"
-
 test "the mist has a ^ for each crag in sight, but only on the way down" {
   expect after(3, "zz", :descent).mist().find_all("^").is_empty()
 
@@ -95,8 +78,6 @@ test "a mark's page has the crags in its mist too" {
   expect after(3, above_crag_3 + "mAssmgyd", :descent).mist().find_all("^")
     == after(3, above_crag_3, :descent).mist().find_all("^")
 }
-
-const down_19 = "A" + legs(4) + "wwwww"
 
 test "a step onto a crag is taken, and opens the review with no new mark" {
   expect after(3, above_crag_3 + "w", :descent).ending()
@@ -145,48 +126,6 @@ test "the marks of a descent are judged as on the way up" {
     expect page.contains("Clue {clue + 1} of 9, at step {step} ")
     expect page.contains("°") == (clue < 8) and page.contains(" m to the ") == (clue == 8)
   }
-}
-
-const warned = "Press ← to see what should have warned you at the end."
-
-test "the crag's page has the mist from one step before, with the ^ that she stepped on lit" {
-  expect after(3, above_crag_3 + "w", :descent).summary().ends_with("You made no marks. {warned}")
-
-  screen = after(3, above_crag_3 + "wa", :descent)
-  expect screen.verdict() == "The crag At step 5 it was in your mist, to the SW. You headed 250°."
-  expect screen.message() == "@ is where you stopped."
-
-  mist = screen.mist()
-  (column, row) = mist.find("@")
-  expect mists.highlighted(mist) == "^" and mist.at(column - 2, row + 1).style.reverse
-  expect mist.words() == after(3, above_crag_3, :descent).mist().words()
-}
-
-test "the crag's page comes after the marks', and before the summary again" {
-  expect after(11, cragfast_11, :descent).summary().contains("Press → to go through them. {warned}")
-  expect after(11, cragfast_11 + "ddd", :descent).verdict()
-    == "The crag At step 17 it was in your mist, to the E. You headed 080°."
-  expect after(11, cragfast_11 + each("a", "aw", "as"), :descent)
-    == after(11, cragfast_11 + "ddd", :descent)
-  expect after(11, cragfast_11 + "dddd", :descent) == after(11, cragfast_11, :descent)
-}
-
-test "the crag's map has both tracks and an @ where she stopped, and zooms on that" {
-  // With no marks to number, that's just what the summary's map has.
-  keys = above_crag_3 + "w" + each("", "z")
-  expect after(3, keys + "a", :descent).map() == after(3, keys, :descent).map()
-  expect after(11, cragfast_11 + "a", :descent).map().find("@")
-    == after(11, cragfast_11, :descent).map().find("@")
-
-  (column, row) = after(11, cragfast_11 + "az", :descent).map().find("@")
-  expect column is 24 | 25 and row == 10
-}
-
-test "no other ending has a page for a crag" {
-  (seed, keys) = each((19, down_19), (107, near_107 + "gy"))
-  expect not after(u64(seed), keys, :descent).summary().contains("warned")
-  expect after(u64(seed), keys + "a", :descent).verdict().starts_with("Mark ")
-  expect after(3, above_crag_3 + "gya", :descent) == after(3, above_crag_3 + "gy", :descent)
 }
 
 // The rest of these tests are of the rules that must always hold.

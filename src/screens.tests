@@ -2,6 +2,7 @@
 import extra/term_ui as ui
 import extra/tui { Color, Frame, Style }
 import ./app { App }
+import ./geometry { Place }
 import ./route { Route }
 import ./view
 
@@ -131,4 +132,25 @@ pub fn Screen.greys(self) -> List<(Int, Int)> {
 pub fn rgb(color: Color) -> (Int, Int, Int) {
   :rgb(red, green, blue) = color else panic("this colour depends on the terminal")
   (red, green, blue)
+}
+
+// What a colour means on the review's map.
+pub type Hue = red | blue | purple | other
+
+pub fn hue_at(map: Screen, cell: (Int, Int)) -> Hue {
+  (red, green, blue) = rgb(map.at(cell.0, cell.1).style.color)
+  match (red > green + 100, blue > green + 100) {
+    (true, true) => :purple
+    (true, false) => :red
+    (false, true) => :blue
+    (false, false) => :other
+  }
+}
+
+// On the whole map at 80 by 24, a cell is 40 m wide and 80 m high, and there's 40 m to spare above.
+pub fn cell_of(place: Place) -> (Int, Int) { (min(place.east / 40, 49), (1640 - place.north) / 80) }
+
+pub fn expect_symbol(map: Screen, symbol: Char, place: Place, hue: Hue) {
+  (column, row) = cell_of(place)
+  expect map.at(column, row).char == symbol and hue_at(map, (column, row)) == hue
 }

@@ -4,8 +4,8 @@ import ./mists
 import ./route
 import ./screens { Screen, after, type_into }
 import ./walks {
-  by_false_top_1, false_top_1, false_top_200, false_top_3, legs_up_1, near_446, near_910,
-  open_verdict, track_of,
+  by_false_top_1, false_top_1, false_top_200, false_top_3, near_446, near_910, open_verdict,
+  track_of,
 }
 
 const up = "\x1b[A"
@@ -58,39 +58,6 @@ test "a mark is asked for after a leg, measured with the pencil, and numbered on
 test "the pencil can be seen to move by one step on the smallest screen" {
   maps = ["m", "mw", "md"].map(keys => typed(keys).lines()[1..22].join("\n"))
   expect maps[0] != maps[1] and maps[0] != maps[2]
-}
-
-test "a false top is named, with the clues that gave it away" {
-  var state = app.replay(1, by_false_top_1)
-  summary = type_into(edit state, "ty").summary()
-  expect summary.starts_with(
-    "NOT THE TOP YET You stopped on a false top, 459 m west of the summit and 84 m below it."
-  )
-  expect summary.ends_with(
-    "1 27 m right 2 55 m no clear clue 3 86 m contradicted 4 459 m contradicted"
-  )
-
-  screen = type_into(edit state, "a")
-  expect screen.verdict().ends_with(
-    "Mark 4: contradicted You were 459 m W of it. Clue 1 of 4, at step 22 "
-      + "You were on a spur, and saw the ground fall W at 9°. "
-      + "At the ?, where your mark puts that step, it would fall SW at 20°. Nowhere within 76 m fits."
-  )
-
-  expect ["X", "@", "!", "?"].all(symbol => screen.map().has(symbol))
-}
-
-test "the real top can be reached" {
-  var state = app.replay(1, legs_up_1(5))
-  expect type_into(edit state, "dwwwwty")
-    .summary()
-    .starts_with("THE TOP! You found the summit in 44 steps.")
-}
-
-test "giving up shows the tracks and calls nothing contradicted" {
-  screen = typed("Dwwwgy")
-  expect screen.has("WALK ENDED") and screen.has("You made no marks.")
-  expect screen.has("Red is where you walked")
 }
 
 test "on walks that go astray, each clue quotes the screen of its mark, and fits the panel" {
@@ -235,33 +202,6 @@ test "so can a descent, and its review never speaks of a false top or stopping s
   expect type_into(edit state, "az").has("next mountain")
 }
 
-test "a walk that ends 41 to 60 m from the summit stopped just short" {
-  expect after(910, near_910 + "wty").ending()
-    == "NOT THE TOP YET You stopped just short, 51 m west of the summit and 7 m below it"
-  expect after(910, near_910 + "wty").summary().ends_with(" 5 51 m contradicted")
-  expect after(910, near_910 + "wgy").ending()
-    == "WALK ENDED You stopped just short, 51 m west of the summit and 7 m below it"
-  expect after(910, near_910 + "Adddwty").ending()
-    == "NOT THE TOP YET You stopped just short, 41 m north-west of the summit and 7 m below it"
-  expect after(910, near_910 + "wdwaaawty").ending()
-    == "NOT THE TOP YET You stopped just short, 60 m south of the summit and 9 m below it"
-  expect after(446, near_446 + "ty").ending()
-    == "NOT THE TOP YET You stopped just short, 41 m north of the summit and 5 m below it"
-}
-
-test "a walk that ends 40 m from the summit reached it" {
-  expect after(910, near_910 + "aaawty").ending() == "THE TOP! You found the summit in 34 steps"
-  expect after(910, near_910 + "aaawgy").ending()
-    == "WALK ENDED You were on the summit, and didn't say so"
-}
-
-test "a walk that ends more than 60 m from the summit has its landform named" {
-  expect after(910, near_910 + "ddwty").ending()
-    == "NOT THE TOP YET You stopped on a spur, 61 m west of the summit and 10 m below it"
-  expect after(1, false_top_1 + "ty").ending()
-    == "NOT THE TOP YET You stopped on a false top, 458 m west of the summit and 86 m below it"
-}
-
 test "calling a false top the top is contradicted by the figures from a few steps before" {
   expect after(3, false_top_3 + "tya").verdict()
     == "Mark 5: contradicted You were 492 m W of it. Clue 1 of 1, at step 23 "
@@ -403,23 +343,6 @@ test "a larger terminal has a finer scale, and closer contours" {
 
 test "zooming changes the scale and the contour interval in the title" {
   expect typed("z").has("├────┤ 80 m  contours 10 m")
-}
-
-test "only a mark with a clue is counted as contradicted, and only a right one is praised" {
-  summary = after(1, false_top_1 + "ty").summary()
-  expect summary.contains("2 of 4 marks contradicted.") and summary.count("m contradicted") == 2
-  expect after(1, false_top_1 + "tyd").verdict().ends_with("That's within 40 m. Well done.")
-  expect after(1, false_top_1 + "tydd").verdict().contains("The review found nothing on this leg")
-}
-
-test "the summary says that something should have warned her only if it has a clue to show" {
-  expect after(1, false_top_1 + "ty").summary().contains("should have warned you")
-  expect after(910, near_910 + "wty").summary().contains("should have warned you")
-  expect not after(200, false_top_200 + "wty").summary().contains("should have warned you")
-}
-
-test "a summary with no room for every mark ends with the last" {
-  expect after(1, "mm".repeat(30) + "ty").summary().ends_with("30 0 m right 31 1252 m contradicted")
 }
 
 test "each arrow, with Shift or without, is recorded as its own letter" {

@@ -60,3 +60,16 @@ pub const near_446 =
 
 // This descent of mountain 11 has a right mark and a contradicted one, and ends on a crag.
 pub const cragfast_11 = "DawwwwwwwwmDDddwwmwwwwwwwwmDDddWWmww"
+
+// From (140, 600) on mountain 1, she walks 240 m east, marks (380, 1400), and walks 180 m further.
+pub const astray = "DwwwwwwwwmDDddWWWWWWWWmwwwwwwgy"
+pub const astray_mark = Place { east: 380, north: 1400 }
+
+// This descent of mountain 107 ends a step from the hut.
+pub const near_107 = "DDa" + legs(3) + "wwwww"
+
+// This one finds mountain 19's hut, from 60 m away.
+pub const down_19 = "A" + legs(4) + "wwwww"
+
+// This one ends on mountain 3, a step above a crag.
+pub const above_crag_3 = "Aaawwwww"
