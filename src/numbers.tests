@@ -4,8 +4,9 @@ import ./app { App }
 import ./chart { Chart, Ink }
 import ./review
 import ./route { Route }
-import ./screens { Screen, after }
-import ./walks { rightward }
+import ./screens { Screen, after, cell_of, expect_symbol, hue_at }
+import ./walks { marked_false_top, rightward }
+import ./geometry { Place }
 
 const start_row = 13
 
@@ -29,6 +30,20 @@ test "a number that the @ or the pencil's cross is on takes nothing with it" {
 
   // Mark 10 is on the S and the cell east of it, and the cross reaches only the second of those.
   expect after(1, "mWWWm" + "mm".repeat(8) + "mSSSmmdddd").map().line(start_row).starts_with("⠜  S")
+}
+
+test "a mark whose number gives way to the next one leaves its track, and no false contour" {
+  // Marks 1 and 2 are in neighbouring cells, where their numbers would read as 12.
+  map = after(1, "DwwwwmDDWWWmwwmddmgy").map()
+  expect_symbol(map, '2', Place { east: 380, north: 900 }, :blue)
+  expect hue_at(map, cell_of(Place { east: 340, north: 900 })) == :blue
+}
+
+test "a top shows again when the number of a mark on it gives way to the next" {
+  // Marks 4 and 5 are in neighbouring cells, where their numbers would read as 45.
+  map = after(1, "{marked_false_top}maamDDwwwwwgy").map()
+  expect_symbol(map, '5', Place { east: 860, north: 800 }, :blue)
+  expect_symbol(map, '•', Place { east: 900, north: 800 }, :other)
 }
 
 // A slow model of the map that's on the screen, on which only these marks have a number. It writes

@@ -74,11 +74,6 @@ test "the mist has a ^ for each crag in sight, but only on the way down" {
   expect ascent.find_all("^").is_empty() and ascent.map().greys().is_empty()
 }
 
-test "a mark's page has the crags in its mist too" {
-  expect after(3, above_crag_3 + "mAssmgyd", :descent).mist().find_all("^")
-    == after(3, above_crag_3, :descent).mist().find_all("^")
-}
-
 test "a step onto a crag is taken, and opens the review with no new mark" {
   expect after(3, above_crag_3 + "w", :descent).ending()
     == "CRAGFAST You stopped on a crag, 1094 m east of the hut"

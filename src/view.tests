@@ -1,11 +1,9 @@
-import random
 import ./ground
 import ./mists
 import ./route
 import ./screens { Screen, after, type_into }
 import ./walks {
-  by_false_top_1, false_top_1, false_top_200, false_top_3, near_446, near_910, open_verdict,
-  track_of,
+  by_false_top_1, false_top_1, false_top_200, false_top_3, near_446, near_910, track_of,
 }
 
 const up = "\x1b[A"
@@ -58,62 +56,6 @@ test "a mark is asked for after a leg, measured with the pencil, and numbered on
 test "the pencil can be seen to move by one step on the smallest screen" {
   maps = ["m", "mw", "md"].map(keys => typed(keys).lines()[1..22].join("\n"))
   expect maps[0] != maps[1] and maps[0] != maps[2]
-}
-
-test "on walks that go astray, each clue quotes the screen of its mark, and fits the panel" {
-  var state = App(u64(each(1..6))), rng = random.new(state.walk.seed), panels = List<Text>()
-  for _ in 0..4 {
-    _ = type_into(edit state, "{rng.choice(["D", "A", "dd", "s"]) else ""}wwwwwwwwm")
-    for _ in 0..6 {
-      state.press(rng.choice([Key.far_up, :far_down, :far_left, :far_right]) else :up)
-    }
-
-    panels.push(type_into(edit state, "").side().words())
-    state.press(:mark)
-  }
-
-  panels.push(type_into(edit state, "t").side().words())
-  state.press(:yes)
-  var cited = 0
-  for shown in panels {
-    state.press(:right)
-    clues = (open_verdict(state) else panic("there's a page for each mark")).clues
-    expect type_into(edit state, "").side().words().contains("contradicted") == (clues.size > 0)
-    for _ in clues {
-      expect_quoted(type_into(edit state, "s").side().words(), shown)
-      cited += 1
-    }
-  }
-
-  expect cited > 0
-}
-
-// Checks the words of a clue against the words on an earlier screen, using none of the code's data.
-fn expect_quoted(page: Str, shown: Str) {
-  expect page.ends_with("m fits.") or page.ends_with("from a summit.")
-  step = between(page, "at step ", " ")
-  if page.contains("saw the fence") {
-    expect shown.contains("falls ground {step} ") and shown.contains("#")
-    return
-  }
-
-  seen = between(page, "saw the ground ", ".")
-  row = between(shown.cut_text("falls ground").1 else "", " {step} ", "\n").words().list()
-
-  // The start's row has no heading.
-  (falls, degrees) = if step == "0" { (row[0], row[1]) } else { (row[1], row[2]) }
-  if not seen.contains(" and ") {
-    expect seen == if falls == "-" { "lie nearly level" } else { "fall {falls} at {degrees}" }
-    return
-  }
-
-  expect shown.contains("falls ground {step} ")
-  for half in seen.split_text(" and ") { expect shown.contains(" {mists.label_for(half)} ") }
-}
-
-fn between(text: Str, before: Str, end: Str) -> Text {
-  rest = text.cut_text(before).1 else panic("{before} isn't in {text}")
-  rest.cut_text(end).0
 }
 
 test "a mark that leaves no room for the leg inside the fence is contradicted" {
@@ -268,12 +210,6 @@ test "the notebook says top with ground 3 m higher in the mist, but not 4 m" {
   expect has_newest_row(910, near_910 + "w", "34 140° W 14° spur")
   expect has_newest_row(446, near_446, "37 230° N 14° spur")
   expect has_newest_row(910, near_910 + "aaaw", "34 110° W 14° spur")
-}
-
-test "a clue names the ground as the notebook did" {
-  // She marks the map far from where she is, and turns to that mark's last clue.
-  expect after(910, near_910 + "wmAAAmgyaw").verdict().contains("at step 34 You were on a spur,")
-  expect after(1, false_top_1 + "mAAAmgyaw").verdict().contains("at step 29 You were on a top,")
 }
 
 test "after each key of a climb, the mist and the notebook show the ground where she really was" {

@@ -25,6 +25,9 @@ pub fn open_verdict(state: App) -> Verdict? {
   browser.review.verdicts[index]
 }
 
+// How many steps a leg may have.
+pub type Paces = Int where 0 <= it <= 8
+
 // Walks this many whole legs, and after each marks the same place as before.
 pub fn legs(count: Size) -> Text { "wwwwwwwwmm".repeat(count) }
 
@@ -73,3 +76,6 @@ pub const down_19 = "A" + legs(4) + "wwwww"
 
 // This one ends on mountain 3, a step above a crag.
 pub const above_crag_3 = "Aaawwwww"
+
+// This climbs mountain 1 to beside its false top, and puts mark 4 on that top's •.
+pub const marked_false_top = by_false_top_1 + "mDdddssm"
