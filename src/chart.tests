@@ -1,3 +1,4 @@
+import ./app
 import ./ground
 import ./hills
 import ./screens { Screen }
@@ -284,5 +285,25 @@ test "at any size and zoom, whatever is drawn for a place on the fence is on the
         }
       }
     }
+  }
+}
+
+test "a top or a mark on the south fence is in the paper's last row, with a blank row under it" {
+  (seed, keys, text, size, bottom) = each(
+    (220, "zz", "•1003", (80, 24), 21),
+    (220, "zz", "•1003", (80, 25), 21),
+    (1, "mSSSSSSm", "1", (80, 24), 21),
+    (1, "mSSSSSSm", "1", (80, 25), 21),
+    (1, "mSSSSSSm", "1", (80, 27), 22),
+    (1, "mSSSSSSm", "1", (110, 37), 33),
+  )
+  screen = screens.of(app.replay(u64(seed), keys), size)
+  (column, _) = screen.find_all(text).first_where(((_, row)) => row == bottom)
+    else panic("{text} isn't in row {bottom}")
+
+  expect screen.at(column, bottom).style.background != :usual
+  if size != (80, 24) {
+    under = screen.rows[bottom + 1][..size.0 - 30]
+    expect under.all(cell => cell.char == ' ' and cell.style.background is :usual)
   }
 }

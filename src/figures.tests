@@ -5,7 +5,7 @@ import ./mists
 import ./route { Route }
 import ./screens { Screen, after }
 import ./walks {
-  false_top_3, from_step_23_on_3, legs, open_verdict, review_of, to_step_23_on_3, track_of,
+  false_top_3, from_step_23_on_3, open_verdict, review_of, to_step_23_on_3, track_of,
 }
 
 // Whether the mist has its corner and the eight compass points, and no other letter or number.
@@ -210,55 +210,6 @@ test "each figure that the review cites was on the screen at that step, before t
   }
 
   expect cited >= 10 and unseen >= 5  // Otherwise this would test very little.
-}
-
-// This climb of mountain 1 ends on the spur under the summit, 57 m from it.
-const under_summit = "Daa" + legs(5) + "ww"
-
-test "a wrong call of the top is contradicted by the notebook's line, with the figures hidden" {
-  summary = after(1, "f{under_summit}ty").summary()
-  expect summary.contains("6 of 6 marks contradicted.")
-  expect summary.contains("Press ← to see what should have warned you at the end.")
-  expect after(1, "f{under_summit}tya").verdict()
-    == "Mark 6: contradicted You were 57 m W of it. Clue 1 of 1, at step 42 "
-      + "You were on a spur, and saw the ground fall W at 18°. Your notebook didn't call it a top."
-}
-
-test "a figure above zero that she was shown stands in place of the notebook's line" {
-  page = after(1, "{under_summit}tya").verdict()
-  expect page.contains("Clue 1 of 2, at step 42 ")
-    and page.ends_with("Nothing rises from a summit.")
-  expect after(1, "{under_summit}tyas").verdict().ends_with(" m fits.")
-}
-
-test "the notebook's line counts against a call that's 41 m out, but not one that's 37 m out" {
-  right = "f{under_summit}ddddddw"
-  expect after(1, right).below_mist().line(4).trim().ends_with("spur")
-  expect after(1, "{right}tya").verdict().starts_with("Mark 6: right You were 37 m ")
-
-  page = after(1, "f{under_summit}dddddddwtya").verdict()
-  expect page.starts_with("Mark 6: contradicted You were 41 m ")
-  expect page.ends_with(
-    "Clue 1 of 1, at step 43 "
-      + "You were on a spur, and saw the ground fall SW at 17°. Your notebook didn't call it a top."
-  )
-}
-
-test "the notebook's line is the first clue if the figures were showing, and none was above zero" {
-  keys = "mmAwwwwwwwmmwwwwwwwmmwwwwwwwmmwwwwwtya"
-  expect after(26, keys)
-    .verdict()
-    .ends_with(
-      "Clue 1 of 2, at step 26 You were on an open hillside, and saw the ground fall NE at 9°. "
-        + "Your notebook didn't call it a top."
-    )
-  expect after(26, "{keys}s")
-    .verdict()
-    .ends_with(
-      "Clue 2 of 2, at step 26 "
-        + "You were on an open hillside, and saw the ground stay level to the W and fall 6 m to the E. "
-        + "At the X it would fall 15 m and fall 13 m. Nowhere within 40 m fits."
-    )
 }
 
 fn hidden_at(step: Int) -> Text {

@@ -1,5 +1,7 @@
 import ./hills
 import ./mountain
+import ./screens { after }
+import ./walks { false_top_1, near_446, near_910 }
 
 const middle = Node { column: 50, row: 40 }
 
@@ -103,4 +105,15 @@ test "a shoulder becomes a spur above 8°, and a slight bulge or hollow is open 
   expect shape_of((x, y) => 600 * y - 30 * x * x) == :hillside
   expect shape_of((x, y) => 600 * y + 20 * x * x) == :hillside
   expect shape_of((x, y) => 600 * y + 30 * x * x) == :re_entrant
+}
+
+fn has_newest_row(seed: u64, keys: Str, row: Str) -> Bool {
+  after(seed, keys).side().words().contains("falls ground {row} ")
+}
+
+test "the notebook says top with ground 3 m higher in the mist, but not 4 m" {
+  expect has_newest_row(1, false_top_1, "29 160° SE 10° top")
+  expect has_newest_row(910, near_910 + "w", "34 140° W 14° spur")
+  expect has_newest_row(446, near_446, "37 230° N 14° spur")
+  expect has_newest_row(910, near_910 + "aaaw", "34 110° W 14° spur")
 }

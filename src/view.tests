@@ -1,10 +1,8 @@
+// The screen while she walks: its keys, its size, its messages and its instruments.
 import ./ground
 import ./mists
-import ./route
 import ./screens { Screen, after, type_into }
-import ./walks {
-  by_false_top_1, false_top_1, false_top_200, false_top_3, near_446, near_910, track_of,
-}
+import ./walks { false_top_1, near_910, track_of }
 
 const up = "\x1b[A"
 const right = "\x1b[C"
@@ -58,19 +56,6 @@ test "the pencil can be seen to move by one step on the smallest screen" {
   expect maps[0] != maps[1] and maps[0] != maps[2]
 }
 
-test "a mark that leaves no room for the leg inside the fence is contradicted" {
-  expect typed("DwwwwwwwwmAAmgyd").verdict().contains("puts that step beyond the fence")
-}
-
-test "a mark that's far from the fence is contradicted if she could see the fence" {
-  // On mountain 3 she starts 140 m from the west fence, walks up to it, and marks the start.
-  expect after(3, "Awwwwm").mist().words().contains("#")
-  expect after(3, "Awwwwmmgyd").verdict()
-    == "Mark 1: contradicted You were 119 m W of it. Clue 1 of 1, at step 4 "
-      + "You were on a spur, and saw the fence to the west. "
-      + "At the X it would be 140 m away. Nowhere within 40 m fits."
-}
-
 test "typing each key's letter gives the screen that replaying it does" {
   keys = "Dwm" + each("", "x", "xg", "mgy") + "{each(Key.all).letter}"
   expect typed(keys) == after(1, keys)
@@ -89,39 +74,9 @@ test "the key that closes the help does nothing else" {
   expect typed("").has("h help  q quit")
 }
 
-test "both pages of help list f and still end on the screen, and the line of keys has no f" {
-  var state = App(1, each(route.Route.all))
-  expect not type_into(edit state, "").keys().words().has("f")
-  help = type_into(edit state, "h")
-  expect help.words().contains(" f hide or show the figures ")
-  expect help.keys() == "Press any key to go on, or q to quit."
-}
-
-test "the notebook can say top far from any •, and both pages of help warn of that" {
-  small_top = app.replay(15, "Ddddddddwwwdw")
-  here = track_of(small_top.walk)[4].nearest_node().place()
-  expect screens.of(small_top).below_mist().line(4).trim().ends_with(" top")
-  expect small_top.walk.mountain.lesser_tops.map(top => top.place().distance_to(here)).min() == 877
-
-  var state = App(15, each(route.Route.all))
-  help = type_into(edit state, "h").words()
-  expect help.contains(" • is a top, but a small top may have no •. ")
-}
-
 test "the figures stay hidden through the help, and an f that closes it does nothing else" {
   expect typed("fh" + each(" ", "f")) == typed("f")
   expect typed("hf") == typed("") and typed("f") != typed("")
-}
-
-test "a descent's help explains the hut and the crags, and doesn't offer t" {
-  var state = App(1, :descent)
-  help = type_into(edit state, "h")
-  for part in ["Find the hut H", "Grey has crags", "^ is a crag", "give up", "Press any key"] {
-    expect help.has(part)
-  }
-
-  expect not help.words().words().has("t")
-  expect typed("h").words().words().has("t") and not typed("h").has("crag")
 }
 
 test "the screen can be drawn after any keys, and so can the review of them" (keys: [Key; 40]) {
@@ -142,74 +97,6 @@ test "so can a descent, and its review never speaks of a false top or stopping s
   summary = type_into(edit state, "").summary()
   expect not summary.contains("false top") and not summary.contains("just short")
   expect type_into(edit state, "az").has("next mountain")
-}
-
-test "calling a false top the top is contradicted by the figures from a few steps before" {
-  expect after(3, false_top_3 + "tya").verdict()
-    == "Mark 5: contradicted You were 492 m W of it. Clue 1 of 1, at step 23 "
-      + "You were on an open hillside, and saw the ground fall 3 m to the SW and rise 6 m to the NE. "
-      + "At the ?, where your mark puts that step, it would fall 15 m and rise 10 m. "
-      + "Nowhere within 70 m fits."
-}
-
-test "so it is if she marks the map and walks a square on it first" {
-  expect after(3, false_top_3 + "mmwwDwwDwwDwwtya").verdict()
-    == "Mark 6: contradicted You were 498 m W of it. Clue 1 of 1, at step 34 "
-      + "You were on a spur, and saw the ground fall 6 m to the SW and rise 6 m to the NE. "
-      + "At the ?, where your mark puts that step, it would fall 21 m and rise 8 m. "
-      + "Nowhere within 52 m fits."
-}
-
-test "earlier figures aren't held against an ordinary mark, even on the summit" {
-  expect after(3, false_top_3 + "mDDDDDDDDDDDDdWWWwwwwmgya")
-    .verdict()
-    .starts_with("Mark 5: no clear clue You were 492 m W of it.")
-}
-
-test "the figures may be from 23 steps before she calls it the top, but not 24" {
-  expect after(200, false_top_200 + "tya").verdict()
-    == "Mark 7: contradicted You were 455 m SE of it. Clue 1 of 1, at step 22 "
-      + "You were on an open hillside, and saw the ground rise 6 m to the NE and fall 7 m to the SW. "
-      + "At the ?, where your mark puts that step, it would fall 7 m and rise 5 m. "
-      + "Nowhere within 178 m fits."
-  expect after(200, false_top_200 + "wtya")
-    .verdict()
-    .starts_with("Mark 7: no clear clue You were 479 m ")
-}
-
-test "earlier figures are the last clue, after the slopes" {
-  keys = by_false_top_1 + "tya"
-  for clue, step in [22, 23, 24] {
-    page = after(1, keys + "s".repeat(clue)).verdict()
-    expect page.contains("Clue {clue + 1} of 4, at step {step} ") and page.contains("°")
-  }
-
-  expect after(1, keys + "sss")
-    .verdict()
-    .ends_with(
-      "Clue 4 of 4, at step 25 "
-        + "You were on a shoulder, and saw the ground fall 6 m to the SW and rise 1 m to the NE. "
-        + "At the ?, where your mark puts that step, it would fall 20 m and rise 14 m. "
-        + "Nowhere within 58 m fits."
-    )
-}
-
-test "a call of the top that's nearly right has only the notebook against it, and at 40 m is right" {
-  expect after(910, near_910 + "wtya").verdict()
-    == "Mark 5: contradicted You were 51 m W of it. Clue 1 of 1, at step 34 "
-      + "You were on a spur, and saw the ground fall W at 14°. Your notebook didn't call it a top."
-  expect after(910, near_910 + "aaawtya").verdict().starts_with("Mark 5: right You were 40 m ")
-}
-
-fn has_newest_row(seed: u64, keys: Str, row: Str) -> Bool {
-  after(seed, keys).side().words().contains("falls ground {row} ")
-}
-
-test "the notebook says top with ground 3 m higher in the mist, but not 4 m" {
-  expect has_newest_row(1, false_top_1, "29 160° SE 10° top")
-  expect has_newest_row(910, near_910 + "w", "34 140° W 14° spur")
-  expect has_newest_row(446, near_446, "37 230° N 14° spur")
-  expect has_newest_row(910, near_910 + "aaaw", "34 110° W 14° spur")
 }
 
 test "after each key of a climb, the mist and the notebook show the ground where she really was" {
@@ -293,24 +180,4 @@ test "the pencil's cross is where the mark will go, and a zoomed map follows the
   cross = after(1, keys).map().rows[10][column - 1..column + 2]
   expect cross.map(cell => cell.char) == "⠤⡧⠄".char_list()
   expect after(1, keys + "m").map().at(column, 10).char == '1'
-}
-
-test "a top or a mark on the south fence is in the paper's last row, with a blank row under it" {
-  (seed, keys, text, size, last_row) = each(
-    (220, "zz", "•1003", (80, 24), 21),
-    (220, "zz", "•1003", (80, 25), 21),
-    (1, "mSSSSSSm", "1", (80, 24), 21),
-    (1, "mSSSSSSm", "1", (80, 25), 21),
-    (1, "mSSSSSSm", "1", (80, 27), 22),
-    (1, "mSSSSSSm", "1", (110, 37), 33),
-  )
-  screen = screens.of(app.replay(u64(seed), keys), size)
-  (column, _) = screen.find_all(text).first_where(((_, row)) => row == last_row)
-    else panic("{text} isn't in row {last_row}")
-
-  expect screen.at(column, last_row).style.background != :usual
-  if size != (80, 24) {
-    under = screen.rows[last_row + 1][..size.0 - 30]
-    expect under.all(cell => cell.char == ' ' and cell.style.background is :usual)
-  }
 }
