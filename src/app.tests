@@ -111,7 +111,9 @@ test "no keys give away where she is" (keys: [Key; 16]) {
   expect_nothing_given_away(keys)
 }
 
-test "nor do any on the way down, though one walker is nearer to the hut" (keys: [Key; 16]) {
+test "no keys give away where she is on a descent, though one walker is nearer to the hut" (
+  keys: [Key; 16],
+) {
   set_time_limit(120s)
   expect_nothing_given_away(keys, :descent)
 }

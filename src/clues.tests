@@ -164,7 +164,7 @@ test "calling a false top the top is contradicted by the figures from a few step
       + "Nowhere within 70 m fits."
 }
 
-test "so it is if she marks the map and walks a square on it first" {
+test "figures contradict a call on a false top even after she marks the map and walks a square" {
   expect after(3, false_top_3 + "mmwwDwwDwwDwwtya").verdict()
     == "Mark 6: contradicted You were 498 m W of it. Clue 1 of 1, at step 34 "
       + "You were on a spur, and saw the ground fall 6 m to the SW and rise 6 m to the NE. "

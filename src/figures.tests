@@ -38,7 +38,7 @@ test "f leaves just the compass points round the mist, and f again brings the fi
   expect after(1, "ff") == after(1, "zz") and has_labels(after(1, "ff"), ["N +1", "E +18"])
 }
 
-test "they stay hidden as she turns and steps" {
+test "the figures stay hidden as she turns and steps" {
   screen = after(1, "fDaawww")
   expect is_bare(screen) and mists.highlighted(screen.mist()) == "E"
   expect screen.below_mist().words().contains("falls ground 3 070° W 20° hillside")
@@ -50,7 +50,7 @@ test "they stay hidden as she turns and steps" {
   expect shown == after(1, "Daawww")
 }
 
-test "she can hide them with the pencil in her hand, and they stay hidden after it" {
+test "she can hide the figures with the pencil in her hand, and they stay hidden after it" {
   expect is_bare(after(1, "Daawwwmdf" + each("", "x", "m", "z")))
   expect app.replay(1, "Daawwwmdf").mode == app.replay(1, "Daawwwmd").mode
   expect after(1, "Daawwwmdf").message()
@@ -87,7 +87,7 @@ test "the next mountain starts with its figures showing" {
   expect app.replay(1, "fgyn", route) == App(2, route)
 }
 
-// The rest of these tests are of the rules that must always hold.
+// That f changes nothing else about a walk.
 
 // The screen with the labels round the mist rubbed out. They're all that's on the mist's own grey.
 fn without_labels(take screen: Screen) -> Screen {
@@ -128,6 +128,8 @@ test "whatever keys she presses, f changes nothing about a walk but the labels" 
 
   expect track_of(hers.walk) == track_of(plain.walk)
 }
+
+// That the review holds only shown figures against her, and tells her of the hidden ones.
 
 // This moves the pencil to the far side of mountain 1, where the ground falls the other way.
 const far_side = "D".repeat(15)
@@ -229,7 +231,7 @@ test "she's told of hidden figures that gave a false top away, under their own s
   expect after(3, keys).summary().contains("4 of 5 marks contradicted.")
 }
 
-test "so she is of an ordinary mark, but only if the hidden figures rule it out" {
+test "an ordinary mark's page tells of hidden figures only if they rule it out" {
   expect after(1, "fwmDmgyd").verdict().starts_with("Mark 1: no clear clue ")
   expect after(1, "fwmDmgyd").verdict().ends_with(hidden_at(1))
   expect after(160, "fawwmsmgyd").verdict().ends_with(count_paces)

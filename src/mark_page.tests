@@ -289,7 +289,7 @@ test "each clue shows the mist that she saw at its step, and quotes the map wher
     == ["fence", "fence in sight", "figures", "higher ground", "no clue", "slope"]
 }
 
-test "on a descent too, each clue shows the mist that she saw, and quotes the map rightly" {
+test "on a descent, each clue shows the mist that she saw, and quotes the map rightly" {
   var state = App(11, :descent), seen: List<Seen> = [first_seen(state)]
   for key in app.keys_of("DawwwwwwwwmDDddwwmwwwwwwwwmDDddWWmwwdd") {
     press_noting(edit state, edit seen, key)

@@ -137,7 +137,7 @@ test "on any false top, a call of the top gets the one pair of figures that the 
   expect_fair_pair(seed, more_steps, _ => false)
 }
 
-test "so it does if she hides the figures for some of her steps" (
+test "with some steps' figures hidden, a call of the top gets the pair that the model gives" (
   seed: u16,
   more_steps: Lingering,
   hidden: [Bool; 12],
@@ -146,11 +146,11 @@ test "so it does if she hides the figures for some of her steps" (
   expect_fair_pair(seed, more_steps, step => step > 0 and hidden[step % hidden.size])
 }
 
-test "so it does if she hides them all the way" {
+test "with the figures hidden all the way, a call of the top gets the pair that the model gives" {
   expect_fair_pair(u64(each(1..=8)), each(0, 20), step => step > 0)
 }
 
-test "so it does on a top that's beside the fence" {
+test "on a top beside the fence, a call of the top gets the pair that the model gives" {
   expect_fair_pair(each(22, 275), 8, _ => false)
 }
 

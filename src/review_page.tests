@@ -103,7 +103,7 @@ test "on every page of a review, each top has its •, unless a symbol or a mark
   expect tops > 0
 }
 
-test "so it has on a descent whose tracks cross a top, on the crag's page too" {
+test "on a descent whose tracks cross a top, each top has its • on every page, the crag's too" {
   // She walks down mountain 1's ridge and over its false top, and then turns onto a crag.
   var state = app.replay(1, "AawwwwwwwwmmawwwwwwwwmmwwDdddwww" + each("", "z"), :descent)
   expect state.walk.halt == :cragfast

@@ -1,4 +1,5 @@
-// Descents, as they're seen on a terminal of 80 by 24.
+// The rules of a descent, as they're seen on a terminal of 80 by 24. The words of its review are in
+// summary_page.tests and crag_page.tests.
 import ./app { App }
 import ./compass
 import ./mists
@@ -12,7 +13,7 @@ test "a descent starts on the summit, facing north, and measures to the hut" {
   expect after(3, "mAAm", :descent).message().starts_with("From mark 1, the hut is 1088 m on 250°.")
 }
 
-test "every page has an H where the ascent has its S, and no S" {
+test "every page of a descent has an H where the ascent has its S, and no S" {
   map = after(3, each("zz", "m", "g", "wmmgy", "wmmgyd"), :descent).map()
   expect map.find("H") == screens.of(App(3)).map().find("S") and map.find_all("S").is_empty()
 }
@@ -41,7 +42,7 @@ test "n starts the next mountain's descent" {
   expect app.replay(3, "tygyn", :descent) == App(4, :descent)
 }
 
-test "mountain 3 has 58 grey cells, and three are in the summit's row" {
+test "mountain 3's descent has 58 grey cells, and three are in the summit's row" {
   map = after(3, "zz", :descent).map()
   (column, row) = map.find("▲")
   expect map.greys().size == 58
@@ -177,7 +178,7 @@ test "she's never cragfast on ground that wasn't grey, or wasn't a ^ one step be
   if state.walk.halt is some(:cragfast) { expect_warned(before, state) }
 }
 
-test "so it is whichever way she leaves a summit" {
+test "whichever way she leaves a summit, a crag that stops her was grey, and was a ^" {
   set_time_limit(120s)
   seed = u64(each(3, 11, 1040))
   var cragfast = 0

@@ -1,4 +1,5 @@
-// Reads back what was drawn, cell by cell and with its colours, as the walker would see it.
+// Draws a screen with no terminal, and reads it back cell by cell and with its colours, as the
+// walker would see it.
 import extra/term_ui as ui
 import extra/tui { Color, Frame, Style }
 import ./app { App }

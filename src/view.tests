@@ -87,7 +87,7 @@ test "the screen can be drawn after any keys, and so can the review of them" (ke
   expect type_into(edit state, "").has("next mountain")
 }
 
-test "so can a descent, and its review never speaks of a false top or stopping short" (
+test "a descent can be drawn after any keys, and its summary never says false top or just short" (
   keys: [Key; 40],
 ) {
   var state = App(3, :descent)
