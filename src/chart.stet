@@ -1,7 +1,9 @@
 // Draws the contour map in Braille characters, each of which is two dots wide and four dots high.
 import colors { ColorSupport }
 import extra/tui { Color, Frame, Style }
-import ./geometry { Node, Place, last_column, last_row, map_height, map_width, place_at, rounded }
+import ./geometry {
+  Node, Place, Spot, last_column, last_row, map_height, map_width, place_at, rounded,
+}
 import ./ground { slope_at }
 import ./mountain { Mountain }
 import ./notebook { Mark }
@@ -128,13 +130,14 @@ fn Chart.place_of_dot(self, x: Int, y: Int) -> Place? {
   place_at(rounded(@west + F64(x) * @metres_per_dot), rounded(@north - F64(y) * @metres_per_dot))
 }
 
-fn Chart.dot_at(self, east: Int, north: Int) -> (Int, Int) {
+fn Chart.dot_at(self, spot: Spot) -> (Int, Int) {
+  Spot { east, north } = spot
   x = (F64(east) - @west) / @metres_per_dot
   y = (@north - F64(north)) / @metres_per_dot
 
   // A place on the very edge of the map is half a dot out, and belongs to the outermost dot.
   (across, down) = (dot_within(x, 2 * @columns), dot_within(y, 4 * @rows))
-  if place_at(east, north) is none or not @is_margin(down.floor_div(4)) { return (across, down) }
+  if spot.on_map() is none or not @is_margin(down.floor_div(4)) { return (across, down) }
 
   // The nearest dot is just past the fence, and off the paper, so the next one in has to do.
   (across, if north < map_height / 2 { down - 1 } else { down + 1 })
@@ -299,7 +302,7 @@ pub fn Chart.letter_at(self, place: Place) -> Char? {
 }
 
 fn Chart.cell_at(self, place: Place) -> (Int, Int) {
-  (x, y) = @dot_at(place.east, place.north)
+  (x, y) = @dot_at(place.spot())
   (x.floor_div(2), y.floor_div(4))
 }
 
@@ -346,18 +349,18 @@ fn Chart.has_room_for(self, place: Place, number: Str) -> Bool {
 
 // Draws a cross, which shows a place to the nearest dot, where a letter would show only its cell.
 pub fn Chart.cross(edit self, place: Place, ink: Ink) {
-  (x, y) = @dot_at(place.east, place.north)
+  (x, y) = @dot_at(place.spot())
   for offset in -2..=2 {
     @plot(x + offset, y, ink)
     @plot(x, y + offset, ink)
   }
 }
 
-// Joins points that are given in metres, and may be off the map. The line passes under a top's •.
-pub fn Chart.draw_track(edit self, points: [(Int, Int)], ink: Ink) {
-  for at in 1..points.size {
-    (from_x, from_y) = @dot_at(points[at - 1].0, points[at - 1].1)
-    (to_x, to_y) = @dot_at(points[at].0, points[at].1)
+// Joins each spot to the next. The line passes under a top's •.
+pub fn Chart.draw_track(edit self, spots: [Spot], ink: Ink) {
+  for at in 1..spots.size {
+    (from_x, from_y) = @dot_at(spots[at - 1])
+    (to_x, to_y) = @dot_at(spots[at])
     length = max(max((to_x - from_x).abs(), (to_y - from_y).abs()), 1)
     for done in 0..=length {
       part = F64(done) / F64(length)

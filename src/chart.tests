@@ -91,8 +91,8 @@ test "a height is shown whole or not at all" {
 
 test "each track has its own colour, and a cell that both cross keeps the dots of both" {
   var chart = Chart(hills.mountain_of(hills.plane(0, 0)), 50, 20)
-  chart.draw_track([(-200, 1590), (70, 1590)], :guess)
-  chart.draw_track([(50, 1530), (110, 1530)], :truth)
+  chart.draw_track([Spot { east: -200, north: 1590 }, Spot { east: 70, north: 1590 }], :guess)
+  chart.draw_track([Spot { east: 50, north: 1530 }, Spot { east: 110, north: 1530 }], :truth)
   expect Screen(chart.paint()).chars()[0][..4] == "⠉⣉⣀ ".char_list()
   expect chart.cells[..3].map(cell => cell.ink) == [:guess, :both_tracks, :truth]
 }
@@ -103,8 +103,7 @@ type Down = Int where 0 <= it <= 1
 data Near { across: Across, down: Down }
 type Overlay = number(Near) | letter(Near) | cross(Near) | believed(Near, Near) | walked(Near, Near)
 
-fn Near.point(self) -> (Int, Int) { (960 + 40 * @across, 780 - 80 * @down) }
-fn Near.place(self) -> Place { Place { east: @point().0, north: @point().1 } }
+fn Near.place(self) -> Place { Place { east: 960 + 40 * @across, north: 780 - 80 * @down } }
 
 const cone_chart = Chart(hills.mountain_of(hills.cone()), 50, 20)
 
@@ -117,8 +116,8 @@ test "whatever is drawn over the map, all that's left in brown is just as the ma
       :number(at) => chart.write(at.place(), "12", :guess)
       :letter(at) => chart.write(at.place(), "@", :truth)
       :cross(at) => chart.cross(at.place(), :pencil)
-      :believed(from, to) => chart.draw_track([from.point(), to.point()], :guess)
-      :walked(from, to) => chart.draw_track([from.point(), to.point()], :truth)
+      :believed(from, to) => chart.draw_track([from.place().spot(), to.place().spot()], :guess)
+      :walked(from, to) => chart.draw_track([from.place().spot(), to.place().spot()], :truth)
     }
   }
 
@@ -196,7 +195,7 @@ test "at any size and zoom, a mark goes on the dot whose ground it's on, and the
   for x in 0..2 * columns {
     for y in 0..4 * rows {
       place = chart.place_of_dot(x, y) else continue
-      expect chart.dot_at(place.east, place.north) == (x, y)
+      expect chart.dot_at(place.spot()) == (x, y)
       expect (F64(place.east - middle.east) - F64(x - middle_x) * per_dot).abs() <= 1.0
       expect (F64(place.north - middle.north) - F64(middle_y - y) * per_dot).abs() <= 1.0
     }
@@ -272,7 +271,7 @@ test "at any size and zoom, whatever is drawn for a place on the fence is on the
     zoom_on = if is_zoomed { on_fence } else { none }
     paper = Screen(Chart(steep_plane, columns, rows, zoom_on).paint())
     var chart = Chart(steep_plane, columns, rows, zoom_on, :descent)
-    chart.draw_track([(place.east, place.north), (on_fence.east, on_fence.north)], :truth)
+    chart.draw_track([place.spot(), on_fence.spot()], :truth)
     chart.draw_top(steep_plane.terrain, on_fence)
     chart.write(on_fence, "XX", :guess)
 

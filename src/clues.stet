@@ -199,7 +199,7 @@ fn plainest_pair(terrain: Terrain, entries: [Entry], mark: Mark, step: Size) -> 
   }
 
   seen = entries[step].sighting.reading
-  place = implied_place(entries, mark, step).on_map()
+  place = mark.reckon(entries, step).on_map()
   expected = if place is some(there) { read(terrain, there.nearest_node()) } else { seen }
   for point in Point.all.sorted_by(way => -(seen.rise_to(way) - expected.rise_to(way)).abs()) {
     if weigh(terrain, entries, mark, step, rim_sign(seen, point)) is some(clue) { return clue }
@@ -309,20 +309,10 @@ fn weigh(terrain: Terrain, entries: [Entry], mark: Mark, step: Size, sign: Sign)
     result is not none
   }
 
-  place = implied_place(entries, mark, step)
+  place = mark.reckon(entries, step)
   reach = tolerance + max_drift * (mark.step - step)
   if is_on_map_near(terrain, sign, place, reach) { return none }
   Clue { step, sign, objection: :not_on_map(place, reach) }
-}
-
-// Works back from a mark by compass and pace.
-fn implied_place(entries: [Entry], mark: Mark, step: Size) -> Spot {
-  at_mark = entries[mark.step].reckoned
-  at_step = entries[step].reckoned
-  Spot {
-    east: mark.place.east - (at_mark.east - at_step.east),
-    north: mark.place.north - (at_mark.north - at_step.north),
-  }
 }
 
 fn is_on_map_near(terrain: Terrain, sign: Sign, place: Spot, reach: Size) -> Bool {

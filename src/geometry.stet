@@ -31,6 +31,8 @@ pub fn place_at(east: Int, north: Int) -> Place? {
 
 pub fn Spot.on_map(self) -> Place? { place_at(@east, @north) }
 
+pub fn Place.spot(self) -> Spot { Spot { east: @east, north: @north } }
+
 pub fn Node.place(self) -> Place { Place { east: @column * spacing, north: @row * spacing } }
 
 pub fn Place.nearest_node(self) -> Node {

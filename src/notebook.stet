@@ -1,6 +1,6 @@
 // What the walker herself knows: where she steered, what she saw, and where she thought she was.
 import ./compass { Bearing }
-import ./geometry { Place }
+import ./geometry { Place, Spot }
 import ./ground { Sighting }
 
 // A step is this many metres, if it goes as she means it to.
@@ -31,6 +31,16 @@ pub data Mark {
   is_top: Bool = false,
   // What its step's entry said when she made it. She may show the figures only afterwards.
   were_figures_shown: Bool,
+}
+
+// Where this mark puts another step, earlier or later, going by compass and pace alone.
+pub fn Mark.reckon(self, entries: [Entry], step: Size) -> Spot {
+  at_mark = entries[@step].reckoned
+  at_step = entries[step].reckoned
+  Spot {
+    east: @place.east - (at_mark.east - at_step.east),
+    north: @place.north - (at_mark.north - at_step.north),
+  }
 }
 
 pub data Notebook { start: Place, entries: List<Entry>, marks: List<Mark> = [] }

@@ -73,7 +73,7 @@ fn unnumbered(state: App) -> Chart {
   var map = Chart(walk.mountain, 50, 21, if state.is_zoomed { focus } else { none }, walk.route)
   if walk.true_track() is some(track) {
     map.draw_track(review.believed_track(walk.notebook), :guess)
-    map.draw_track(track.map(place => (place.east, place.north)), :truth)
+    map.draw_track(track.map(place => place.spot()), :truth)
     map.write(walk.mountain.foot, walk.route.foot_symbol, :lettering)
   }
 

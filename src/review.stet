@@ -1,7 +1,7 @@
 // Sets each mark of a finished walk beside the truth, and beside what the walker was shown.
 import ./clues { Clue, cites_figures, cites_slopes_before, is_fair, tolerance, was_shown }
 import ./compass { Bearing, Point }
-import ./geometry { Place, rounded }
+import ./geometry { Place, Spot, rounded }
 import ./ground
 import ./notebook { Entry, Mark, Notebook }
 import ./terrain { Terrain }
@@ -242,33 +242,24 @@ pub fn Verdict.is_right(self) -> Bool { is_close(@mark.place, @was_at) }
 pub fn Verdict.metres_out(self) -> Int { @mark.place.distance_to(@was_at) }
 
 // Returns where she believed she was at each step. Each leg keeps the shape that she steered, and
-// is stretched evenly so that it ends on her mark. The result may stray off the map.
-pub fn believed_track(book: Notebook) -> List<(Int, Int)> {
-  var points: List<(Int, Int)> = [(book.start.east, book.start.north)]
-  var from = book.start_mark()
+// is stretched evenly so that it ends on her mark.
+pub fn believed_track(book: Notebook) -> List<Spot> {
+  var spots: List<Spot> = [book.start.spot()], from = book.start_mark()
   for mark in book.marks {
-    (end_east, end_north) = reckon(book, from, mark.step)
+    end = from.reckon(book.entries, mark.step)
     for step in from.step + 1..mark.step {
-      (east, north) = reckon(book, from, step)
+      steered = from.reckon(book.entries, step)
       part = F64(step - from.step) / F64(mark.step - from.step)
-      points.push(
-        (
-          east + rounded(part * F64(mark.place.east - end_east)),
-          north + rounded(part * F64(mark.place.north - end_north)),
-        )
-      )
+      spots.push(Spot {
+        east: steered.east + rounded(part * F64(mark.place.east - end.east)),
+        north: steered.north + rounded(part * F64(mark.place.north - end.north)),
+      })
     }
 
-    points.push((mark.place.east, mark.place.north))
+    spots.push(mark.place.spot())
     from = mark
   }
 
-  for step in from.step + 1..=book.steps() { points.push(reckon(book, from, step)) }
-  points
-}
-
-fn reckon(book: Notebook, from: Mark, step: Int) -> (Int, Int) {
-  before = book.entries[from.step].reckoned
-  after = book.entries[step].reckoned
-  (from.place.east + after.east - before.east, from.place.north + after.north - before.north)
+  for step in from.step + 1..=book.steps() { spots.push(from.reckon(book.entries, step)) }
+  spots
 }

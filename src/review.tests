@@ -211,6 +211,6 @@ test "the believed track bends to meet each mark, and goes on by reckoning after
   walk.mark(Place { east: 1050, north: 410 })
   walk.mark(Place { east: 1100, north: 500 })
   _ = walk.step(180)
-  expect believed_track(walk.notebook)
+  expect believed_track(walk.notebook).map(spot => (spot.east, spot.north))
     == [(1000, 400), (1010, 420), (1050, 410), (1100, 500), (1100, 470)]
 }

@@ -38,7 +38,7 @@ fn map_of_tracks(
 ) -> Chart {
   var map = Chart(walk.mountain, columns, rows, zoom_on, walk.route)
   map.draw_track(believed_track(walk.notebook), :guess)
-  map.draw_track(finished.track.map(place => (place.east, place.north)), :truth)
+  map.draw_track(finished.track.map(place => place.spot()), :truth)
 
   // The tracks may have covered these.
   map.write(walk.mountain.foot, walk.route.foot_symbol, :lettering)
