@@ -1,6 +1,9 @@
 // Finds the things that a walker saw which can't be squared with a mark that she made.
 //
-// This module isn't given her true track. It has only what she had: the map and her notebook.
+// This module isn't given her true track. It has only what she had: the map and her notebook. The
+// spec functions that its claims use are in clue_specs.stet.
+part clue_specs
+
 import ./compass { Point }
 import ./geometry { Node, Side, Spot, last_column, last_row, spacing }
 import ./ground { Reading, Rise, Slope, read }
@@ -31,86 +34,6 @@ pub type Objection =
   | not_named_top
 
 pub data Clue { step: Size, sign: Sign, objection: Objection }
-
-// Whether a sign was on the screen for its step, which is no later than her mark, and recent enough
-// to count against it.
-pub spec fn was_shown(entries: [Entry], mark: Mark, clue: Clue) -> Bool {
-  clue.step <= mark.step < entries.size and match clue.sign {
-    :slope(slope) =>
-      mark.step - clue.step < 8 and slope == entries[clue.step].sighting.reading.slope
-    :rim(point, ahead, behind) => clue.step >= figures_start(mark)
-      and had_figures(entries, mark, clue.step)
-      and ahead == entries[clue.step].sighting.reading.rise_to(point)
-      and behind == entries[clue.step].sighting.reading.rise_to(point.turned(4))
-    :fence(side) => clue.step == mark.step and entries[clue.step].sighting.reading.has_fence(side)
-  }
-}
-
-// Whether a step's figures had been on the screen by the time that she made the mark.
-spec fn had_figures(entries: [Entry], mark: Mark, step: Size) -> Bool {
-  (step < mark.step and entries[step].were_figures_shown)
-    or (step == mark.step and mark.were_figures_shown)
-}
-
-// Whether the clue's objection allows for all the drift since its step, and is true of the map.
-pub spec fn is_fair(terrain: Terrain, entries: [Entry], mark: Mark, clue: Clue) -> Bool {
-  clue.objection is :not_on_map(place, reach)
-    and place.east
-      == mark.place.east - (entries[mark.step].reckoned.east - entries[clue.step].reckoned.east)
-    and place.north
-      == mark.place.north - (entries[mark.step].reckoned.north - entries[clue.step].reckoned.north)
-    and reach == 40 + 6 * (mark.step - clue.step)
-    and is_absent(terrain, clue.sign, place.east, place.north, reach)
-}
-
-// The `returns` gives this a value on any terrain, which the proof of `review.of` needs.
-pub spec fn is_absent(terrain: Terrain, sign: Sign, east: Int, north: Int, reach: Int) -> Bool {
-  every node: Node {
-    if is_near(node.column, east, reach) and is_near(node.row, north, reach) {
-      if read(terrain, node) returns reading { not could_pass_for(reading, sign) }
-    }
-  }
-}
-
-// Whether this line of nodes is the nearest to some point that's within reach.
-spec fn is_near(line: Int, metres: Int, reach: Int) -> Bool {
-  metres - reach - spacing / 2 < line * spacing <= metres + reach + spacing / 2
-}
-
-pub fn could_pass_for(reading: Reading, sign: Sign) -> Bool {
-  // A clue needs a plain difference: more than 4 m, more than 4°, or more than one compass point.
-  claim result == match sign {
-    :rim(point, ahead, behind) => every other: Point {
-      (if other == point { -4 <= reading.rise_to(other) - ahead <= 4 })
-        and if other.across == -point.across and other.up == -point.up {
-          -4 <= reading.rise_to(other) - behind <= 4
-        }
-    }
-    :slope(slope) => -4 <= reading.slope.degrees - slope.degrees <= 4
-      and if slope.falls is some(seen) and reading.slope.falls is some(mapped) {
-        seen == mapped or seen == mapped.turned(1) or seen == mapped.turned(-1)
-      }
-    :fence(side) => reading.has_fence(side)
-  }
-
-  match sign {
-    :rim(point, ahead, behind) => {
-      (reading.rise_to(point) - ahead).abs() <= rise_margin
-        and (reading.rise_to(point.turned(4)) - behind).abs() <= rise_margin
-    }
-    :slope(slope) => {
-      (reading.slope.degrees - slope.degrees).abs() <= degrees_margin
-        and fall_alike(reading.slope, slope)
-    }
-    :fence(side) => reading.has_fence(side)
-  }
-}
-
-// Slopes fall alike if they're no more than one point apart, or if either is too gentle to tell.
-fn fall_alike(one: Slope, other: Slope) -> Bool {
-  (some(way), some(other_way)) = (one.falls, other.falls) else return true
-  (Int(way) - Int(other_way)).abs() is 0 | 1 | 7
-}
 
 // Returns the slopes in the order that she met them, then the fence, and last a pair of figures.
 pub fn against(terrain: Terrain, entries: [Entry], mark: Mark) -> List<Clue> {
@@ -148,6 +71,39 @@ pub fn hidden_giveaway(terrain: Terrain, entries: [Entry], mark: Mark) -> Size? 
   claim is_hidden_giveaway(terrain, entries, mark, result)
 
   latest_pair(terrain, entries, mark, among_shown: false)?.step
+}
+
+// Returns the highest figure, if she had been shown it above her and still called this the top.
+pub fn higher_ground(entries: [Entry], mark: Mark) -> Clue? {
+  require mark.step < entries.size
+  claim if result is some(clue) {
+    was_shown(entries, mark, clue)
+      and mark.is_top
+      and clue.step == mark.step
+      and clue.sign is :rim(_, rise, _)
+      and rise > 0
+  }
+
+  claim (result is not none)
+    == (mark.is_top
+      and mark.were_figures_shown
+      and any point: Point { entries[mark.step].sighting.reading.rise_to(point) > 0 })
+
+  if not mark.were_figures_shown { return none }
+
+  seen = entries[mark.step].sighting.reading
+  highest = try Point.all.max_by(point => seen.rise_to(point))
+  if not mark.is_top or seen.rise_to(highest) <= 0 { return none }
+  Clue { step: mark.step, sign: rim_sign(seen, highest), objection: :above_the_top }
+}
+
+// Returns the notebook's line for her step, if she called this the top and the notebook didn't.
+pub fn other_landform(entries: [Entry], mark: Mark) -> Clue? {
+  require mark.step < entries.size
+
+  sighting = entries[mark.step].sighting
+  if not mark.is_top or sighting.shape() is :top { return none }
+  Clue { step: mark.step, sign: :slope(sighting.reading.slope), objection: :not_named_top }
 }
 
 // The figures round the mist mostly tell one story, so only one pair is cited. This looks among the
@@ -208,92 +164,6 @@ fn plainest_pair(terrain: Terrain, entries: [Entry], mark: Mark, step: Size) -> 
   none
 }
 
-// Whether each of the eight latest slopes that comes before `end`, and rules the mark out, is
-// cited.
-pub spec fn cites_slopes_before(
-  terrain: Terrain,
-  entries: [Entry],
-  mark: Mark,
-  clues: [Clue],
-  end: Int,
-) -> Bool {
-  opaque
-  every step in max(mark.step - 7, 0)..end {
-    sign: Sign = :slope(entries[step].sighting.reading.slope)
-    if rules_out(terrain, entries, mark, step, sign) {
-      any clue in clues { clue.step == step and clue.sign == sign }
-    }
-  }
-}
-
-// Whether each side of the fence that she saw is cited, if her mark is 100 m or more from it.
-pub spec fn cites_fences(entries: [Entry], mark: Mark, clues: [Clue]) -> Bool {
-  every side: Side {
-    is_seen = entries[mark.step].sighting.reading.has_fence(side)
-    if is_seen and mark.place.metres_to(side) >= 100 {
-      any clue in clues { clue.sign == :fence(side) }
-    }
-  }
-}
-
-// The earliest step whose figures count against a mark. A call of the top answers for her last 24.
-spec fn figures_start(mark: Mark) -> Int {
-  if mark.is_top { max(mark.step - 23, 0) } else { mark.step }
-}
-
-// Whether, if she was shown two figures that face each other and rule the mark out, the last clue
-// is such a pair, from that step or a later one.
-pub spec fn cites_figures(terrain: Terrain, entries: [Entry], mark: Mark, clues: [Clue]) -> Bool {
-  opaque
-  every step in figures_start(mark)..mark.step + 1 {
-    if had_figures(entries, mark, step) and has_telling_figures(terrain, entries, mark, step) {
-      clues.last() is some(clue) and is_pair_off_map(clue) and clue.step >= step
-    }
-  }
-}
-
-// Whether `found` is the latest step whose figures rule the mark out but were hidden, or is none
-// because there's no such step.
-pub spec fn is_hidden_giveaway(
-  terrain: Terrain,
-  entries: [Entry],
-  mark: Mark,
-  found: Size?,
-) -> Bool {
-  opaque
-  (if found is some(latest) { hid_telling_figures(terrain, entries, mark, latest) })
-    and every step in 0..mark.step + 1 {
-      if hid_telling_figures(terrain, entries, mark, step) {
-        found is some(latest) and latest >= step
-      }
-    }
-}
-
-spec fn hid_telling_figures(terrain: Terrain, entries: [Entry], mark: Mark, step: Size) -> Bool {
-  figures_start(mark) <= step <= mark.step
-    and not had_figures(entries, mark, step)
-    and has_telling_figures(terrain, entries, mark, step)
-}
-
-spec fn has_telling_figures(terrain: Terrain, entries: [Entry], mark: Mark, step: Size) -> Bool {
-  any point: Point {
-    seen = entries[step].sighting.reading
-    sign: Sign = :rim(point, seen.rise_to(point), seen.rise_to(point.turned(4)))
-    rules_out(terrain, entries, mark, step, sign)
-  }
-}
-
-spec fn is_pair_off_map(clue: Clue) -> Bool {
-  clue.sign is :rim(_, _, _) and clue.objection is :not_on_map(_, _)
-}
-
-spec fn rules_out(terrain: Terrain, entries: [Entry], mark: Mark, step: Size, sign: Sign) -> Bool {
-  opaque
-  east = mark.place.east - (entries[mark.step].reckoned.east - entries[step].reckoned.east)
-  north = mark.place.north - (entries[mark.step].reckoned.north - entries[step].reckoned.north)
-  is_absent(terrain, sign, east, north, 40 + 6 * (mark.step - step))
-}
-
 fn rim_sign(reading: Reading, toward: Point) -> Sign {
   :rim(toward, reading.rise_to(toward), reading.rise_to(toward.turned(4)))
 }
@@ -342,35 +212,37 @@ fn lines_near(metres: Int, reach: Int, last_line: Int) -> (Int, Int) {
   (max(first, 0), min(last, last_line) + 1)
 }
 
-// Returns the highest figure, if she had been shown it above her and still called this the top.
-pub fn higher_ground(entries: [Entry], mark: Mark) -> Clue? {
-  require mark.step < entries.size
-  claim if result is some(clue) {
-    was_shown(entries, mark, clue)
-      and mark.is_top
-      and clue.step == mark.step
-      and clue.sign is :rim(_, rise, _)
-      and rise > 0
+pub fn could_pass_for(reading: Reading, sign: Sign) -> Bool {
+  // A clue needs a plain difference: more than 4 m, more than 4°, or more than one compass point.
+  claim result == match sign {
+    :rim(point, ahead, behind) => every other: Point {
+      (if other == point { -4 <= reading.rise_to(other) - ahead <= 4 })
+        and if other.across == -point.across and other.up == -point.up {
+          -4 <= reading.rise_to(other) - behind <= 4
+        }
+    }
+    :slope(slope) => -4 <= reading.slope.degrees - slope.degrees <= 4
+      and if slope.falls is some(seen) and reading.slope.falls is some(mapped) {
+        seen == mapped or seen == mapped.turned(1) or seen == mapped.turned(-1)
+      }
+    :fence(side) => reading.has_fence(side)
   }
 
-  claim (result is not none)
-    == (mark.is_top
-      and mark.were_figures_shown
-      and any point: Point { entries[mark.step].sighting.reading.rise_to(point) > 0 })
-
-  if not mark.were_figures_shown { return none }
-
-  seen = entries[mark.step].sighting.reading
-  highest = try Point.all.max_by(point => seen.rise_to(point))
-  if not mark.is_top or seen.rise_to(highest) <= 0 { return none }
-  Clue { step: mark.step, sign: rim_sign(seen, highest), objection: :above_the_top }
+  match sign {
+    :rim(point, ahead, behind) => {
+      (reading.rise_to(point) - ahead).abs() <= rise_margin
+        and (reading.rise_to(point.turned(4)) - behind).abs() <= rise_margin
+    }
+    :slope(slope) => {
+      (reading.slope.degrees - slope.degrees).abs() <= degrees_margin
+        and fall_alike(reading.slope, slope)
+    }
+    :fence(side) => reading.has_fence(side)
+  }
 }
 
-// Returns the notebook's line for her step, if she called this the top and the notebook didn't.
-pub fn other_landform(entries: [Entry], mark: Mark) -> Clue? {
-  require mark.step < entries.size
-
-  sighting = entries[mark.step].sighting
-  if not mark.is_top or sighting.shape() is :top { return none }
-  Clue { step: mark.step, sign: :slope(sighting.reading.slope), objection: :not_named_top }
+// Slopes fall alike if they're no more than one point apart, or if either is too gentle to tell.
+fn fall_alike(one: Slope, other: Slope) -> Bool {
+  (some(way), some(other_way)) = (one.falls, other.falls) else return true
+  (Int(way) - Int(other_way)).abs() is 0 | 1 | 7
 }
