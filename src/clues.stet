@@ -26,8 +26,8 @@ const steps_of_approach = 24
 pub type Sign = slope(Slope) | rim(toward: Point, ahead: Rise, behind: Rise) | fence(Side)
 
 pub type Objection =
-  // Her mark puts that step at `place`, and the map has no such ground within `reach` metres.
-  | not_on_map(place: Spot, reach: Int)
+  // Her mark puts that step at `spot`, and the map has no such ground within `reach` metres.
+  | not_on_map(spot: Spot, reach: Int)
   // She said that she was on the summit, with higher ground in sight.
   | above_the_top
   // She said that she was on the summit, where her notebook had another name for the ground.
@@ -61,7 +61,7 @@ pub fn against(terrain: Terrain, entries: [Entry], mark: Mark) -> List<Clue> {
     if weigh(terrain, entries, mark, mark.step, :fence(side)) is some(clue) { clues.push(clue) }
   }
 
-  if latest_pair(terrain, entries, mark, among_shown: true) is some(clue) { clues.push(clue) }
+  if latest_shown_pair(terrain, entries, mark) is some(clue) { clues.push(clue) }
   clues
 }
 
@@ -70,7 +70,12 @@ pub fn hidden_giveaway(terrain: Terrain, entries: [Entry], mark: Mark) -> Size? 
   require mark.step < entries.size
   claim is_hidden_giveaway(terrain, entries, mark, result)
 
-  latest_pair(terrain, entries, mark, among_shown: false)?.step
+  for step in reverse first_figures_step(mark)..mark.step + 1 {
+    if were_figures_shown(entries, mark, step) { continue }
+    if plainest_pair(terrain, entries, mark, step) is not none { return step }
+  }
+
+  none
 }
 
 // Returns the highest figure, if she had been shown it above her and still called this the top.
@@ -106,40 +111,38 @@ pub fn other_landform(entries: [Entry], mark: Mark) -> Clue? {
   Clue { step: mark.step, sign: :slope(sighting.reading.slope), objection: :not_named_top }
 }
 
-// The figures round the mist mostly tell one story, so only one pair is cited. This looks among the
-// steps whose figures she was shown, or else among the others.
-fn latest_pair(terrain: Terrain, entries: [Entry], mark: Mark, among_shown: Bool) -> Clue? {
+// The figures round the mist mostly tell one story, so only one pair is cited.
+fn latest_shown_pair(terrain: Terrain, entries: [Entry], mark: Mark) -> Clue? {
   require mark.step < entries.size
   claim if result is some(clue) {
     clue.sign is :rim(_, _, _)
       and is_fair(terrain, entries, mark, clue)
-      and if among_shown {
-        was_shown(entries, mark, clue)
-      } else {
-        hid_telling_figures(terrain, entries, mark, clue.step)
-      }
+      and was_shown(entries, mark, clue)
   }
 
   claim every step in figures_start(mark)..mark.step + 1 {
-    is_among = had_figures(entries, mark, step) == among_shown
-    if is_among and has_telling_figures(terrain, entries, mark, step) {
+    if had_figures(entries, mark, step) and has_telling_figures(terrain, entries, mark, step) {
       result is some(clue) and clue.step >= step
     }
   }
 
-  steps = if mark.is_top { steps_of_approach } else { 1 }
-  for step in reverse max(mark.step + 1 - steps, 0)..mark.step + 1 {
-    were_shown = if step == mark.step {
-      mark.were_figures_shown
-    } else {
-      entries[step].were_figures_shown
-    }
-
-    if were_shown != among_shown { continue }
+  for step in reverse first_figures_step(mark)..mark.step + 1 {
+    if not were_figures_shown(entries, mark, step) { continue }
     if plainest_pair(terrain, entries, mark, step) is some(clue) { return clue }
   }
 
   none
+}
+
+// The earliest step whose figures count against a mark.
+fn first_figures_step(mark: Mark) -> Size {
+  steps = if mark.is_top { steps_of_approach } else { 1 }
+  max(mark.step + 1 - steps, 0)
+}
+
+// At the mark's own step, she may have shown the figures only after she made it.
+fn were_figures_shown(entries: [Entry], mark: Mark, step: Size) -> Bool {
+  if step == mark.step { mark.were_figures_shown } else { entries[step].were_figures_shown }
 }
 
 // Of one step's pairs that rule the mark out, returns the one whose first figure differs most from
@@ -168,6 +171,7 @@ fn rim_sign(reading: Reading, toward: Point) -> Sign {
   :rim(toward, reading.rise_to(toward), reading.rise_to(toward.turned(4)))
 }
 
+// Returns a clue if the map has nothing like this sign near where the mark puts its step.
 fn weigh(terrain: Terrain, entries: [Entry], mark: Mark, step: Size, sign: Sign) -> Clue? {
   require step <= mark.step < entries.size
   claim (result is not none) == rules_out(terrain, entries, mark, step, sign)
@@ -179,17 +183,17 @@ fn weigh(terrain: Terrain, entries: [Entry], mark: Mark, step: Size, sign: Sign)
     result is not none
   }
 
-  place = mark.reckon(entries, step)
+  spot = mark.reckon(entries, step)
   reach = tolerance + max_drift * (mark.step - step)
-  if is_on_map_near(terrain, sign, place, reach) { return none }
-  Clue { step, sign, objection: :not_on_map(place, reach) }
+  if is_on_map_near(terrain, sign, spot, reach) { return none }
+  Clue { step, sign, objection: :not_on_map(spot, reach) }
 }
 
-fn is_on_map_near(terrain: Terrain, sign: Sign, place: Spot, reach: Size) -> Bool {
-  claim result == not is_absent(terrain, sign, place.east, place.north, reach)
+fn is_on_map_near(terrain: Terrain, sign: Sign, spot: Spot, reach: Size) -> Bool {
+  claim result == not is_absent(terrain, sign, spot.east, spot.north, reach)
 
-  (west, east) = lines_near(place.east, reach, last_column)
-  (south, north) = lines_near(place.north, reach, last_row)
+  (west, east) = lines_near(spot.east, reach, last_column)
+  (south, north) = lines_near(spot.north, reach, last_row)
   for row in south..north {
     invariant every node: Node {
       if south <= node.row < row and west <= node.column < east {
