@@ -1,12 +1,11 @@
 // Draws the contour map in Braille characters, each of which is two dots wide and four dots high.
 import colors { ColorSupport }
 import extra/tui { Color, Frame, Style }
-import ./geometry {
-  Node, Place, Spot, last_column, last_row, map_height, map_width, place_at, rounded,
-}
+import ./geometry { Node, Place, Spot, last_column, last_row, rounded }
 import ./ground { slope_at }
 import ./mountain { Mountain }
 import ./notebook { Mark }
+import ./projection { Projection }
 import ./route { Route }
 import ./terrain { Height, Terrain }
 
@@ -51,13 +50,10 @@ type Letter { char: Char, ink: Ink }
 
 const top_symbol = Letter { char: '•', ink: :lettering }
 
-// `west` and `north` give the place of the top left dot.
 pub type Chart {
   columns: Size,
   rows: Size,
-  west: F64,
-  north: F64,
-  metres_per_dot: F64,
+  pub readonly projection: Projection,
   route: Route,
   pub readonly interval: Interval,
   cells: List<Cell>,
@@ -73,19 +69,12 @@ pub fn Chart.new(
   zoom_on: Place? = none,
   route: Route = :ascent,
 ) -> Chart {
-  require columns > 0, rows > 0
-
-  fit = max(F64(map_width) / F64(2 * columns), F64(map_height) / F64(4 * rows))
-  metres_per_dot = if zoom_on is none { fit } else { fit / 2.5 }
-  middle = zoom_on else Place { east: map_width / 2, north: map_height / 2 }
-  width = metres_per_dot * F64(2 * columns)
-  height = metres_per_dot * F64(4 * rows)
+  projection = Projection(columns, rows, zoom_on)
+  metres_per_dot = projection.metres_per_dot
   var chart = Chart {
     columns,
     rows,
-    west: window_start(middle.east, width, map_width) + metres_per_dot / 2.0,
-    north: window_start(middle.north, height, map_height) + height - metres_per_dot / 2.0,
-    metres_per_dot,
+    projection,
     route,
     interval: if metres_per_dot > 14.0 { 25 } else if metres_per_dot > 9.0 { 20 } else { 10 },
     cells: List.filled(columns * rows, Cell {}),
@@ -102,17 +91,6 @@ pub fn Chart.new(
   chart
 }
 
-// Centres a window on `middle` as far as the map's edges allow.
-fn window_start(middle: Int, window: F64, whole: Int) -> F64 {
-  spare = F64(whole) - window
-  if spare <= 0.0 { spare / 2.0 } else { (F64(middle) - window / 2.0).clamp(0.0, spare) }
-}
-
-// Returns how many columns the whole map needs, if it's to fill this many rows.
-pub fn columns_for(rows: Size) -> Int { (2 * rows * map_width).ceil_div(map_height) }
-
-pub fn Chart.metres_per_column(self) -> F64 { 2.0 * @metres_per_dot }
-
 // Returns the height in metres of the highest contour that lies between two heights, if one does.
 fn contour_between(high: Height, low: Height, interval: Interval) -> Int? {
   claim if result is some(level) { level % interval == 0 and low < 100 * level <= high }
@@ -126,37 +104,10 @@ fn contour_between(high: Height, low: Height, interval: Interval) -> Int? {
   if low < 100 * level { level } else { none }
 }
 
-fn Chart.place_of_dot(self, x: Int, y: Int) -> Place? {
-  place_at(rounded(@west + F64(x) * @metres_per_dot), rounded(@north - F64(y) * @metres_per_dot))
-}
-
-fn Chart.dot_at(self, spot: Spot) -> (Int, Int) {
-  Spot { east, north } = spot
-  x = (F64(east) - @west) / @metres_per_dot
-  y = (@north - F64(north)) / @metres_per_dot
-
-  // A place on the very edge of the map is half a dot out, and belongs to the outermost dot.
-  (across, down) = (dot_within(x, 2 * @columns), dot_within(y, 4 * @rows))
-  if spot.on_map() is none or not @is_margin(down.floor_div(4)) { return (across, down) }
-
-  // The nearest dot is just past the fence, and off the paper, so the next one in has to do.
-  (across, if north < map_height / 2 { down - 1 } else { down + 1 })
-}
-
-// A chart that's taller than the map has rows with no paper, above it and below it.
-fn Chart.is_margin(self, row: Int) -> Bool {
-  @cell_index(@columns / 2, row) is some(index) and @cells[index].paper is :usual
-}
-
-fn dot_within(position: F64, count: Int) -> Int {
-  if -0.501 <= position <= F64(count) - 0.499 { return rounded(position).clamp(0, count - 1) }
-  rounded(position)
-}
-
 fn Chart.survey(edit self, terrain: Terrain) {
   for y in 0..4 * @rows {
     for x in 0..2 * @columns {
-      @heights.push(@place_of_dot(x, y).map(place => terrain.height_at(place)))
+      @heights.push(@projection.place_of_dot(x, y).map(place => terrain.height_at(place)))
     }
   }
 }
@@ -213,8 +164,8 @@ fn Chart.shade_crags(edit self, terrain: Terrain) {
 
 fn Chart.shade_crag(edit self, node: Node) {
   (north_west, south_east) = node.corners()
-  (left, top) = @cell_at(north_west)
-  (right, bottom) = @cell_at(south_east)
+  (left, top) = @projection.cell_at(north_west)
+  (right, bottom) = @projection.cell_at(south_east)
   for row in top..=bottom {
     for column in left..=right {
       index = @cell_index(column, row) else continue
@@ -228,7 +179,7 @@ const braille_bits: [[u8; 2]; 4] = [[0x01, 0x08], [0x02, 0x10], [0x04, 0x20], [0
 fn dot_bit(x: Int, y: Int) -> u8 { braille_bits[y % 4][x % 2] }
 
 fn Chart.draw_top(edit self, terrain: Terrain, place: Place) {
-  (column, row) = @cell_at(place)
+  (column, row) = @projection.cell_at(place)
   index = @cell_index(column, row) else return
   @cells[index].has_top = true
   @spot_height(terrain, place, "{top_symbol.char}")
@@ -236,9 +187,7 @@ fn Chart.draw_top(edit self, terrain: Terrain, place: Place) {
 
 // The height goes to the right of its symbol, or to the left if the edge would cut it short.
 fn Chart.spot_height(edit self, terrain: Terrain, place: Place, symbol: Str) {
-  (column, row) = @cell_at(place)
-  if @cell_index(column, row) is none { return }
-
+  (column, row) = @projection.cell_in_view(place) else return
   metres = "{(terrain.height_at(place) + 50) / 100}"
   first = if column + metres.size < @columns { column + 1 } else { column - metres.size }
   @write_at(first, row, metres, :lettering)
@@ -290,20 +239,14 @@ pub fn Chart.write(edit self, place: Place, text: Str, ink: Ink) {
 // Text starts on its place, or as near to it as the edge allows. This is none if that's out of
 // view.
 fn Chart.start_of(self, place: Place, text: Str) -> (Int, Int)? {
-  (column, row) = @cell_at(place)
-  if @cell_index(column, row) is none { return none }
+  (column, row) = try @projection.cell_in_view(place)
   (min(column, @columns - text.char_count()), row)
 }
 
 // Returns the letter that shows on this place, if it's in view and has one.
 pub fn Chart.letter_at(self, place: Place) -> Char? {
-  (column, row) = @cell_at(place)
+  (column, row) = @projection.cell_at(place)
   @cells[try @cell_index(column, row)].letter?.char
-}
-
-fn Chart.cell_at(self, place: Place) -> (Int, Int) {
-  (x, y) = @dot_at(place.spot())
-  (x.floor_div(2), y.floor_div(4))
 }
 
 fn Chart.write_at(edit self, column: Int, row: Int, text: Str, ink: Ink) {
@@ -349,7 +292,7 @@ fn Chart.has_room_for(self, place: Place, number: Str) -> Bool {
 
 // Draws a cross, which shows a place to the nearest dot, where a letter would show only its cell.
 pub fn Chart.cross(edit self, place: Place, ink: Ink) {
-  (x, y) = @dot_at(place.spot())
+  (x, y) = @projection.dot_at(place.spot())
   for offset in -2..=2 {
     @plot(x + offset, y, ink)
     @plot(x, y + offset, ink)
@@ -359,8 +302,8 @@ pub fn Chart.cross(edit self, place: Place, ink: Ink) {
 // Joins each spot to the next. The line passes under a top's •.
 pub fn Chart.draw_track(edit self, spots: [Spot], ink: Ink) {
   for at in 1..spots.size {
-    (from_x, from_y) = @dot_at(spots[at - 1])
-    (to_x, to_y) = @dot_at(spots[at])
+    (from_x, from_y) = @projection.dot_at(spots[at - 1])
+    (to_x, to_y) = @projection.dot_at(spots[at])
     length = max(max((to_x - from_x).abs(), (to_y - from_y).abs()), 1)
     for done in 0..=length {
       part = F64(done) / F64(length)

@@ -1,4 +1,5 @@
 import ./app
+import ./geometry { map_height, map_width }
 import ./ground
 import ./hills
 import ./screens { Screen }
@@ -34,12 +35,16 @@ test "each dot of a contour is at that contour's height, and no crossing is left
   band = 100 * chart.interval
   for y in 0..4 * rows - 1 {
     for x in 0..2 * columns - 1 {
-      here = invented.terrain.height_at(chart.place_of_dot(x, y) else continue)
+      here = invented.terrain.height_at(chart.projection.place_of_dot(x, y) else continue)
 
       // No invented slope is steeper than 70%, so this is the most that one dot can climb.
-      if has_dot(picture, x, y) == true { expect F64(here % band) <= 70.0 * chart.metres_per_dot }
+      if has_dot(picture, x, y) == true {
+        expect F64(here % band) <= 70.0 * chart.projection.metres_per_dot
+      }
+
       for (next_x, next_y) in [(x + 1, y), (x, y + 1)] {
-        next = invented.terrain.height_at(chart.place_of_dot(next_x, next_y) else continue)
+        next =
+          invented.terrain.height_at(chart.projection.place_of_dot(next_x, next_y) else continue)
         if here / band != next / band {
           expect has_dot(picture, x, y) != false or has_dot(picture, next_x, next_y) != false
         }
@@ -139,8 +144,7 @@ test "every number on a mountain's map is the height of the top beside it, or of
   chart = Chart(invented, columns, rows, each(none, terrain.summit.place()))
   var picture = Screen(chart.paint()).chars()
   for top in invented.lesser_tops + [terrain.summit] {
-    (column, row) = chart.cell_at(top.place())
-    if chart.cell_index(column, row) is none { continue }
+    (column, row) = chart.projection.cell_in_view(top.place()) else continue
     expect picture[row][column] == if top == terrain.summit { '▲' } else { '•' }
     digits = "{rounded(F64(terrain.height_at(top.place())) / 100.0)}".char_list()
     first = if column + digits.size < columns { column + 1 } else { column - digits.size }
@@ -175,31 +179,13 @@ fn heights_in_cell(chart: Chart, terrain: Terrain, column: Int, row: Int) -> Lis
   var heights = List<Height>()
   for x in 2 * column - 1..=2 * column + 2 {
     for y in 4 * row - 1..=4 * row + 4 {
-      if chart.place_of_dot(x, y) is some(place) { heights.push(terrain.height_at(place)) }
+      if chart.projection.place_of_dot(x, y) is some(place) {
+        heights.push(terrain.height_at(place))
+      }
     }
   }
 
   heights
-}
-
-test "at any size and zoom, a mark goes on the dot whose ground it's on, and the scale is true" {
-  (columns, rows) = each((50, 21), (50, 60), (110, 46))
-  chart = Chart(hills.mountain_of(hills.cone()), columns, rows, each(none, Place {
-    east: 1500,
-    north: 300,
-  }))
-
-  (middle_x, middle_y) = (columns, 2 * rows)
-  middle = chart.place_of_dot(middle_x, middle_y) else panic("the middle is on the map")
-  per_dot = chart.metres_per_column() / 2.0
-  for x in 0..2 * columns {
-    for y in 0..4 * rows {
-      place = chart.place_of_dot(x, y) else continue
-      expect chart.dot_at(place.spot()) == (x, y)
-      expect (F64(place.east - middle.east) - F64(x - middle_x) * per_dot).abs() <= 1.0
-      expect (F64(place.north - middle.north) - F64(middle_y - y) * per_dot).abs() <= 1.0
-    }
-  }
 }
 
 // A slow model of the grey cells, which tries every place on the map and asks the notebook's slope.
@@ -214,8 +200,7 @@ fn cells_with_crags(chart: Chart, terrain: Terrain) -> Set<(Int, Int)> {
       place = Place { east, north }
       node = place.nearest_node()
       if degrees[101 * node.row + node.column] < 23 { continue }
-      (column, row) = chart.cell_at(place)
-      if chart.cell_index(column, row) is not none { cells.add((column, row)) }
+      if chart.projection.cell_in_view(place) is some(cell) { cells.add(cell) }
     }
   }
 
@@ -261,7 +246,7 @@ test "at any size and zoom, whatever is drawn for a place on the fence is on the
   set_time_limit(120s)
 
   // The view never makes a chart wider than the map needs.
-  columns = min(width, columns_for(rows))
+  columns = min(width, projection.columns_for(rows))
   for on_fence in [
     Place { ..place, north: 0 },
     Place { ..place, north: map_height },

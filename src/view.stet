@@ -10,6 +10,7 @@ import ./geometry { Place, rounded }
 import ./notebook { Notebook, stride }
 import ./page { Page }
 import ./panel
+import ./projection
 import ./review_page
 import ./walk { Walk }
 
@@ -63,7 +64,7 @@ fn draw(edit frame: Frame, state: App, palette: ColorSupport) {
   if frame.columns < least_columns or frame.rows < least_rows { return }
 
   rows = frame.rows - 3
-  columns = min(frame.columns - panel.width - 1, chart.columns_for(rows))
+  columns = min(frame.columns - panel.width - 1, projection.columns_for(rows))
   shown = match state.mode {
     :walking => walking_page(state, columns, rows)
     :marking(pencil) => marking_page(state, pencil, columns, rows)
@@ -83,7 +84,7 @@ fn draw_title(edit frame: Frame, seed: u64, map: Chart) {
   frame.put(0, 0, "Not the Top Yet", Style { bold: true })
 
   // The bar is measured between the middles of its two end cells.
-  bar = "├{"─".repeat(4)}┤ {rounded(5.0 * map.metres_per_column())} m"
+  bar = "├{"─".repeat(4)}┤ {rounded(5.0 * map.projection.metres_per_column())} m"
   frame.append("  seed {seed}  N↑  {bar}  contours {map.interval} m", Style { dim: true })
 }
 
