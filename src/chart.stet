@@ -3,38 +3,16 @@ import colors { ColorSupport }
 import extra/tui { Color, Frame, Style }
 import ./geometry { Node, Place, Spot, last_column, last_row, rounded }
 import ./ground { slope_at }
+import ./ink { Ink, background, tint }
 import ./mountain { Mountain }
 import ./notebook { Mark }
 import ./projection { Projection }
 import ./route { Route }
+import ./symbol { Symbol, at_foot }
 import ./terrain { Height, Terrain }
 
 // The height between contours, in metres.
 pub type Interval = Int where 5 <= it <= 100
-
-// What a cell is drawn in. A cell has only one colour, so a later ink hides an earlier one.
-pub table Ink   | color: Color       | is_bold: Bool {
-  contour       | :rgb(176, 112, 40) | false
-  index_contour | :rgb(104, 52, 12)  | false
-  lettering     | :rgb(0, 0, 0)      | true
-  guess         | :rgb(0, 70, 225)   | true
-  pencil        | :rgb(215, 0, 175)  | true
-  truth         | :rgb(215, 0, 0)    | true
-  both_tracks   | :rgb(125, 0, 160)  | true
-}
-
-// Of 16 colours, the nearest to a brown is the true track's red, or a yellow that's lost on the
-// paper. On a crag, each brown has to be darker to show against the grey.
-fn color_on(palette: ColorSupport, ink: Ink, has_crag: Bool) -> Color {
-  match ink {
-    :contour | :index_contour if palette is :ansi16 => :black
-    :contour if has_crag => Ink.index_contour.color
-    :index_contour if has_crag => :rgb(44, 24, 8)
-    else => ink.color
-  }
-}
-
-const crag_grey: Color = :rgb(168, 168, 168)
 
 // A letter hides a cell's dots, or its top's •. Those show again if it's erased, in their own ink.
 type Cell {
@@ -46,9 +24,16 @@ type Cell {
   letter: Letter? = none,
 }
 
-type Letter { char: Char, ink: Ink }
+type Letter = symbol(Symbol) | digit(Char, Ink)
 
-const top_symbol = Letter { char: '•', ink: :lettering }
+// Returns the character that a cell shows, and its ink.
+fn Cell.face(self) -> (Char, Ink) {
+  match @letter {
+    some(:symbol(symbol)) => (symbol.char, symbol.ink)
+    some(:digit(digit, ink)) => (digit, ink)
+    none => (braille(@dots), @ink)
+  }
+}
 
 pub type Chart {
   columns: Size,
@@ -85,8 +70,8 @@ pub fn Chart.new(
   chart.draw_contours(terrain.height_at(terrain.summit.place()))
   if route is :descent { chart.shade_crags(terrain) }
   for top in mountain.lesser_tops { chart.draw_top(terrain, top.place()) }
-  chart.spot_height(terrain, terrain.summit.place(), "▲")
-  chart.write(mountain.foot, route.foot_symbol, :lettering)
+  chart.spot_height(terrain, terrain.summit.place(), :summit)
+  chart.draw_symbol(mountain.foot, at_foot(route))
   chart.label_contours()
   chart
 }
@@ -147,12 +132,6 @@ fn Chart.draw_contours(edit self, top: Height) {
   }
 }
 
-// The paper shades from cream on the summit to green in the valleys.
-fn tint(centimetres_below_summit: Int) -> Color {
-  depth = (centimetres_below_summit / 100).clamp(0, 360)
-  :rgb(u8(255 - depth / 6), u8(246 - depth / 20), u8(226 - depth / 9))
-}
-
 // This goes by the nodes and not by the dots, since the corner of a crag can lie between two dots.
 fn Chart.shade_crags(edit self, terrain: Terrain) {
   for row in 0..=last_row {
@@ -182,16 +161,16 @@ fn Chart.draw_top(edit self, terrain: Terrain, place: Place) {
   (column, row) = @projection.cell_at(place)
   index = @cell_index(column, row) else return
   @cells[index].has_top = true
-  @spot_height(terrain, place, "{top_symbol.char}")
+  @spot_height(terrain, place, :top)
 }
 
 // The height goes to the right of its symbol, or to the left if the edge would cut it short.
-fn Chart.spot_height(edit self, terrain: Terrain, place: Place, symbol: Str) {
+fn Chart.spot_height(edit self, terrain: Terrain, place: Place, symbol: Symbol) {
   (column, row) = @projection.cell_in_view(place) else return
   metres = "{(terrain.height_at(place) + 50) / 100}"
   first = if column + metres.size < @columns { column + 1 } else { column - metres.size }
-  @write_at(first, row, metres, :lettering)
-  @write_at(column, row, symbol, :lettering)
+  @write_number(first, row, metres, :lettering)
+  @put_symbol(column, row, symbol)
 }
 
 // Writes heights on the index contours where they run across the page, well clear of other text.
@@ -205,7 +184,7 @@ fn Chart.label_contours(edit self) {
         level = @index_level(2 * column, top, bottom) else continue
         runs_across = [-2, 3].all(x => @index_level(2 * column + x, top, bottom) == level)
         if runs_across and @is_clear_around(column, row) {
-          @write_at(column - 1, row, "{level}", :index_contour)
+          @write_number(column - 1, row, "{level}", :index_contour)
         }
       }
     }
@@ -231,39 +210,36 @@ fn Chart.is_clear_around(self, column: Int, row: Int) -> Bool {
   true
 }
 
-pub fn Chart.write(edit self, place: Place, text: Str, ink: Ink) {
-  (column, row) = @start_of(place, text) else return
-  @write_at(column, row, text, ink)
+pub fn Chart.draw_symbol(edit self, place: Place, symbol: Symbol) {
+  (column, row) = @projection.cell_in_view(place) else return
+  @put_symbol(column, row, symbol)
 }
 
-// Text starts on its place, or as near to it as the edge allows. This is none if that's out of
-// view.
-fn Chart.start_of(self, place: Place, text: Str) -> (Int, Int)? {
-  (column, row) = try @projection.cell_in_view(place)
-  (min(column, @columns - text.char_count()), row)
-}
-
-// Returns the letter that shows on this place, if it's in view and has one.
-pub fn Chart.letter_at(self, place: Place) -> Char? {
+// Returns the symbol that shows on this place, if it's in view and has one.
+pub fn Chart.symbol_at(self, place: Place) -> Symbol? {
   (column, row) = @projection.cell_at(place)
-  @cells[try @cell_index(column, row)].letter?.char
+  if @cells[try @cell_index(column, row)].letter is some(:symbol(symbol)) { symbol } else { none }
 }
 
-fn Chart.write_at(edit self, column: Int, row: Int, text: Str, ink: Ink) {
-  letters = text.char_list()
-  gap = if letters.any(letter => letter.is_digit()) { 1 } else { 0 }
-  for covered in column - gap..column + letters.size + gap { @erase_number(covered, row) }
-  for at, letter in letters {
-    index = @cell_index(column + at, row) else continue
-    @cells[index].letter = Letter { char: letter, ink }
+fn Chart.put_symbol(edit self, column: Int, row: Int, symbol: Symbol) {
+  index = @cell_index(column, row) else return
+  @erase_number(column, row)
+  @cells[index].letter = :symbol(symbol)
+}
+
+fn Chart.write_number(edit self, first: Int, row: Int, digits: Str, ink: Ink) {
+  for column in first - 1..=first + digits.size { @erase_number(column, row) }
+  for at, digit in digits.char_list() {
+    index = @cell_index(first + at, row) else continue
+    @cells[index].letter = :digit(digit, ink)
   }
 }
 
 // A number that's partly covered, or runs into another, would be misread, so all of it has to go.
 fn Chart.erase_number(edit self, column: Int, row: Int) {
   index = @cell_index(column, row) else return
-  if @cells[index].letter?.char.is_digit() != true { return }
-  @cells[index].letter = if @cells[index].has_top { top_symbol } else { none }
+  if @cells[index].letter is not some(:digit(_, _)) { return }
+  @cells[index].letter = if @cells[index].has_top { :symbol(:top) } else { none }
   @erase_number(column - 1, row)
   @erase_number(column + 1, row)
 }
@@ -272,22 +248,41 @@ fn Chart.erase_number(edit self, column: Int, row: Int) {
 // number that was then covered would already have wiped out the lettering that it touched.
 pub fn Chart.number_marks(edit self, marks: [Mark]) {
   for index, mark in reverse marks {
-    number = "{index + 1}"
-    if not mark.is_top and @has_room_for(mark.place, number) { @write(mark.place, number, :guess) }
+    digits = "{index + 1}"
+    if not mark.is_top and @has_room_for(mark.place, digits) { @number_mark(mark.place, digits) }
   }
 }
 
-// A mark's number mustn't run into another's, or cover the ▲, the H, the @ or the pencil's cross.
-fn Chart.has_room_for(self, place: Place, number: Str) -> Bool {
-  (first, row) = @start_of(place, number) else return false
-  for column in first - 1..=first + number.size {
+// This doesn't look for room first.
+pub fn Chart.number_mark(edit self, place: Place, digits: Str) {
+  (first, row) = @start_of(place, digits) else return
+  @write_number(first, row, digits, :guess)
+}
+
+// A mark's number starts on its place, or as near to it as the edge allows. This is none if that's
+// out of view.
+fn Chart.start_of(self, place: Place, digits: Str) -> (Int, Int)? {
+  (column, row) = try @projection.cell_in_view(place)
+  (min(column, @columns - digits.size), row)
+}
+
+// A mark's number mustn't run into another's, or cover the pencil's cross or some of the symbols.
+fn Chart.has_room_for(self, place: Place, digits: Str) -> Bool {
+  (first, row) = @start_of(place, digits) else return false
+  for column in first - 1..=first + digits.size {
     cell = @cells[@cell_index(column, row) else continue]
-    is_number = cell.letter?.ink is some(:guess)
-    is_symbol = cell.letter?.char is some('▲' | 'H' | '@') or cell.ink is :pencil
-    if is_number or (is_symbol and first <= column < first + number.size) { return false }
+    is_covered = first <= column < first + digits.size
+    if cell.has_mark_number() or (is_covered and not cell.may_go_under_number()) { return false }
   }
 
   true
+}
+
+fn Cell.has_mark_number(self) -> Bool { @letter is some(:digit(_, :guess)) }
+
+fn Cell.may_go_under_number(self) -> Bool {
+  if @letter is some(:symbol(symbol)) and not symbol.may_go_under_number { return false }
+  @ink is not :pencil
 }
 
 // Draws a cross, which shows a place to the nearest dot, where a letter would show only its cell.
@@ -337,29 +332,17 @@ fn Chart.cell_index(self, column: Int, row: Int) -> Int? {
 pub fn Chart.paint(self, palette: ColorSupport = :true_color) -> Frame {
   var frame = Frame.new((@columns, @rows))
   for index, cell in @cells {
-    shown = cell.letter else Letter { char: braille(cell.dots), ink: cell.ink }
+    (char, ink) = cell.face()
     style = Style {
-      color: color_on(palette, shown.ink, cell.has_crag),
-      background: @background(cell, palette),
-      bold: shown.ink.is_bold,
+      color: ink.color_on(palette, cell.has_crag),
+      background: background(cell.paper, cell.has_crag, @route, palette),
+      bold: ink.is_bold,
     }
 
-    frame.put(index % @columns, index / @columns, "{shown.char}", style)
+    frame.put(index % @columns, index / @columns, "{char}", style)
   }
 
   frame
-}
-
-fn Chart.background(self, cell: Cell, palette: ColorSupport) -> Color {
-  if cell.has_crag { return crag_grey }
-
-  // Of 256 colours, the nearest to some of the paper's tints is a grey, which would pass for a
-  // crag.
-  if @route is :descent and palette is :ansi256 and cell.paper is :rgb(red, green, _) {
-    return :rgb(red, green, 175)
-  }
-
-  cell.paper
 }
 
 fn braille(dots: u8) -> Char {

@@ -74,7 +74,7 @@ test "north is up, and the summit, the start and the index contours are labelled
 test "every corner of the map is on the chart, zoomed or not" {
   corner = Place { east: each(0, 2000), north: each(0, 1600) }
   var chart = Chart(hills.mountain_of(hills.cone()), 50, 20, each(none, corner))
-  chart.write(corner, "X", :lettering)
+  chart.draw_symbol(corner, :mark)
   row = if corner.north == 0 { 19 } else { 0 }
   expect Screen(chart.paint()).chars()[row][if corner.east == 0 { 0 } else { 49 }] == 'X'
 }
@@ -83,7 +83,7 @@ test "a height is shown whole or not at all" {
   cone = hills.mountain_of(hills.cone())
   for east in 1000..=1160 by 40 {
     var numbered = Chart(cone, 50, 20), crossed = Chart(cone, 50, 20)
-    numbered.write(Place { east, north: 760 }, "7", :guess)
+    numbered.number_mark(Place { east, north: 760 }, "7")
     expect Screen(numbered.paint()).chars()[10][22..32].filter(char => char.is_digit()) == ['7']
     crossed.cross(Place { east, north: 760 }, :pencil)
     expect Screen(crossed.paint()).chars()[10][22..32].count(char => char.is_digit()) is 0 | 3
@@ -118,8 +118,8 @@ test "whatever is drawn over the map, all that's left in brown is just as the ma
   var chart = copy cone_chart
   for overlay in overlays {
     match overlay {
-      :number(at) => chart.write(at.place(), "12", :guess)
-      :letter(at) => chart.write(at.place(), "@", :truth)
+      :number(at) => chart.number_mark(at.place(), "12")
+      :letter(at) => chart.draw_symbol(at.place(), :walker)
       :cross(at) => chart.cross(at.place(), :pencil)
       :believed(from, to) => chart.draw_track([from.place().spot(), to.place().spot()], :guess)
       :walked(from, to) => chart.draw_track([from.place().spot(), to.place().spot()], :truth)
@@ -258,10 +258,10 @@ test "at any size and zoom, whatever is drawn for a place on the fence is on the
     var chart = Chart(steep_plane, columns, rows, zoom_on, :descent)
     chart.draw_track([place.spot(), on_fence.spot()], :truth)
     chart.draw_top(steep_plane.terrain, on_fence)
-    chart.write(on_fence, "XX", :guess)
+    chart.number_mark(on_fence, "77")
 
     drawn = Screen(chart.paint())
-    expect drawn.find_all("XX").size == 1
+    expect drawn.find_all("77").size == 1
     for row, cells in drawn.rows {
       for column, cell in cells {
         if paper.at(column, row).style.background is :usual {

@@ -10,7 +10,7 @@ import ./walk { Walk }
 import ./wording { paragraph, review_keys, strong }
 
 pub fn of(walk: Walk, finished: Review, crag: Crag, take map: Chart, rows: Size) -> Page {
-  map.write(finished.last_place(), "@", :truth)
+  map.draw_symbol(finished.last_place(), :walker)
   Page {
     chart: map,
     side: side_of(walk, crag, rows),

@@ -37,28 +37,28 @@ pub fn of(
 fn draw_symbols(edit map: Chart, track: [Place], verdict: Verdict, clue: Clue?) {
   if clue is some(cited) and cited.step != verdict.mark.step {
     if cited.objection is :not_on_map(spot, _) and spot.on_map() is some(implied) {
-      map.write(implied, "?", :guess)
+      map.draw_symbol(implied, :clue_by_mark)
     }
 
-    map.write(track[cited.step], "!", :truth)
+    map.draw_symbol(track[cited.step], :clue_seen)
   }
 
-  map.write(verdict.mark.place, "X", :guess)
-  map.write(verdict.was_at, "@", :truth)
+  map.draw_symbol(verdict.mark.place, :mark)
+  map.draw_symbol(verdict.was_at, :walker)
 }
 
 // One symbol can hide another, and a zoomed map can leave one out, so this names those that show.
 fn legend(map: Chart, track: [Place], verdict: Verdict, cited_step: Size) -> Text {
-  of_mark = match map.letter_at(verdict.mark.place) {
-    some('X') => "X is your mark, and @ is where you were."
+  of_mark = match map.symbol_at(verdict.mark.place) {
+    some(:mark) => "X is your mark, and @ is where you were."
     some(_) => "@ is where you were, and hides your mark."
     none => "@ is where you were. Your mark is out of view."
   }
 
   if cited_step == verdict.mark.step { return of_mark }
-  match map.letter_at(track[cited_step]) {
-    some('!') => "{of_mark} You saw this clue at the !."
-    some(other) => "{of_mark} You saw this clue near the {other}."
+  match map.symbol_at(track[cited_step]) {
+    some(:clue_seen) => "{of_mark} You saw this clue at the !."
+    some(other) => "{of_mark} You saw this clue near the {other.char}."
     none => of_mark
   }
 }
@@ -142,10 +142,10 @@ fn explain(map: Chart, walk: Walk, clue: Clue, is_at_mark: Bool) -> Text {
     :fence(side) => "be {place.metres_to(side)} m away"
   }
 
-  there = match (is_at_mark, map.letter_at(place)) {
-    (true, some('X')) => "At the X"
+  there = match (is_at_mark, map.symbol_at(place)) {
+    (true, some(:mark)) => "At the X"
     (true, _) => "At your mark"
-    (false, some('?')) => "At the ?, where your mark puts that step,"
+    (false, some(:clue_by_mark)) => "At the ?, where your mark puts that step,"
     (false, _) => "Where your mark puts that step,"
   }
 

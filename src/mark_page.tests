@@ -51,7 +51,7 @@ test "the words of a clue from earlier figures fit at 80 by 24, however long the
   // Between them, these places have figures of no metres, of one digit and of two.
   implied = each(Place { east: 200, north: 0 }, Place { east: 1000, north: 400 })
   var map = Chart(walk.mountain, 50, 21)
-  map.write(implied, "?", :guess)
+  map.draw_symbol(implied, :clue_by_mark)
   for toward in Point.all {
     for (ahead, behind) in [(0, 0), (0, -25), (-25, 0), (25, -25), (5, -5)] {
       clue = Clue {

@@ -1,12 +1,14 @@
 // The numbers of her marks, as they're seen on mountain 1 on a terminal of 80 by 24.
 import random { Rng }
 import ./app { App }
-import ./chart { Chart, Ink }
+import ./chart { Chart }
+import ./geometry { Place }
+import ./ink { Ink }
 import ./review
 import ./route { Route }
 import ./screens { Screen, after, cell_of, expect_symbol, hue_at }
+import ./symbol
 import ./walks { marked_false_top, rightward }
-import ./geometry { Place }
 
 const start_row = 13
 
@@ -51,13 +53,13 @@ test "a top shows again when the number of a mark on it gives way to the next" {
 fn map_with(state: App, take map: Chart, numbers: [Int]) -> Screen {
   walk = state.walk
   for number in numbers {
-    map.write(walk.notebook.marks[number - 1].place, "{number}", :guess)
+    map.number_mark(walk.notebook.marks[number - 1].place, "{number}")
   }
 
-  if walk.route is :descent { map.write(walk.mountain.foot, "H", :lettering) }
-  map.write(walk.mountain.terrain.summit.place(), "▲", :lettering)
+  if walk.route is :descent { map.draw_symbol(walk.mountain.foot, :hut) }
+  map.draw_symbol(walk.mountain.terrain.summit.place(), :summit)
   if state.mode is :marking(pencil) { map.cross(pencil, :pencil) }
-  if walk.true_track() is some(track) { map.write(track[track.size - 1], "@", :truth) }
+  if walk.true_track() is some(track) { map.draw_symbol(track[track.size - 1], :walker) }
   Screen(map.paint())
 }
 
@@ -74,7 +76,7 @@ fn unnumbered(state: App) -> Chart {
   if walk.true_track() is some(track) {
     map.draw_track(review.believed_track(walk.notebook), :guess)
     map.draw_track(track.map(place => place.spot()), :truth)
-    map.write(walk.mountain.foot, walk.route.foot_symbol, :lettering)
+    map.draw_symbol(walk.mountain.foot, symbol.at_foot(walk.route))
   }
 
   map

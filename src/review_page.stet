@@ -8,6 +8,7 @@ import ./mark_page
 import ./page { Page }
 import ./review { Review, believed_track }
 import ./summary_page
+import ./symbol
 import ./walk { Walk }
 
 pub fn of(walk: Walk, browser: Browser, is_zoomed: Bool, columns: Size, rows: Size) -> Page {
@@ -41,7 +42,7 @@ fn map_of_tracks(
   map.draw_track(finished.track.map(place => place.spot()), :truth)
 
   // The tracks may have covered these.
-  map.write(walk.mountain.foot, walk.route.foot_symbol, :lettering)
-  map.write(walk.mountain.terrain.summit.place(), "▲", :lettering)
+  map.draw_symbol(walk.mountain.foot, symbol.at_foot(walk.route))
+  map.draw_symbol(walk.mountain.terrain.summit.place(), :summit)
   map
 }

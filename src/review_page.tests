@@ -79,7 +79,8 @@ fn expect_tops_show(state: App, columns: Size, rows: Size) -> Int {
   for (column, row) in tops {
     shown = map.at(column, row).char
     is_mark_number = shown.is_digit() and hue_at(map, (column, row)) == :blue
-    expect is_mark_number or "•{state.walk.route.foot_symbol}▲@X!?".char_list().has(shown)
+    foot = if state.walk.route is :ascent { "S" } else { "H" }
+    expect is_mark_number or "•{foot}▲@X!?".char_list().has(shown)
   }
 
   tops.size

@@ -9,10 +9,9 @@ const crag_degrees = 23
 // A step that ends within this many metres of the hut has found it.
 const hut_reach = 60
 
-// `foot_symbol` stands where an ascent starts, which is where a descent has its hut.
-pub table Route | goal_name: Str | foot_symbol: Str {
-  ascent        | "the summit"   | "S"
-  descent       | "the hut"      | "H"
+pub table Route | goal_name: Str {
+  ascent        | "the summit"
+  descent       | "the hut"
 }
 
 pub fn Route.start(self, mountain: Mountain) -> Place {

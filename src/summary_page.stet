@@ -19,7 +19,7 @@ const just_short = 60
 data Outcome { headline: Text, style: Style, sentence: Text }
 
 pub fn of(walk: Walk, finished: Review, take map: Chart, rows: Size) -> Page {
-  map.write(finished.last_place(), "@", :truth)
+  map.draw_symbol(finished.last_place(), :walker)
   map.number_marks(walk.notebook.marks)
   Page {
     chart: map,
