@@ -1,57 +1,10 @@
+// What's on the map, and where. The marks' numbers are in numbers.tests.
 import ./app
 import ./geometry { map_height, map_width }
 import ./ground
 import ./hills
 import ./screens { Screen }
-
-// Reads a dot back from the painted text, by Unicode's numbering. Lettering has no dots to read.
-fn has_dot(picture: [List<Char>], x: Int, y: Int) -> Bool? {
-  char = picture[y / 4][x / 2]
-  if char == ' ' { return false }
-  if char is not '\u{2800}'..='⣿' { return none }
-  number = if y % 4 == 3 { 6 + x % 2 } else { y % 4 + 3 * (x % 2) }
-  ((Int(char) >> number) & 1) == 1
-}
-
-test "a slope of 10% has straight contours 250 m apart" {
-  picture = Screen(Chart(hills.mountain_of(hills.plane(10, 0)), 50, 20).paint()).chars()
-
-  // Each dot is 20 m wide, and the first is centred 10 m in from the edge.
-  inked = List.filled_by(100, x => x).filter(x => has_dot(picture, x, 30) == true)
-  expect inked == [12, 25, 37, 50, 62, 75, 87]
-  expect inked.all(x => every y in 8..56 { has_dot(picture, x, y) == true })
-}
-
-test "level ground has no contours" {
-  picture = Screen(Chart(hills.mountain_of(hills.plane(0, 0)), 50, 20).paint()).chars()
-  expect picture.all(row => row.all(char => char is not '\u{2800}'..='⣿'))
-}
-
-test "each dot of a contour is at that contour's height, and no crossing is left blank" {
-  invented = mountain.invent(u64(each(1, 2)))
-  (columns, rows) = each((50, 21), (110, 46))
-  chart = Chart(invented, columns, rows, each(none, invented.foot))
-  picture = Screen(chart.paint()).chars()
-  band = 100 * chart.interval
-  for y in 0..4 * rows - 1 {
-    for x in 0..2 * columns - 1 {
-      here = invented.terrain.height_at(chart.projection.place_of_dot(x, y) else continue)
-
-      // No invented slope is steeper than 70%, so this is the most that one dot can climb.
-      if has_dot(picture, x, y) == true {
-        expect F64(here % band) <= 70.0 * chart.projection.metres_per_dot
-      }
-
-      for (next_x, next_y) in [(x + 1, y), (x, y + 1)] {
-        next =
-          invented.terrain.height_at(chart.projection.place_of_dot(next_x, next_y) else continue)
-        if here / band != next / band {
-          expect has_dot(picture, x, y) != false or has_dot(picture, next_x, next_y) != false
-        }
-      }
-    }
-  }
-}
+import ./terrain { Height }
 
 test "north is up, and the summit, the start and the index contours are labelled" {
   lines = Screen(Chart(hills.mountain_of(hills.cone()), 50, 20).paint()).chars()
@@ -99,7 +52,8 @@ test "each track has its own colour, and a cell that both cross keeps the dots o
   chart.draw_track([Spot { east: -200, north: 1590 }, Spot { east: 70, north: 1590 }], :guess)
   chart.draw_track([Spot { east: 50, north: 1530 }, Spot { east: 110, north: 1530 }], :truth)
   expect Screen(chart.paint()).chars()[0][..4] == "⠉⣉⣀ ".char_list()
-  expect chart.cells[..3].map(cell => cell.ink) == [:guess, :both_tracks, :truth]
+  expect Screen(chart.paint()).rows[0][..3].map(cell => cell.style.color)
+    == [Ink.guess.color, Ink.both_tracks.color, Ink.truth.color]
 }
 
 // These are all near the summit and its height, so that they often run into each other.
@@ -110,7 +64,8 @@ type Overlay = number(Near) | letter(Near) | cross(Near) | believed(Near, Near) 
 
 fn Near.place(self) -> Place { Place { east: 960 + 40 * @across, north: 780 - 80 * @down } }
 
-const cone_chart = Chart(hills.mountain_of(hills.cone()), 50, 20)
+const cone_ground = hills.cone()
+const cone_chart = Chart(hills.mountain_of(cone_ground), 50, 20)
 
 test "whatever is drawn over the map, all that's left in brown is just as the map had it" (
   overlays: List<Overlay>,
@@ -126,9 +81,9 @@ test "whatever is drawn over the map, all that's left in brown is just as the ma
     }
   }
 
-  var contours = Chart { ..cone_chart, cells: List.filled(50 * 20, Cell {}) }
-  contours.draw_contours(90_000)
-  bare = Screen(contours.paint())
+  var contours_only = Sheet(50, 20)
+  Contours(cone_ground, cone_chart.projection).draw(edit contours_only)
+  bare = Screen(contours_only.paint(:ascent, :true_color))
   for row, cells in Screen(chart.paint()).rows {
     for column, cell in cells {
       is_brown = [Ink.contour, :index_contour].any(ink => ink.color == cell.style.color)
@@ -257,7 +212,7 @@ test "at any size and zoom, whatever is drawn for a place on the fence is on the
     paper = Screen(Chart(steep_plane, columns, rows, zoom_on).paint())
     var chart = Chart(steep_plane, columns, rows, zoom_on, :descent)
     chart.draw_track([place.spot(), on_fence.spot()], :truth)
-    chart.draw_top(steep_plane.terrain, on_fence)
+    chart.draw_top(steep_plane.terrain, on_fence, :top)
     chart.number_mark(on_fence, "77")
 
     drawn = Screen(chart.paint())
