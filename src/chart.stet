@@ -119,16 +119,21 @@ pub fn Chart.cross(edit self, place: Place, ink: Ink) {
 
 // Joins each spot to the next.
 pub fn Chart.draw_track(edit self, spots: [Spot], ink: Ink) {
-  for at in 1..spots.size {
-    (from_x, from_y) = @projection.dot_at(spots[at - 1])
-    (to_x, to_y) = @projection.dot_at(spots[at])
-    length = max(max((to_x - from_x).abs(), (to_y - from_y).abs()), 1)
-    for done in 0..=length {
-      part = F64(done) / F64(length)
-      x = from_x + rounded(part * F64(to_x - from_x))
-      y = from_y + rounded(part * F64(to_y - from_y))
-      @sheet.plot_track(x, y, ink)
-    }
+  [first, ..] = spots else return
+  var from = @projection.dot_at(first)
+  for spot in spots[1..] {
+    to = @projection.dot_at(spot)
+    @draw_line(from, to, ink)
+    from = to
+  }
+}
+
+fn Chart.draw_line(edit self, from: (Int, Int), to: (Int, Int), ink: Ink) {
+  (across, down) = (to.0 - from.0, to.1 - from.1)
+  length = max(max(across.abs(), down.abs()), 1)
+  for done in 0..=length {
+    part = F64(done) / F64(length)
+    @sheet.plot_track(from.0 + rounded(part * F64(across)), from.1 + rounded(part * F64(down)), ink)
   }
 }
 
