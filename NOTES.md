@@ -23,6 +23,7 @@ These are the ones that neither SPEC.md nor README.md gives.
 ### The mountain and the walk
 - The map is 2,000 m by 1,600 m, with a fence round it. A step into the fence is refused.
 - The false top is nearer to the S than the summit is. It may be off to one side, and not on the way up.
+- Heights slope evenly between grid points, so a place is no higher or lower than the four around it.
 - She veers to one side all through a walk, stumbles a little, and slips downhill. The seed decides the side.
 - The pencil starts on her last mark. She may mark early, or twice at one step, and each mark is judged.
 - While the terminal is under 80 by 24, keys other than those that quit are ignored. They aren't recorded, and nor are those that she presses to open and close the help.
@@ -30,13 +31,14 @@ These are the ones that neither SPEC.md nor README.md gives.
 
 ### The mist and the notebook
 - There's no altimeter: the mist shows heights only relative to her feet.
-- Ground under 3° looks level.
+- The mist shows every grid point that's less than 64 m from hers. Ground under 3° looks level.
 - A place is a "top" if no figure is above her, at least six of the eight are below, and no ground in the mist is more than 3 m up, to the nearest metre. Hidden figures count, and so does ground past the fence. The review uses the notebook's names.
 - A hidden figure leaves just its compass point, where its label starts, and the one nearest her heading is still lit. Nothing else on the screen changes.
-- When she's asked yes or no, f only answers no, and in the review it does nothing. It's recorded among the keys even then.
+- When she's asked yes or no, f only answers no. In the review it does nothing, and the mist always has its figures. It's recorded among the keys even then.
 
 ### The map
-- Contours are 25, 20 or 10 m apart, depending on the scale. They're brown, or black on a terminal with only 16 colours.
+- Contours are 25, 20 or 10 m apart, depending on the scale, which is finer on a larger terminal. They're brown, or black on a terminal with only 16 colours.
+- A grid point gets a • just when it isn't the summit, and it's higher than every other grid point in a square that reaches 80 m east, west, north and south of it. Ground past the fence counts, and a tie isn't higher.
 - Until the review, the zoomed map follows the pencil or her last mark. So a crag that's near her can be out of its view.
 - A height that a mark or a track would partly cover is left out. So is a mark's number that would run into a later one that's drawn, or share a cell with the ▲, the H, the summary's @ or the pencil's cross.
 - S, H, ▲, @, X, !, ?, a mark's number, another top's height and the pencil's cross may hide a •. No track hides the ▲ or the H, but @, X, !, ? and the cross may.
@@ -45,15 +47,18 @@ These are the ones that neither SPEC.md nor README.md gives.
 ### The review
 - The believed track keeps the shape that she steered, stretched to meet each mark.
 - If an ascent ends more than 40 m from the summit and no more than 60 m, by the distance that's printed, the summary says that she stopped "just short" and names no landform. That goes for giving up too.
+- Keys that are replayed or typed ahead count as showing her their screens, though those may never be painted.
+- A clue against the map needs a plain difference: more than 4°, more than one point of the eight-point compass, or more than 4 m in either of two opposite figures. The way that a slope falls doesn't matter if either looks level.
+- That difference has to hold at every grid point near where the mark puts that step. "Near" is a square that reaches 40 m east, west, north and south, plus 6 m for each step since, and its sides move to the nearest grid points. So ground in a corner, 57 m away or more, can excuse a mark.
 - A call of the top answers for the figures of its last 24 steps, whatever marks lie between.
 - Only one pair of figures is cited against the map. It leads with the figure that differs most from the map where the mark puts that step. If that's beyond the fence, any pair that rules the mark out will do.
-- Against a wrong call of the top, a figure that she was shown there is a clue if it's above zero, however small. Higher ground inside the mist counts only through the notebook's name.
+- Against a wrong call of the top, a figure that she was shown there is a clue if it's above zero, however small. Otherwise the notebook's line for that step is one, unless it says "top". Either is the first clue. Higher ground inside the mist counts only through that name.
 - A fence that's in the mist where she makes a mark is a clue, if the mark is 100 m or more from that side. Seeing no fence isn't one. Slopes and the fence are clues even while the figures are hidden.
-- If only hidden figures rule a mark out, its page shows their step's mist with no figure lit. Its map has no ! or ?, and the summary doesn't say that anything should have warned her.
+- If only hidden figures rule a mark out, it gets "no clear clue", and its page shows their step's mist with no figure lit. Its map has no ! or ?, and the summary doesn't say that anything should have warned her.
 - On a mark's page, a cell shows the first of @, X, ! and ? that's in it. The words name only the symbols that show.
 
 ### A descent
-- It's the same mountain. She starts at step 0 and heading 000°, and n starts the next mountain's descent.
+- It's the same mountain. She starts at step 0 and heading 000°, and n starts the next mountain's descent. Only where a step ends counts, and the review opens at once.
 - t does nothing, on any page: it doesn't even answer "no" to giving up. It's still recorded among the keys.
 - Only a descent has crags, and they're never a clue against a mark. A place is a crag if the notebook would give its slope as 23° or more, so it goes by the nearest grid point.
 - A cell of the map is grey just when some place in it is a crag, on every page, zoomed or not. What's drawn in it still shows, and the grey stands out from the paper even with 16 colours. Contours are darker on it. With 256 colours the paper is a little yellower than on the way up, so that none of it is grey.

@@ -1,114 +1,98 @@
 # Not the Top Yet
 
-A navigation trainer for hill walkers. You cross an invented mountain in mist, with a contour map, a compass and no position marker. You see 60 m of ground, your steps drift, and at least every eight steps you mark where you think you are. When you say "this is the top", the review lays your real track over the one you believed, and shows the ground that should have warned you. Every mountain has a false top. You can also practise the way down, past the crags.
+This is a navigation trainer for hill walkers, who often mistake a shoulder of a mountain for its summit. You cross an invented mountain in mist, with a contour map, a compass and no position marker. Afterwards, a review shows where you really went, and the ground that should have warned you.
 
-## Running it
-It needs a terminal of at least 80 by 24, with colour and a font that has Braille patterns. A larger one gets a finer map.
+## Your first walk
+You need a terminal of at least 80 by 24, with colour and a font that has Braille patterns.
 
     stet build
-    tmp/main             # a random mountain
-    tmp/main --seed 1    # a particular one
-    tmp/main --descent   # the way down, with or without --seed and --keys
+    tmp/main --seed 1
 
-It opens with a page of help. When you quit, it prints the seed and the keys that you pressed, which repeat the walk or let you go on with it. This one ends on a false top, and opens its review:
+Leave out `--seed` for a random mountain. Any key closes the help, and h brings it back.
 
-    tmp/main --seed 1 --keys DaawwwwwwwwmDDwwwwmwwwwwwwwmDDwwwwmwwwwwwwwmDDwwwwmwwwwty
+You start at the S, and are looking for the summit, ▲. Beside the map is the mist, in which you are the @. Its arrows point downhill, and its eight *figures* say how far the ground 60 m away is above or below you. Under it, a notebook lists the slope at each step.
+
+1. The line under the map says that the summit is on 077°. Press `D`, `a` and `a` to face 070°.
+2. Press `w` eight times. Each step is about 30 m, and drifts a little.
+3. You now have to mark where you think you are. Press `m` for the pencil, move it with `DDwwww`, and press `m` again.
+4. Go on like that until you think that you're on the summit. Then press `t` and `y`, which marks the summit and opens the review.
 
 | Key | Walking | Marking | Review |
 |-|-|-|-|
-| ↑ ↓, or w s | step 30 m, turn round | move the pencil 20 m | change clue |
-| ← →, or a d | turn 10° | move the pencil 20 m | change mark |
+| ↑ ↓, or w s | step, turn round | move the pencil 20 m | change clue |
+| ← →, or a d | turn 10° | move the pencil 20 m | change page |
 | the same with Shift | turn 90° | move it 100 m | |
 | m, Enter or Space | pick up the pencil | mark this place | |
-| f | hide or show the figures round the mist | the same | |
 | Esc or x | | put the pencil down | |
-| t, then y | say that this is the top (not on a descent) | | |
+| f | hide or show the figures | the same | |
+| t, then y | call this the top | | |
 | g, then y | give up | | |
 | n | | | next mountain |
 
-z zooms the map, h or ? shows the help, and q quits.
+z zooms the map, and q quits. The program then prints the seed and your keys, which repeat the walk or let you go on with it.
 
-The review cites only what you were shown, which means what's on the screen for a step, at or before your mark. Keys that are replayed or typed ahead count, though their screens may never be painted. So after those it can cite a mist that you didn't get to see.
+## Reading the review
+This goes on with the walk above, and calls the top too soon:
 
-With the figures hidden, you can practise on the look of the slope alone. The review's mist always has them, but it holds a step's figures against a mark only if they were showing at that step, however briefly, before you made the mark. If only hidden figures rule a mark out, it gets "no clear clue", and its page shows you the step that had them.
+    tmp/main --seed 1 --keys DaawwwwwwwwmDDwwwwmwwwwwwwwmDDwwwwmwwwwwwwwmDDwwwwmwwwwty
 
-### Which tops get a •
-The map keeps a height every 20 m. One of those grid points gets a • just when it isn't the summit, which has the ▲, and it's higher than every other grid point in a square that reaches 80 m east, west, north and south of it. Ground past the fence counts, and a tie isn't higher. Other lettering may cover a •.
+On the map, red is where you walked, blue is where you thought you did, and purple is both. The summary says "You stopped on a false top, 459 m west of the summit and 84 m below it", and lists your marks:
 
-The notebook goes only by the 60 m that you can see, and allows a few metres of higher ground. So it may say "top" on a small top that has no •, and is far from any.
+    mark     out
+       1    27 m  right
+       2    55 m  no clear clue
+       3    86 m  contradicted
+       4   459 m  contradicted
 
-### The way down
-With `--descent` you start on the summit, and look for a hut, H, where the S was. Ground of 23° or more is a crag: it's grey on the map, and a ^ in the mist. A step that ends on one leaves you cragfast, and any other step that ends within 60 m of the hut gets you down safely. Either opens the review. This walk ends on a crag, and ← then shows the mist that should have warned you:
+A mark is contradicted if there's a *clue* against it, which is something that you saw and that doesn't fit the mark. Press ← for the last mark's page. The X is your mark, and the @ is where you were. The first clue says that at step 22, at the !, you saw the ground fall W at 9°. Your mark puts that step at the ?, where it would fall SW at 20°. Press ↓ for the other clues.
+
+## The way down
+With `--descent` you start on the summit, and look for a hut, H, where the S was. Ground of 23° or more is a crag, which is grey on the map and a ^ in the mist. This walk ends on one, and ← then shows the mist that should have warned you:
 
     tmp/main --descent --seed 11 --keys DawwwwwwwwmDDddwwmwwwwwwwwmDDddWWmww
 
-## What's proved
-The proofs are about heights, the notebook and the review's verdicts. They hold on the way up and on the way down, and they don't rule out a crash. They don't cover what's drawn, so that the screen shows these things rightly is only tested. So is what each key does, apart from f.
+## Limits
+- The notebook calls the bottom of a hollow "flat".
+- A hut can stand on a crag, which leaves little room to reach it.
+- Without colour, as under `NO_COLOR`, the map has no grey crags.
+- n drops a walk's keys without asking. Only the last mountain's are printed.
+- A small top may have no •, and one top's height can, rarely, hide another's •.
 
-Heights are kept at grid points, 20 m apart, and you see the ground from the one nearest to where you really are. Heights in the mist, and the distances that judge you, are rounded to the nearest metre.
+## What's proved
+These hold on the way up and on the way down. They don't cover what's drawn, and they don't rule out a crash. Heights are kept at grid points 20 m apart, and you see the ground from the nearest one. Heights in the mist, and the distances that judge you, are rounded to the metre.
 
 **The ground**
-- The map and the mist use the same height at each grid point. Between grid points, the map is no higher or lower than the four around it. That it slopes evenly there is only tested.
-- Nowhere on the map is above the summit.
-- The notebook keeps each step's whole view, and no other ground: the slope, the eight figures, and every grid point less than 64 m from yours. Its heights are the map's. Working out a slope's angle and direction is only tested.
-- No step is named "top" if a grid point in its view is more than 3 m up.
-- On the summit's own grid point, a step is named "top" just when six or more of its figures are below zero.
+- The map and the mist have the same height at each grid point, and nowhere on the map is above the summit.
+- The notebook keeps each step's whole view, and no other ground.
+- No step is named "top" if a grid point in its view is more than 3 m up. On the summit's own grid point, it's named so just when six or more figures are below zero.
 
 **The walk**
-- You set out from the S, or on a descent from the summit.
-- A step drifts at most 6 m east or west of the notebook's reckoning, and 6 m north or south. That the notebook has the heading that you steered, and reckons by it, is only tested.
-- You never go more than eight steps without a mark. That only a due mark or the fence refuses a step is only tested.
-- A mark is for the step that you've reached, and a call of the top is a mark on the summit. That any other mark goes where the pencil was is only tested.
-- No entry or mark is changed afterwards, except to record that you've shown a step's figures.
-- A walk starts with the figures showing. While you're walking or holding the pencil, f hides or shows them, and no other key does before the review.
-- f never moves you, turns you, moves the pencil or makes a mark. That it doesn't change where your later steps end is only tested.
-- A step's figures count as shown just when they were showing at some time while you stood there. For a mark at that step, that has to be before you made it.
-- Your true track is given out, and the review is open, just when the walk is over. The review has that very track, and the walk can't change any more.
+- A step drifts at most 6 m east or west of the notebook's reckoning, and 6 m north or south.
+- You never go more than eight steps without a mark. What you saw and marked is never rewritten.
+- A walk starts with the figures showing, and only f hides or shows them. It never moves you, turns you, moves the pencil or makes a mark. A step's figures count as shown just when they were showing at some time while you stood there, and before the mark.
+- The review is open just when the walk is over. It has your true track, which isn't given out before that.
+- On a descent, a step leaves you cragfast just when the notebook gives its slope as 23° or more. Any other step gets you down just when it ends 60 m or less from the hut. Either ends the walk, with no new mark.
+- The review has a crag to show just when you're cragfast. That crag was in your mist one step before, and wasn't under the @ unless that was your first step.
 
-**The way down**
-- A step leaves you cragfast just when the notebook gives its slope as 23° or more. Any other step gets you down safely just when it ends 60 m or less from the hut.
-- Either ends the walk, with no new mark. No other step ends a walk, and none does on the way up.
-- The review has a crag to show just when you're cragfast. It names the step before your last, the notebook's last heading, and the grid point that stopped you.
-- That grid point was a ^ in your mist one step before, unless it's the summit's own, which is under the @. That your first step always leaves the summit's grid point is only tested, and so is that the crag was grey on the map.
-
-**The review**
-
-A sight *rules a mark out* if no grid point near where the mark puts that step could pass for it:
-- "Near" is a square, and not a circle. It reaches 40 m east, west, north and south, plus 6 m for each step since, and its sides move to the nearest grid points. So ground in a corner, 57 m away or more, can excuse a mark.
-- Ground passes for a slope if it's within 4° of it, and falls the same way to within one point of the compass. The way doesn't matter if either looks level.
-- It passes for two opposite figures if each is within 4 m, and for the fence if that side of it is in sight.
-
-These are proved:
-- Every clue is something that you saw: a slope from the eight latest notebook entries, or the fence or two shown figures from where you made the mark. If you called it the top, the figures may be from any of your last 24 steps.
-- Every clue rules the mark out, or else is from what you wrongly called the top: higher ground that you saw there, or the notebook's line, if that didn't say "top" and you'd been shown no figure above zero.
-- Each of those eight slopes that rules the mark out is cited.
-- If a pair of those shown figures rules it out, the last clue is such a pair, from the latest step that has one. Which of that step's pairs it is, and that there's only one, are only tested.
-- A mark has a clue if you were less than 50 m from a side of the fence, and put it 100 m or more from that side. So has a wrong call of the top, if you'd been shown a figure above zero there, or the notebook didn't name that step "top". For such a step, the first clue is the higher ground or the notebook's line. Other wrong marks may have no clue.
-- A wrong mark with no clue names a step just when a pair of hidden figures rules it out, going back as far as for shown ones. It names the latest step that has such a pair. No other mark names one.
+**The review.** A sight *rules a mark out* if no grid point near where the mark puts that step could pass for it. NOTES.md says how near, and how alike.
 - A mark is "contradicted" just when it has a clue. It's "right" just when it's 40 m out or less, and then it has none.
-- On the way up, the summary says "on a false top" just for a top that's more than 60 m from the summit. That it's your last step that the summary describes is only tested.
+- Every clue is something that you saw: a slope from the eight latest notebook entries, or the fence or two shown figures from where you made the mark. If you called it the top, the figures may be from any of your last 24 steps.
+- Every clue rules the mark out, or else shows that you weren't on the top that you called: a figure there was above zero, or the notebook didn't say "top".
+- Each of those slopes that rules the mark out is cited. If a pair of those figures does, the last clue is such a pair, from the latest step that has one.
+- A mark has a clue if you were less than 50 m from a side of the fence, and put it 100 m or more from that side. So has a wrong call of the top, if you'd been shown a figure above zero there, or the notebook didn't say "top". Other wrong marks may have none.
+- A wrong mark with no clue names a step just when a pair of hidden figures rules it out. It names the latest such step.
+- On the way up, the summary says "on a false top" just for a top that's more than 60 m from the summit.
 
-The compiler also checks that the code which turns a seed and keys into a walk uses no clock, terminal or outside source of chance.
+The compiler also checks that a seed and keys become a walk with no clock, terminal or outside source of chance.
 
 ## What's checked as it runs
-A mountain is passed over unless it has a false top, and its summit is at least 60 m inside the fence. The proof that the summit is named "top" relies on that distance. That a seed always finds such a mountain is only tested.
-
-Each step is checked to aim no more than 30 m east or west, and 30 m north or south. The proof that a crag was in your mist relies on that.
+Each mountain is checked to have a false top, and a summit that's at least 60 m inside the fence. Each step is checked to aim no more than 30 m along either axis. The proofs about the summit's name and the crag in your mist rely on these checks.
 
 ## What's only tested
-Besides the jobs named above:
-- Everything that's drawn. The tests read the screen back, with its colours:
-  - The map: that contours, their labels and the tops' heights are true, and so is the scale, and which tops get a •. At any size, what's drawn for a place on the fence is on the paper.
-  - The marks' numbers: that each shows if there's room for it, and that one that's left out changes nothing else on the map, against a slow model.
-  - The crags: that a cell is grey just when some place in it is a crag, at any size and zoom, against a model that tries every place. With 24-bit colour, 256 colours or 16, nothing else is grey, and what's drawn on the grey shows.
-  - The mist: that its arrows, crags, shades, figures and fence agree with the map where you really are, and that the notebook prints each step's slope and name.
-  - Hidden figures: that none is on the screen until the review, that nothing else on it changes, that the review's mist has them, and that a mark's page tells you when only they rule it out.
-  - The compass, on every heading.
-  - The review: where each track and symbol is, and its colour, that no track hides a top's •, that no track or mark's number hides the H, and that its words name just the symbols that show.
-  - That the tracks' colours mean the same with 24-bit colour, 256 colours or 16.
-  - Each clue: that its words match what you were shown and fit at 80 by 24, that its mist is the one you saw at its step, and that it quotes the map rightly.
-- That the screen doesn't give away where you are. Two walkers who drift apart on an even slope have to see the same screens, even if one is nearer to the hut.
-- That the review says "Well done", or "THE TOP!", just when the distance that it prints is 40 m or less.
-- The words of a descent's summary, and of the crag's page.
-- The table of compass points, and the rest of the rules that name a landform.
-- What each key does, and that a replay gives the same walk, at any terminal size.
+- Everything that's drawn is only tested, by reading the screen back with its colours. That includes the contours, the grey of the crags, the mist, the hiding of its figures, the tracks and the review's words.
+- So is the rule that no screen gives away where you are, and that a replay gives the same walk at any terminal size.
+- So is what each key does, apart from what's said of f above. That includes where a mark goes, which heading a step takes, when a step is refused, and that f doesn't change where later steps end.
+- Tests alone cover a slope's angle and direction, the compass, the other rules that name a landform, and that a seed always finds a mountain.
+- They alone cover which of a step's pairs of figures is cited, that the summary describes your last step, and that your first step leaves the summit's grid point.
+
+`stet prove` runs the proofs, and `stet test --scripts` runs the tests. AGENTS.md is a guide to the code.

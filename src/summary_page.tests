@@ -16,6 +16,7 @@ test "the real top can be reached" {
     .starts_with("THE TOP! You found the summit in 44 steps.")
 }
 
+// This is the walk that README.md shows.
 test "a false top is named, with the clues that gave it away" {
   summary = after(1, by_false_top_1 + "ty").summary()
   expect summary.starts_with(

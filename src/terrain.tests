@@ -20,7 +20,7 @@ test "a knoll is a lesser top, and the summit isn't" {
   expect terrain.lesser_tops() == [Node { column: 30, row: 20 }]
 }
 
-// This is the rule that README.md gives for which tops get a •.
+// This is the rule that NOTES.md gives for which tops get a •.
 test "a lesser top is higher than each other node up to 80 m off both ways, even past the fence" {
   knoll = each(Node { column: 30, row: 20 }, Node { column: 0, row: 0 })
   rival_height = each(299, 300, 301)
