@@ -8,7 +8,7 @@ You need a terminal of at least 80 by 24, with colour and a font that has Braill
     stet build
     tmp/main --seed 1
 
-Leave out `--seed` for a random mountain. Any key closes the help, and h brings it back.
+Leave out `--seed` for a random mountain. Space closes the help, and h brings it back.
 
 You start at the S, and are looking for the summit, ▲. Beside the map is the mist, in which you are the @. Its arrows point downhill, and its eight *figures* say how far the ground 60 m away is above or below you. Under it, a notebook lists the slope at each step.
 
@@ -25,7 +25,7 @@ You start at the S, and are looking for the summit, ▲. Beside the map is the m
 | m, Enter or Space | pick up the pencil | mark this place | |
 | Esc or x | | put the pencil down | |
 | f | hide or show the figures | the same | |
-| t, then y | call this the top | | |
+| t, then y | call this the top (not on a descent) | | |
 | g, then y | give up | | |
 | n | | | next mountain |
 
@@ -44,7 +44,7 @@ On the map, red is where you walked, blue is where you thought you did, and purp
        3    86 m  contradicted
        4   459 m  contradicted
 
-A mark is contradicted if there's a *clue* against it, which is something that you saw and that doesn't fit the mark. Press ← for the last mark's page. The X is your mark, and the @ is where you were. The first clue says that at step 22, at the !, you saw the ground fall W at 9°. Your mark puts that step at the ?, where it would fall SW at 20°. Press ↓ for the other clues.
+A mark is contradicted if there's a *clue* against it, which is something that you saw and that doesn't fit the mark. A wrong mark that has none gets "no clear clue". Press ← for the last mark's page. The X is your mark, and the @ is where you were. The first clue says that at step 22, at the !, you saw the ground fall W at 9°. Your mark puts that step at the ?, where it would fall SW at 20°. Press ↓ for the other clues.
 
 ## The way down
 With `--descent` you start on the summit, and look for a hut, H, where the S was. Ground of 23° or more is a crag, which is grey on the map and a ^ in the mist. This walk ends on one, and ← then shows the mist that should have warned you:
@@ -69,7 +69,7 @@ These hold on the way up and on the way down. They don't cover what's drawn, and
 **The walk**
 - A step drifts at most 6 m east or west of the notebook's reckoning, and 6 m north or south.
 - You never go more than eight steps without a mark. What you saw and marked is never rewritten.
-- A walk starts with the figures showing, and only f hides or shows them. It never moves you, turns you, moves the pencil or makes a mark. A step's figures count as shown just when they were showing at some time while you stood there, and before the mark.
+- A walk starts with the figures showing, and until the review only f hides or shows them. It never moves you, turns you, moves the pencil or makes a mark. A step's figures count as shown just when they were showing at some time while you stood there, and before the mark.
 - The review is open just when the walk is over. It has your true track, which isn't given out before that.
 - On a descent, a step leaves you cragfast just when the notebook gives its slope as 23° or more. Any other step gets you down just when it ends 60 m or less from the hut. Either ends the walk, with no new mark.
 - The review has a crag to show just when you're cragfast. That crag was in your mist one step before, and wasn't under the @ unless that was your first step.
@@ -77,10 +77,10 @@ These hold on the way up and on the way down. They don't cover what's drawn, and
 **The review.** A sight *rules a mark out* if no grid point near where the mark puts that step could pass for it. NOTES.md says how near, and how alike.
 - A mark is "contradicted" just when it has a clue. It's "right" just when it's 40 m out or less, and then it has none.
 - Every clue is something that you saw: a slope from the eight latest notebook entries, or the fence or two shown figures from where you made the mark. If you called it the top, the figures may be from any of your last 24 steps.
-- Every clue rules the mark out, or else shows that you weren't on the top that you called: a figure there was above zero, or the notebook didn't say "top".
+- Every clue rules the mark out, or else is from a place that you wrongly called the top, where a figure was above zero or the notebook didn't say "top".
 - Each of those slopes that rules the mark out is cited. If a pair of those figures does, the last clue is such a pair, from the latest step that has one.
 - A mark has a clue if you were less than 50 m from a side of the fence, and put it 100 m or more from that side. So has a wrong call of the top, if you'd been shown a figure above zero there, or the notebook didn't say "top". Other wrong marks may have none.
-- A wrong mark with no clue names a step just when a pair of hidden figures rules it out. It names the latest such step.
+- A wrong mark with no clue names a step just when a pair of hidden figures rules it out, going back as far as for shown ones. It names the latest such step.
 - On the way up, the summary says "on a false top" just for a top that's more than 60 m from the summit.
 
 The compiler also checks that a seed and keys become a walk with no clock, terminal or outside source of chance.
