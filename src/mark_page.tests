@@ -9,8 +9,8 @@ import ./notebook { Mark }
 import ./screens { Screen, after, expect_symbol, type_into }
 import ./terrain { Terrain }
 import ./walks {
-  Paces, above_crag_3, astray, astray_mark, false_top_1, false_top_200, false_top_3, near_910,
-  open_verdict, rightward, track_of,
+  Paces, above_crag_3, astray, astray_mark, cragfast_11, false_top_1, false_top_200, false_top_3,
+  near_910, open_verdict, rightward, track_of,
 }
 
 // The words beside the map at 80 by 24, if this were the walk's only verdict.
@@ -291,9 +291,7 @@ test "each clue shows the mist that she saw at its step, and quotes the map wher
 
 test "on a descent, each clue shows the mist that she saw, and quotes the map rightly" {
   var state = App(11, :descent), seen: List<Seen> = [first_seen(state)]
-  for key in app.keys_of("DawwwwwwwwmDDddwwmwwwwwwwwmDDddWWmwwdd") {
-    press_noting(edit state, edit seen, key)
-  }
+  for key in app.keys_of(cragfast_11 + "dd") { press_noting(edit state, edit seen, key) }
 
   mark = state.walk.notebook.last_mark()
   for clue in 0..9 {
